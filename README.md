@@ -1,0 +1,3 @@
+# matchsets
+
+Divides a batch of measured transistors into matched pairs and quartets, as SPEC.md describes.

@@ -1,0 +1,133 @@
+// Reads a measuring session: a row for each reading, in the order that they were taken.
+//
+//   time,position,10uA,100uA,1mA
+//   09:00:00,REF,0.541203,0.600871,0.660962
+//   09:00:25,A1,0.541877,0.601530,0.661644
+import time
+import ./input { Mistake }
+import ./position { Position }
+
+// No transistor tester reads more than 100 V, so a larger number is in the wrong unit.
+pub const max_reading = 100_000_000
+
+pub type Microvolts = Int where -max_reading <= it <= max_reading
+
+type Volts = Decimal(6)
+type Seconds = Decimal(3)
+
+// One reading of the reference part. `time` is in milliseconds.
+pub data Reference { time: Int, voltages: List<Microvolts> }
+
+// One reading of a part. `voltages` is none if a cell was left empty.
+pub data Reading {
+  position: Position,
+  time: Int,
+  voltages: List<Microvolts>?,
+  references_before: Size,
+}
+
+// Times never fall, and each list of voltages has one for each current.
+pub data Session {
+  currents: Size = 0,
+  references: List<Reference> = [],
+  readings: List<Reading> = [],
+}
+
+type TimeStyle = seconds | clock | date_and_clock
+data Timestamp { style: TimeStyle, ms: Int }
+
+pub fn parse(text: Str) -> Session {
+  var session = Session {}
+  var previous: Timestamp? = none
+  input.each_row(text, check_header, (cells, line) => {
+    timestamp = next_timestamp(cells[0], previous, line)
+    previous = timestamp
+    session.add_row(cells, timestamp.ms, line)
+  })
+
+  if session.references.is_empty() {
+    fail Mistake { line: 1, message: "no row has the position REF, so drift can't be corrected" }
+  }
+
+  session
+}
+
+fn check_header(names: [Text]) {
+  if names.size < 3 or names[0].lower_ascii() != "time" or names[1].lower_ascii() != "position" {
+    fail Mistake { line: 1, message: "expected a header such as time,position,10uA,100uA,1mA" }
+  }
+
+  if names[2..].first_where(name => not is_current(name)) is some(name) {
+    fail Mistake { line: 1, message: "the column \"{name}\" isn't a test current such as 100uA" }
+  }
+}
+
+fn is_current(name: Str) -> Bool {
+  lower = name.lower_ascii()
+  ["pa", "na", "ua", "µa", "μa", "ma", "a"].any(unit => {
+    lower.strip_suffix(unit) is some(number) and number.trim().to_float() is not none
+  })
+}
+
+fn Session.add_row(edit self, cells: [Text], ms: Int, line: Int) {
+  voltages = read_voltages(cells[2..], line)
+  @currents = cells.size - 2
+  position = Position.read(cells[1])
+    else fail Mistake { line, message: "\"{cells[1]}\" isn't a tray position such as A1 or T2-C07" }
+
+  if position.key != [(3, "REF")] {
+    @readings.push(Reading { position, time: ms, voltages, references_before: @references.size })
+  } else if voltages is some(complete) {
+    @references.push(Reference { time: ms, voltages: complete })
+  } else {
+    fail Mistake { line, message: "the reference part needs a voltage at every current" }
+  }
+}
+
+fn read_voltages(cells: [Text], line: Int) -> List<Microvolts>? {
+  var voltages = List<Microvolts>()
+  for cell in cells {
+    if cell.is_empty() { continue }
+    voltages.push(read_voltage(cell) else fail Mistake {
+      line,
+      message: "\"{cell}\" isn't a number of volts from -100 to 100 (leave a failed reading empty)",
+    })
+  }
+
+  if voltages.size == cells.size { voltages } else { none }
+}
+
+fn read_voltage(cell: Str) -> Microvolts? {
+  volts = try Volts.from_float(try cell.to_float(), :half_even)
+  Microvolts.of(volts.units)
+}
+
+fn next_timestamp(cell: Str, previous: Timestamp?, line: Int) -> Timestamp {
+  timestamp = read_timestamp(cell) else fail Mistake {
+    line,
+    message: "\"{cell}\" isn't a time such as 09:30:15, 2027-01-07 09:30 or a number of seconds",
+  }
+
+  before = previous else return timestamp
+  if timestamp.style != before.style {
+    fail Mistake { line, message: "the time isn't written in the same way as the one above" }
+  }
+
+  if timestamp.ms < before.ms {
+    fail Mistake { line, message: "the time goes backward (add dates if the session spans days)" }
+  }
+
+  timestamp
+}
+
+fn read_timestamp(cell: Str) -> Timestamp? {
+  if cell.to_float() is some(number) {
+    seconds = try Seconds.from_float(number, :half_even)
+    return if seconds.units < 0 { none } else { Timestamp { style: :seconds, ms: seconds.units } }
+  }
+
+  (first, rest) = cell.cut(if cell.has('T') { 'T' } else { ' ' })
+  clock = (try time.TimeOfDay.parse(rest else first)).ms_since_midnight()
+  if rest is none { return Timestamp { style: :clock, ms: clock } }
+  Timestamp { style: :date_and_clock, ms: (try time.Date.read(first)).start_of_day().ms() + clock }
+}

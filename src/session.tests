@@ -1,0 +1,55 @@
+const header = "time,position,10uA,1 mA\n"
+
+fn mistake_in(text: Str) -> Text {
+  _ = parse(text) catch e { return "{e.line}: {e.message}" }
+  "no mistake"
+}
+
+test "reads references and parts, as a spreadsheet saves them" {
+  session =
+    parse("\u{feff}Time,Position,10µA,1mA\r\n0,ref,0.5,0.6\r\n,,,\r\n2.5, A1 ,0.51,-0.61\r\n")
+  expect session.currents == 2
+  expect session.references == [Reference { time: 0, voltages: [500_000, 600_000] }]
+  [reading] = session.readings else panic("there's one reading")
+  expect reading.position.name == "A1" and reading.time == 2500 and reading.references_before == 1
+  expect reading.voltages is some(voltages) and voltages == [510_000, -610_000]
+}
+
+test "an empty cell is a failed reading" {
+  expect parse("{header}0,REF,0.5,0.6\n1,A1,,0.6").readings[0].voltages is none
+}
+
+test "volts round to the nearest microvolt" {
+  expect read_voltage("+6.12345600E-01") == 612_346
+  expect read_voltage("0.6123454") == 612_345
+  expect read_voltage("0.6123455") == 612_346 and read_voltage("0.6123465") == 612_346
+  expect read_voltage("-100") == -100_000_000
+  expect read_voltage(each("100.000001", "9.9E37", "nan", "inf", "OL")) is none
+}
+
+test "whole microvolts are read exactly" (microvolts: Microvolts) {
+  expect read_voltage(Volts.units(microvolts).text()) == microvolts
+}
+
+test "reads each style of time" {
+  expect read_timestamp("90.25")?.ms == 90_250
+  expect read_timestamp("09:30")?.ms == 34_200_000
+  expect read_timestamp(each("1970-01-02 00:00:01", "1970-01-02T00:00:01"))?.ms == 86_401_000
+  expect read_timestamp(each("", "-1", "1e300", "25:00", "2027-02-30 09:00")) is none
+}
+
+test "a mistake is reported with its line" {
+  expect mistake_in(each("", "position,time,1mA", "time,position"))
+    .starts_with("1: expected a header")
+  expect mistake_in("time,position,1mA,temp").starts_with("1: the column \"temp\"")
+  expect mistake_in("{header}0,A1,0.5,0.6").starts_with("1: no row has the position REF")
+  expect mistake_in("{header}0,REF,0.5,").starts_with("2: the reference part needs")
+  expect mistake_in("{header}0,REF,0.5").starts_with("2: ")
+  expect mistake_in("{header}0,,0.5,0.6").starts_with("2: \"\" isn't a tray position")
+  expect mistake_in("{header}0,REF,612.3,0.6").starts_with("2: \"612.3\" isn't a number of volts")
+  expect mistake_in("{header}noon,REF,0.5,0.6").starts_with("2: \"noon\" isn't a time")
+  expect mistake_in("{header}5,REF,0.5,0.6\n\n4,A1,0.5,0.6")
+    .starts_with("4: the time goes backward")
+  expect mistake_in("{header}5,REF,0.5,0.6\n09:00,A1,0.5,0.6")
+    .starts_with("3: the time isn't written")
+}
