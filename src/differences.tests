@@ -1,0 +1,29 @@
+import random
+import ./drift { max_offset }
+
+test "finds the worst difference, at whichever current it is" {
+  differences = Differences([[0, 0, 0], [5, -7, 1], [-9, 0, 2]], 3)
+  expect differences.row(0) == [0, 7, 9]
+  expect differences.row(1) == [7, 0, 14]
+  expect differences.between(2, 1) == 14
+}
+
+test "the widest difference doesn't overflow" {
+  expect Differences([[max_offset], [-max_offset]], 1).between(0, 1) == 2 * max_offset
+}
+
+test "matches the plain version on each side of a block's end" {
+  (parts, currents) = (each(0, 1, 31, 32, 33, 64, 65), each(1, 2, 7))
+  widest = each(3, max_offset)
+  var rng = random.new(parts)
+  curves = List.filled_by(parts, _ => {
+    List.filled_by(currents, _ => Offset(rng.between(-widest, widest)))
+  })
+
+  expect compare_all(curves, currents) == plain_compare_all(curves, currents)
+}
+
+test "matches the plain version on generated curves" (offsets: List<[Offset; 3]>) {
+  curves: List<Curve> = offsets.map(curve => copy curve[..])
+  expect compare_all(curves, 3) == plain_compare_all(curves, 3)
+}
