@@ -1,0 +1,54 @@
+// Reads the build list: a row for each circuit that needs matched parts.
+//
+//   circuit,kind,sets,tolerance_uv
+//   VCO exponential converter,pair,40,50
+import ./input { Mistake }
+import ./session { max_reading }
+
+pub table Kind | parts: Size {
+  pair         | 2
+  quartet      | 4
+}
+
+// In microvolts.
+pub type Tolerance = Int where 0 <= it <= max_reading
+
+// `sets` is how many are wanted.
+pub data Circuit { name: Text, kind: Kind, sets: Size, tolerance: Tolerance }
+
+const header = "circuit,kind,sets,tolerance_uv"
+
+pub fn parse(text: Str) -> List<Circuit> {
+  var circuits = List<Circuit>()
+  input.each_row(text, check_header, (cells, line) => circuits.push(read_circuit(cells, line)))
+  if circuits.is_empty() {
+    fail Mistake { line: 1, message: "the build list has no circuits" }
+  }
+
+  circuits
+}
+
+fn check_header(names: [Text]) {
+  if names.size != 4 or names.join(",").lower_ascii() != header {
+    fail Mistake { line: 1, message: "expected the header {header}" }
+  }
+}
+
+fn read_circuit(cells: [Text], line: Int) -> Circuit {
+  [name, kind, sets, tolerance] = cells else panic("a row has as many cells as the header")
+  if name.is_empty() { fail Mistake { line, message: "the circuit has no name" } }
+
+  Circuit {
+    name,
+    kind: Kind.from_name(kind.lower_ascii())
+      else fail Mistake { line, message: "\"{kind}\" isn't pair or quartet" },
+    sets: read_sets(sets) else fail Mistake { line, message: "\"{sets}\" isn't a number of sets" },
+    tolerance: read_tolerance(tolerance) else fail Mistake {
+      line,
+      message: "\"{tolerance}\" isn't a whole number of microvolts from 0 to {max_reading}",
+    },
+  }
+}
+
+fn read_sets(cell: Str) -> Size? { Size.of(try cell.to_int()) }
+fn read_tolerance(cell: Str) -> Tolerance? { Tolerance.of(try cell.to_int()) }

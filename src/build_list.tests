@@ -1,0 +1,21 @@
+fn mistake_in(text: Str) -> Text {
+  _ = parse(text) catch e { return "{e.line}: {e.message}" }
+  "no mistake"
+}
+
+test "reads pairs and quartets" {
+  expect parse("{header}\n\"VCO, left\",pair,3,50\nVCA, Quartet ,0,0\n") == [
+    Circuit { name: "VCO, left", kind: :pair, sets: 3, tolerance: 50 },
+    Circuit { name: "VCA", kind: :quartet, sets: 0, tolerance: 0 },
+  ]
+}
+
+test "a mistake is reported with its line" {
+  expect mistake_in(each("", "circuit,kind,sets,tolerance_mv"))
+    .starts_with("1: expected the header")
+  expect mistake_in(header) == "1: the build list has no circuits"
+  expect mistake_in("{header}\n,pair,1,50") == "2: the circuit has no name"
+  expect mistake_in("{header}\nVCO,trio,1,50") == "2: \"trio\" isn't pair or quartet"
+  expect mistake_in("{header}\nVCO,pair,-1,50") == "2: \"-1\" isn't a number of sets"
+  expect mistake_in("{header}\nVCO,pair,1,{each("0.5", "-1", "")}").contains("isn't a whole number")
+}
