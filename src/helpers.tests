@@ -1,0 +1,48 @@
+// Plain versions for the tests of the search, which share none of its code.
+import ./drift { Curve, Offset }
+
+// Few values, so that generated parts often tie and often match.
+pub type Level = Int where 0 <= it <= 12
+
+pub fn curves_of(points: [(Level, Level)]) -> List<Curve> {
+  points.map(((low, high)) => [Offset(low), Offset(high)])
+}
+
+// Curves with a single test current.
+pub fn on_a_line(offsets: [Offset]) -> List<Curve> { offsets.map(offset => [offset]) }
+
+pub fn spread_of(parts: [Size], curves: [Curve]) -> Int {
+  var spread = 0
+  for current in 0..curves[0].size {
+    offsets = parts.map(part => Int(curves[part][current])).sorted()
+    spread = max(spread, offsets[offsets.size - 1] - offsets[0])
+  }
+
+  spread
+}
+
+// Every way to choose `count` of the parts.
+pub fn choices(parts: [Size], count: Int) -> List<List<Size>> {
+  if count == 0 { return [[]] }
+  var found = List<List<Size>>()
+  for at, last in parts {
+    for rest in choices(parts[..at], count - 1) { found.push(rest + [last]) }
+  }
+
+  found
+}
+
+pub fn spare_parts(is_spare: [Bool]) -> List<Size> {
+  var parts = List<Size>()
+  for part, spare in is_spare {
+    if spare { parts.push(part) }
+  }
+
+  parts
+}
+
+// The smallest spread that any `size` of the spare parts have, if it's within the limit.
+pub fn least_spread(is_spare: [Bool], size: Int, limit: Int, curves: [Curve]) -> Int? {
+  spreads = choices(spare_parts(is_spare), size).map(parts => spread_of(parts, curves))
+  spreads.filter(spread => spread <= limit).min()
+}
