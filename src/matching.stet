@@ -1,0 +1,30 @@
+// Divides a batch into the sets that a build list asks for.
+import ./build_list { Circuit }
+import ./draft { Draft }
+import ./drift { Curve }
+import ./neighbors { Neighbors }
+import ./plan { Plan }
+
+// `neighbors` has to be of the same curves, and to reach as far as the loosest tolerance.
+pub fn divide(curves: [Curve], circuits: [Circuit], neighbors: Neighbors) -> Plan {
+  var draft = Draft(curves.size)
+  for circuit in serving_order(circuits) { add_closest(edit draft, circuit, circuits, neighbors) }
+
+  sets = draft.sets.sorted_by(set => (set.circuit, set.spread))
+  plan.certify(sets, circuits, curves) else panic("the search proposed sets that break a rule")
+}
+
+// The sets that are hardest to find get the first choice of parts.
+fn serving_order(circuits: [Circuit]) -> List<Size> {
+  indexes = List.filled_by(circuits.size, index => Size(index))
+  indexes.sorted_by(index => (circuits[index].tolerance, -circuits[index].kind.parts))
+}
+
+// Makes as many of a circuit's missing sets as the spare parts allow, closest first.
+fn add_closest(edit draft: Draft, circuit: Size, circuits: [Circuit], neighbors: Neighbors) {
+  wanted = circuits[circuit]
+  missing = wanted.sets - draft.sets_made(circuit)
+  for group in neighbors.closest_groups(wanted.kind, wanted.tolerance, missing, draft.is_spare) {
+    draft.add(circuit, group)
+  }
+}
