@@ -21,11 +21,20 @@ const header = "circuit,kind,sets,tolerance_uv"
 pub fn parse(text: Str) -> List<Circuit> {
   var circuits = List<Circuit>()
   input.each_row(text, check_header, (cells, line) => circuits.push(read_circuit(cells, line)))
-  if circuits.is_empty() {
-    fail Mistake { line: 1, message: "the build list has no circuits" }
+  if circuits.all(circuit => circuit.sets == 0) {
+    fail Mistake { line: 1, message: "the build list asks for no sets" }
   }
 
   circuits
+}
+
+// Returns the tightest and the loosest tolerance among the circuits that want any sets.
+pub fn tolerance_range(circuits: [Circuit]) -> (Tolerance, Tolerance) {
+  require circuits.any(circuit => circuit.sets > 0)
+
+  wanted = circuits.filter(circuit => circuit.sets > 0)
+  tolerances = wanted.map(circuit => circuit.tolerance).sorted()
+  (tolerances[0], tolerances[tolerances.size - 1])
 }
 
 fn check_header(names: [Text]) {

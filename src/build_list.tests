@@ -13,9 +13,13 @@ test "reads pairs and quartets" {
 test "a mistake is reported with its line" {
   expect mistake_in(each("", "circuit,kind,sets,tolerance_mv"))
     .starts_with("1: expected the header")
-  expect mistake_in(header) == "1: the build list has no circuits"
+  expect mistake_in(each(header, "{header}\nVCO,pair,0,50")) == "1: the build list asks for no sets"
   expect mistake_in("{header}\n,pair,1,50") == "2: the circuit has no name"
   expect mistake_in("{header}\nVCO,trio,1,50") == "2: \"trio\" isn't pair or quartet"
   expect mistake_in("{header}\nVCO,pair,-1,50") == "2: \"-1\" isn't a number of sets"
   expect mistake_in("{header}\nVCO,pair,1,{each("0.5", "-1", "")}").contains("isn't a whole number")
+}
+
+test "a circuit that wants no sets has no say in the range of tolerances" {
+  expect tolerance_range(parse("{header}\nA,pair,1,90\nB,pair,0,5\nC,quartet,2,50")) == (50, 90)
 }

@@ -1,17 +1,32 @@
-// matchsets SESSION
+// matchsets SESSION BUILD_LIST
 import cli
 import io
 import system
+import ./batch { Limits }
+import ./build_list
+import ./differences { Differences }
 import ./input { Mistake }
+import ./matching
+import ./neighbors { Neighbors }
 import ./session
+import ./sheet
 
 // Divides a batch of measured transistors into matched pairs and quartets.
 data Options {
-  session: cli.File,  // the readings, as CSV: time,position,10uA,100uA,...
+  session: cli.File,           // the readings in volts, as CSV: time,position,10uA,100uA,...
+  build_list: cli.File,        // what's wanted, as CSV: circuit,kind,sets,tolerance_uv
+  max_drift: Size = 500,       // hold a part back if the reference moved more microvolts around it
+  max_offset: Size = 100_000,  // hold a part back if it's more microvolts from the reference
 }
 
-Options is cli.Cli { session as "SESSION" }
+Options is cli.Cli {
+  session as "SESSION",
+  build_list as "BUILD_LIST",
+  max_drift as "--max-drift UV",
+  max_offset as "--max-offset UV"
+}
 
+const exit_short = 1
 const exit_bad_input = 2
 const exit_output_lost = 3
 
@@ -35,8 +50,21 @@ fn print(text: Str) {
 
 fn run(options: Options) -> u8 {
   measured = load(options.session, session.parse)
-  print("{measured.readings.size.with_noun("reading")}\n")
-  0
+  circuits = load(options.build_list, build_list.parse)
+  (tightest, loosest) = build_list.tolerance_range(circuits)
+
+  limits = Limits {
+    max_drift: options.max_drift,
+    max_offset: options.max_offset,
+    max_disagreement: tightest,
+  }
+
+  parts = batch.screen(measured, limits)
+  neighbors = Neighbors(Differences(parts.curves, measured.currents), loosest)
+  plan = matching.divide(parts.curves, circuits, neighbors)
+
+  print(sheet.write(parts, circuits, plan))
+  if plan.missing.any(count => count > 0) { exit_short } else { 0 }
 }
 
 fn main() -> u8 {

@@ -1,39 +1,112 @@
 // These tests run the real main on a simulated machine.
 import server/scenarios { CommandResult, run_command, start_command }
 
+// The room warms until the second reference. A10 and B2 read 310 uV apart, but differ by only 10.
 const readings = """
   time,position,10uA,1mA
   0,REF,0.500000,0.600000
-  10,A1,0.500100,0.600100
-  20,REF,0.500000,0.600000
+  10,B2,0.500900,0.600900
+  20,A1,0.000001,0.000100
+  30,A9,0.502000,0.602000
+  40,A10,0.500600,0.600590
+  50,REF,0.499500,0.599500
+  60,C1,0.500000,0.600000
   """
 
+const one_pair = "circuit,kind,sets,tolerance_uv\nVCO,pair,1,10\n"
+
 fn with_tool(scene: fn()) {
-  scenarios.run(main, autostart: false, files: [("session", readings), ("bad", "a,b\n")], scene)
+  files = [("session", readings), ("build", one_pair), ("more", "{one_pair}VCA,quartet,2,900\n")]
+  scenarios.run(main, autostart: false, files: files.map(x => (x.0, x.1.bytes)), scene)
 }
 
-test "counts the readings" with scenarios {
+test "prints the whole sheet" with scenarios {
+  expected = """
+    PICKING SHEET
+    5 parts: 2 in sets, 1 spare, 2 held back
+
+    No shortages.
+
+    BUILD LIST
+    Circuit  Kind  Wanted  Made  Tolerance  Worst
+    VCO      pair       1     1      10 uV  10 uV
+
+    SETS
+    Set  Circuit  Worst  Parts
+     #1  VCO      10 uV  A10, B2
+
+    PICK BY TRAY POSITION
+         Position  Set  Circuit
+    [ ]  A10        #1  VCO
+    [ ]  B2         #1  VCO
+
+    MEASURE AGAIN
+    Position  Why
+    A1        held back: it's 599,700 uV from the reference, so may be dead
+    C1        held back: the reference wasn't read after it
+
+    """
+
   with_tool(() => {
-    expect run_command("session") == CommandResult { stdout: "1 reading\n" }
+    expect run_command("session build") == CommandResult { stdout: expected }
+  })
+}
+
+test "a shortage is stated, and exits with 1" with scenarios {
+  with_tool(() => {
+    result = run_command("session more")
+    expect result.exit_code == 1 and result.stderr == ""
+    expect result.stdout.contains("\nSHORTAGES\nVCA  short by 2 quartets\n\n")
+  })
+}
+
+test "the options move the limits of trust" with scenarios {
+  with_tool(() => {
+    expect run_command("session build --max-drift 499").stdout
+      .contains("B2        held back: the reference moved 500 uV around it")
+    expect run_command("session build --max-offset 599700").stdout.contains("2 spare, 1 held back")
   })
 }
 
 test "bad input is named, and exits with 2" with scenarios {
   with_tool(() => {
-    expect run_command("x")
+    expect run_command("x build")
       == CommandResult { exit_code: 2, stderr: "matchsets: \"x\": no such file or folder\n" }
-    expect run_command("bad") == CommandResult {
+    expect run_command("session session") == CommandResult {
       exit_code: 2,
-      stderr: "matchsets: bad:1: expected a header such as time,position,10uA,100uA,1mA\n",
+      stderr: "matchsets: session:1: expected the header circuit,kind,sets,tolerance_uv\n",
     }
 
+    expect run_command("session build --max-drift -1").exit_code == 2
     expect run_command("--help").stdout.contains("usage")
+  })
+}
+
+test "a damaged file gives a sheet or a message, and never a crash" (
+  in_session: Bool,
+  position: u16,
+  new_byte: u8?,
+) with scenarios {
+  (name, text) = if in_session { ("session", readings) } else { ("build", one_pair) }
+  var damaged = copy text.bytes
+  index = Int(position) % damaged.size
+  if new_byte is some(byte) { damaged[index] = byte } else { damaged.truncate(index) }
+
+  with_tool(() => {
+    scenarios.write_file(name, damaged)
+    result = run_command("session build")
+    if result.exit_code == 2 {
+      expect result.stdout == "" and result.stderr.starts_with("matchsets: ")
+    } else {
+      expect result.stdout.starts_with("PICKING SHEET") and result.stderr == ""
+      expect result.exit_code == if result.stdout.contains("SHORTAGES") { 1 } else { 0 }
+    }
   })
 }
 
 test "a reader that goes away ends the tool with 141" with scenarios {
   with_tool(() => {
-    process = start_command("session")
+    process = start_command("session build")
     process.close_output()
     expect process.wait_for_exit(1m) == 141
   })

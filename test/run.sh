@@ -18,11 +18,16 @@ expect_text() {
   grep -qF -- "$2" "$1" || { echo "expected '$2' in $1, but got: $(cat "$1")"; exit 1; }
 }
 
-printf 'time,position,1mA\n0,REF,0.6\n1,A1,0.6\n2,REF,0.6\n' > session
-expect_exit 0 "$PROGRAM" session
-expect_text out '1 reading'
+printf 'time,position,1mA\n0,REF,0.6\n1,A1,0.6\n2,A2,0.60001\n3,REF,0.6\n' > session
+printf 'circuit,kind,sets,tolerance_uv\nVCO,pair,1,10\n' > loose
+printf 'circuit,kind,sets,tolerance_uv\nVCO,pair,1,9\n' > tight
+expect_exit 0 "$PROGRAM" session loose
+expect_text out 'A1, A2'
 
-expect_exit 2 "$PROGRAM" missing
+expect_exit 1 "$PROGRAM" session tight
+expect_text out 'short by 1 pair'
+
+expect_exit 2 "$PROGRAM" missing loose
 expect_text err 'no such file or folder'
 
 expect_exit 0 "$PROGRAM" --help
