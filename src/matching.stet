@@ -2,12 +2,19 @@
 import ./build_list { Circuit }
 import ./draft { Draft }
 import ./drift { Curve }
+import ./filling
 import ./neighbors { Neighbors }
 import ./plan { Plan }
 
 // `neighbors` has to be of the same curves, and to reach as far as the loosest tolerance.
 pub fn divide(curves: [Curve], circuits: [Circuit], neighbors: Neighbors) -> Plan {
   var draft = Draft(curves.size)
+  for circuit in serving_order(circuits) {
+    add_closest(edit draft, circuit, circuits, neighbors)
+    filling.fill(edit draft, circuit, circuits, neighbors)
+  }
+
+  // Swaps for a later circuit may have freed parts that an earlier one can use.
   for circuit in serving_order(circuits) { add_closest(edit draft, circuit, circuits, neighbors) }
 
   sets = draft.sets.sorted_by(set => (set.circuit, set.spread))

@@ -1,6 +1,9 @@
+import graph
+import random
 import ./build_list { Kind, Tolerance }
 import ./differences { Differences }
-import ./helpers { Level, curves_of, least_spread, on_a_line, spread_of }
+import ./drift { Offset }
+import ./helpers { Level, choices, curves_of, least_spread, on_a_line, spread_of }
 
 fn order(sets: Size, kind: Kind, tolerance: Tolerance) -> Circuit {
   Circuit { name: "circuit", kind, sets, tolerance }
@@ -54,4 +57,55 @@ test "a plan keeps the rules, and the spares hold no set that's missing" (
     closest_spares = least_spread(is_spare, circuit.kind.parts, circuit.tolerance, curves)
     expect plan.missing[index] == 0 or closest_spares is none
   }
+}
+
+test "swapping undoes a close pair that strands two parts" {
+  plan = plan_for(on_a_line([0, 10, 11, 21]), [order(2, :pair, 10)])
+  expect plan.missing == [0]
+}
+
+test "a pair moves elsewhere to free the only quartet" {
+  plan = plan_for(on_a_line([0, 1, 9, 18, 100, 105]), [order(1, :pair, 5), order(1, :quartet, 18)])
+  expect parts_in(plan) == "[[4, 5], [0, 1, 2, 3]]"
+}
+
+test "swaps that gain nothing are undone" {
+  plan = plan_for(on_a_line([0, 5, 6, 11, 100]), [order(2, :pair, 4), order(1, :pair, 5)])
+  expect plan.missing == [1, 1] and parts_in(plan) == "[[1, 2]]"
+}
+
+fn random_curves(seed: Int, parts: Size, widest: Int) -> List<Curve> {
+  var rng = random.new(seed)
+  List.filled_by(parts, _ => [Offset(rng.below(widest)), Offset(rng.below(widest / 4))])
+}
+
+// The most groups that share no part, found by trying every combination.
+fn most_that_fit(groups: [List<Size>]) -> Int {
+  var most = 0
+  for at, group in groups {
+    apart = groups[..at].filter(other => not other.any(part => group.has(part)))
+    most = max(most, 1 + most_that_fit(apart))
+  }
+
+  most
+}
+
+// The search isn't exact, so the next two tests have fixed seeds: they notice if it gets weaker.
+test "small batches yield as many quartets as trying everything does" {
+  curves = random_curves(each(0..25), 13, 40)
+  quartets =
+    choices(helpers.spare_parts([true; 13]), 4).filter(parts => spread_of(parts, curves) <= 11)
+  expect plan_for(curves, [order(3, :quartet, 11)]).sets.size == most_that_fit(quartets)
+}
+
+test "larger batches yield as many pairs as a maximum matching has" {
+  curves = random_curves(each(0..8), 60, 100)
+  var edges = List<(Int, Int)>()
+  for pair in choices(helpers.spare_parts([true; 60]), 2) {
+    if spread_of(pair, curves) <= 6 { edges.push((pair[0], pair[1])) }
+  }
+
+  network = graph.Network.undirected(60, edges) else panic("the edges join parts")
+  paired = network.maximum_matching().count(partner => partner is not none)
+  expect plan_for(curves, [order(30, :pair, 6)]).sets.size == paired / 2
 }

@@ -26,6 +26,11 @@ pub fn Neighbors.new(take differences: Differences, reach: Int) -> Neighbors {
   Neighbors { differences, lists }
 }
 
+// Returns the other parts that differ from `part` by no more than `limit`, nearest first.
+pub fn Neighbors.within(self, part: Size, limit: Int) -> [Neighbor] {
+  @lists[part][..@lists[part].partition_point(neighbor => neighbor.distance <= limit)]
+}
+
 // Returns up to `count` groups that share no part. Each is the closest that's left after those
 // before it, and none has a spread over `limit`.
 pub fn Neighbors.closest_groups(
