@@ -5,6 +5,7 @@ import ./drift { Curve }
 import ./filling
 import ./neighbors { Neighbors }
 import ./plan { Plan }
+import ./tightening
 
 // `neighbors` has to be of the same curves, and to reach as far as the loosest tolerance.
 pub fn divide(curves: [Curve], circuits: [Circuit], neighbors: Neighbors) -> Plan {
@@ -14,8 +15,11 @@ pub fn divide(curves: [Curve], circuits: [Circuit], neighbors: Neighbors) -> Pla
     filling.fill(edit draft, circuit, circuits, neighbors)
   }
 
-  // Swaps for a later circuit may have freed parts that an earlier one can use.
-  for circuit in serving_order(circuits) { add_closest(edit draft, circuit, circuits, neighbors) }
+  // Any swap may free the parts for a set that's still missing.
+  loop {
+    for circuit in serving_order(circuits) { add_closest(edit draft, circuit, circuits, neighbors) }
+    if not tightening.improve(edit draft, circuits, neighbors) { break }
+  }
 
   sets = draft.sets.sorted_by(set => (set.circuit, set.spread))
   plan.certify(sets, circuits, curves) else panic("the search proposed sets that break a rule")

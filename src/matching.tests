@@ -109,3 +109,41 @@ test "larger batches yield as many pairs as a maximum matching has" {
   paired = network.maximum_matching().count(partner => partner is not none)
   expect plan_for(curves, [order(30, :pair, 6)]).sets.size == paired / 2
 }
+
+test "swapping evens out a close pair and a wide one" {
+  plan = plan_for(on_a_line([0, 10, 11, 22]), [order(2, :pair, 100)])
+  expect parts_in(plan) == "[[0, 1], [2, 3]]"
+}
+
+test "a loose circuit doesn't gain a little at a tight one's expense" {
+  plan = plan_for(on_a_line([0, 10, 11, 22]), [order(1, :pair, 12), order(1, :pair, 100)])
+  expect parts_in(plan) == "[[1, 2], [0, 3]]"
+}
+
+test "no set could be closer at no cost to another" (
+  points: [(Level, Level); 12],
+  orders: [(FewSets, Kind, Level); 3],
+) {
+  curves = curves_of(points)
+  plan = plan_for(curves, orders.map(((sets, kind, tolerance)) => order(sets, kind, tolerance)))
+  is_spare = List.filled_by(curves.size, part => not plan.sets.any(set => set.parts.has(part)))
+
+  for set in plan.sets {
+    expect least_spread(is_spare, set.parts.size, set.spread - 1, curves) is none
+    for leaving in set.parts {
+      for joining in 0..curves.size {
+        if set.parts.has(joining)
+            or spread_after(set.parts, leaving, joining, curves) >= set.spread {
+          continue
+        }
+
+        expect plan.sets.first_where(other => other.parts.has(joining)) is some(other)
+          and spread_after(other.parts, joining, leaving, curves) > other.spread
+      }
+    }
+  }
+}
+
+fn spread_after(parts: [Size], leaving: Size, joining: Size, curves: [Curve]) -> Int {
+  spread_of(parts.map(part => if part == leaving { joining } else { part }), curves)
+}
