@@ -37,6 +37,12 @@ pub fn tolerance_range(circuits: [Circuit]) -> (Tolerance, Tolerance) {
   (tolerances[0], tolerances[tolerances.size - 1])
 }
 
+// Returns the circuits' indexes. The sets that are hardest to find get the first choice of parts.
+pub fn serving_order(circuits: [Circuit]) -> List<Size> {
+  indexes = List.filled_by(circuits.size, index => Size(index))
+  indexes.sorted_by(index => (circuits[index].tolerance, -circuits[index].kind.parts))
+}
+
 fn check_header(names: [Text]) {
   if names.size != 4 or names.join(",").lower_ascii() != header {
     fail Mistake { line: 1, message: "expected the header {header}" }

@@ -2,6 +2,7 @@
 import cli
 import io
 import system
+import ./advice
 import ./batch { Limits }
 import ./build_list
 import ./differences { Differences }
@@ -60,10 +61,12 @@ fn run(options: Options) -> u8 {
   }
 
   parts = batch.screen(measured, limits)
-  neighbors = Neighbors(Differences(parts.curves, measured.currents), loosest)
+  differences = Differences(parts.curves, measured.currents)
+  neighbors = Neighbors(differences, advice.near_miss_limit(loosest))
   plan = matching.divide(parts.curves, circuits, neighbors)
+  suggestions = advice.suggest(plan, circuits, parts.curves, neighbors)
 
-  print(sheet.write(parts, circuits, plan))
+  print(sheet.write(parts, circuits, plan, suggestions))
   if plan.missing.any(count => count > 0) { exit_short } else { 0 }
 }
 

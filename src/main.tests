@@ -60,6 +60,21 @@ test "a shortage is stated, and exits with 1" with scenarios {
   })
 }
 
+test "a near miss is listed in tray order among the parts to measure again" with scenarios {
+  expected = """
+    A1        held back: it's 599,700 uV from the reference, so may be dead
+    A10       spare: with B2, it misses VCO by 1 uV
+    B2        spare: with A10, it misses VCO by 1 uV
+    C1        held back: the reference wasn't read after it
+
+    """
+
+  with_tool(() => {
+    scenarios.write_file("build", one_pair.replace("1,10", "1,9"))
+    expect run_command("session build").stdout.ends_with(expected)
+  })
+}
+
 test "the options move the limits of trust" with scenarios {
   with_tool(() => {
     expect run_command("session build --max-drift 499").stdout

@@ -1,5 +1,5 @@
 // Divides a batch into the sets that a build list asks for.
-import ./build_list { Circuit }
+import ./build_list { Circuit, serving_order }
 import ./draft { Draft }
 import ./drift { Curve }
 import ./filling
@@ -23,12 +23,6 @@ pub fn divide(curves: [Curve], circuits: [Circuit], neighbors: Neighbors) -> Pla
 
   sets = draft.sets.sorted_by(set => (set.circuit, set.spread))
   plan.certify(sets, circuits, curves) else panic("the search proposed sets that break a rule")
-}
-
-// The sets that are hardest to find get the first choice of parts.
-fn serving_order(circuits: [Circuit]) -> List<Size> {
-  indexes = List.filled_by(circuits.size, index => Size(index))
-  indexes.sorted_by(index => (circuits[index].tolerance, -circuits[index].kind.parts))
 }
 
 // Makes as many of a circuit's missing sets as the spare parts allow, closest first.

@@ -1,17 +1,19 @@
 // Writes the picking sheet.
 import unicode { Align }
+import ./advice { Suggestion }
 import ./batch { Batch, Doubt }
 import ./build_list { Circuit }
 import ./plan { Plan }
+import ./position { Position }
 
-pub fn write(batch: Batch, circuits: [Circuit], plan: Plan) -> Text {
+pub fn write(batch: Batch, circuits: [Circuit], plan: Plan, suggestions: [Suggestion]) -> Text {
   [
     summary(batch, plan),
     shortages(circuits, plan),
     totals(circuits, plan),
     sets(batch, circuits, plan),
     picks(batch, circuits, plan),
-    to_measure_again(batch),
+    to_measure_again(batch, circuits, suggestions),
   ]
     .filter(section => not section.is_empty())
     .join("\n")
@@ -59,7 +61,7 @@ fn totals(circuits: [Circuit], plan: Plan) -> Text {
 fn sets(batch: Batch, circuits: [Circuit], plan: Plan) -> Text {
   var rows = List<List<Text>>()
   for index, set in plan.sets {
-    parts = set.parts.sorted().map(part => batch.positions[part].name).join(", ")
+    parts = names_of(set.parts, batch)
     rows.push([set_label(index), circuits[set.circuit].name, microvolts(set.spread), parts])
   }
 
@@ -82,13 +84,32 @@ fn picks(batch: Batch, circuits: [Circuit], plan: Plan) -> Text {
   section("PICK BY TRAY POSITION", ["", "Position", "Set", "Circuit"], [:left, :left, :right], rows)
 }
 
-fn to_measure_again(batch: Batch) -> Text {
+fn to_measure_again(batch: Batch, circuits: [Circuit], suggestions: [Suggestion]) -> Text {
+  var entries = List<(Position, Text)>()
+  for held in batch.held_back { entries.push((held.position, explain_doubt(held.doubt))) }
+  for suggestion in suggestions {
+    entries.push(
+      (batch.positions[suggestion.part], explain_suggestion(suggestion, batch, circuits))
+    )
+  }
+
   var rows = List<List<Text>>()
-  for held in batch.held_back { rows.push([held.position.name, explain(held.doubt)]) }
+  for (position, why) in entries.sorted_by(entry => entry.0.key) { rows.push([position.name, why]) }
   section("MEASURE AGAIN", ["Position", "Why"], [], rows)
 }
 
-fn explain(doubt: Doubt) -> Text {
+fn explain_suggestion(suggestion: Suggestion, batch: Batch, circuits: [Circuit]) -> Text {
+  "spare: " + match suggestion.reason {
+    :near_miss(index, group) => {
+      others = names_of(group.parts.filter(part => part != suggestion.part), batch)
+      excess = microvolts(group.spread - circuits[index].tolerance)
+      "with {others}, it misses {circuits[index].name} by {excess}"
+    }
+    :odd_shape(error) => "its curve has a kink of {microvolts(error)}, so check its contacts"
+  }
+}
+
+fn explain_doubt(doubt: Doubt) -> Text {
   "held back: " + match doubt {
     :missing_voltage => "a voltage is missing"
     :no_reference_before => "the reference wasn't read before it"
@@ -105,6 +126,10 @@ fn section(title: Str, headings: [Str], alignments: [Align], rows: [List<Text>])
   var table: List<List<Text>> = [headings.map(heading => "{heading}")]
   table.extend(rows)
   "{title}\n{unicode.format_table(table, alignments)}"
+}
+
+fn names_of(parts: [Size], batch: Batch) -> Text {
+  parts.sorted().map(part => batch.positions[part].name).join(", ")
 }
 
 fn set_label(index: Size) -> Text { "#{index + 1}" }

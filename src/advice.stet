@@ -1,0 +1,72 @@
+// Picks out the spare parts that another measurement might put to use.
+import ./build_list { Circuit, Tolerance }
+import ./drift { Curve }
+import ./neighbors { Group, Neighbors }
+import ./plan { Plan }
+
+// A curve is odd if its shape is more than this many times as far from the batch's as is usual.
+const odd_shape_factor = 10
+
+pub type Reason =
+  | near_miss(circuit: Size, group: Group)  // It would fill a shortage, but for a few microvolts.
+  | odd_shape(Int)  // A step between two currents is this many microvolts from the usual step.
+
+pub data Suggestion { part: Size, reason: Reason }
+
+// A group is a near miss if it's no more than a fifth over the tolerance.
+pub fn near_miss_limit(tolerance: Tolerance) -> Int { tolerance + tolerance / 5 }
+
+// Returns at most one suggestion for each part. `neighbors` has to reach every near miss.
+pub fn suggest(
+  plan: Plan,
+  circuits: [Circuit],
+  curves: [Curve],
+  neighbors: Neighbors,
+) -> List<Suggestion> {
+  var is_free = List.filled(curves.size, true), suggestions = List<Suggestion>()
+  for set in plan.sets {
+    for part in set.parts { is_free[part] = false }
+  }
+
+  for index in build_list.serving_order(circuits) {
+    circuit = circuits[index]
+    limit = near_miss_limit(circuit.tolerance)
+    for group in neighbors.closest_groups(circuit.kind, limit, plan.missing[index], copy is_free) {
+      for part in group.parts {
+        is_free[part] = false
+        suggestions.push(Suggestion { part, reason: :near_miss(index, group) })
+      }
+    }
+  }
+
+  // A bad contact at one current puts a kink in a curve. One within every tolerance does no harm.
+  if curves.is_empty() { return suggestions }
+  errors = shape_errors(curves)
+  (tightest, _) = build_list.tolerance_range(circuits)
+  threshold = max(tightest, odd_shape_factor * median(errors))
+  for part, error in errors {
+    if is_free[part] and error > threshold {
+      suggestions.push(Suggestion { part, reason: :odd_shape(error) })
+    }
+  }
+
+  suggestions
+}
+
+// For each curve, the most that a step from one current to the next differs from the median step.
+fn shape_errors(curves: [Curve]) -> List<Int> {
+  var errors = List.filled(curves.size, 0)
+  for current in 1..curves[0].size {
+    steps = curves.map(curve => Int(curve[current]) - curve[current - 1])
+    usual = median(steps)
+    for part, step in steps { errors[part] = max(errors[part], (step - usual).abs()) }
+  }
+
+  errors
+}
+
+fn median(values: [Int]) -> Int {
+  require not values.is_empty()
+
+  values.sorted()[values.size / 2]
+}
