@@ -9,7 +9,7 @@ time,position,10uA,100uA,1mA
 09:03:30,A6,0.539690,0.599375,0.659470
 09:04:00,A7,0.540330,0.600010,0.660090
 09:04:30,A8,0.539810,0.599480,0.659555
-09:05:00,A9,0.540345,0.600002,0.660086
+09:05:00,A9,0.540325,0.599990,0.660076
 09:05:30,A10,0.539640,0.599300,0.659410
 09:06:00,REF,0.540900,0.600570,0.660660
 09:06:30,B1,0.542480,0.602150,0.662293

@@ -75,6 +75,20 @@ test "a near miss is listed in tray order among the parts to measure again" with
   })
 }
 
+const sample_session: [u8] = embed "../samples/session.csv"
+const sample_build: [u8] = embed "../samples/build.csv"
+
+test "the samples need a swap to fill the list, and have a kinked curve" with scenarios {
+  with_tool(() => {
+    scenarios.write_file("session", sample_session)
+    scenarios.write_file("build", sample_build)
+    result = run_command("session build")
+    expect result.exit_code == 0
+    expect result.stdout.contains(" #4  Ladder filter  160 uV  A2, A6, A8, A10\n")
+    expect result.stdout.contains("B3        spare: its curve has a kink of 8,070 uV")
+  })
+}
+
 test "the options move the limits of trust" with scenarios {
   with_tool(() => {
     expect run_command("session build --max-drift 499").stdout
