@@ -17,3 +17,23 @@ SPEC.md is a brief, so these are decisions that the owner may want to change.
 4. Differences in whole microvolts match a plain version exactly.
 5. Room drift that the reference part saw never passes for a difference between two parts.
 6. A dead part, or one whose reading can't be trusted, is never in a set, and I'm told about it.
+
+## Other rules
+- A voltage is rounded to the nearest microvolt, with ties to even. One beyond 100 V is refused, as
+  being in the wrong unit, and so is a tolerance beyond 100 V.
+- Times may repeat but never go backward, and one file writes them all in one way. A part with the
+  same time as both of its references is corrected by their average.
+- A session with no reference row, a reference row with an empty cell, a column that isn't a test
+  current, and a build list that asks for no sets are refused.
+- A position is made of ASCII letters and digits. Case, leading zeros and the choice of separator
+  (space, `-`, `_`, `.`, `/` or `:`) don't matter, so `A1` and `a-01` are one part. The sheet uses the
+  latest spelling, and sorts A9 before A10 and Z1 before AA1.
+- A part's latest reading counts. It's compared with the last one before it that could be trusted,
+  so a part whose readings disagree is released by one more that agrees.
+- A circuit that wants no sets is listed, but its tolerance affects nothing.
+- Making more sets comes before making closer ones. Swaps then lower the sum of the squares of each
+  set's share of its tolerance.
+- The same files always give the same sheet.
+- A near miss is at most a fifth over the tolerance, and no more are listed than sets are missing.
+- A kink is a step between two neighboring currents that differs from the batch's median step by
+  more than the tightest tolerance, and by more than ten times as much as the median part's does.

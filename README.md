@@ -1,3 +1,109 @@
 # matchsets
 
-Divides a batch of measured transistors into matched pairs and quartets, as SPEC.md describes.
+Divides a batch of measured transistors into matched pairs and quartets. It corrects the readings
+for room drift, finds the worst difference between every two curves with SIMD, forms the sets on a
+build list, improves them by swapping, and prints a picking sheet.
+
+    stet build -o tmp/matchsets
+    tmp/matchsets samples/session.csv samples/build.csv
+
+prints
+
+    PICKING SHEET
+    14 parts: 10 in sets, 2 spare, 2 held back
+
+    No shortages.
+
+    BUILD LIST
+    Circuit        Kind     Wanted  Made  Tolerance   Worst
+    VCO converter  pair          3     3      50 uV   35 uV
+    Ladder filter  quartet       1     1     250 uV  160 uV
+
+    SETS
+    Set  Circuit         Worst  Parts
+     #1  VCO converter   15 uV  A1, A3
+     #2  VCO converter   33 uV  A5, B1
+     #3  VCO converter   35 uV  A7, A9
+     #4  Ladder filter  160 uV  A2, A6, A8, A10
+
+    PICK BY TRAY POSITION
+         Position  Set  Circuit
+    [ ]  A1         #1  VCO converter
+    [ ]  A2         #4  Ladder filter
+    [ ]  A3         #1  VCO converter
+    [ ]  A5         #2  VCO converter
+    [ ]  A6         #4  Ladder filter
+    [ ]  A7         #3  VCO converter
+    [ ]  A8         #4  Ladder filter
+    [ ]  A9         #3  VCO converter
+    [ ]  A10        #4  Ladder filter
+    [ ]  B1         #2  VCO converter
+
+    MEASURE AGAIN
+    Position  Why
+    A4        held back: it's 660,736 uV from the reference, so may be dead
+    B2        held back: a voltage is missing
+    B3        spare: its curve has a kink of 8,070 uV, so check its contacts
+
+It exits with 0 if the list is filled, 1 if a circuit is short, 2 for bad input and 3 if the sheet
+couldn't be written.
+
+## The session
+A CSV file with a row for each reading, in the order that they were taken.
+
+    time,position,10uA,100uA,1mA
+    09:00:00,REF,0.541200,0.600870,0.660960
+    09:00:30,A1,0.541840,0.601515,0.661620
+
+- **time** is `09:30`, `09:30:15`, `2027-01-07 09:30:15` or a number of seconds.
+- **position** is the part's place in its tray, such as `A1` or `T2-C07`, or `REF` for the reference
+  part. Read the reference first, last, and every so often in between. A part is judged by its offset
+  from the reference, which is interpolated by time between the readings on either side.
+- **Each other column** is a test current, and holds volts. Leave a failed reading empty.
+
+To measure a part again, add its row to the end, with a `REF` row before and after it.
+
+## The build list
+A CSV file with a row for each circuit. A tolerance is the most that two parts of a set may differ
+at any test current, in microvolts. When parts run short, the tightest circuit is served first.
+
+    circuit,kind,sets,tolerance_uv
+    VCO converter,pair,3,50
+    Ladder filter,quartet,1,250
+
+## Parts to measure again
+A part is **held back** from every set if:
+- a voltage is missing, or the reference wasn't read both before and after it
+- the reference moved by more than `--max-drift` between those readings (500 uV by default)
+- it's more than `--max-offset` from the reference, as a dead part is (100,000 uV by default, which
+  suits bipolar parts, so raise it for JFETs)
+- two readings of it differ by more than the tightest tolerance
+
+A **spare** part is listed if it nearly makes a missing set, or if its curve has a kink.
+
+## What's proved, and what's tested
+**Checked on every run,** by a check that's proved to let no breach through. If one were found, the
+program would stop and print no sheet.
+- Each set has its circuit's number of parts, and every two of their corrected curves meet its
+  tolerance at every test current.
+- No part of the batch is used twice.
+- For each circuit, the sets made and the sets missing add up to the order.
+
+**Proved:** interpolating between two reference voltages gives a voltage between them, within half a
+microvolt of the straight line.
+
+**Only tested:**
+- The SIMD differences equal a plain version's. Each set's printed difference is also compared with
+  a plain one on every run.
+- Reading the files, treating two spellings of a position as one part, the rest of the drift
+  correction, choosing the parts to measure again, and printing the sheet.
+- The search. It doesn't try everything, so a short circuit may get a few sets fewer than is
+  possible. Tests compare it with exact answers on small batches, and check that the spare parts
+  hold no missing set.
+
+test/thousand.py checks whole sheets for a thousand parts in a drifting room.
+
+## Speed
+For a thousand parts at five currents, the differences take 1 to 3 ms, and a whole run takes about
+10 ms. Each circuit that stays short adds up to 0.3 s of swapping. Memory grows with the square of
+the batch: 13 MB for a thousand parts, and up to 1.7 GB for ten thousand.
