@@ -97,8 +97,6 @@ fn reuses_a_part(sets: [MatchedSet]) -> Bool {
   // The set and the slot in which each part was found.
   var places = Map<Size, (Int, Int)>()
   for at, set in sets {
-    invariant are_recorded(sets[..at], places)
-
     for slot, part in set.parts {
       invariant are_recorded(sets[..at], places)
       invariant every i in 0..slot { places.get(set.parts[i]) == (at, i) }
