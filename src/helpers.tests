@@ -1,4 +1,5 @@
 // Plain versions for the tests of the search, which share none of its code.
+import random
 import ./drift { Curve, Offset }
 
 // Few values, so that generated parts often tie and often match.
@@ -10,6 +11,15 @@ pub fn curves_of(points: [(Level, Level)]) -> List<Curve> {
 
 // Curves with a single test current.
 pub fn on_a_line(offsets: [Offset]) -> List<Curve> { offsets.map(offset => [offset]) }
+
+// Like real parts: their offsets are scattered far more widely than their shapes differ.
+pub fn scattered(seed: Int, parts: Size, currents: Size, scatter: Int, shape: Int) -> List<Curve> {
+  var rng = random.new(seed)
+  List.filled_by(parts, _ => {
+    offset = rng.between(0, scatter) - rng.between(0, scatter)
+    List.filled_by(currents, _ => Offset(offset + rng.between(0, shape)))
+  })
+}
 
 pub fn spread_of(parts: [Size], curves: [Curve]) -> Int {
   var spread = 0

@@ -3,7 +3,8 @@ import random
 import ./build_list { Kind, Tolerance }
 import ./differences { Differences }
 import ./drift { Offset }
-import ./helpers { Level, choices, curves_of, least_spread, on_a_line, spread_of }
+import ./helpers { Level, choices, curves_of, least_spread, on_a_line, scattered, spread_of }
+import ./plain_search
 
 fn order(sets: Size, kind: Kind, tolerance: Tolerance) -> Circuit {
   Circuit { name: "circuit", kind, sets, tolerance }
@@ -146,4 +147,34 @@ test "no set could be closer at no cost to another" (
 
 fn spread_after(parts: [Size], leaving: Size, joining: Size, curves: [Curve]) -> Int {
   spread_of(parts.map(part => if part == leaving { joining } else { part }), curves)
+}
+
+fn expect_plain_sets(curves: [Curve], circuits: [Circuit]) {
+  expect plan_for(curves, circuits).sets == plain_search.divide(curves, circuits).sets
+}
+
+test "finds the plain search's sets among parts that often tie" (
+  points: [(Level, Level); 12],
+  orders: [(FewSets, Kind, Level); 3],
+) {
+  circuits = orders.map(((sets, kind, tolerance)) => order(sets, kind, tolerance))
+  expect_plain_sets(curves_of(points), circuits)
+}
+
+test "finds the plain search's sets at any scale, for any number of currents" (seed: u32) {
+  var rng = random.new(seed)
+  unit = [1, 7, 4096, 1_000_000][rng.below(4)]
+  curves = scattered(seed, rng.below(50), rng.between(1, 18), 40 * unit, rng.below(9) * unit)
+  circuits = List.filled_by(rng.between(1, 4), _ => {
+    order(rng.below(8), Kind.all[rng.below(2)], rng.below(20 * unit))
+  })
+
+  expect_plain_sets(curves, circuits)
+}
+
+test "finds the plain search's sets for a list that uses up the batch" {
+  set_time_limit(120s)
+  circuits =
+    [25, 40, 75, 150].flat_map(limit => [order(9, :pair, limit), order(9, :quartet, limit)])
+  expect_plain_sets(scattered(each(0..4), 200, 8, 1500, 25), circuits)
 }
