@@ -1,7 +1,9 @@
 // Picks out the spare parts that another measurement might put to use.
 import ./build_list { Circuit, Tolerance }
+import ./differences { Part }
 import ./drift { Curve }
-import ./neighbors { Group, Neighbors }
+import ./groups { Group, closest_groups }
+import ./lineup { Lineup }
 import ./plan { Plan }
 
 // A curve is odd if its shape is more than this many times as far from the batch's as is usual.
@@ -14,26 +16,27 @@ pub type Reason =
 pub data Suggestion { part: Size, reason: Reason }
 
 // A group is a near miss if it's no more than a fifth over the tolerance.
-pub fn near_miss_limit(tolerance: Tolerance) -> Int { tolerance + tolerance / 5 }
+fn near_miss_limit(tolerance: Tolerance) -> Int { tolerance + tolerance / 5 }
 
-// Returns at most one suggestion for each part. `neighbors` has to reach every near miss.
+// Returns at most one suggestion for each part.
 pub fn suggest(
   plan: Plan,
   circuits: [Circuit],
   curves: [Curve],
-  neighbors: Neighbors,
+  lineup: Lineup,
 ) -> List<Suggestion> {
-  var is_free = List.filled(curves.size, true), suggestions = List<Suggestion>()
+  var free = lineup.all_parts(), suggestions = List<Suggestion>()
   for set in plan.sets {
-    for part in set.parts { is_free[part] = false }
+    for part in set.parts { free.put(Part(part), false, lineup) }
   }
 
   for index in build_list.serving_order(circuits) {
     circuit = circuits[index]
     limit = near_miss_limit(circuit.tolerance)
-    for group in neighbors.closest_groups(circuit.kind, limit, plan.missing[index], copy is_free) {
-      for part in group.parts {
-        is_free[part] = false
+    missing = plan.missing[index]
+    for group in closest_groups(lineup, circuit.kind, limit, missing, copy free, limit) {
+      for part in group.parts() {
+        free.put(Part(part), false, lineup)
         suggestions.push(Suggestion { part, reason: :near_miss(index, group) })
       }
     }
@@ -45,7 +48,7 @@ pub fn suggest(
   (tightest, _) = build_list.tolerance_range(circuits)
   threshold = max(tightest, odd_shape_factor * median(errors))
   for part, error in errors {
-    if is_free[part] and error > threshold {
+    if free.has(Part(part), lineup) and error > threshold {
       suggestions.push(Suggestion { part, reason: :odd_shape(error) })
     }
   }

@@ -1,12 +1,10 @@
-import ./differences { Differences }
 import ./helpers { on_a_line }
 import ./matching
 
 fn suggestions_for(curves: [Curve], pairs: Size, tolerance: Tolerance) -> Text {
   circuits = [Circuit { name: "VCO", kind: :pair, sets: pairs, tolerance }]
-  differences = Differences(curves, curves.first()?.size else 1)
-  neighbors = Neighbors(differences, near_miss_limit(tolerance))
-  suggestions = suggest(matching.divide(curves, circuits, neighbors), circuits, curves, neighbors)
+  lineup = Lineup(curves, curves.first()?.size else 1)
+  suggestions = suggest(matching.divide(curves, circuits, lineup), circuits, curves, lineup)
 
   suggestions
     .sorted_by(suggestion => suggestion.part)

@@ -6,11 +6,41 @@ const lanes = 32
 
 type Row = [Offset; lanes]
 
-// A square table, with a row for each part.
-pub type Differences { pub readonly parts: Size, microvolts: List<u32> }
+// A part's index in the batch.
+pub type Part = u32
+
+// The parts of a set. A pair has each of its own twice, as in [a, a, b, b], so that one piece of
+// code without branches serves both kinds.
+pub type Members = [Part; 4]
+
+pub const strip_size = 8
+
+// Some of one curve, with a current in each lane. A curve's last strip is padded with zeros.
+pub type Strip = [Offset; strip_size]
+
+// `microvolts` is a square table, with a row for each part.
+pub type Differences {
+  pub readonly parts: Size,
+  microvolts: List<u32>,
+  strips: List<Strip>,
+  strips_per_part: u32,
+}
 
 pub fn Differences.new(curves: [Curve], currents: Size) -> Differences {
-  Differences { parts: curves.size, microvolts: compare_all(curves, currents) }
+  strips_per_part = u32(currents.ceil_div(strip_size))
+  var strips = List.filled(curves.size * strips_per_part, [Offset(0); strip_size])
+  for part, curve in curves {
+    for current, offset in curve {
+      strips[current / strip_size * curves.size + part][current % strip_size] = offset
+    }
+  }
+
+  Differences {
+    parts: curves.size,
+    microvolts: compare_all(curves, currents),
+    strips,
+    strips_per_part,
+  }
 }
 
 // Returns the differences between one part and each part, itself included.
@@ -18,7 +48,34 @@ pub fn Differences.row(self, part: Size) -> [u32] {
   @microvolts[part * @parts..(part + 1) * @parts]
 }
 
-pub fn Differences.between(self, a: Size, b: Size) -> Int { @microvolts[a * @parts + b] }
+pub inline fn Differences.between(self, a: Part, b: Part) -> u32 { @spread([a, a, b, b]) }
+
+// Returns the worst difference between any two of the members.
+pub inline fn Differences.spread(self, members: Members) -> u32 {
+  var worst = @spread_in(members, 0)
+  for strip in 1..@strips_per_part { worst = max(worst, @spread_in(members, strip)) }
+  worst
+}
+
+inline fn Differences.spread_in(self, members: Members, strip: Size) -> u32 {
+  (lowest, highest) = @extremes(members, strip)
+  var worst: u32 = 0
+  for k in 0..strip_size { worst = max(worst, (highest[k] - lowest[k]).abs()) }
+  worst
+}
+
+// Returns the members' lowest and highest offsets, at each of one strip's currents.
+pub inline fn Differences.extremes(self, members: Members, strip: Size) -> (Strip, Strip) {
+  strips = @strips[strip * @parts..]
+  (a, b, c, d) = (members[0], members[1], members[2], members[3])
+  var lowest = [Offset(0); strip_size], highest = [Offset(0); strip_size]
+  for k in 0..strip_size {
+    lowest[k] = min(min(strips[a][k], strips[b][k]), min(strips[c][k], strips[d][k]))
+    highest[k] = max(max(strips[a][k], strips[b][k]), max(strips[c][k], strips[d][k]))
+  }
+
+  (lowest, highest)
+}
 
 // The plain version, which says what the table has to hold.
 fn plain_compare_all(curves: [Curve], currents: Size) -> List<u32> {

@@ -1,5 +1,6 @@
 import random
 import ./drift { max_offset }
+import ./helpers
 
 test "finds the worst difference, at whichever current it is" {
   differences = Differences([[0, 0, 0], [5, -7, 1], [-9, 0, 2]], 3)
@@ -26,4 +27,12 @@ test "matches the plain version on each side of a block's end" {
 test "matches the plain version on generated curves" (offsets: List<[Offset; 3]>) {
   curves: List<Curve> = offsets.map(curve => copy curve[..])
   expect compare_all(curves, 3) == plain_compare_all(curves, 3)
+}
+
+test "a set's spread matches the plain version, however many strips a curve has" (seed: u16) {
+  currents = 1 + Int(seed) % 25
+  curves = helpers.scattered(seed, 4, currents, max_offset / 2, max_offset / 2)
+  differences = Differences(curves, currents)
+  expect differences.between(3, 1) == helpers.spread_of([1, 3], curves)
+  expect differences.spread([2, 0, 3, 1]) == helpers.spread_of([0, 1, 2, 3], curves)
 }

@@ -5,7 +5,10 @@
 // until enough of them meet to form another set. No set is ever given up.
 import random { Rng }
 import ./build_list { Circuit }
-import ./draft { Draft, spread_with }
+import ./differences { Members, Part }
+import ./draft { Draft, no_set }
+import ./groups { Nearby }
+import ./lineup { Lineup }
 import ./neighbors { Neighbors }
 
 // The search gives up after this many tries for each part in the batch have found no new set.
@@ -18,72 +21,83 @@ const draws_for_a_spare = 16
 const seed = 1
 
 // Adds as many of a circuit's missing sets as it can. Swaps that lead to none are undone.
-pub fn fill(edit draft: Draft, circuit: Size, circuits: [Circuit], neighbors: Neighbors) {
-  wanted = circuits[circuit]
+pub simd fn fill(
+  edit draft: Draft,
+  circuit: Size,
+  wanted: Circuit,
+  lineup: Lineup,
+  neighbors: Neighbors,
+) {
   var missing = wanted.sets - draft.sets_made(circuit)
-  var spares = draft.is_spare.count(spare => spare)
-  var trial = copy draft, rng = random.new(seed), tries = 0
+  var trial = copy draft, rng = random.new(seed), nearby = Nearby {}, tries = 0
 
-  while missing > 0 and spares >= wanted.kind.parts and tries < patience * draft.is_spare.size {
+  while missing > 0
+      and trial.spares.size >= wanted.kind.parts
+      and tries < patience * lineup.parts.size {
     tries += 1
 
     // The spares held no set before the move, so a new one has to use a part that it freed.
-    for freed in random_move(edit trial, wanted.tolerance, circuits, neighbors, edit rng) {
-      if missing == 0 or not trial.is_spare[freed] { continue }
-      group =
-        neighbors.closest_group(freed, wanted.kind, wanted.tolerance, trial.is_spare) else continue
+    released = random_move(edit trial, wanted.tolerance, lineup, neighbors, edit nearby, edit rng)
+      else continue
+    for slot, freed in released {
+      if slot > 0 and freed == released[slot - 1] { continue }
+      if missing == 0 or not trial.is_spare(freed) { continue }
+      group = nearby.closest_group(lineup, freed, wanted.kind, wanted.tolerance, trial.spares)
+        else continue
 
-      trial.add(circuit, group)
+      trial.add(circuit, wanted, group, lineup)
       draft = copy trial
-      (missing, spares, tries) = (missing - 1, spares - wanted.kind.parts, 0)
+      (missing, tries) = (missing - 1, 0)
     }
   }
 }
 
 // Tries one move between a part and a neighbor that's within `reach`. Returns the parts it frees.
-fn random_move(
+inline fn random_move(
   edit draft: Draft,
   reach: Int,
-  circuits: [Circuit],
+  lineup: Lineup,
   neighbors: Neighbors,
+  edit nearby: Nearby,
   edit rng: Rng,
-) -> List<Size> {
+) -> Members? {
   part = random_part(draft, edit rng)
-  neighbor = rng.choice(neighbors.within(part, reach)) else return []
+  neighbor = try rng.choice(neighbors.within(part, reach))
 
-  if draft.set_of[neighbor.part] is some(set) {
+  set = draft.set_of[neighbor.part]
+  if set != no_set {
     // The part joins its neighbor's set, in place of any member.
-    other = rng.choice(draft.sets[set].parts) else panic("a set has parts")
-    if draft.set_of[part] != set and can_swap(draft, part, other, circuits, neighbors) {
-      draft.swap(part, other, neighbors.differences)
-      if draft.is_spare[other] { return [other] }
+    other = draft.sets[set].group.members[rng.below(4)]
+    if draft.set_of[part] != set
+        and can_replace(draft, part, other, lineup)
+        and can_replace(draft, other, part, lineup) {
+      draft.swap(part, other, lineup)
+      if draft.is_spare(other) { return [other; 4] }
     }
-  } else if draft.is_spare[part] and not draft.sets.is_empty() {
+  } else if draft.is_spare(part) and not draft.sets.is_empty() {
     // Spare parts that are close to each other may stand in for a whole set, however far off.
-    set = rng.below(draft.sets.size)
-    circuit = circuits[draft.sets[set].circuit]
-    group = neighbors.closest_group(part, circuit.kind, circuit.tolerance, draft.is_spare)
-    if group is some(found) { return draft.rebuild(set, found) }
+    index = rng.below(draft.sets.size)
+    (kind, tolerance) = (draft.sets[index].kind, draft.sets[index].tolerance)
+    group = try nearby.closest_group(lineup, part, kind, tolerance, draft.spares)
+    return draft.rebuild(index, group, lineup)
   }
 
-  []
+  none
 }
 
 // Favors spare parts, since only their moves can lead straight to a new set.
-fn random_part(draft: Draft, edit rng: Rng) -> Size {
-  var part = rng.below(draft.is_spare.size)
+fn random_part(draft: Draft, edit rng: Rng) -> Part {
+  var part = Part(rng.below(draft.set_of.size))
   for _ in 0..draws_for_a_spare {
-    if draft.is_spare[part] { break }
-    part = rng.below(draft.is_spare.size)
+    if draft.is_spare(part) { break }
+    part = Part(rng.below(draft.set_of.size))
   }
 
   part
 }
 
-fn can_swap(draft: Draft, a: Size, b: Size, circuits: [Circuit], neighbors: Neighbors) -> Bool {
-  [(a, b), (b, a)].all(((leaving, joining)) => {
-    index = draft.set_of[leaving] else return true
-    set = draft.sets[index]
-    spread_with(set, leaving, joining, neighbors.differences) <= circuits[set.circuit].tolerance
-  })
+inline fn can_replace(draft: Draft, leaving: Part, joining: Part, lineup: Lineup) -> Bool {
+  draft.is_spare(leaving)
+    or draft.group_with(leaving, joining, lineup).spread
+      <= draft.sets[draft.set_of[leaving]].tolerance
 }

@@ -5,10 +5,9 @@ import system
 import ./advice
 import ./batch { Limits }
 import ./build_list
-import ./differences { Differences }
 import ./input { Mistake }
+import ./lineup { Lineup }
 import ./matching
-import ./neighbors { Neighbors }
 import ./session
 import ./sheet
 
@@ -52,7 +51,7 @@ fn print(text: Str) {
 fn run(options: Options) -> u8 {
   measured = load(options.session, session.parse)
   circuits = load(options.build_list, build_list.parse)
-  (tightest, loosest) = build_list.tolerance_range(circuits)
+  (tightest, _) = build_list.tolerance_range(circuits)
 
   limits = Limits {
     max_drift: options.max_drift,
@@ -61,10 +60,9 @@ fn run(options: Options) -> u8 {
   }
 
   parts = batch.screen(measured, limits)
-  differences = Differences(parts.curves, measured.currents)
-  neighbors = Neighbors(differences, advice.near_miss_limit(loosest))
-  plan = matching.divide(parts.curves, circuits, neighbors)
-  suggestions = advice.suggest(plan, circuits, parts.curves, neighbors)
+  lineup = Lineup(parts.curves, measured.currents)
+  plan = matching.divide(parts.curves, circuits, lineup)
+  suggestions = advice.suggest(plan, circuits, parts.curves, lineup)
 
   print(sheet.write(parts, circuits, plan, suggestions))
   if plan.missing.any(count => count > 0) { exit_short } else { 0 }

@@ -3,33 +3,51 @@ import ./build_list { Circuit, serving_order }
 import ./draft { Draft }
 import ./drift { Curve }
 import ./filling
+import ./groups { closest_groups }
+import ./lineup { Lineup }
 import ./neighbors { Neighbors }
-import ./plan { Plan }
+import ./plan { MatchedSet, Plan }
 import ./tightening
 
-// `neighbors` has to be of the same curves, and to reach as far as the loosest tolerance.
-pub fn divide(curves: [Curve], circuits: [Circuit], neighbors: Neighbors) -> Plan {
-  var draft = Draft(curves.size)
-  for circuit in serving_order(circuits) {
-    add_closest(edit draft, circuit, circuits, neighbors)
-    filling.fill(edit draft, circuit, circuits, neighbors)
+// `lineup` has to be of the same curves.
+pub fn divide(curves: [Curve], circuits: [Circuit], lineup: Lineup) -> Plan {
+  neighbors = Neighbors(lineup.differences, circuits.map(circuit => circuit.tolerance).max() else 0)
+  order = serving_order(circuits)
+  var draft = Draft(lineup)
+  for circuit in order {
+    add_closest(edit draft, circuit, circuits[circuit], lineup)
+    filling.fill(edit draft, circuit, circuits[circuit], lineup, neighbors)
   }
 
   // Any swap may free the parts for a set that's still missing.
   loop {
-    for circuit in serving_order(circuits) { add_closest(edit draft, circuit, circuits, neighbors) }
-    if not tightening.improve(edit draft, circuits, neighbors) { break }
+    for circuit in order { add_closest(edit draft, circuit, circuits[circuit], lineup) }
+    if not tightening.improve(edit draft, circuits, lineup, neighbors) { break }
   }
 
-  sets = draft.sets.sorted_by(set => (set.circuit, set.spread))
+  sets = draft.sets.sorted_by(set => (set.circuit, set.group.spread)).map(set => MatchedSet {
+    circuit: set.circuit,
+    parts: set.group.parts(),
+    spread: set.group.spread,
+  })
+
   plan.certify(sets, circuits, curves) else panic("the search proposed sets that break a rule")
 }
 
 // Makes as many of a circuit's missing sets as the spare parts allow, closest first.
-fn add_closest(edit draft: Draft, circuit: Size, circuits: [Circuit], neighbors: Neighbors) {
-  wanted = circuits[circuit]
+fn add_closest(edit draft: Draft, circuit: Size, wanted: Circuit, lineup: Lineup) {
   missing = wanted.sets - draft.sets_made(circuit)
-  for group in neighbors.closest_groups(wanted.kind, wanted.tolerance, missing, draft.is_spare) {
-    draft.add(circuit, group)
+  if missing == 0 { return }
+
+  latest = draft.sets.last_where(set => set.kind == wanted.kind)?.group.spread else 0
+  for group in closest_groups(
+    lineup,
+    wanted.kind,
+    wanted.tolerance,
+    missing,
+    copy draft.spares,
+    latest,
+  ) {
+    draft.add(circuit, wanted, group, lineup)
   }
 }

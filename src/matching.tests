@@ -1,7 +1,6 @@
 import graph
 import random
 import ./build_list { Kind, Tolerance }
-import ./differences { Differences }
 import ./drift { Offset }
 import ./helpers { Level, choices, curves_of, least_spread, on_a_line, scattered, spread_of }
 import ./plain_search
@@ -11,8 +10,7 @@ fn order(sets: Size, kind: Kind, tolerance: Tolerance) -> Circuit {
 }
 
 fn plan_for(curves: [Curve], circuits: [Circuit]) -> Plan {
-  reach = circuits.map(circuit => circuit.tolerance).max() else 0
-  divide(curves, circuits, Neighbors(Differences(curves, curves.first()?.size else 1), reach))
+  divide(curves, circuits, Lineup(curves, curves.first()?.size else 1))
 }
 
 fn parts_in(plan: Plan) -> Text { "{plan.sets.map(set => set.parts.sorted())}" }

@@ -101,7 +101,7 @@ fn to_measure_again(batch: Batch, circuits: [Circuit], suggestions: [Suggestion]
 fn explain_suggestion(suggestion: Suggestion, batch: Batch, circuits: [Circuit]) -> Text {
   "spare: " + match suggestion.reason {
     :near_miss(index, group) => {
-      others = names_of(group.parts.filter(part => part != suggestion.part), batch)
+      others = names_of(group.parts().filter(part => part != suggestion.part), batch)
       excess = microvolts(group.spread - circuits[index].tolerance)
       "with {others}, it misses {circuits[index].name} by {excess}"
     }

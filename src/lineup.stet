@@ -1,0 +1,152 @@
+// Finds the parts that are near a part, or near all of a few.
+//
+// The parts are lined up by their level, which is their offset at one current. Parts that match
+// have close levels, so a search only has to look at a few blocks of the lineup.
+import arrays
+import masks
+import ./differences { Differences, Members, Part, strip_size }
+import ./drift { Curve, Offset }
+
+pub const block_size = 32
+
+// A row for each of the first currents, with the low 16 bits of one part's offset in each lane.
+// Offsets that are close are also close in those bits, so a block can rule parts out.
+type Block = [[u16; block_size]; strip_size]
+
+// `parts` has the part at each place, and `levels` and `places` have an item for each part.
+pub type Lineup {
+  pub readonly differences: Differences,
+  pub readonly parts: List<Part>,
+  pub readonly places: List<u32>,
+  pub readonly levels: List<Offset>,
+  blocks: List<Block>,
+  block_levels: List<(Offset, Offset)>,  // the lowest and the highest
+}
+
+pub fn Lineup.new(curves: [Curve], currents: Size) -> Lineup {
+  require currents > 0
+
+  levels = curves.map(curve => curve[min(currents, strip_size) / 2])
+  var parts = List.filled_by(curves.size, part => Part(part))
+  parts.sort_by_int(part => levels[part])
+
+  var places = List.filled(parts.size, u32(0))
+  var blocks = List.filled(parts.size.ceil_div(block_size), [[u16(0); block_size]; strip_size])
+  for place, part in parts {
+    places[part] = u32(place)
+    for current, offset in curves[part].first_items(strip_size) {
+      blocks[place / block_size][current][place % block_size] = u16.wrap(offset)
+    }
+  }
+
+  block_levels = List.filled_by(blocks.size, block => {
+    members = parts.chunk_up_to(block, block_size)
+    (levels[members[0]], levels[members[members.size - 1]])
+  })
+
+  Lineup { differences: Differences(curves, currents), parts, places, levels, blocks, block_levels }
+}
+
+// Calls `visit` with each part of `among` that's within `limit` of all the members, which may be
+// one of them. It may also pass parts that are farther off, so the caller has to measure them.
+pub inline fn Lineup.each_near(
+  self,
+  members: Members,
+  limit: Int,
+  among: PartSet,
+  visit: fn(Part),
+) {
+  @each_block_near(
+    members,
+    limit,
+    block => among.words[block],
+    (block, lanes) => { @each_part_in(block, lanes, visit) },
+  )
+}
+
+// The same, a block at a time, with a bit for each lane. Only the `wanted` lanes are tested.
+pub inline fn Lineup.each_block_near(
+  self,
+  members: Members,
+  limit: Int,
+  wanted: fn(Size) -> u32,
+  visit: fn(Size, u32),
+) {
+  (lowest, highest) = @differences.extremes(members, 0)
+  reach = Offset(limit)
+  var starts = [u16(0); strip_size], widths = [u16(0); strip_size]
+  for k in 0..strip_size { starts[k] = u16.wrap(highest[k] - reach) }
+  for k in 0..strip_size {
+    widths[k] = u16((lowest[k] - highest[k] + 2 * reach).clamp(0, 0xffff))
+  }
+
+  levels = arrays.map(members, member => @levels[member])
+  low = max(max(levels[0], levels[1]), max(levels[2], levels[3])) - reach
+  high = min(min(levels[0], levels[1]), min(levels[2], levels[3])) + reach
+  (first, end) = @blocks_between(low, high, @places[members[0]] / block_size)
+  for block in first..end {
+    lanes = wanted(block)
+    if lanes == 0 { continue }
+
+    rows = @blocks[block]
+    var excess = [u16(0); block_size]
+    for current in 0..strip_size {
+      for lane in 0..block_size {
+        excess[lane] |= (rows[current][lane] -% starts[current]).saturating_sub(widths[current])
+      }
+    }
+
+    visit(block, lanes & masks.bitmask_x32(lane => excess[lane] == 0))
+  }
+}
+
+// Returns the run of blocks around `block` that has every level from `low` to `high`.
+pub inline fn Lineup.blocks_between(self, low: Int, high: Int, block: Size) -> (Size, Size) {
+  var first = block, end = block + 1
+  while first > 0 and @block_levels[first - 1].1 >= low { first -= 1 }
+  while end < @block_levels.size and @block_levels[end].0 <= high { end += 1 }
+  (first, end)
+}
+
+pub inline fn Lineup.each_part_in(self, block: Size, lanes: u32, visit: fn(Part)) {
+  var rest = lanes
+  while rest != 0 {
+    visit(@parts[block * block_size + rest.trailing_zeros()])
+    rest &= rest - 1
+  }
+}
+
+// Some of a lineup's parts, as a bit for each lane of each block.
+pub type PartSet { words: List<u32>, pub readonly size: Size }
+
+pub fn Lineup.no_parts(self) -> PartSet {
+  PartSet { words: List.filled(@blocks.size, u32(0)), size: 0 }
+}
+
+pub fn Lineup.all_parts(self) -> PartSet {
+  words = List.filled_by(@blocks.size, block => {
+    u32((1 << min(block_size, @parts.size - block * block_size)) - 1)
+  })
+
+  PartSet { words, size: @parts.size }
+}
+
+pub fn PartSet.has(self, part: Part, lineup: Lineup) -> Bool {
+  place = lineup.places[part]
+  (@words[place / block_size] >> (place % block_size)) & 1 == 1
+}
+
+pub fn PartSet.put(edit self, part: Part, is_in: Bool, lineup: Lineup) {
+  if @has(part, lineup) == is_in { return }
+  place = lineup.places[part]
+  @words[place / block_size] ^= u32(1) << (place % block_size)
+  @size += if is_in { 1 } else { -1 }
+}
+
+// Returns the parts in the lineup's order.
+pub fn PartSet.list(self, lineup: Lineup) -> List<Part> {
+  var parts = List<Part>()
+  parts.reserve(@size)
+  for block, lanes in @words { lineup.each_part_in(block, lanes, part => parts.push(part)) }
+  parts
+}
