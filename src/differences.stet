@@ -21,6 +21,7 @@ pub type Strip = [Offset; strip_size]
 // `microvolts` is a square table, with a row for each part.
 pub type Differences {
   pub readonly parts: Size,
+  currents: Size,
   microvolts: List<u32>,
   strips: List<Strip>,
   strips_per_part: u32,
@@ -37,15 +38,11 @@ pub fn Differences.new(curves: [Curve], currents: Size) -> Differences {
 
   Differences {
     parts: curves.size,
+    currents,
     microvolts: compare_all(curves, currents),
     strips,
     strips_per_part,
   }
-}
-
-// Returns the differences between one part and each part, itself included.
-pub fn Differences.row(self, part: Size) -> [u32] {
-  @microvolts[part * @parts..(part + 1) * @parts]
 }
 
 pub inline fn Differences.between(self, a: Part, b: Part) -> u32 { @spread([a, a, b, b]) }
@@ -75,6 +72,48 @@ pub inline fn Differences.extremes(self, members: Members, strip: Size) -> (Stri
   }
 
   (lowest, highest)
+}
+
+// Some parts' curves, with a part in each lane. Each block of parts has a row for each current, and
+// the last block is padded with zeros.
+pub type Columns { rows: List<Row>, parts: Size }
+
+pub fn Differences.columns(self, parts: [Part]) -> Columns {
+  var rows = List.filled(parts.size.ceil_div(lanes) * @currents, [Offset(0); lanes])
+  for at, part in parts {
+    for current, edit row in rows.chunk(at / lanes, @currents) {
+      row[at % lanes] = @offset(part, current)
+    }
+  }
+
+  Columns { rows, parts: parts.size }
+}
+
+inline fn Differences.offset(self, part: Part, current: Size) -> Offset {
+  @strips[current / strip_size * @parts + part][current % strip_size]
+}
+
+// Fills `found` with the difference from `part` to each of the others, or `ceiling` if that's less.
+pub fn Differences.to_each(self, part: Part, others: Columns, ceiling: u32, edit found: List<u32>) {
+  curve = List.filled_by(@currents, current => @offset(part, current))
+  found.grow_to(others.parts.round_up(lanes), 0)
+  compare(curve, others.rows, ceiling, edit found)
+  found.truncate(others.parts)
+}
+
+simd fn compare(curve: [Offset], rows: [Row], ceiling: u32, edit found: [u32]) {
+  for block in 0..rows.size / curve.size {
+    others = rows.chunk(block, curve.size)
+    var worst = [u32(0); lanes]
+    for current, offset in curve {
+      for lane in 0..lanes {
+        worst[lane] = max(worst[lane], (others[current][lane] - offset).abs())
+      }
+    }
+
+    edit results = found.chunk(block, lanes)
+    for lane in 0..lanes { results[lane] = min(worst[lane], ceiling) }
+  }
 }
 
 // The plain version, which says what the table has to hold.

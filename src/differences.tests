@@ -2,10 +2,17 @@ import random
 import ./drift { max_offset }
 import ./helpers
 
+fn row_of(differences: Differences, part: Part) -> List<u32> {
+  everyone = differences.columns(List.filled_by(differences.parts, other => Part(other)))
+  var row = List<u32>()
+  differences.to_each(part, everyone, u32.max_value(), edit row)
+  row
+}
+
 test "finds the worst difference, at whichever current it is" {
   differences = Differences([[0, 0, 0], [5, -7, 1], [-9, 0, 2]], 3)
-  expect differences.row(0) == [0, 7, 9]
-  expect differences.row(1) == [7, 0, 14]
+  expect row_of(differences, 0) == [0, 7, 9]
+  expect row_of(differences, 1) == [7, 0, 14]
   expect differences.between(2, 1) == 14
 }
 

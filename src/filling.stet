@@ -21,7 +21,24 @@ const draws_for_a_spare = 16
 const seed = 1
 
 // Adds as many of a circuit's missing sets as it can. Swaps that lead to none are undone.
-pub simd fn fill(
+// `latest` keeps the lists of neighbors for the next circuit, which may have the same tolerance.
+pub fn fill(
+  edit draft: Draft,
+  circuit: Size,
+  wanted: Circuit,
+  lineup: Lineup,
+  edit latest: Neighbors?,
+) {
+  if draft.sets_made(circuit) == wanted.sets or draft.spares.size < wanted.kind.parts { return }
+
+  reach = u32(wanted.tolerance)
+  if latest?.reach != reach { latest = none }
+  neighbors = latest.take() else Neighbors(lineup, reach)
+  walk(edit draft, circuit, wanted, lineup, neighbors)
+  latest = neighbors
+}
+
+simd fn walk(
   edit draft: Draft,
   circuit: Size,
   wanted: Circuit,
@@ -37,8 +54,7 @@ pub simd fn fill(
     tries += 1
 
     // The spares held no set before the move, so a new one has to use a part that it freed.
-    released = random_move(edit trial, wanted.tolerance, lineup, neighbors, edit nearby, edit rng)
-      else continue
+    released = random_move(edit trial, lineup, neighbors, edit nearby, edit rng) else continue
     for slot, freed in released {
       if slot > 0 and freed == released[slot - 1] { continue }
       if missing == 0 or not trial.is_spare(freed) { continue }
@@ -52,19 +68,19 @@ pub simd fn fill(
   }
 }
 
-// Tries one move between a part and a neighbor that's within `reach`. Returns the parts it frees.
+// Tries one move between a part and a neighbor. Returns the parts it frees.
 inline fn random_move(
   edit draft: Draft,
-  reach: Int,
   lineup: Lineup,
   neighbors: Neighbors,
   edit nearby: Nearby,
   edit rng: Rng,
 ) -> Members? {
   part = random_part(draft, edit rng)
-  neighbor = try rng.choice(neighbors.within(part, reach))
+  span = neighbors.spans[part]
+  if span.count == 0 { return none }
 
-  set = draft.set_of[neighbor.part]
+  set = draft.set_of[neighbors.at(span.start + rng.below(span.count))]
   if set != no_set {
     // The part joins its neighbor's set, in place of any member.
     other = draft.sets[set].group.members[rng.below(4)]

@@ -100,12 +100,27 @@ pub inline fn Lineup.each_block_near(
   }
 }
 
+// Returns every part that's within `limit` of any in a run of the lineup, and maybe others, in
+// order of number.
+pub fn Lineup.parts_around(self, run: [Part], limit: Int) -> List<Part> {
+  (low, high) = (@levels[run[0]] - limit, @levels[run[run.size - 1]] + limit)
+  (first, end) = @blocks_between(low, high, @places[run[0]] / block_size)
+  var parts = copy @parts[first * block_size..min(end * block_size, @parts.size)]
+  parts.sort_by_int(part => part)
+  parts
+}
+
 // Returns the run of blocks around `block` that has every level from `low` to `high`.
-pub inline fn Lineup.blocks_between(self, low: Int, high: Int, block: Size) -> (Size, Size) {
+inline fn Lineup.blocks_between(self, low: Int, high: Int, block: Size) -> (Size, Size) {
   var first = block, end = block + 1
   while first > 0 and @block_levels[first - 1].1 >= low { first -= 1 }
   while end < @block_levels.size and @block_levels[end].0 <= high { end += 1 }
   (first, end)
+}
+
+// Returns a bit for each lane of a block that has a part.
+pub fn Lineup.lanes_of(self, block: Size) -> u32 {
+  u32((1 << min(block_size, @parts.size - block * block_size)) - 1)
 }
 
 pub inline fn Lineup.each_part_in(self, block: Size, lanes: u32, visit: fn(Part)) {
@@ -124,11 +139,7 @@ pub fn Lineup.no_parts(self) -> PartSet {
 }
 
 pub fn Lineup.all_parts(self) -> PartSet {
-  words = List.filled_by(@blocks.size, block => {
-    u32((1 << min(block_size, @parts.size - block * block_size)) - 1)
-  })
-
-  PartSet { words, size: @parts.size }
+  PartSet { words: List.filled_by(@blocks.size, block => @lanes_of(block)), size: @parts.size }
 }
 
 pub fn PartSet.has(self, part: Part, lineup: Lineup) -> Bool {

@@ -11,18 +11,20 @@ import ./tightening
 
 // `lineup` has to be of the same curves.
 pub fn divide(curves: [Curve], circuits: [Circuit], lineup: Lineup) -> Plan {
-  neighbors = Neighbors(lineup.differences, circuits.map(circuit => circuit.tolerance).max() else 0)
   order = serving_order(circuits)
   var draft = Draft(lineup)
+  var neighbors: Neighbors? = none
   for circuit in order {
     add_closest(edit draft, circuit, circuits[circuit], lineup)
-    filling.fill(edit draft, circuit, circuits[circuit], lineup, neighbors)
+    filling.fill(edit draft, circuit, circuits[circuit], lineup, edit neighbors)
   }
+
+  _ = neighbors.take()
 
   // Any swap may free the parts for a set that's still missing.
   loop {
     for circuit in order { add_closest(edit draft, circuit, circuits[circuit], lineup) }
-    if not tightening.improve(edit draft, circuits, lineup, neighbors) { break }
+    if not tightening.improve(edit draft, circuits, lineup) { break }
   }
 
   sets = draft.sets.sorted_by(set => (set.circuit, set.group.spread)).map(set => MatchedSet {

@@ -4,9 +4,8 @@
 import ./build_list { Circuit }
 import ./differences { Part }
 import ./draft { Draft }
-import ./groups { closest_groups }
+import ./groups { Group, closest_groups }
 import ./lineup { Lineup }
-import ./neighbors { Neighbors }
 
 // It's more than any tolerance, so that each microvolt of spread changes a set's cost.
 const whole_tolerance = 1 << 30
@@ -21,19 +20,14 @@ fn cost(spread: u32, tolerance: u32) -> Int {
 }
 
 // Returns whether anything changed. If nothing did, no swap of two parts would help.
-pub fn improve(
-  edit draft: Draft,
-  circuits: [Circuit],
-  lineup: Lineup,
-  neighbors: Neighbors,
-) -> Bool {
+pub fn improve(edit draft: Draft, circuits: [Circuit], lineup: Lineup) -> Bool {
   var changed = false
   for circuit in 0..circuits.size {
     if replace_widest(edit draft, circuit, circuits[circuit], lineup) { changed = true }
   }
 
   for set in 0..draft.sets.size {
-    while best_swap(draft, set, lineup, neighbors) is some((leaving, joining)) {
+    while best_swap(draft, set, lineup) is some((leaving, joining)) {
       draft.swap(leaving, joining, lineup)
       changed = true
     }
@@ -62,29 +56,46 @@ fn replace_widest(edit draft: Draft, circuit: Size, wanted: Circuit, lineup: Lin
   not groups.is_empty()
 }
 
+// A part that could take a member's place. `distance` is from the next member, and breaks ties.
+data Offer { saved: Int, distance: u32, joining: Part }
+
+fn Offer.beats(self, other: Offer) -> Bool {
+  (-@saved, @distance, @joining) < (-other.saved, other.distance, other.joining)
+}
+
 // Returns the member to give up and the part to take, for the swap that narrows this set and saves
 // the most.
-simd fn best_swap(
-  draft: Draft,
-  index: Size,
-  lineup: Lineup,
-  neighbors: Neighbors,
-) -> (Part, Part)? {
+simd fn best_swap(draft: Draft, index: Size, lineup: Lineup) -> (Part, Part)? {
   set = draft.sets[index]
+  Group { members, spread } = set.group
   var best: (Part, Part)? = none
   var most_saved = 0
-  for slot, leaving in set.group.members {
-    // A part that narrows the set is close to each member that stays, so one's list will do.
-    staying = set.group.members[(slot + 1) % 4]
-    if staying == leaving { continue }
-    for candidate in neighbors.within(staying, Int(set.group.spread) - 1) {
-      if draft.set_of[candidate.part] == index { continue }
-      ours = saving(draft, leaving, candidate.part, lineup) else continue
-      if ours <= 0 { continue }
-      theirs = saving(draft, candidate.part, leaving, lineup) else continue
-      if ours + theirs > most_saved {
-        (best, most_saved) = ((leaving, candidate.part), ours + theirs)
-      }
+  for slot, leaving in members {
+    staying = members[(slot + 1) % 4]
+    rest = draft.group_with(leaving, staying, lineup)
+    if rest.spread == spread { continue }
+
+    var best_offer = Offer { saved: most_saved, distance: 0, joining: 0 }
+    lineup.each_block_near(
+      rest.members,
+      spread - 1,
+      block => lineup.lanes_of(block),
+      (block, lanes) => {
+        lineup.each_part_in(block, lanes, joining => {
+          if draft.set_of[joining] == index { return }
+          theirs = saving(draft, joining, leaving, lineup) else return
+          ours = saving(draft, leaving, joining, lineup) else return
+          if ours <= 0 or ours + theirs < best_offer.saved { return }
+
+          distance = lineup.differences.between(staying, joining)
+          offer = Offer { saved: ours + theirs, distance, joining }
+          if offer.beats(best_offer) { best_offer = offer }
+        })
+      },
+    )
+
+    if best_offer.saved > most_saved {
+      (best, most_saved) = ((leaving, best_offer.joining), best_offer.saved)
     }
   }
 
