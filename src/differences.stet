@@ -1,10 +1,10 @@
-// The worst difference between every two curves, over all the test currents.
+// The worst difference between curves, over all the test currents. It's computed when it's needed.
 import ./drift { Curve, Offset }
 
 // Four AVX2 vectors, which stay in registers while the currents go by.
-const lanes = 32
+pub const block_size = 32
 
-type Row = [Offset; lanes]
+type Row = [Offset; block_size]
 
 // A part's index in the batch.
 pub type Part = u32
@@ -18,11 +18,10 @@ pub const strip_size = 8
 // Some of one curve, with a current in each lane. A curve's last strip is padded with zeros.
 pub type Strip = [Offset; strip_size]
 
-// `microvolts` is a square table, with a row for each part.
+// `strips` has every part's first strip, then every part's second, and so on.
 pub type Differences {
   pub readonly parts: Size,
   currents: Size,
-  microvolts: List<u32>,
   strips: List<Strip>,
   strips_per_part: u32,
 }
@@ -36,13 +35,7 @@ pub fn Differences.new(curves: [Curve], currents: Size) -> Differences {
     }
   }
 
-  Differences {
-    parts: curves.size,
-    currents,
-    microvolts: compare_all(curves, currents),
-    strips,
-    strips_per_part,
-  }
+  Differences { parts: curves.size, currents, strips, strips_per_part }
 }
 
 pub inline fn Differences.between(self, a: Part, b: Part) -> u32 { @spread([a, a, b, b]) }
@@ -79,10 +72,10 @@ pub inline fn Differences.extremes(self, members: Members, strip: Size) -> (Stri
 pub type Columns { rows: List<Row>, parts: Size }
 
 pub fn Differences.columns(self, parts: [Part]) -> Columns {
-  var rows = List.filled(parts.size.ceil_div(lanes) * @currents, [Offset(0); lanes])
+  var rows = List.filled(parts.size.ceil_div(block_size) * @currents, [Offset(0); block_size])
   for at, part in parts {
-    for current, edit row in rows.chunk(at / lanes, @currents) {
-      row[at % lanes] = @offset(part, current)
+    for current, edit row in rows.chunk(at / block_size, @currents) {
+      row[at % block_size] = @offset(part, current)
     }
   }
 
@@ -96,7 +89,7 @@ inline fn Differences.offset(self, part: Part, current: Size) -> Offset {
 // Fills `found` with the difference from `part` to each of the others, or `ceiling` if that's less.
 pub fn Differences.to_each(self, part: Part, others: Columns, ceiling: u32, edit found: List<u32>) {
   curve = List.filled_by(@currents, current => @offset(part, current))
-  found.grow_to(others.parts.round_up(lanes), 0)
+  found.grow_to(others.parts.round_up(block_size), 0)
   compare(curve, others.rows, ceiling, edit found)
   found.truncate(others.parts)
 }
@@ -104,71 +97,29 @@ pub fn Differences.to_each(self, part: Part, others: Columns, ceiling: u32, edit
 simd fn compare(curve: [Offset], rows: [Row], ceiling: u32, edit found: [u32]) {
   for block in 0..rows.size / curve.size {
     others = rows.chunk(block, curve.size)
-    var worst = [u32(0); lanes]
+    var worst = [u32(0); block_size]
     for current, offset in curve {
-      for lane in 0..lanes {
+      for lane in 0..block_size {
         worst[lane] = max(worst[lane], (others[current][lane] - offset).abs())
       }
     }
 
-    edit results = found.chunk(block, lanes)
-    for lane in 0..lanes { results[lane] = min(worst[lane], ceiling) }
+    edit results = found.chunk(block, block_size)
+    for lane in 0..block_size { results[lane] = min(worst[lane], ceiling) }
   }
 }
 
-// The plain version, which says what the table has to hold.
-fn plain_compare_all(curves: [Curve], currents: Size) -> List<u32> {
-  require every curve in curves { curve.size == currents }
+// A row for each current of the first strip, with the low 16 bits of one part's offset in each
+// lane. Offsets that are close are also close in those bits, and a vector holds twice as many.
+pub type Block = [[u16; block_size]; strip_size]
 
-  var table = List<u32>()
-  for a in curves {
-    for b in curves {
-      var worst = 0
-      for current in 0..currents { worst = max(worst, (Int(a[current]) - b[current]).abs()) }
-      table.push(u32(worst))
+pub fn blocks_of(curves: [Curve], parts: [Part]) -> List<Block> {
+  var blocks = List.filled(parts.size.ceil_div(block_size), [[u16(0); block_size]; strip_size])
+  for at, part in parts {
+    for current, offset in curves[part].first_items(strip_size) {
+      blocks[at / block_size][current][at % block_size] = u16.wrap(offset)
     }
   }
 
-  table
-}
-
-// Each difference is computed twice, once for each of its rows. That keeps every write in order,
-// which mirroring half of the table wouldn't.
-fn compare_all(curves: [Curve], currents: Size) -> List<u32> {
-  require every curve in curves { curve.size == currents }
-  tested claim same as plain_compare_all
-
-  rows = transpose(curves, currents)
-  var table = List<u32>()
-  table.reserve(curves.size * curves.size)
-  for curve in curves { add_differences(curve, rows, curves.size, edit table) }
-  table
-}
-
-// Lays the curves out with a part in each lane. Each block of parts has a row for each current, and
-// the last block is padded with zeros.
-fn transpose(curves: [Curve], currents: Size) -> List<Row> {
-  var rows = List.filled(curves.size.ceil_div(lanes) * currents, [Offset(0); lanes])
-  for part, curve in curves {
-    for current, offset in curve {
-      rows[part / lanes * currents + current][part % lanes] = offset
-    }
-  }
-
-  rows
-}
-
-// Adds the worst difference between `curve` and each of the parts in `rows`.
-simd fn add_differences(curve: [Offset], rows: [Row], parts: Size, edit table: List<u32>) {
-  for block in 0..parts.ceil_div(lanes) {
-    others = rows[block * curve.size..][..curve.size]
-    var worst = [u32(0); lanes]
-    for current, offset in curve {
-      for lane in 0..lanes {
-        worst[lane] = max(worst[lane], (others[current][lane] - offset).abs())
-      }
-    }
-
-    table.extend(worst[..min(lanes, parts - block * lanes)])
-  }
+  blocks
 }

@@ -9,6 +9,17 @@ fn row_of(differences: Differences, part: Part) -> List<u32> {
   row
 }
 
+fn compare_all(curves: [Curve], currents: Size) -> List<List<u32>> {
+  differences = Differences(curves, currents)
+  List.filled_by(curves.size, part => row_of(differences, Part(part)))
+}
+
+fn plain_compare_all(curves: [Curve]) -> List<List<u32>> {
+  List.filled_by(curves.size, a => {
+    List.filled_by(curves.size, b => u32(helpers.spread_of([a, b], curves)))
+  })
+}
+
 test "finds the worst difference, at whichever current it is" {
   differences = Differences([[0, 0, 0], [5, -7, 1], [-9, 0, 2]], 3)
   expect row_of(differences, 0) == [0, 7, 9]
@@ -28,12 +39,12 @@ test "matches the plain version on each side of a block's end" {
     List.filled_by(currents, _ => Offset(rng.between(-widest, widest)))
   })
 
-  expect compare_all(curves, currents) == plain_compare_all(curves, currents)
+  expect compare_all(curves, currents) == plain_compare_all(curves)
 }
 
 test "matches the plain version on generated curves" (offsets: List<[Offset; 3]>) {
   curves: List<Curve> = offsets.map(curve => copy curve[..])
-  expect compare_all(curves, 3) == plain_compare_all(curves, 3)
+  expect compare_all(curves, 3) == plain_compare_all(curves)
 }
 
 test "a set's spread matches the plain version, however many strips a curve has" (seed: u16) {

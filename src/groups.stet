@@ -86,6 +86,8 @@ pub simd fn Nearby.closest_group(
   spares: PartSet,
   first: Part = 0,
 ) -> Group? {
+  if lineup.nearest[seed] > limit { return none }
+
   @keys.clear()
   lineup.each_near([seed; 4], limit, spares, part => {
     if part < first or part == seed { return }

@@ -4,21 +4,17 @@
 // have close levels, so a search only has to look at a few blocks of the lineup.
 import arrays
 import masks
-import ./differences { Differences, Members, Part, strip_size }
+import ./differences { Block, Differences, Members, Part, block_size, blocks_of, strip_size }
 import ./drift { Curve, Offset }
+import ./nearest
 
-pub const block_size = 32
-
-// A row for each of the first currents, with the low 16 bits of one part's offset in each lane.
-// Offsets that are close are also close in those bits, so a block can rule parts out.
-type Block = [[u16; block_size]; strip_size]
-
-// `parts` has the part at each place, and `levels` and `places` have an item for each part.
+// `parts` has the part at each place. `places`, `levels` and `nearest` have an item for each part.
 pub type Lineup {
   pub readonly differences: Differences,
   pub readonly parts: List<Part>,
   pub readonly places: List<u32>,
   pub readonly levels: List<Offset>,
+  pub readonly nearest: List<u32>,  // its least difference from any other part
   blocks: List<Block>,
   block_levels: List<(Offset, Offset)>,  // the lowest and the highest
 }
@@ -31,20 +27,23 @@ pub fn Lineup.new(curves: [Curve], currents: Size) -> Lineup {
   parts.sort_by_int(part => levels[part])
 
   var places = List.filled(parts.size, u32(0))
-  var blocks = List.filled(parts.size.ceil_div(block_size), [[u16(0); block_size]; strip_size])
-  for place, part in parts {
-    places[part] = u32(place)
-    for current, offset in curves[part].first_items(strip_size) {
-      blocks[place / block_size][current][place % block_size] = u16.wrap(offset)
-    }
-  }
+  for place, part in parts { places[part] = u32(place) }
 
+  blocks = blocks_of(curves, parts)
   block_levels = List.filled_by(blocks.size, block => {
     members = parts.chunk_up_to(block, block_size)
     (levels[members[0]], levels[members[members.size - 1]])
   })
 
-  Lineup { differences: Differences(curves, currents), parts, places, levels, blocks, block_levels }
+  Lineup {
+    differences: Differences(curves, currents),
+    parts,
+    places,
+    levels,
+    nearest: nearest.find(curves, currents),
+    blocks,
+    block_levels,
+  }
 }
 
 // Calls `visit` with each part of `among` that's within `limit` of all the members, which may be

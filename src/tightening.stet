@@ -73,7 +73,7 @@ simd fn best_swap(draft: Draft, index: Size, lineup: Lineup) -> (Part, Part)? {
   for slot, leaving in members {
     staying = members[(slot + 1) % 4]
     rest = draft.group_with(leaving, staying, lineup)
-    if rest.spread == spread { continue }
+    if rest.spread == spread or lineup.nearest[staying] >= spread { continue }
 
     var best_offer = Offer { saved: most_saved, distance: 0, joining: 0 }
     lineup.each_block_near(

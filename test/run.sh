@@ -32,3 +32,14 @@ expect_text err 'no such file or folder'
 
 expect_exit 0 "$PROGRAM" --help
 expect_text out usage
+
+# Only the last four parts match, their numbers need 17 bits, and it takes a swap to pair them all.
+awk 'BEGIN {
+  print "time,position,1mA\n0,REF,0"
+  for (part = 1; part <= 65536; part++) printf "0,A%d,%.4f\n", part, part / 10000
+  print "0,B1,0\n0,B2,0.000010\n0,B3,0.000011\n0,B4,0.000021\n0,REF,0"
+}' > large
+printf 'circuit,kind,sets,tolerance_uv\nVCO,pair,2,10\n' > two
+expect_exit 0 "$PROGRAM" large two --max-offset 9000000
+expect_text out 'B1, B2'
+expect_text out 'B3, B4'
