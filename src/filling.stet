@@ -10,6 +10,7 @@ import ./draft { Draft, no_set }
 import ./groups { Nearby }
 import ./lineup { Lineup }
 import ./neighbors { Neighbors }
+import ./prospects
 
 // The search gives up after this many tries for each part in the batch have found no new set.
 const patience = 1000
@@ -29,12 +30,15 @@ pub fn fill(
   lineup: Lineup,
   edit latest: Neighbors?,
 ) {
-  if draft.sets_made(circuit) == wanted.sets or draft.spares.size < wanted.kind.parts { return }
+  missing = min(wanted.sets - draft.sets_made(circuit), draft.spares.size / wanted.kind.parts)
+  if missing == 0 { return }
+  goal = min(missing, prospects.most_new_sets(draft, wanted, lineup))
+  if goal == 0 { return }
 
   reach = u32(wanted.tolerance)
   if latest?.reach != reach { latest = none }
   neighbors = latest.take() else Neighbors(lineup, reach)
-  walk(edit draft, circuit, wanted, lineup, neighbors)
+  walk(edit draft, circuit, wanted, goal, lineup, neighbors)
   latest = neighbors
 }
 
@@ -42,15 +46,14 @@ simd fn walk(
   edit draft: Draft,
   circuit: Size,
   wanted: Circuit,
+  goal: Int,
   lineup: Lineup,
   neighbors: Neighbors,
 ) {
-  var missing = wanted.sets - draft.sets_made(circuit)
+  var missing = goal
   var trial = copy draft, rng = random.new(seed), nearby = Nearby {}, tries = 0
 
-  while missing > 0
-      and trial.spares.size >= wanted.kind.parts
-      and tries < patience * lineup.parts.size {
+  while missing > 0 and tries < patience * lineup.parts.size {
     tries += 1
 
     // The spares held no set before the move, so a new one has to use a part that it freed.
