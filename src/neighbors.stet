@@ -24,6 +24,8 @@ pub inline fn Neighbors.at(self, index: Size) -> Part {
   if @is_large { @halves[2 * index] | (u32(@halves[2 * index + 1]) << 16) } else { @halves[index] }
 }
 
+pub inline fn Neighbors.prefetch(self, index: Size) { @halves.prefetch(index << Int(@is_large)) }
+
 pub fn Neighbors.new(lineup: Lineup, reach: u32) -> Neighbors {
   is_large = lineup.parts.size > 1 << 16
   width = 1 + Int(is_large)
