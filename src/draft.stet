@@ -2,13 +2,44 @@
 import ./build_list { Circuit, Kind }
 import ./differences { Members, Part }
 import ./groups { Group }
-import ./lineup { Lineup, PartSet }
+import ./lineup { Ends, Lineup, PartSet }
 
 // What `set_of` has for a spare part.
 pub const no_set = u32.max_value()
 
-// `kind` and `tolerance` are its circuit's, and are kept here to save a lookup in each swap.
-pub data DraftSet { group: Group, circuit: u32, kind: Kind, tolerance: u32 }
+// The fields after `circuit` are copies, so that a swap can be judged from this record alone.
+pub type DraftSet {
+  pub readonly group: Group,
+  pub readonly circuit: u32,
+  pub readonly kind: Kind,
+  pub readonly tolerance: u32,
+  pub readonly ends: [Ends; 4],
+  narrow_tolerance: u16,
+}
+
+// Returns false if the parts' ends already show that the set would miss its tolerance.
+pub inline fn DraftSet.may_trade(self, leaving: Ends, joining: Ends) -> Bool {
+  newcomer = [joining; 4]
+  var members = [u32(0); 4], theirs = [u16(0); 8], its = [u16(0); 8]
+  for k in 0..4 {
+    members[k] = if @ends[k] == leaving { joining } else { @ends[k] }
+  }
+
+  for k in 0..8 { theirs[k] = u16.wrap(members[k / 2] >> (k % 2 * 16)) }
+  for k in 0..8 { its[k] = u16.wrap(newcomer[k / 2] >> (k % 2 * 16)) }
+
+  var misfits: u32 = 0
+  for k in 0..8 {
+    misfits |= if i16.wrap(theirs[k] -% its[k]).abs() > @narrow_tolerance { u32(1) << k } else { 0 }
+  }
+
+  misfits == 0
+}
+
+inline fn DraftSet.put(edit self, group: Group, lineup: Lineup) {
+  @group = group
+  for slot in 0..4 { @ends[slot] = lineup.ends[group.members[slot]] }
+}
 
 // `set_of` has each part's index in `sets`.
 pub type Draft {
@@ -29,28 +60,49 @@ pub fn Draft.add(edit self, circuit: Size, wanted: Circuit, group: Group, lineup
 
   for part in group.members { @place(part, u32(@sets.size), lineup) }
   tolerance = u32(wanted.tolerance)
-  @sets.push(DraftSet { group, circuit: u32(circuit), kind: wanted.kind, tolerance })
+  @sets.push(DraftSet {
+    group,
+    circuit: u32(circuit),
+    kind: wanted.kind,
+    tolerance,
+    ends: [0; 4],
+    narrow_tolerance: u16(min(tolerance, 0xffff)),
+  })
+
+  @sets[@sets.size - 1].put(group, lineup)
 }
 
 // Gives a set new parts, and returns its old ones, which become spare.
 pub fn Draft.rebuild(edit self, set: Size, group: Group, lineup: Lineup) -> ignorable Members {
   require group.members.all(part => @is_spare(part))
 
-  released = replace(edit @sets[set].group, group).members
+  released = @sets[set].group.members
+  @sets[set].put(group, lineup)
   for part in released { @place(part, no_set, lineup) }
   for part in group.members { @place(part, u32(set), lineup) }
   released
 }
 
-// Has two parts trade places. One of them may be spare.
-pub inline fn Draft.swap(edit self, a: Part, b: Part, lineup: Lineup) {
-  require @set_of[a] != @set_of[b]
+// Has two parts trade places, unless they're in one set or a set would miss its tolerance. `a` may
+// be spare.
+pub inline fn Draft.try_swap(edit self, a: Part, b: Part, lineup: Lineup) -> Bool {
+  require not @is_spare(b)
 
   (set_of_a, set_of_b) = (@set_of[a], @set_of[b])
-  if set_of_a != no_set { @sets[set_of_a].group = @group_with(a, b, lineup) }
-  if set_of_b != no_set { @sets[set_of_b].group = @group_with(b, a, lineup) }
+  if set_of_a == set_of_b { return false }
+
+  with_a = @group_with(b, a, lineup)
+  if with_a.spread > @sets[set_of_b].tolerance { return false }
+  if set_of_a != no_set {
+    with_b = @group_with(a, b, lineup)
+    if with_b.spread > @sets[set_of_a].tolerance { return false }
+    @sets[set_of_a].put(with_b, lineup)
+  }
+
+  @sets[set_of_b].put(with_a, lineup)
   @place(a, set_of_b, lineup)
   @place(b, set_of_a, lineup)
+  true
 }
 
 // Returns what the set that `leaving` is in would be, if that part gave way to another.

@@ -30,14 +30,13 @@ const roughness = 45
 
 type States = [[u64; lanes]; 4]
 
-// A draw's rough value.
-pub type Rough { value: u32 }
+// Returns a number from 0 to `n - 1`, which is the draw's if `is_sure`.
+pub inline fn scale(rough: u32, n: u32) -> u32 { u32((u64(rough) * n) >> 32) }
 
-// Returns none if that leaves the number in doubt, or the draw might be passed over.
-pub inline fn Rough.below(self, n: u32) -> u32? {
-  product = u64(@value) * n
-  if u64(u32.wrap(product) -% 1) + roughness * u64(n) >= u32.max_value() { return none }
-  u32(product >> 32)
+// Returns false if the number is in doubt, or the draw might be passed over.
+pub inline fn is_sure(rough: u32, n: u32) -> Bool {
+  doubt = if n > u32.max_value() / roughness { u32.max_value() } else { n *% roughness }
+  rough *% n +% doubt > doubt
 }
 
 // Most draws pick one of the `parts`. `position` counts this round's draws that have been used.
@@ -48,9 +47,9 @@ pub type Draws {
   checkpoints: List<States>,
   rough: List<u32>,    // this round's values, in the order that they were made
   tops: List<u16>,     // their high halves, which are quicker to search
-  watched: List<u32>,  // the parts whose draws are marked in this round
+  watched: List<u16>,  // the lowest top of each part that's watched in this round
   marks: List<u64>,    // a bit for each position whose part is in doubt or may be watched
-} where rough.size == round_size and tops.size == round_size
+} where rough.size == round_size and tops.size == round_size and position <= round_size
 
 pub fn Draws.new(parts: u32) -> Draws {
   var state = first_state, next_round: States = [[0; lanes]; 4]
@@ -74,9 +73,10 @@ pub fn Draws.new(parts: u32) -> Draws {
 // Returns a number from 0 to `n - 1`.
 pub inline fn Draws.below(edit self, n: u32) -> u32 {
   if @position == round_size { @start_round() }
-  number = Rough { value: @rough[index_of(@position)] }.below(n) else return u32(@exactly_below(n))
+  draw = @peek(0)
+  if not is_sure(draw, n) { return u32(@exactly_below(n)) }
   @position += 1
-  number
+  scale(draw, n)
 }
 
 pub inline fn Draws.skip(edit self, count: Size) {
@@ -85,21 +85,24 @@ pub inline fn Draws.skip(edit self, count: Size) {
   @position += count
 }
 
-// Returns the part that a coming miss picks, and the two draws after it.
-pub inline fn Draws.peek_part(self, ahead: Size) -> (u32, (Rough, Rough)) {
-  at = @position + ahead
-  part = u32((u64(@rough[index_of(at)]) * @parts) >> 32)
-  (part, (Rough { value: @rough[index_of(at + 1)] }, Rough { value: @rough[index_of(at + 2)] }))
+// Returns a coming draw's rough value. Past the end of the round, it starts again from the
+// beginning.
+pub inline fn Draws.peek(self, ahead: u32) -> u32 { @at(u32(@position) +% ahead) }
+
+inline fn Draws.at(self, position: u32) -> u32 {
+  @rough[position % stretch * lanes + position / stretch % lanes]
 }
 
 // Each round starts with no part watched.
 pub fn Draws.is_watching(self) -> Bool { not @watched.is_empty() }
 
-pub fn Draws.watch(edit self, part: u32) {
-  if @watched.has(part) { return }
-  @watched.push(part)
-  (low, high) = ((Int(part) << 16) / @parts, ((Int(part) + 1) << 16) / @parts)
-  mark_between(@tops, u16(low), u16(min(high, 0xffff) - low), edit @marks)
+pub fn Draws.watch(edit self, parts: [u32]) {
+  known = @watched.size
+  for part in parts { @watched.push_unique(u16((Int(part) << 16) / @parts)) }
+  if @watched.size == known { return }
+
+  width = u16(min((1 << 16).ceil_div(@parts), u16.max_value()))
+  mark_ranges(@tops, @watched[known..], width, edit @marks)
 }
 
 // Returns how many draws in a row, in this round, certainly pick a part that isn't a target. Every
@@ -114,15 +117,19 @@ pub inline fn Draws.misses_ahead(self, is_target: fn(u32) -> Bool) -> Size {
     }
 
     at += rest.trailing_zeros()
-    part = Rough { value: @rough[index_of(at)] }.below(@parts) else break
+    rough = @at(u32(at))
+    part = if is_sure(rough, @parts) {
+      scale(rough, @parts)
+    } else {
+      u32(@exactly(at, @parts) else break)
+    }
+
     if is_target(part) { break }
     at += 1
   }
 
   at - @position
 }
-
-fn index_of(position: Size) -> Size { position % stretch * lanes + position / stretch % lanes }
 
 // `found` has a bit for each value from the index `first` on.
 inline fn mark(first: Size, found: u64, edit marks: [u64]) {
@@ -135,27 +142,36 @@ inline fn mark(first: Size, found: u64, edit marks: [u64]) {
   }
 }
 
-simd fn mark_between(tops: [u16], low: u16, width: u16, edit marks: [u64]) {
+// Marks each top that's from one of the `lows` to `width` above it.
+simd fn mark_ranges(tops: [u16], lows: [u16], width: u16, edit marks: [u64]) {
   require tops.size == round_size
 
-  for row in 0..round_size / 64 {
-    var above = [u16(0); 64]
-    for k in 0..64 { above[k] = tops[row * 64 + k] -% low }
-    mark(row * 64, masks.bitmask_x64(k => above[k] <= width), edit marks)
+  for at in 0..round_size by 64 {
+    var left = [u16.max_value(); 32], right = [u16.max_value(); 32]
+    for low in lows {
+      for k in 0..32 { left[k] = min(left[k], tops[at + k] -% low) }
+      for k in 0..32 { right[k] = min(right[k], tops[at + 32 + k] -% low) }
+    }
+
+    high_half = u64(masks.bitmask_x32(k => right[k] <= width)) << 32
+    mark(at, masks.bitmask_x32(k => left[k] <= width) | high_half, edit marks)
   }
 }
 
-// Passes over a draw that would make some numbers likelier than others, as `Rng.below` does.
 fn Draws.exactly_below(edit self, n: u64) -> u64 {
   loop {
     if @position == round_size { @start_round() }
-    (lane, steps) = (@position / stretch, @position % stretch)
     @position += 1
-
-    checkpoint = arrays.map(@checkpoints[steps / checkpoint_every], words => words[lane])
-    draw = (advanced(checkpoint, steps % checkpoint_every)[1] *% 5).rotate_left(7) *% 9
-    if draw *% n >= (0 -% n) % n { return draw.mul_high(n) }
+    if @exactly(@position - 1, n) is some(number) { return number }
   }
+}
+
+// Returns none for a draw that would make some numbers likelier, which `Rng.below` passes over.
+fn Draws.exactly(self, position: Size, n: u64) -> u64? {
+  (lane, steps) = (position / stretch, position % stretch)
+  checkpoint = arrays.map(@checkpoints[steps / checkpoint_every], words => words[lane])
+  draw = (advanced(checkpoint, steps % checkpoint_every)[1] *% 5).rotate_left(7) *% 9
+  if draw *% n < (0 -% n) % n { none } else { draw.mul_high(n) }
 }
 
 fn advanced(state: [u64; 4], steps: Size) -> [u64; 4] {
@@ -186,7 +202,6 @@ simd fn make_round(
   require checkpoints.size == stretch / checkpoint_every
   require rough.size == round_size, tops.size == round_size
 
-  doubt = parts.saturating_mul(roughness)
   var states: States = [[0; lanes]; 4]
   copy_states(start, edit states)
   for index, edit checkpoint in checkpoints {
@@ -202,10 +217,7 @@ simd fn make_round(
       for k in 0..32 { values[k] = values[k] *% roughness }
       for k in 0..32 { rough[row * 32 + k] = values[k] }
       for k in 0..32 { tops[row * 32 + k] = u16(values[k] >> 16) }
-
-      // This is the test in `Rough.below`.
-      for k in 0..32 { values[k] = values[k] *% parts +% doubt }
-      mark(row * 32, masks.bitmask_x32(k => values[k] <= doubt), edit marks)
+      mark(row * 32, masks.bitmask_x32(k => not is_sure(values[k], parts)), edit marks)
     }
   }
 

@@ -19,11 +19,14 @@ test "looking ahead never passes a draw of a watched part" {
   expect draws.below(parts) == picks[0]
 
   targets = [u32(0), parts - 1, u32(picks[stretch]), u32(picks[round_size - 1])]
-  for target in targets { draws.watch(target) }
+  draws.watch(targets[..1])
+  draws.watch(targets)
   while draws.position < round_size {
     misses = draws.misses_ahead(part => targets.has(part))
     for ahead, pick in picks[draws.position..][..misses] {
-      expect draws.peek_part(ahead).0 == pick and not targets.has(u32(pick))
+      rough = draws.peek(u32(ahead))
+      expect scale(rough, parts) == pick or not is_sure(rough, parts)
+      expect not targets.has(u32(pick))
     }
 
     draws.skip(min(misses + 1, round_size - draws.position))

@@ -8,13 +8,17 @@ import ./differences { Block, Differences, Members, Part, block_size, blocks_of,
 import ./drift { Curve, Offset }
 import ./nearest
 
-// `parts` has the part at each place. `places`, `levels` and `nearest` have an item for each part.
+// The low 16 bits of a curve's first and last offsets, side by side.
+pub type Ends = u32
+
+// `parts` has the part at each place. The next four lists have an item for each part.
 pub type Lineup {
   pub readonly differences: Differences,
   pub readonly parts: List<Part>,
   pub readonly places: List<u32>,
   pub readonly levels: List<Offset>,
   pub readonly nearest: List<u32>,  // its least difference from any other part
+  pub readonly ends: List<Ends>,
   blocks: List<Block>,
   block_levels: List<(Offset, Offset)>,  // the lowest and the highest
 }
@@ -40,6 +44,7 @@ pub fn Lineup.new(curves: [Curve], currents: Size) -> Lineup {
     parts,
     places,
     levels,
+    ends: curves.map(curve => u16.wrap(curve[0]) | (u32(u16.wrap(curve[currents - 1])) << 16)),
     nearest: nearest.find(curves, currents),
     blocks,
     block_levels,

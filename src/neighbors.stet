@@ -8,8 +8,18 @@ import ./lineup { Lineup }
 // Parts that are side by side in the lineup have much the same neighbors, so one job lists several.
 const parts_per_job = 4 * block_size
 
-// Where one part's list is. Both are counted in neighbors.
-pub data Span { start: Size, count: u32 }
+// Where one part's list starts, and how many it has, in one word so that more of them stay in
+// cache.
+pub type Span { bits: u64 }
+
+pub fn Span.new(start: Size, count: u32) -> Span {
+  require count < 1 << 24  // No machine has the memory for lists so long.
+
+  Span { bits: (u64(start) << 24) | count }
+}
+
+pub inline fn Span.start(self) -> Size { Size(@bits >> 24) }
+pub inline fn Span.count(self) -> u32 { u32(@bits & 0xff_ffff) }
 
 // Each part's list has the other parts that are within `reach`, nearest first, and then by number.
 // A neighbor takes one item of `halves`, or two if the batch `is_large`.
@@ -20,11 +30,11 @@ pub type Neighbors {
   is_large: Bool,
 }
 
-pub inline fn Neighbors.at(self, index: Size) -> Part {
+pub inline fn Neighbors.at(self, index: Int) -> Part {
   if @is_large { @halves[2 * index] | (u32(@halves[2 * index + 1]) << 16) } else { @halves[index] }
 }
 
-pub inline fn Neighbors.prefetch(self, index: Size) { @halves.prefetch(index << Int(@is_large)) }
+pub inline fn Neighbors.prefetch(self, index: Int) { @halves.prefetch(index <<% Int(@is_large)) }
 
 pub fn Neighbors.new(lineup: Lineup, reach: u32) -> Neighbors {
   is_large = lineup.parts.size > 1 << 16
@@ -54,7 +64,7 @@ pub fn Neighbors.new(lineup: Lineup, reach: u32) -> Neighbors {
     })
     .flatten()
 
-  spans = lineup.places.map(place => Span { start: starts[place], count: counts[place] })
+  spans = lineup.places.map(place => Span(starts[place], counts[place]))
   Neighbors { reach, spans, halves, is_large }
 }
 

@@ -3,7 +3,7 @@ import ./helpers { scattered, spread_of }
 
 fn Neighbors.list_of(self, part: Size) -> List<Size> {
   span = @spans[part]
-  List.filled_by(span.count, at => Size(@at(span.start + at)))
+  List.filled_by(span.count(), at => Size(@at(span.start() + at)))
 }
 
 fn plain_list(part: Size, reach: Int, curves: [Curve]) -> List<Size> {

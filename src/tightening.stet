@@ -28,7 +28,7 @@ pub fn improve(edit draft: Draft, circuits: [Circuit], lineup: Lineup) -> Bool {
 
   for set in 0..draft.sets.size {
     while best_swap(draft, set, lineup) is some((leaving, joining)) {
-      draft.swap(leaving, joining, lineup)
+      if not draft.try_swap(joining, leaving, lineup) { panic("the best swap keeps the rules") }
       changed = true
     }
   }

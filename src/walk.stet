@@ -6,21 +6,13 @@ import ./draws { Draws }
 import ./groups { Nearby }
 import ./lineup { Lineup }
 import ./neighbors { Neighbors }
+import ./routine { Routine, draws_for_a_spare, routine_draws }
 
 // A walk gives up after this many tries for each part in the batch have found no new set.
 const patience = 1000
 
-// How many more times a part is drawn in the hope of a spare one.
-const draws_for_a_spare = 16
-
-// A routine try finds no spare. It then draws a part, its neighbor, and a member of that one's set.
-const routine_draws = draws_for_a_spare + 3
-
 // With more spares than this, looking ahead for each one's draws costs more than it saves.
 const most_to_watch = 64
-
-// How many tries ahead a neighbor is fetched from memory.
-const lookahead = 16
 
 // `draft` is as it was when the latest set was added, and `trial` has the swaps since then.
 pub type Walk {
@@ -31,6 +23,7 @@ pub type Walk {
   missing: Int,
   tries_left: Int,
   draws: Draws,
+  routine: Routine = Routine {},
   nearby: Nearby = Nearby {},
 }
 
@@ -52,7 +45,7 @@ pub simd fn Walk.run(edit self, lineup: Lineup, neighbors: Neighbors) {
     var misses = @misses_ahead(lineup)
     if misses >= routine_draws {
       count = min(misses / routine_draws, @tries_left - 1)
-      done = routine_tries(edit @trial, count, @draws, lineup, neighbors)
+      done = @routine.make_tries(edit @trial, count, @draws, lineup, neighbors)
       @draws.skip(done * routine_draws)
       (misses, @tries_left) = (misses - done * routine_draws, @tries_left - done)
     }
@@ -66,10 +59,7 @@ pub simd fn Walk.run(edit self, lineup: Lineup, neighbors: Neighbors) {
 // Returns a number of coming draws that certainly don't pick a spare part.
 inline fn Walk.misses_ahead(edit self, lineup: Lineup) -> Size {
   if @trial.spares.size > min(most_to_watch, lineup.parts.size / routine_draws) { return 0 }
-  if not @draws.is_watching() {
-    for spare in @trial.spares.list(lineup) { @draws.watch(spare) }
-  }
-
+  if not @draws.is_watching() { @draws.watch(@trial.spares.list(lineup)) }
   @draws.misses_ahead(part => @trial.is_spare(part))
 }
 
@@ -92,18 +82,18 @@ inline fn Walk.random_move(
   neighbors: Neighbors,
 ) -> Members? {
   span = neighbors.spans[part]
-  if span.count == 0 { return none }
+  if span.count() == 0 { return none }
 
-  set = @trial.set_of[neighbors.at(span.start + @draws.below(span.count))]
+  set = @trial.set_of[neighbors.at(span.start() + @draws.below(span.count()))]
   if set != no_set {
     // The part joins its neighbor's set, in place of any member.
     other = @trial.sets[set].group.members[@draws.below(4)]
-    if try_swap(edit @trial, part, other, lineup) and @trial.is_spare(other) { return [other; 4] }
+    if @trial.try_swap(part, other, lineup) and @trial.is_spare(other) { return [other; 4] }
   } else if @trial.is_spare(part) and not @trial.sets.is_empty() {
     // Spare parts that are close to each other may stand in for a whole set, however far off.
     index = @draws.below(u32(@trial.sets.size))
     (kind, tolerance) = (@trial.sets[index].kind, @trial.sets[index].tolerance)
-    if span.count < kind.parts - 1 { return none }
+    if span.count() < kind.parts - 1 { return none }
     group = try @nearby.closest_group(lineup, part, kind, tolerance, @trial.spares)
     return @trial.rebuild(index, group, lineup)
   }
@@ -118,71 +108,11 @@ fn Walk.add_sets(edit self, freed: Members, lineup: Lineup) {
       continue
     }
 
-    if @draws.is_watching() { @draws.watch(part) }
+    if @draws.is_watching() { @draws.watch([part]) }
 
     group = @nearby.closest_group(lineup, part, @wanted.kind, @wanted.tolerance, @trial.spares)
     @trial.add(@circuit, @wanted, group else continue, lineup)
     @draft = copy @trial
     (@missing, @tries_left) = (@missing - 1, patience * lineup.parts.size)
   }
-}
-
-// Does what `random_move` would for up to `count` tries whose draws pick no spare part. It stops
-// before any other that isn't routine, and returns how many it made.
-simd fn routine_tries(
-  edit draft: Draft,
-  count: Size,
-  draws: Draws,
-  lineup: Lineup,
-  neighbors: Neighbors,
-) -> Size {
-  var parts = [Part(0); lookahead], indexes = [Size(0); lookahead], slots = [u32(0); lookahead]
-  var end = count, step: Size = 0
-  while step < end + lookahead {
-    turn = step % lookahead
-    if step >= lookahead {
-      (part, slot) = (parts[turn], slots[turn])
-      set = draft.set_of[neighbors.at(indexes[turn])]
-      if set == no_set { return step - lookahead }
-
-      // The levels alone rule out nearly every swap.
-      (ours, theirs) = (draft.sets[draft.set_of[part]], draft.sets[set])
-      (other, staying) = (theirs.group.members[slot], theirs.group.members[slot ^ 2])
-      level = lineup.levels[part]
-      if ((level - lineup.levels[staying]).abs() <= theirs.tolerance)
-          & ((level - lineup.levels[other]).abs() <= u64(ours.tolerance) + ours.group.spread) {
-        _ = try_swap(edit draft, part, other, lineup)
-      }
-    }
-
-    if step < end {
-      (part, rest) = draws.peek_part(step * routine_draws + draws_for_a_spare)
-      span = neighbors.spans[part]
-      if rest.0.below(span.count) is some(pick) and rest.1.below(4) is some(slot) {
-        (parts[turn], indexes[turn], slots[turn]) = (part, span.start + pick, slot)
-        neighbors.prefetch(span.start + pick)
-      } else {
-        end = step
-      }
-    }
-
-    step += 1
-  }
-
-  end
-}
-
-inline fn try_swap(edit draft: Draft, a: Part, b: Part, lineup: Lineup) -> Bool {
-  if draft.set_of[a] == draft.set_of[b]
-      or not (can_replace(draft, a, b, lineup) & can_replace(draft, b, a, lineup)) {
-    return false
-  }
-
-  draft.swap(a, b, lineup)
-  true
-}
-
-inline fn can_replace(draft: Draft, leaving: Part, joining: Part, lineup: Lineup) -> Bool {
-  set = draft.set_of[leaving]
-  set == no_set or draft.group_with(leaving, joining, lineup).spread <= draft.sets[set].tolerance
 }
