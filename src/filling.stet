@@ -1,33 +1,82 @@
-// Makes up a shortage by swapping.
+// Serves the circuits in turn, and makes up each one's shortage by swapping.
 //
-// Taking the closest sets first strands parts: of four in a row, it pairs the middle two. So this
-// makes random swaps that keep every set within its tolerance, which moves the spare parts around
-// until enough of them meet to form another set. No set is ever given up.
-import ./build_list { Circuit }
+// Taking the closest sets first strands parts: of four in a row, it pairs the middle two. So a walk
+// of random swaps moves the spare parts around, until enough of them meet to form another set.
+//
+// Most of a walk comes after its last new set, and is undone. So once one has stalled, the later
+// circuits start beside it on other cores, and start again if it finds another set after all. The
+// result is the same as if each had waited.
+import ./build_list { Circuit, serving_order }
 import ./draft { Draft }
+import ./groups { closest_groups }
 import ./lineup { Lineup }
 import ./neighbors { Neighbors }
 import ./prospects
 import ./walk { Walk }
 
-// Adds as many of a circuit's missing sets as it can. Swaps that lead to none are undone.
-// `latest` keeps the lists of neighbors for the next circuit, which may have the same tolerance.
-pub fn fill(
-  edit draft: Draft,
-  circuit: Size,
-  wanted: Circuit,
-  lineup: Lineup,
-  edit latest: Neighbors?,
-) {
-  missing = min(wanted.sets - draft.sets_made(circuit), draft.spares.size / wanted.kind.parts)
-  if missing == 0 { return }
-  goal = min(missing, prospects.most_new_sets(draft, wanted, lineup))
-  if goal == 0 { return }
+const most_walks = 4
 
-  reach = u32(wanted.tolerance)
-  if latest?.reach != reach { latest = none }
-  neighbors = latest.take() else Neighbors(lineup, reach)
-  var walk = Walk(draft, circuit, wanted, goal)
-  walk.run(lineup, neighbors)
-  (draft, latest) = (walk.draft, neighbors)
+// `turn` is the circuit's place in the serving order.
+data Job { walk: Walk, turn: Size, has_stalled: Bool = false }
+
+pub fn serve(circuits: [Circuit], lineup: Lineup) -> Draft {
+  order = serving_order(circuits)
+  var jobs = List<Job>(), lists = Map<Int, Neighbors>()
+
+  // What the circuits before `turn` get, if none of the jobs finds anything more.
+  var draft = Draft(lineup), turn: Size = 0
+
+  while turn < order.size or not jobs.is_empty() {
+    if turn < order.size and jobs.size < most_walks and jobs.all(job => job.has_stalled) {
+      if start(edit draft, order[turn], circuits[order[turn]], lineup) is some(walk) {
+        jobs.push(Job { walk, turn })
+        prepare_lists(edit lists, jobs, lineup)
+      }
+
+      turn += 1
+      continue
+    }
+
+    jobs.parallel_each((_, edit job) => {
+      job.has_stalled = not job.walk.advance(lineup, lists[job.walk.wanted.tolerance])
+    })
+
+    if jobs.find_where(job => not job.has_stalled) is some(first) {
+      jobs.truncate(first + 1)
+      (draft, turn) = (copy jobs[first].walk.draft, jobs[first].turn + 1)
+    }
+
+    jobs.retain(job => not job.walk.is_over())
+  }
+
+  draft
+}
+
+// Makes as many of a circuit's missing sets as the spare parts allow, closest first.
+pub fn add_closest(edit draft: Draft, circuit: Size, wanted: Circuit, lineup: Lineup) {
+  missing = wanted.sets - draft.sets_made(circuit)
+  if missing == 0 { return }
+
+  latest = draft.sets.last_where(set => set.kind == wanted.kind)?.group.spread else 0
+  found = closest_groups(lineup, wanted.kind, wanted.tolerance, missing, draft.spares, latest)
+  for group in found { draft.add(circuit, wanted, group, lineup) }
+}
+
+// Adds a circuit's closest sets, and returns a walk if swapping might make more.
+fn start(edit draft: Draft, circuit: Size, wanted: Circuit, lineup: Lineup) -> Walk? {
+  add_closest(edit draft, circuit, wanted, lineup)
+  missing = min(wanted.sets - draft.sets_made(circuit), draft.spares.size / wanted.kind.parts)
+  if missing == 0 { return none }
+
+  goal = min(missing, prospects.most_new_sets(draft, wanted, lineup))
+  if goal == 0 { none } else { Walk(draft, circuit, wanted, goal) }
+}
+
+// Leaves the lists of neighbors for the jobs' tolerances, and no others.
+fn prepare_lists(edit lists: Map<Int, Neighbors>, jobs: [Job], lineup: Lineup) {
+  tolerances = jobs.map(job => Int(job.walk.wanted.tolerance))
+  lists.retain((tolerance, _) => tolerances.has(tolerance))
+  for tolerance in tolerances {
+    if not lists.has(tolerance) { lists[tolerance] = Neighbors(lineup, u32(tolerance)) }
+  }
 }

@@ -21,14 +21,9 @@ pub fn Span.new(start: Size, count: u32) -> Span {
 pub inline fn Span.start(self) -> Size { Size(@bits >> 24) }
 pub inline fn Span.count(self) -> u32 { u32(@bits & 0xff_ffff) }
 
-// Each part's list has the other parts that are within `reach`, nearest first, and then by number.
+// Each part's list has the other parts that are within reach, nearest first, and then by number.
 // A neighbor takes one item of `halves`, or two if the batch `is_large`.
-pub type Neighbors {
-  pub readonly reach: u32,
-  pub readonly spans: List<Span>,
-  halves: List<u16>,
-  is_large: Bool,
-}
+pub type Neighbors { pub readonly spans: List<Span>, halves: List<u16>, is_large: Bool }
 
 pub inline fn Neighbors.at(self, index: Int) -> Part {
   if @is_large { @halves[2 * index] | (u32(@halves[2 * index + 1]) << 16) } else { @halves[index] }
@@ -65,7 +60,7 @@ pub fn Neighbors.new(lineup: Lineup, reach: u32) -> Neighbors {
     .flatten()
 
   spans = lineup.places.map(place => Span(starts[place], counts[place]))
-  Neighbors { reach, spans, halves, is_large }
+  Neighbors { spans, halves, is_large }
 }
 
 simd fn most_neighbors(part: Part, reach: u32, lineup: Lineup) -> Size {

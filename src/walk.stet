@@ -11,6 +11,9 @@ import ./routine { Routine, draws_for_a_spare, routine_draws }
 // A walk gives up after this many tries for each part in the batch have found no new set.
 const patience = 1000
 
+// How many tries it makes at a time, for each part.
+const stride = 50
+
 // With more spares than this, looking ahead for each one's draws costs more than it saves.
 const most_to_watch = 64
 
@@ -19,9 +22,10 @@ pub type Walk {
   pub readonly draft: Draft,
   trial: Draft,
   circuit: Size,
-  wanted: Circuit,
+  pub readonly wanted: Circuit,
   missing: Int,
-  tries_left: Int,
+  tries: Int = 0,
+  last_try: Int,
   draws: Draws,
   routine: Routine = Routine {},
   nearby: Nearby = Nearby {},
@@ -35,25 +39,31 @@ pub fn Walk.new(draft: Draft, circuit: Size, wanted: Circuit, missing: Int) -> W
     circuit,
     wanted,
     missing,
-    tries_left: patience * parts,
+    last_try: patience * parts,
     draws: Draws(parts),
   }
 }
 
-pub simd fn Walk.run(edit self, lineup: Lineup, neighbors: Neighbors) {
-  while @missing > 0 and @tries_left > 0 {
+pub fn Walk.is_over(self) -> Bool { @missing == 0 or @tries == @last_try }
+
+// Goes on for a while, and returns whether that added any sets.
+pub simd fn Walk.advance(edit self, lineup: Lineup, neighbors: Neighbors) -> Bool {
+  (was_missing, pause) = (@missing, @tries + stride * lineup.parts.size)
+  while @tries < pause and not @is_over() {
     var misses = @misses_ahead(lineup)
     if misses >= routine_draws {
-      count = min(misses / routine_draws, @tries_left - 1)
+      count = min(misses / routine_draws, @last_try - @tries - 1)
       done = @routine.make_tries(edit @trial, count, @draws, lineup, neighbors)
       @draws.skip(done * routine_draws)
-      (misses, @tries_left) = (misses - done * routine_draws, @tries_left - done)
+      (misses, @tries) = (misses - done * routine_draws, @tries + done)
     }
 
-    @tries_left -= 1
+    @tries += 1
     part = @random_part(min(misses, draws_for_a_spare))
     if @random_move(part, lineup, neighbors) is some(freed) { @add_sets(freed, lineup) }
   }
+
+  @missing < was_missing
 }
 
 // Returns a number of coming draws that certainly don't pick a spare part.
@@ -113,6 +123,6 @@ fn Walk.add_sets(edit self, freed: Members, lineup: Lineup) {
     group = @nearby.closest_group(lineup, part, @wanted.kind, @wanted.tolerance, @trial.spares)
     @trial.add(@circuit, @wanted, group else continue, lineup)
     @draft = copy @trial
-    (@missing, @tries_left) = (@missing - 1, patience * lineup.parts.size)
+    (@missing, @last_try) = (@missing - 1, @tries + patience * lineup.parts.size)
   }
 }
