@@ -3,7 +3,7 @@ import ./build_list { Circuit }
 import ./differences { Members, Part }
 import ./draft { Draft, no_set }
 import ./draws { Draws }
-import ./groups { Nearby }
+import ./groups { Group, Nearby }
 import ./lineup { Lineup }
 import ./neighbors { Neighbors }
 import ./routine { Routine, draws_for_a_spare, routine_draws }
@@ -60,7 +60,7 @@ pub simd fn Walk.advance(edit self, lineup: Lineup, neighbors: Neighbors) -> Boo
 
     @tries += 1
     part = @random_part(min(misses, draws_for_a_spare))
-    if @random_move(part, lineup, neighbors) is some(freed) { @add_sets(freed, lineup) }
+    if @random_move(part, lineup, neighbors) is some(freed) { @add_sets(freed, lineup, neighbors) }
   }
 
   @missing < was_missing
@@ -100,25 +100,32 @@ inline fn Walk.random_move(
     other = @trial.sets[set].group.members[@draws.below(4)]
     if @trial.try_swap(part, other, lineup) and @trial.is_spare(other) { return [other; 4] }
   } else if @trial.is_spare(part) and not @trial.sets.is_empty() {
-    // Spare parts that are close to each other may stand in for a whole set, however far off.
+    // Two spare parts may stand in for a whole pair, however far off. Four can't for a quartet, or
+    // they would have made the set that's wanted.
     index = @draws.below(u32(@trial.sets.size))
-    (kind, tolerance) = (@trial.sets[index].kind, @trial.sets[index].tolerance)
-    if span.count() < kind.parts - 1 { return none }
-    group = try @nearby.closest_group(lineup, part, kind, tolerance, @trial.spares)
-    return @trial.rebuild(index, group, lineup)
+    if @trial.sets[index].kind == :quartet { return none }
+
+    var at = span.start()
+    while not @trial.is_spare(neighbors.at(at)) { at += 1 }
+    members = [part, part, neighbors.at(at), neighbors.at(at)]
+    spread = lineup.differences.spread(members)
+    if spread <= @trial.sets[index].tolerance {
+      return @trial.rebuild(index, Group { members, spread }, lineup)
+    }
   }
 
   none
 }
 
 // The spares held no set before a move, so a new one has to use a part that it freed.
-fn Walk.add_sets(edit self, freed: Members, lineup: Lineup) {
+fn Walk.add_sets(edit self, freed: Members, lineup: Lineup, neighbors: Neighbors) {
   for slot, part in freed {
     if @missing == 0 or not @trial.is_spare(part) or (slot > 0 and part == freed[slot - 1]) {
       continue
     }
 
     if @draws.is_watching() { @draws.watch([part]) }
+    if neighbors.spans[part].count() < @wanted.kind.parts - 1 { continue }
 
     group = @nearby.closest_group(lineup, part, @wanted.kind, @wanted.tolerance, @trial.spares)
     @trial.add(@circuit, @wanted, group else continue, lineup)
