@@ -1,7 +1,7 @@
 // Turns a session's readings into a batch, with one entry for each tray position: either a curve
 // that can be trusted, or the reason that the part has to be measured again.
 import ./drift { Curve }
-import ./position { Key, Position }
+import ./position { Position }
 import ./session { Reading, Session }
 
 // Each is in microvolts, and a reading that's exactly at a limit is still trusted.
@@ -31,22 +31,30 @@ pub data Batch {
 }
 
 // A position's latest reading decides what becomes of it.
-pub fn screen(session: Session, limits: Limits) -> Batch {
-  var by_position = Map<Key, List<Reading>>()
-  for reading in session.readings {
-    by_position.get_or_insert(reading.position.key, []).push(reading)
-  }
+pub fn screen(take session: Session, limits: Limits) -> Batch {
+  var readings = session.readings.take()
+  readings.sort_with((a, b) => a.position.key.less(b.position.key))
+  is_latest = List.filled_by(readings.size, at => {
+    at + 1 == readings.size or readings[at].position.key != readings[at + 1].position.key
+  })
 
   var batch = Batch {}
-  for key in by_position.keys().sorted() {
-    readings = by_position[key]
-    position = readings[readings.size - 1].position
-    curve = confirmed_curve(readings, session, limits) catch doubt {
-      batch.held_back.push(HeldBack { position, doubt })
+  batch.positions.reserve(readings.size)
+  batch.curves.reserve(readings.size)
+
+  var earlier: Curve? = none
+  for at, reading in take readings {
+    if not is_latest[at] {
+      earlier = sound_curve(reading, session, limits) catch _ { continue }
       continue
     }
 
-    batch.positions.push(position)
+    curve = confirmed_curve(reading, earlier.take(), session, limits) catch doubt {
+      batch.held_back.push(HeldBack { position: take reading.position, doubt })
+      continue
+    }
+
+    batch.positions.push(take reading.position)
     batch.curves.push(curve)
   }
 
@@ -55,20 +63,19 @@ pub fn screen(session: Session, limits: Limits) -> Batch {
 
 // Two sound readings that disagree mean an unstable part or a mistyped position, and nothing says
 // which of them is right. A third settles it if it agrees with the second.
-fn confirmed_curve(readings: [Reading], session: Session, limits: Limits) -> Curve {
-  latest = sound_curve(readings[readings.size - 1], session, limits)
-  for reading in reverse readings[..readings.size - 1] {
-    earlier = sound_curve(reading, session, limits) catch _ { continue }
-    disagreement = largest(latest.size, current => Int(latest[current]) - earlier[current])
+fn confirmed_curve(reading: Reading, earlier: Curve?, session: Session, limits: Limits) -> Curve {
+  latest = sound_curve(reading, session, limits)
+  if earlier is some(curve) {
+    disagreement = largest(latest.size, current => Int(latest[current]) - curve[current])
     if disagreement > limits.max_disagreement { fail Doubt.readings_disagree(disagreement) }
-    break
   }
 
   latest
 }
 
 fn sound_curve(reading: Reading, session: Session, limits: Limits) -> Curve {
-  voltages = reading.voltages else fail Doubt.missing_voltage
+  first = reading.first_voltage else fail Doubt.missing_voltage
+  voltages = session.voltages[first..][..session.currents]
   before = session.references.get(reading.references_before - 1) else fail Doubt.no_reference_before
   after = session.references.get(reading.references_before) else fail Doubt.no_reference_after
 

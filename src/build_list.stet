@@ -49,7 +49,7 @@ fn check_header(names: [Text]) {
   }
 }
 
-fn read_circuit(cells: [Text], line: Int) -> Circuit {
+fn read_circuit(cells: [Str], line: Int) -> Circuit {
   [name, kind, sets, tolerance] = cells else panic("a row has as many cells as the header")
   if name.is_empty() { fail Mistake { line, message: "the circuit has no name" } }
 

@@ -8,17 +8,45 @@ pub data Mistake { line: Int, message: Text }
 pub fn each_row(
   text: Str,
   check_header: fn([Text]) fails Mistake,
-  read_row: fn([Text], Int) fails Mistake,
+  read_row: fn([Str], Int) fails Mistake,
 ) {
   var reader = csv.named_reader(text, ',') catch e { fail not_csv(e) }
-  check_header(trimmed(reader.names))
+  check_header(reader.names.map(name => "{name.trim()}"))
+  if is_simple(text) { return each_simple_row(text, reader.names.size, read_row) }
+
   while reader.next() catch e { fail not_csv(e) } {
-    cells = trimmed(reader.row)
+    cells = reader.row.map(cell => cell.trim())
     if cells.any(cell => not cell.is_empty()) { read_row(cells, reader.line) }
   }
 }
 
-fn trimmed(cells: [Text]) -> List<Text> { cells.map(cell => "{cell.trim()}") }
+// Returns whether every comma ends a cell, and every line is a row.
+simd fn is_simple(text: [u8]) -> Bool {
+  var oddities = u8(Int(text.ends_with("\r") or text.has('"')))
+  for at in 1..text.size {
+    oddities |= if (text[at - 1] == '\r') & (text[at] != '\n') { 1 } else { 0 }
+  }
+
+  oddities == 0
+}
+
+// Reads the rows after the header, without copying their cells.
+fn each_simple_row(text: Str, columns: Size, read_row: fn([Str], Int) fails Mistake) {
+  var cells = List<Str>(), line = 0, is_past_header = false
+  for ended in text.trim_prefix("\u{feff}").split('\n') {
+    line += 1
+    row = ended.trim_suffix("\r")
+    if row.is_empty() or not replace(edit is_past_header, true) { continue }
+
+    cells.clear()
+    for cell in row.split(',') { cells.push(cell.trim()) }
+    if cells.size != columns {
+      fail not_csv(csv.ParseError { line, kind: :wrong_cell_count })
+    }
+
+    if cells.any(cell => not cell.is_empty()) { read_row(cells, line) }
+  }
+}
 
 fn not_csv(error: csv.ParseError) -> Mistake {
   Mistake { line: error.line, message: "{error.kind.message()}" }

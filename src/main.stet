@@ -59,8 +59,9 @@ fn run(options: Options) -> u8 {
     max_disagreement: tightest,
   }
 
+  currents = measured.currents
   parts = batch.screen(measured, limits)
-  lineup = Lineup(parts.curves, measured.currents)
+  lineup = Lineup(parts.curves, currents)
   plan = matching.divide(parts.curves, circuits, lineup)
   suggestions = advice.suggest(plan, circuits, parts.curves, lineup)
 

@@ -5,12 +5,14 @@
 //   09:00:25,A1,0.541877,0.601530,0.661644
 import time
 import ./input { Mistake }
-import ./position { Position }
+import ./position { Position, key_of }
 
 // No transistor tester reads more than 100 V, so a larger number is in the wrong unit.
 pub const max_reading = 100_000_000
 
 pub type Microvolts = Int where -max_reading <= it <= max_reading
+
+const reference_key = key_of("REF")
 
 type Volts = Decimal(6)
 type Seconds = Decimal(3)
@@ -18,19 +20,16 @@ type Seconds = Decimal(3)
 // One reading of the reference part. `time` is in milliseconds.
 pub data Reference { time: Int, voltages: List<Microvolts> }
 
-// One reading of a part. `voltages` is none if a cell was left empty.
-pub data Reading {
-  position: Position,
-  time: Int,
-  voltages: List<Microvolts>?,
-  references_before: Size,
-}
+// One reading of a part. `first_voltage` is an index in the session's `voltages`, and is none if a
+// cell was left empty.
+pub data Reading { position: Position, time: Int, first_voltage: Size?, references_before: Size }
 
-// Times never fall, and each list of voltages has one for each current.
+// Times never fall, and each reading has a voltage for each current.
 pub data Session {
   currents: Size = 0,
   references: List<Reference> = [],
   readings: List<Reading> = [],
+  voltages: List<Microvolts> = [],
 }
 
 type TimeStyle = seconds | clock | date_and_clock
@@ -69,35 +68,54 @@ fn is_current(name: Str) -> Bool {
   })
 }
 
-fn Session.add_row(edit self, cells: [Text], ms: Int, line: Int) {
-  voltages = read_voltages(cells[2..], line)
-  @currents = cells.size - 2
-  position = Position.read(cells[1])
-    else fail Mistake { line, message: "\"{cells[1]}\" isn't a tray position such as A1 or T2-C07" }
-
-  if position.key != [(3, "REF")] {
-    @readings.push(Reading { position, time: ms, voltages, references_before: @references.size })
-  } else if voltages is some(complete) {
-    @references.push(Reference { time: ms, voltages: complete })
-  } else {
-    fail Mistake { line, message: "the reference part needs a voltage at every current" }
-  }
-}
-
-fn read_voltages(cells: [Text], line: Int) -> List<Microvolts>? {
-  var voltages = List<Microvolts>()
-  for cell in cells {
+fn Session.add_row(edit self, cells: [Str], ms: Int, line: Int) {
+  first = @voltages.size
+  for cell in cells[2..] {
     if cell.is_empty() { continue }
-    voltages.push(read_voltage(cell) else fail Mistake {
+    @voltages.push(read_voltage(cell) else fail Mistake {
       line,
       message: "\"{cell}\" isn't a number of volts from -100 to 100 (leave a failed reading empty)",
     })
   }
 
-  if voltages.size == cells.size { voltages } else { none }
+  @currents = cells.size - 2
+  is_complete = @voltages.size == first + @currents
+  position = Position.read(cells[1])
+    else fail Mistake { line, message: "\"{cells[1]}\" isn't a tray position such as A1 or T2-C07" }
+
+  if position.key != reference_key {
+    first_voltage: Size? = if is_complete { first } else { none }
+    @readings.push(Reading {
+      position,
+      time: ms,
+      first_voltage,
+      references_before: @references.size,
+    })
+  } else if is_complete {
+    @references.push(Reference { time: ms, voltages: @voltages.split_off(first) })
+  } else {
+    fail Mistake { line, message: "the reference part needs a voltage at every current" }
+  }
 }
 
-fn read_voltage(cell: Str) -> Microvolts? {
+inline fn read_voltage(cell: Str) -> Microvolts? {
+  tested claim same as read_any_voltage
+
+  if cell.size != 8 or cell[1] != '.' { return read_any_voltage(cell) }
+
+  // The usual form, 0.541203, is read all at once as the digits 00541203.
+  bytes = cell.bytes.load_le64(0)
+  digits = ((bytes & ~0xffff) | ((bytes & 0xff) << 8) | 0x30) ^ 0x3030_3030_3030_3030
+  if (digits | (digits +% 0x0606_0606_0606_0606)) & 0xf0f0_f0f0_f0f0_f0f0 != 0 {
+    return read_any_voltage(cell)
+  }
+
+  twos = (digits *% 10 +% (digits >> 8)) & 0x00ff_00ff_00ff_00ff
+  fours = (twos *% 100 +% (twos >> 16)) & 0x0000_ffff_0000_ffff
+  Microvolts.of(Int(fours & 0xffff) * 10_000 + Int(fours >> 32))
+}
+
+fn read_any_voltage(cell: Str) -> Microvolts? {
   volts = try Volts.from_float(try cell.to_float(), :half_even)
   Microvolts.of(volts.units)
 }
@@ -121,6 +139,10 @@ fn next_timestamp(cell: Str, previous: Timestamp?, line: Int) -> Timestamp {
 }
 
 fn read_timestamp(cell: Str) -> Timestamp? {
+  if cell.size <= 12 and cell.parse_digits(10) is some(whole) {
+    return Timestamp { style: :seconds, ms: whole * 1000 }
+  }
+
   if cell.to_float() is some(number) {
     seconds = try Seconds.from_float(number, :half_even)
     return if seconds.units < 0 { none } else { Timestamp { style: :seconds, ms: seconds.units } }

@@ -12,11 +12,11 @@ test "reads references and parts, as a spreadsheet saves them" {
   expect session.references == [Reference { time: 0, voltages: [500_000, 600_000] }]
   [reading] = session.readings else panic("there's one reading")
   expect reading.position.name == "A1" and reading.time == 2500 and reading.references_before == 1
-  expect reading.voltages is some(voltages) and voltages == [510_000, -610_000]
+  expect reading.first_voltage is some(first) and session.voltages[first..] == [510_000, -610_000]
 }
 
 test "an empty cell is a failed reading" {
-  expect parse("{header}0,REF,0.5,0.6\n1,A1,,0.6").readings[0].voltages is none
+  expect parse("{header}0,REF,0.5,0.6\n1,A1,,0.6").readings[0].first_voltage is none
 }
 
 test "volts round to the nearest microvolt" {
@@ -29,6 +29,18 @@ test "volts round to the nearest microvolt" {
 
 test "whole microvolts are read exactly" (microvolts: Microvolts) {
   expect read_voltage(Volts.units(microvolts).text()) == microvolts
+}
+
+test "the usual form of a voltage is read like any other, with any byte in any place" {
+  var cell = copy "9.876543".bytes
+  cell[each(0..8)] = u8(each(0..128))
+  text = try cell.utf8()
+  expect read_voltage(text) == read_any_voltage(text)
+}
+
+test "whole seconds are read like any others" (number: u64) {
+  seconds = number % 10_000_000_000_000
+  expect read_timestamp("{seconds}") == read_timestamp("{seconds}.0")
 }
 
 test "reads each style of time" {
