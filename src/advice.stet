@@ -43,10 +43,10 @@ pub fn suggest(
   }
 
   // A bad contact at one current puts a kink in a curve. One within every tolerance does no harm.
-  if curves.is_empty() { return suggestions }
+  if free.size == 0 { return suggestions }
   errors = shape_errors(curves)
   (tightest, _) = build_list.tolerance_range(circuits)
-  threshold = max(tightest, odd_shape_factor * median(errors))
+  threshold = max(tightest, odd_shape_factor * Int(median(errors)))
   for part, error in errors {
     if free.has(Part(part), lineup) and error > threshold {
       suggestions.push(Suggestion { part, reason: :odd_shape(error) })
@@ -57,19 +57,32 @@ pub fn suggest(
 }
 
 // For each curve, the most that a step from one current to the next differs from the median step.
-fn shape_errors(curves: [Curve]) -> List<Int> {
-  var errors = List.filled(curves.size, 0)
+fn shape_errors(curves: [Curve]) -> List<i32> {
+  var errors = List.filled(curves.size, i32(0))
   for current in 1..curves[0].size {
-    steps = curves.map(curve => Int(curve[current]) - curve[current - 1])
+    steps = curves.map(curve => i32(curve[current]) - curve[current - 1])
     usual = median(steps)
-    for part, step in steps { errors[part] = max(errors[part], (step - usual).abs()) }
+    for part, step in steps { errors[part] = max(errors[part], i32((step - usual).abs())) }
   }
 
   errors
 }
 
-fn median(values: [Int]) -> Int {
-  require not values.is_empty()
+simd fn median(values: [i32]) -> i32 {
+  require 0 < values.size <= u32.max_value()
 
-  values.sorted()[values.size / 2]
+  // Halves the range that it's in. Counting has no branches, so this is faster than sorting.
+  var low = values[0], high = values[0]
+  for value in values { (low, high) = (min(low, value), max(high, value)) }
+  while low < high {
+    middle = i32((Int(low) + high) >> 1)
+    var count: u32 = 0
+    for value in values {
+      count = count +% if value <= middle { 1 } else { 0 }
+    }
+
+    if count > values.size / 2 { high = middle } else { low = middle + 1 }
+  }
+
+  low
 }

@@ -1,3 +1,4 @@
+import ./drift { Offset, max_offset }
 import ./helpers { on_a_line }
 import ./matching
 
@@ -35,3 +36,12 @@ test "a kink within the tolerance isn't suggested" {
 }
 
 test "an empty batch has no suggestions" { expect suggestions_for([], 1, 50) == "" }
+
+test "the median is the middle of the sorted values" (values: List<i32>) {
+  expect values.is_empty() or median(values) == values.sorted()[values.size / 2]
+}
+
+test "the widest kink fits" {
+  (low, high) = (Offset(-max_offset), Offset(max_offset))
+  expect shape_errors([[low, high], [low, high], [high, low]]) == [0, 0, 4 * max_offset]
+}

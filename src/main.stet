@@ -42,8 +42,13 @@ fn load<T: Owned>(file: cli.File, parse: fn(Str) -> T fails Mistake) -> T {
   }
 }
 
-fn print(text: Str) {
-  io.with_stdout(add => add(text)) catch e {
+fn print(sections: [Text]) {
+  io.with_stdout(add => {
+    for index, section in sections {
+      if index > 0 { add("\n") }
+      add(section)
+    }
+  }) catch e {
     fail Failure { exit_code: exit_output_lost, message: "the sheet is incomplete: {e}" }
   }
 }
@@ -65,7 +70,7 @@ fn run(options: Options) -> u8 {
   plan = matching.divide(parts.curves, circuits, lineup)
   suggestions = advice.suggest(plan, circuits, parts.curves, lineup)
 
-  print(sheet.write(parts, circuits, plan, suggestions))
+  print(sheet.sections(parts, circuits, plan, suggestions))
   if plan.missing.any(count => count > 0) { exit_short } else { 0 }
 }
 

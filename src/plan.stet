@@ -34,7 +34,9 @@ pub fn certify(sets: [MatchedSet], circuits: [Circuit], curves: [Curve]) -> Plan
     }
   }
 
-  if not sets.all(set => is_matched(set, circuits, curves)) or reuses_a_part(sets) { return none }
+  if not sets.all(set => is_matched(set, circuits, curves)) or reuses_a_part(sets, curves.size) {
+    return none
+  }
 
   missing = List.filled_by(circuits.size, index => {
     circuits[index].sets - sets.count(set => set.circuit == index)
@@ -91,17 +93,20 @@ spec fn are_all_different(sets: [MatchedSet]) -> Bool {
   }
 }
 
-fn reuses_a_part(sets: [MatchedSet]) -> Bool {
+const nowhere = (-1, -1)
+
+// A part that isn't in the batch counts as a breach too.
+fn reuses_a_part(sets: [MatchedSet], parts: Size) -> Bool {
   claim result or are_all_different(sets)
 
   // The set and the slot in which each part was found.
-  var places = Map<Size, (Int, Int)>()
+  var places = List.filled(parts, nowhere)
   for at, set in sets {
     for slot, part in set.parts {
       invariant are_recorded(sets[..at], places)
       invariant every i in 0..slot { places.get(set.parts[i]) == (at, i) }
 
-      if places.has(part) { return true }
+      if places.get(part) != nowhere { return true }
       places[part] = (at, slot)
     }
   }
@@ -109,7 +114,7 @@ fn reuses_a_part(sets: [MatchedSet]) -> Bool {
   false
 }
 
-spec fn are_recorded(sets: [MatchedSet], places: Map<Size, (Int, Int)>) -> Bool {
+spec fn are_recorded(sets: [MatchedSet], places: [(Int, Int)]) -> Bool {
   every at, set in sets {
     every slot, part in set.parts { places.get(part) == (at, slot) }
   }

@@ -6,8 +6,14 @@ import ./build_list { Circuit }
 import ./plan { Plan }
 import ./position { Position }
 
-pub fn write(batch: Batch, circuits: [Circuit], plan: Plan, suggestions: [Suggestion]) -> Text {
-  [
+// Returns the sheet's sections, which need a blank line between them.
+pub fn sections(
+  batch: Batch,
+  circuits: [Circuit],
+  plan: Plan,
+  suggestions: [Suggestion],
+) -> List<Text> {
+  var all: List<Text> = [
     summary(batch, plan),
     shortages(circuits, plan),
     totals(circuits, plan),
@@ -15,8 +21,9 @@ pub fn write(batch: Batch, circuits: [Circuit], plan: Plan, suggestions: [Sugges
     picks(batch, circuits, plan),
     to_measure_again(batch, circuits, suggestions),
   ]
-    .filter(section => not section.is_empty())
-    .join("\n")
+
+  all.retain(section => not section.is_empty())
+  all
 }
 
 fn summary(batch: Batch, plan: Plan) -> Text {
@@ -41,7 +48,8 @@ fn shortages(circuits: [Circuit], plan: Plan) -> Text {
 fn totals(circuits: [Circuit], plan: Plan) -> Text {
   rows = List.filled_by(circuits.size, index => {
     circuit = circuits[index]
-    spreads = plan.sets.filter(set => set.circuit == index).map(set => set.spread)
+    spreads =
+      plan.sets.filter_map(set => if set.circuit == index { some(set.spread) } else { none })
     worst = if spreads.max() is some(spread) { microvolts(spread) } else { "-" }
     row: List<Text> = [
       circuit.name,
@@ -58,30 +66,78 @@ fn totals(circuits: [Circuit], plan: Plan) -> Text {
   section("BUILD LIST", headings, [:left, :left, :right, :right, :right, :right], rows)
 }
 
+// This section and the next are long, so they're written straight out, without a text for each
+// cell.
 fn sets(batch: Batch, circuits: [Circuit], plan: Plan) -> Text {
-  var rows = List<List<Text>>()
+  widest = plan.sets.max_by(set => set.spread)?.spread else return ""
+  (label_width, worst_width) = (label_width_of(plan), max("Worst".size, microvolts(widest).size))
+  names = circuit_column(circuits, plan, is_last: false)
+
+  var text =
+    "SETS\n{"Set".pad_start(label_width)}{names[0]}{"Worst".pad_start(worst_width)}  Parts\n"
   for index, set in plan.sets {
-    parts = names_of(set.parts, batch)
-    rows.push([set_label(index), circuits[set.circuit].name, microvolts(set.spread), parts])
+    add_label(edit text, index, label_width)
+    text.add(names[set.circuit + 1])
+    worst = set.spread.with_commas()
+    add_spaces(edit text, worst_width - worst.size - " uV".size)
+    text.add("{worst} uV  ")
+    add_names(edit text, set.parts, batch)
+    text.push('\n')
   }
 
-  section("SETS", ["Set", "Circuit", "Worst", "Parts"], [:right, :left, :right], rows)
+  text
 }
 
 // Parts are numbered in tray order, so the picker crosses each tray once.
 fn picks(batch: Batch, circuits: [Circuit], plan: Plan) -> Text {
-  var places = List<(Size, Size)>()
+  if plan.sets.is_empty() { return "" }
+  var set_of: List<u32?> = List.filled(batch.positions.size, none)
+  var position_width = "Position".size
   for index, set in plan.sets {
-    for part in set.parts { places.push((part, index)) }
+    for part in set.parts {
+      set_of[part] = u32(index)
+      position_width = max(position_width, batch.positions[part].name.size)
+    }
   }
 
-  var rows = List<List<Text>>()
-  for (part, index) in places.sorted() {
-    circuit = circuits[plan.sets[index].circuit]
-    rows.push(["[ ]", batch.positions[part].name, set_label(index), circuit.name])
+  label_width = label_width_of(plan)
+  names = circuit_column(circuits, plan, is_last: true)
+  var text = "PICK BY TRAY POSITION\n"
+  text.add("     {"Position".pad_end(position_width)}  {"Set".pad_start(label_width)}{names[0]}\n")
+  for part, position in batch.positions {
+    index = set_of[part] else continue
+    text.add("[ ]  {position.name}")
+    add_label(edit text, index, position_width - position.name.size + 2 + label_width)
+    text.add("{names[plan.sets[index].circuit + 1]}\n")
   }
 
-  section("PICK BY TRAY POSITION", ["", "Position", "Set", "Circuit"], [:left, :left, :right], rows)
+  text
+}
+
+// Returns the heading and then each circuit's name as `format_table` would show them, which is made
+// safe to print, and with the spaces on either side.
+fn circuit_column(circuits: [Circuit], plan: Plan, is_last: Bool) -> List<Text> {
+  var rows: List<List<Text>> = [["|", "Circuit"]]
+  for index, circuit in circuits {
+    rows.push(["|", if plan.missing[index] < circuit.sets { circuit.name } else { "" }])
+  }
+
+  if not is_last {
+    for edit row in rows { row.push("|") }
+  }
+
+  unicode.format_table(rows, []).lines().map(line => "{line[1..line.size - Int(not is_last)]}")
+}
+
+fn label_width_of(plan: Plan) -> Size { max("Set".size, "#{plan.sets.size}".size) }
+
+fn add_label(edit text: Text, index: Size, width: Int) {
+  add_spaces(edit text, width - (index + 1).ilog10() - 2)
+  text.add("#{index + 1}")
+}
+
+fn add_spaces(edit text: Text, count: Int) {
+  for _ in 0..count { text.push(' ') }
 }
 
 fn to_measure_again(batch: Batch, circuits: [Circuit], suggestions: [Suggestion]) -> Text {
@@ -129,8 +185,16 @@ fn section(title: Str, headings: [Str], alignments: [Align], rows: [List<Text>])
 }
 
 fn names_of(parts: [Size], batch: Batch) -> Text {
-  parts.sorted().map(part => batch.positions[part].name).join(", ")
+  var text = ""
+  add_names(edit text, parts, batch)
+  text
 }
 
-fn set_label(index: Size) -> Text { "#{index + 1}" }
+fn add_names(edit text: Text, parts: [Size], batch: Batch) {
+  for at, part in parts.sorted() {
+    if at > 0 { text.add(", ") }
+    text.add(batch.positions[part].name)
+  }
+}
+
 fn microvolts(amount: Int) -> Text { "{amount.with_commas()} uV" }

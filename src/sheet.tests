@@ -1,0 +1,49 @@
+import ./helpers { scattered }
+import ./lineup { Lineup }
+import ./matching
+
+fn plain_sets(batch: Batch, circuits: [Circuit], plan: Plan) -> Text {
+  var rows = List<List<Text>>()
+  for index, set in plan.sets {
+    parts = names_of(set.parts, batch)
+    rows.push([set_label(index), circuits[set.circuit].name, microvolts(set.spread), parts])
+  }
+
+  section("SETS", ["Set", "Circuit", "Worst", "Parts"], [:right, :left, :right], rows)
+}
+
+fn plain_picks(batch: Batch, circuits: [Circuit], plan: Plan) -> Text {
+  var places = List<(Size, Size)>()
+  for index, set in plan.sets {
+    for part in set.parts { places.push((part, index)) }
+  }
+
+  var rows = List<List<Text>>()
+  for (part, index) in places.sorted() {
+    circuit = circuits[plan.sets[index].circuit]
+    rows.push(["[ ]", batch.positions[part].name, set_label(index), circuit.name])
+  }
+
+  section("PICK BY TRAY POSITION", ["", "Position", "Set", "Circuit"], [:left, :left, :right], rows)
+}
+
+fn set_label(index: Size) -> Text { "#{index + 1}" }
+
+test "the long sections are laid out as the library would, whatever a circuit is called" {
+  name = each("V", "A much longer name", "濾波器のペア", "two\nlines\t", "\u{200e}", "a \u{200e}")
+  parts = each(0, 2, 30, 400)
+  (prefix, scatter) = each(("A", 20), ("Drawer 7 ", 900_000))
+  circuits = [
+    Circuit { name: "A circuit that gets no sets", kind: :pair, sets: 0, tolerance: 5 },
+    Circuit { name: "Filter", kind: :quartet, sets: 3, tolerance: 2_000_000 },
+    Circuit { name, kind: :pair, sets: 150, tolerance: 2_000_000 },
+  ]
+
+  curves = scattered(1, parts, 2, scatter, 9)
+  positions =
+    List.filled_by(parts, part => Position.read("{prefix}{part}") else panic("it's valid"))
+  batch = Batch { positions, curves }
+  plan = matching.divide(curves, circuits, Lineup(curves, 2))
+  expect sets(batch, circuits, plan) == plain_sets(batch, circuits, plan)
+  expect picks(batch, circuits, plan) == plain_picks(batch, circuits, plan)
+}
