@@ -14,11 +14,11 @@ pub type DraftSet {
   pub readonly kind: Kind,
   pub readonly tolerance: u32,
   pub readonly ends: [Ends; 4],
-  narrow_tolerance: u16,
 }
 
-// Returns false if the parts' ends already show that the set would miss its tolerance.
-pub inline fn DraftSet.may_trade(self, leaving: Ends, joining: Ends) -> Bool {
+// Returns false if the parts' ends already show that the set would be wider than `limit`.
+pub inline fn DraftSet.may_trade(self, leaving: Ends, joining: Ends, limit: u32) -> Bool {
+  most = u16(min(limit, u16.max_value()))
   newcomer = [joining; 4]
   var members = [u32(0); 4], theirs = [u16(0); 8], its = [u16(0); 8]
   for k in 0..4 {
@@ -30,7 +30,7 @@ pub inline fn DraftSet.may_trade(self, leaving: Ends, joining: Ends) -> Bool {
 
   var misfits: u32 = 0
   for k in 0..8 {
-    misfits |= if i16.wrap(theirs[k] -% its[k]).abs() > @narrow_tolerance { u32(1) << k } else { 0 }
+    misfits |= if i16.wrap(theirs[k] -% its[k]).abs() > most { u32(1) << k } else { 0 }
   }
 
   misfits == 0
@@ -60,14 +60,7 @@ pub fn Draft.add(edit self, circuit: Size, wanted: Circuit, group: Group, lineup
 
   for part in group.members { @place(part, u32(@sets.size), lineup) }
   tolerance = u32(wanted.tolerance)
-  @sets.push(DraftSet {
-    group,
-    circuit: u32(circuit),
-    kind: wanted.kind,
-    tolerance,
-    ends: [0; 4],
-    narrow_tolerance: u16(min(tolerance, 0xffff)),
-  })
+  @sets.push(DraftSet { group, circuit: u32(circuit), kind: wanted.kind, tolerance, ends: [0; 4] })
 
   @sets[@sets.size - 1].put(group, lineup)
 }

@@ -11,12 +11,15 @@ pub fn divide(curves: [Curve], circuits: [Circuit], lineup: Lineup) -> Plan {
   var draft = filling.serve(circuits, lineup)
 
   // Any swap may free the parts for a set that's still missing.
+  var moved = lineup.all_parts()
   loop {
+    made = draft.sets.size
     for circuit in serving_order(circuits) {
       filling.add_closest(edit draft, circuit, circuits[circuit], lineup)
     }
 
-    if not tightening.improve(edit draft, circuits, lineup) { break }
+    if draft.sets.size > made { moved = lineup.all_parts() }
+    if not tightening.improve(edit draft, edit moved, circuits, lineup) { break }
   }
 
   sets = draft.sets.sorted_by(set => (set.circuit, set.group.spread)).map(set => MatchedSet {

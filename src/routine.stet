@@ -100,7 +100,8 @@ simd fn make(
 
     (ours, theirs, slot) = (draft.sets[draft.set_of[part]], draft.sets[set], slots[at] % 4)
     (joining, leaving) = (lineup.ends[part], theirs.ends[slot])
-    if theirs.may_trade(leaving, joining) & ours.may_trade(joining, leaving) {
+    if theirs.may_trade(leaving, joining, theirs.tolerance)
+        & ours.may_trade(joining, leaving, ours.tolerance) {
       swap(edit draft, part, theirs.group.members[slot], lineup)
     }
   }

@@ -1,11 +1,12 @@
 // Makes sets closer by swapping, without changing how many each circuit has.
 //
 // Every move lowers the sum of the sets' costs, which is a whole number, so the moves run out.
+import parallel
 import ./build_list { Circuit }
 import ./differences { Part }
 import ./draft { Draft }
 import ./groups { Group, closest_groups }
-import ./lineup { Lineup }
+import ./lineup { Lineup, PartSet }
 
 // It's more than any tolerance, so that each microvolt of spread changes a set's cost.
 const whole_tolerance = 1 << 30
@@ -13,31 +14,76 @@ const whole_tolerance = 1 << 30
 // The square of the share of its tolerance that a set uses. The share makes a microvolt count for
 // more in a tight circuit, and the square favors the sets with the least margin.
 fn cost(spread: u32, tolerance: u32) -> Int {
+  used = share(spread, tolerance)
+  used * used
+}
+
+fn share(spread: u32, tolerance: u32) -> Int {
   require spread <= tolerance
 
-  share = Int(spread) * whole_tolerance / (Int(tolerance) + 1)
-  share * share
+  Int(spread) * whole_tolerance / (Int(tolerance) + 1)
 }
 
 // Returns whether anything changed. If nothing did, no swap of two parts would help.
-pub fn improve(edit draft: Draft, circuits: [Circuit], lineup: Lineup) -> Bool {
+//
+// A swap that didn't help last time can only help now if one of its parts is among `moved`, which
+// has those whose sets have changed. It's left with the ones that this call moves.
+pub fn improve(
+  edit draft: Draft,
+  edit moved: PartSet,
+  circuits: [Circuit],
+  lineup: Lineup,
+) -> Bool {
   var changed = false
   for circuit in 0..circuits.size {
     if replace_widest(edit draft, circuit, circuits[circuit], lineup) { changed = true }
   }
 
-  for set in 0..draft.sets.size {
-    while best_swap(draft, set, lineup) is some((leaving, joining)) {
+  everyone = lineup.all_parts()
+  if changed { moved = everyone }
+
+  // Most sets have no swap, which all cores can find out at once.
+  had_swap = parallel.filled_by(draft.sets.size, set => {
+    best_swap(
+      draft,
+      set,
+      if has_moved(draft, set, moved, lineup) { everyone } else { moved },
+      lineup,
+    ) is not none
+  })
+
+  moved = lineup.no_parts()
+  for set, had_one in had_swap {
+    loop {
+      is_open = had_one or has_moved(draft, set, moved, lineup)
+      (leaving, joining) =
+        best_swap(draft, set, if is_open { everyone } else { moved }, lineup) else break
       if not draft.try_swap(joining, leaving, lineup) { panic("the best swap keeps the rules") }
-      changed = true
+      for part in [leaving, joining] { note_move(part, draft, edit moved, lineup) }
     }
   }
 
-  changed
+  changed or moved.size > 0
+}
+
+fn has_moved(draft: Draft, set: Size, moved: PartSet, lineup: Lineup) -> Bool {
+  moved.has(draft.sets[set].group.members[0], lineup)
+}
+
+fn note_move(part: Part, draft: Draft, edit moved: PartSet, lineup: Lineup) {
+  members = if draft.is_spare(part) {
+    [part; 4]
+  } else {
+    draft.sets[draft.set_of[part]].group.members
+  }
+
+  for member in members { moved.put(member, true, lineup) }
 }
 
 // Replaces a circuit's widest sets with closer ones from the spare parts.
 fn replace_widest(edit draft: Draft, circuit: Size, wanted: Circuit, lineup: Lineup) -> Bool {
+  if draft.spares.size < wanted.kind.parts { return false }
+
   var widest_first = List<(Int, Size)>()
   for index, set in draft.sets {
     if set.circuit == circuit { widest_first.push((set.group.spread, index)) }
@@ -65,9 +111,10 @@ fn Offer.beats(self, other: Offer) -> Bool {
 
 // Returns the member to give up and the part to take, for the swap that narrows this set and saves
 // the most.
-simd fn best_swap(draft: Draft, index: Size, lineup: Lineup) -> (Part, Part)? {
+simd fn best_swap(draft: Draft, index: Size, among: PartSet, lineup: Lineup) -> (Part, Part)? {
   set = draft.sets[index]
   Group { members, spread } = set.group
+  our_share = share(spread, set.tolerance)
   var best: (Part, Part)? = none
   var most_saved = 0
   for slot, leaving in members {
@@ -76,23 +123,21 @@ simd fn best_swap(draft: Draft, index: Size, lineup: Lineup) -> (Part, Part)? {
     if rest.spread == spread or lineup.nearest[staying] >= spread { continue }
 
     var best_offer = Offer { saved: most_saved, distance: 0, joining: 0 }
-    lineup.each_block_near(
-      rest.members,
-      spread - 1,
-      block => lineup.lanes_of(block),
-      (block, lanes) => {
-        lineup.each_part_in(block, lanes, joining => {
-          if draft.set_of[joining] == index { return }
-          theirs = saving(draft, joining, leaving, lineup) else return
-          ours = saving(draft, leaving, joining, lineup) else return
-          if ours <= 0 or ours + theirs < best_offer.saved { return }
+    lineup.each_near(rest.members, spread - 1, among, joining => {
+      if draft.set_of[joining] == index
+          or not may_afford(draft, joining, leaving, our_share, lineup) {
+        return
+      }
 
-          distance = lineup.differences.between(staying, joining)
-          offer = Offer { saved: ours + theirs, distance, joining }
-          if offer.beats(best_offer) { best_offer = offer }
-        })
-      },
-    )
+      theirs = saving(draft, joining, leaving, lineup) else return
+      if theirs + our_share * our_share < best_offer.saved { return }
+      ours = saving(draft, leaving, joining, lineup) else return
+      if ours <= 0 or ours + theirs < best_offer.saved { return }
+
+      distance = lineup.differences.between(staying, joining)
+      offer = Offer { saved: ours + theirs, distance, joining }
+      if offer.beats(best_offer) { best_offer = offer }
+    })
 
     if best_offer.saved > most_saved {
       (best, most_saved) = ((leaving, best_offer.joining), best_offer.saved)
@@ -100,6 +145,22 @@ simd fn best_swap(draft: Draft, index: Size, lineup: Lineup) -> (Part, Part)? {
   }
 
   best
+}
+
+// A quick test of whether `leaving`'s set could take `joining` instead. If its share grew by more
+// than the other set's whole share, that would cost more than the other could save.
+inline fn may_afford(
+  draft: Draft,
+  leaving: Part,
+  joining: Part,
+  other_share: Int,
+  lineup: Lineup,
+) -> Bool {
+  if draft.is_spare(leaving) { return true }
+  set = draft.sets[draft.set_of[leaving]]
+  slack = (other_share + 1) * (Int(set.tolerance) + 1) / whole_tolerance
+  limit = u32(min(set.group.spread + slack, set.tolerance))
+  set.may_trade(lineup.ends[leaving], lineup.ends[joining], limit)
 }
 
 // Returns how far the cost of `leaving`'s set would fall with `joining` in its place, or none if
