@@ -1,6 +1,6 @@
 // Removes room drift. The room moves every part's voltage along with the reference part's, so a
 // part is described by its offset from what the reference would have read at the same moment.
-import ./session { Microvolts, Reference, max_reading }
+import ./session { Microvolts, Reference, Voltage, max_reading }
 
 pub const max_offset = 2 * max_reading
 
@@ -11,7 +11,7 @@ pub type Offset = i32 where -max_offset <= it <= max_offset
 pub type Curve = List<Offset>
 
 // Returns the curve of a part that was measured between two readings of the reference.
-pub fn correct(voltages: [Microvolts], time: Int, before: Reference, after: Reference) -> Curve {
+pub fn correct(voltages: [Voltage], time: Int, before: Reference, after: Reference) -> Curve {
   require before.time <= time <= after.time
 
   // With a coarse clock, all three can have the same time. The part is then taken to be halfway.
@@ -63,5 +63,6 @@ test "steady drift doesn't change a part's curve" (offset: i16, rate: i8, wait: 
   end = Int(wait) + rest
   before = Reference { time: 0, voltages: [600_000] }
   after = Reference { time: end, voltages: [600_000 + rate * end] }
-  expect correct([600_000 + Int(rate) * wait + offset], wait, before, after) == [Offset(offset)]
+  expect correct([Voltage(600_000 + Int(rate) * wait + offset)], wait, before, after)
+    == [Offset(offset)]
 }

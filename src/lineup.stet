@@ -117,8 +117,13 @@ pub fn Lineup.parts_around(self, run: [Part], limit: Int) -> List<Part> {
 // Returns the run of blocks around `block` that has every level from `low` to `high`.
 inline fn Lineup.blocks_between(self, low: Int, high: Int, block: Size) -> (Size, Size) {
   var first = block, end = block + 1
-  while first > 0 and @block_levels[first - 1].1 >= low { first -= 1 }
-  while end < @block_levels.size and @block_levels[end].0 <= high { end += 1 }
+  for step in [8, 1] {
+    while first >= step and @block_levels[first - step].1 >= low { first -= step }
+    while end + step <= @block_levels.size and @block_levels[end + step - 1].0 <= high {
+      end += step
+    }
+  }
+
   (first, end)
 }
 

@@ -22,11 +22,13 @@ pub fn divide(curves: [Curve], circuits: [Circuit], lineup: Lineup) -> Plan {
     if not tightening.improve(edit draft, edit moved, circuits, lineup) { break }
   }
 
-  sets = draft.sets.sorted_by(set => (set.circuit, set.group.spread)).map(set => MatchedSet {
+  var sets = draft.sets.map(set => MatchedSet {
     circuit: set.circuit,
     parts: set.group.parts(),
     spread: set.group.spread,
   })
 
+  sets.sort_by_int(set => set.spread)
+  sets.sort_by_int(set => set.circuit)
   plan.certify(sets, circuits, curves) else panic("the search proposed sets that break a rule")
 }

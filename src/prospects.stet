@@ -67,7 +67,7 @@ simd fn take_cluster(
   among.put(first, false, lineup)
 
   var next: Size = 0
-  while next < cluster.size {
+  while next < cluster.size and among.size > 0 {
     (part, known) = (cluster[next], cluster.size)
     lineup.each_near([part; 4], limit, among, other => {
       if lineup.differences.between(part, other) <= limit { cluster.push(other) }

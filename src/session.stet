@@ -12,7 +12,13 @@ pub const max_reading = 100_000_000
 
 pub type Microvolts = Int where -max_reading <= it <= max_reading
 
+const typical_row_bytes = 64
+const typical_cell_bytes = 8
+
 const reference_key = key_of("REF")
+
+// The same, in half the memory.
+pub type Voltage = i32 where -max_reading <= it <= max_reading
 
 type Volts = Decimal(6)
 type Seconds = Decimal(3)
@@ -29,7 +35,7 @@ pub data Session {
   currents: Size = 0,
   references: List<Reference> = [],
   readings: List<Reading> = [],
-  voltages: List<Microvolts> = [],
+  voltages: List<Voltage> = [],
 }
 
 type TimeStyle = seconds | clock | date_and_clock
@@ -37,6 +43,9 @@ data Timestamp { style: TimeStyle, ms: Int }
 
 pub fn parse(text: Str) -> Session {
   var session = Session {}
+  session.readings.reserve(text.size / typical_row_bytes)
+  session.voltages.reserve(text.size / typical_cell_bytes)
+
   var previous: Timestamp? = none
   input.each_row(text, check_header, (cells, line) => {
     timestamp = next_timestamp(cells[0], previous, line)
@@ -72,10 +81,12 @@ fn Session.add_row(edit self, cells: [Str], ms: Int, line: Int) {
   first = @voltages.size
   for cell in cells[2..] {
     if cell.is_empty() { continue }
-    @voltages.push(read_voltage(cell) else fail Mistake {
+    voltage = read_voltage(cell) else fail Mistake {
       line,
       message: "\"{cell}\" isn't a number of volts from -100 to 100 (leave a failed reading empty)",
-    })
+    }
+
+    @voltages.push(Voltage(voltage))
   }
 
   @currents = cells.size - 2
@@ -92,7 +103,10 @@ fn Session.add_row(edit self, cells: [Str], ms: Int, line: Int) {
       references_before: @references.size,
     })
   } else if is_complete {
-    @references.push(Reference { time: ms, voltages: @voltages.split_off(first) })
+    @references.push(Reference {
+      time: ms,
+      voltages: @voltages.split_off(first).map(voltage => Microvolts(voltage)),
+    })
   } else {
     fail Mistake { line, message: "the reference part needs a voltage at every current" }
   }
