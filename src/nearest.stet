@@ -9,7 +9,8 @@ import ./drift { Curve }
 // What a part gets if it's the only one.
 const alone = u32.max_value()
 
-const jobs = 16
+const most_jobs = 16
+const least_blocks_per_job = 4
 
 type Row = [u16; block_size]
 
@@ -81,7 +82,7 @@ fn find_narrow(curves: [Curve]) -> List<u32> {
   blocks = blocks_of(curves, List.filled_by(curves.size, part => Part(part)))
   least = parallel.fold(
     blocks.size,
-    jobs,
+    min(most_jobs, blocks.size.ceil_div(least_blocks_per_job)),
     List.filled(blocks.size, [u16.max_value(); block_size]),
     (edit rows, turn) => {
       // A later block has more to be compared with, so each job gets early and late ones.

@@ -4,6 +4,7 @@
 import parallel
 import ./differences { Columns, Part, block_size }
 import ./lineup { Lineup }
+import ./bulk
 
 // Parts that are side by side in the lineup have much the same neighbors, so one job lists several.
 const parts_per_job = 4 * block_size
@@ -36,10 +37,10 @@ pub fn Neighbors.new(lineup: Lineup, reach: u32) -> Neighbors {
   width = 1 + Int(is_large)
 
   // The lists are stored in the lineup's order.
+  rooms =
+    bulk.filled_by(lineup.parts.size, place => most_neighbors(lineup.parts[place], reach, lineup))
   var starts: List<Size> = [0]
-  for room in parallel.map(lineup.parts, part => most_neighbors(part, reach, lineup)) {
-    starts.push(starts[starts.size - 1] + room)
-  }
+  for room in rooms { starts.push(starts[starts.size - 1] + room) }
 
   var halves = List.filled(starts[lineup.parts.size] * width, u16(0))
   bounds = List.filled_by(lineup.parts.size.ceil_div(parts_per_job) + 1, job => {

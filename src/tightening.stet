@@ -1,12 +1,12 @@
 // Makes sets closer by swapping, without changing how many each circuit has.
 //
 // Every move lowers the sum of the sets' costs, which is a whole number, so the moves run out.
-import parallel
 import ./build_list { Circuit }
 import ./differences { Part }
 import ./draft { Draft }
 import ./groups { Group, closest_groups }
 import ./lineup { Lineup, PartSet }
+import ./bulk
 
 // It's more than any tolerance, so that each microvolt of spread changes a set's cost.
 const whole_tolerance = 1 << 30
@@ -43,7 +43,7 @@ pub fn improve(
   if changed { moved = everyone }
 
   // Most sets have no swap, which all cores can find out at once.
-  had_swap = parallel.filled_by(draft.sets.size, set => {
+  had_swap = bulk.filled_by(draft.sets.size, set => {
     best_swap(
       draft,
       set,
