@@ -61,7 +61,6 @@ pub fn Draft.add(edit self, circuit: Size, wanted: Circuit, group: Group, lineup
   for part in group.members { @place(part, u32(@sets.size), lineup) }
   tolerance = u32(wanted.tolerance)
   @sets.push(DraftSet { group, circuit: u32(circuit), kind: wanted.kind, tolerance, ends: [0; 4] })
-
   @sets[@sets.size - 1].put(group, lineup)
 }
 

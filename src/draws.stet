@@ -1,11 +1,9 @@
-import arrays
-import hint
-import masks
-
 // Gives the same numbers as `random.new(1)`, but makes them in bulk, with SIMD.
 //
 // That generator is xoshiro256**. Eight copies of it run side by side, each on its own stretch of
 // the one sequence, and then leap over the others' stretches to start the next round.
+import masks
+
 const lanes = 8
 const stretch = 4096
 const round_size = lanes * stretch
@@ -169,7 +167,8 @@ fn Draws.exactly_below(edit self, n: u64) -> u64 {
 // Returns none for a draw that would make some numbers likelier, which `Rng.below` passes over.
 fn Draws.exactly(self, position: Size, n: u64) -> u64? {
   (lane, steps) = (position / stretch, position % stretch)
-  checkpoint = arrays.map(@checkpoints[steps / checkpoint_every], words => words[lane])
+  [a, b, c, d] = @checkpoints[steps / checkpoint_every]
+  checkpoint = [a[lane], b[lane], c[lane], d[lane]]
   draw = (advanced(checkpoint, steps % checkpoint_every)[1] *% 5).rotate_left(7) *% 9
   if draw *% n < (0 -% n) % n { none } else { draw.mul_high(n) }
 }
@@ -184,7 +183,6 @@ fn advanced(state: [u64; 4], steps: Size) -> [u64; 4] {
 }
 
 fn Draws.start_round(edit self) {
-  hint.no_inline()
   @marks.fill(0)
   @watched.clear()
   make_round(edit @next_round, @parts, edit @checkpoints, edit @rough, edit @tops, edit @marks)

@@ -2,7 +2,6 @@
 //
 // The parts are lined up by their level, which is their offset at one current. Parts that match
 // have close levels, so a search only has to look at a few blocks of the lineup.
-import arrays
 import masks
 import ./differences { Block, Differences, Members, Part, block_size, blocks_of, strip_size }
 import ./drift { Curve, Offset }
@@ -16,9 +15,10 @@ pub type Lineup {
   pub readonly differences: Differences,
   pub readonly parts: List<Part>,
   pub readonly places: List<u32>,
-  pub readonly levels: List<Offset>,
+  levels: List<Offset>,
   pub readonly nearest: List<u32>,  // its least difference from any other part
   pub readonly ends: List<Ends>,
+  level_current: Size,
   blocks: List<Block>,
   block_levels: List<(Offset, Offset)>,  // the lowest and the highest
 }
@@ -26,7 +26,8 @@ pub type Lineup {
 pub fn Lineup.new(curves: [Curve], currents: Size) -> Lineup {
   require currents > 0
 
-  levels = curves.map(curve => curve[min(currents, strip_size) / 2])
+  level_current = min(currents, strip_size) / 2
+  levels = curves.map(curve => curve[level_current])
   var parts = List.filled_by(curves.size, part => Part(part))
   parts.sort_by_int(part => levels[part])
 
@@ -46,6 +47,7 @@ pub fn Lineup.new(curves: [Curve], currents: Size) -> Lineup {
     levels,
     ends: curves.map(curve => u16.wrap(curve[0]) | (u32(u16.wrap(curve[currents - 1])) << 16)),
     nearest: nearest.find(curves, currents),
+    level_current,
     blocks,
     block_levels,
   }
@@ -76,6 +78,7 @@ pub inline fn Lineup.each_block_near(
   wanted: fn(Size) -> u32,
   visit: fn(Size, u32),
 ) {
+  // At each current, an offset has to be in a range. One too wide for 16 bits rules nothing out.
   (lowest, highest) = @differences.extremes(members, 0)
   reach = Offset(limit)
   var starts = [u16(0); strip_size], widths = [u16(0); strip_size]
@@ -84,9 +87,7 @@ pub inline fn Lineup.each_block_near(
     widths[k] = u16((lowest[k] - highest[k] + 2 * reach).clamp(0, 0xffff))
   }
 
-  levels = arrays.map(members, member => @levels[member])
-  low = max(max(levels[0], levels[1]), max(levels[2], levels[3])) - reach
-  high = min(min(levels[0], levels[1]), min(levels[2], levels[3])) + reach
+  (low, high) = (highest[@level_current] - reach, lowest[@level_current] + reach)
   (first, end) = @blocks_between(low, high, @places[members[0]] / block_size)
   for block in first..end {
     lanes = wanted(block)

@@ -2,9 +2,9 @@
 //
 // This can be by far the largest thing in memory, so it's only made for a circuit that's short.
 import parallel
+import ./bulk
 import ./differences { Columns, Part, block_size }
 import ./lineup { Lineup }
-import ./bulk
 
 // Parts that are side by side in the lineup have much the same neighbors, so one job lists several.
 const parts_per_job = 4 * block_size

@@ -3,12 +3,11 @@
 // When few parts are spare, nearly every try draws a part that's in a set, and a neighbor that's in
 // one too. Such tries all take the same number of draws, and leave the same parts spare, so a run
 // of them can be drawn before any is made.
-import hint
 import masks
 import cpu/simd
 import cpu/simd512
 import ./differences { Part }
-import ./draft { Draft, DraftSet, no_set }
+import ./draft { Draft, no_set }
 import ./draws { Draws, is_sure, scale }
 import ./lineup { Lineup }
 import ./neighbors { Neighbors, Span }
@@ -102,15 +101,9 @@ simd fn make(
     (joining, leaving) = (lineup.ends[part], theirs.ends[slot])
     if theirs.may_trade(leaving, joining, theirs.tolerance)
         & ours.may_trade(joining, leaving, ours.tolerance) {
-      swap(edit draft, part, theirs.group.members[slot], lineup)
+      _ = draft.try_swap(part, theirs.group.members[slot], lineup)
     }
   }
 
   parts.size
-}
-
-// Few tries get this far, so it stays out of the loop above.
-simd fn swap(edit draft: Draft, a: Part, b: Part, lineup: Lineup) {
-  hint.no_inline()
-  _ = draft.try_swap(a, b, lineup)
 }

@@ -2,11 +2,11 @@
 //
 // Every move lowers the sum of the sets' costs, which is a whole number, so the moves run out.
 import ./build_list { Circuit }
+import ./bulk
 import ./differences { Part }
 import ./draft { Draft }
 import ./groups { Group, closest_groups }
 import ./lineup { Lineup, PartSet }
-import ./bulk
 
 // It's more than any tolerance, so that each microvolt of spread changes a set's cost.
 const whole_tolerance = 1 << 30
@@ -44,12 +44,8 @@ pub fn improve(
 
   // Most sets have no swap, which all cores can find out at once.
   had_swap = bulk.filled_by(draft.sets.size, set => {
-    best_swap(
-      draft,
-      set,
-      if has_moved(draft, set, moved, lineup) { everyone } else { moved },
-      lineup,
-    ) is not none
+    among = if has_moved(draft, set, moved, lineup) { everyone } else { moved }
+    best_swap(draft, set, among, lineup) is not none
   })
 
   moved = lineup.no_parts()
