@@ -33,7 +33,7 @@ SPEC.md is a brief, so these are decisions that the owner may want to change.
 - A circuit that wants no sets is listed, but its tolerance affects nothing.
 - Making more sets comes before making closer ones. Swaps then lower the sum of the squares of each
   set's share of its tolerance.
-- The same files always give the same sheet.
+- The same files always give the same sheet, on any number of cores.
 - A near miss is at most a fifth over the tolerance, and no more are listed than sets are missing.
 - A kink is a step between two neighboring currents that differs from the batch's median step by
   more than the tightest tolerance, and by more than ten times as much as the median part's does.

@@ -100,10 +100,24 @@ microvolt of the straight line.
 - The search. It doesn't try everything, so a short circuit may get a few sets fewer than is
   possible. Tests compare it with exact answers on small batches, and check that the spare parts
   hold no missing set.
+- The fast search finds the same sets as the plain one in src/plain_search.tests, on any number of
+  cores.
 
-test/thousand.py checks whole sheets for a thousand parts in a drifting room.
+test/thousand.py checks whole sheets for a thousand parts in a drifting room, and
+test/production.py checks that the loads below get the same sheets as before the tuning.
 
 ## Speed
-For a thousand parts at five currents, the differences take 1 to 3 ms, and a whole run takes about
-10 ms. Each circuit that stays short adds up to 0.3 s of swapping. Memory grows with the square of
-the batch: 13 MB for a thousand parts, and up to 1.7 GB for ten thousand.
+`bench/loads.py tmp/loads` writes production runs with eight currents. On four cores they take about:
+
+| Parts | 5 circuits, just filled | 20 circuits, some short |
+|-|-|-|
+| 1,000 | 5 ms, 5 MB | 35 ms, 4 MB |
+| 5,000 | 10 ms, 4 MB | 170 ms, 14 MB |
+| 10,000 | 20 ms, 7 MB | 340 ms, 41 MB |
+
+Most of a short list's time goes to random swaps, so it varies from batch to batch. They're skipped
+where no arrangement could make another set, and take up to half as long again without AVX-512.
+
+Memory grows in step with the batch, until a circuit needs those swaps. Each part then takes two
+bytes for every other that's within that circuit's tolerance, for up to four tolerances at once.
+For 10,000 parts that's about 35 MB at 500 uV, and 130 MB at 2,000 uV.
