@@ -104,7 +104,6 @@ fn reuses_a_part(sets: [MatchedSet], parts: Size) -> Bool {
   for at, set in sets {
     for slot, part in set.parts {
       invariant are_recorded(sets[..at], places)
-      invariant every i in 0..slot { places.get(set.parts[i]) == (at, i) }
 
       if places.get(part) != nowhere { return true }
       places[part] = (at, slot)
