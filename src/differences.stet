@@ -1,5 +1,6 @@
 // The worst difference between curves, over all the test currents. It's computed when it's needed.
 import ./drift { Curve, Offset }
+import ./plain { difference, offset_at }
 
 // Four AVX2 vectors, which stay in registers while the currents go by.
 pub const block_size = 32
@@ -24,30 +25,136 @@ pub type Differences {
   currents: Size,
   strips: List<Strip>,
   strips_per_part: u32,
+  pub readonly curves: ProofOnly<List<Curve>>,
 }
-
-pub fn Differences.new(curves: [Curve], currents: Size) -> Differences {
-  strips_per_part = u32(currents.ceil_div(strip_size))
-  var strips = List.filled(curves.size * strips_per_part, [Offset(0); strip_size])
-  for part, curve in curves {
-    for current, offset in curve {
-      strips[current / strip_size * curves.size + part][current % strip_size] = offset
+  claim @curves.size == @parts and every curve in @curves { curve.size == @currents }
+  claim @strips_per_part == @currents.ceil_div(strip_size)
+    and @strips.size == @parts * @strips_per_part
+  claim every part in 0..@parts {
+    every strip in 0..@strips_per_part {
+      @strips.get(strip * @parts + part) is some(lanes) and is_strip(lanes, @curves[part], strip)
     }
   }
 
-  Differences { parts: curves.size, currents, strips, strips_per_part }
+spec fn is_strip(lanes: Strip, curve: Curve, strip: Int) -> Bool {
+  every k in 0..strip_size { lanes[k] == offset_at(curve, strip * strip_size + k) }
 }
 
-pub inline fn Differences.between(self, a: Part, b: Part) -> u32 { @spread([a, a, b, b]) }
+pub fn Differences.new(curves: [Curve], currents: Size) -> Differences {
+  require every curve in curves { curve.size == currents }
+  claim result.curves == curves
+
+  strips_per_part = u32(currents.ceil_div(strip_size))
+  strips = List.filled_by(
+    curves.size * strips_per_part,
+    at => strip_of(curves[at % curves.size], at / curves.size),
+  )
+
+  Differences { parts: curves.size, currents, strips, strips_per_part, curves: proof_only(curves) }
+}
+
+inline fn strip_of(curve: Curve, strip: Size) -> Strip {
+  claim is_strip(result, curve, strip)
+
+  var lanes = [Offset(0); strip_size]
+  for k in 0..strip_size { lanes[k] = curve.get(strip * strip_size + k) else 0 }
+  lanes
+}
+
+// A part that isn't in the batch has no readings.
+pub spec fn Differences.curve(self, part: Int) -> Curve {
+  if 0 <= part < @curves.size { @curves[part] } else { [] }
+}
+
+pub spec fn Differences.plain(self, a: Int, b: Int) -> Int { difference(@curve(a), @curve(b)) }
+
+pub spec fn Differences.plain_spread(self, members: Members) -> Int {
+  (a, b, c, d) = (members[0], members[1], members[2], members[3])
+  max(
+    max(max(@plain(a, b), @plain(a, c)), max(@plain(a, d), @plain(b, c))),
+    max(@plain(b, d), @plain(c, d)),
+  )
+}
+
+// These three are about the offsets at one current.
+pub spec fn Differences.lowest(self, members: Members, current: Int) -> Int {
+  min(
+    min(@at(members[0], current), @at(members[1], current)),
+    min(@at(members[2], current), @at(members[3], current)),
+  )
+}
+
+pub spec fn Differences.highest(self, members: Members, current: Int) -> Int {
+  max(
+    max(@at(members[0], current), @at(members[1], current)),
+    max(@at(members[2], current), @at(members[3], current)),
+  )
+}
+
+pub spec fn Differences.at(self, part: Int, current: Int) -> Int {
+  offset_at(@curve(part), current)
+}
+
+pub inline fn Differences.between(self, a: Part, b: Part) -> u32 {
+  claim result == @plain(a, b)
+
+  @spread([a, a, b, b])
+}
 
 // Returns the worst difference between any two of the members.
 pub inline fn Differences.spread(self, members: Members) -> u32 {
+  claim result == @plain_spread(members)
+  claim every part in members { part < @parts }
+
+  spec are_known = every part in members { part < @parts }
   var worst = @spread_in(members, 0)
-  for strip in 1..@strips_per_part { worst = max(worst, @spread_in(members, strip)) }
+  for strip in 1..@strips_per_part {
+    invariant if are_known { @is_widest(members, worst, 0, strip * strip_size) }
+    invariant every part in members { (strip - 1) * @parts + part < @strips.size }
+
+    worst = max(worst, @spread_in(members, strip))
+  }
+
+  prove are_known
+  proof widest_is_spread(self, members, worst, @strips_per_part * strip_size)
   worst
 }
 
+// `worst` is the most that the members' offsets span at any of a range of currents.
+spec fn Differences.is_widest(self, members: Members, worst: Int, from: Int, to: Int) -> Bool {
+  (every current in from..to { @width(members, current) <= worst })
+    and any current in from..to { @width(members, current) == worst }
+}
+
+spec fn Differences.width(self, members: Members, current: Int) -> Int {
+  @highest(members, current) - @lowest(members, current)
+}
+
+proof fn widest_is_spread(all: Differences, members: Members, worst: Int, currents: Int) {
+  require currents >= all.currents, all.is_widest(members, worst, 0, currents)
+  claim worst == all.plain_spread(members)
+
+  prove every a in members {
+    every b in members { all.plain(a, b) <= worst }
+  }
+
+  prove every a in members {
+    every b in members {
+      every current in 0..currents { all.at(a, current) - all.at(b, current) <= all.plain(a, b) }
+    }
+  }
+
+  prove every a in members {
+    every b in members { all.plain(a, b) <= all.plain_spread(members) }
+  }
+}
+
 inline fn Differences.spread_in(self, members: Members, strip: Size) -> u32 {
+  claim every part in members { strip * @parts + part < @strips.size }
+  claim if every part in members { part < @parts } {
+    @is_widest(members, result, strip * strip_size, (strip + 1) * strip_size)
+  }
+
   (lowest, highest) = @extremes(members, strip)
   var worst: u32 = 0
   for k in 0..strip_size { worst = max(worst, (highest[k] - lowest[k]).abs()) }
@@ -56,6 +163,14 @@ inline fn Differences.spread_in(self, members: Members, strip: Size) -> u32 {
 
 // Returns the members' lowest and highest offsets, at each of one strip's currents.
 pub inline fn Differences.extremes(self, members: Members, strip: Size) -> (Strip, Strip) {
+  claim every part in members { strip * @parts + part < @strips.size }
+  claim if every part in members { part < @parts } {
+    every k in 0..strip_size {
+      result.0[k] == @lowest(members, strip * strip_size + k)
+        and result.1[k] == @highest(members, strip * strip_size + k)
+    }
+  }
+
   strips = @strips[strip * @parts..]
   (a, b, c, d) = (members[0], members[1], members[2], members[3])
   var lowest = [Offset(0); strip_size], highest = [Offset(0); strip_size]
