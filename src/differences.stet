@@ -1,6 +1,6 @@
 // The worst difference between curves, over all the test currents. It's computed when it's needed.
 import ./drift { Curve, Offset }
-import ./plain { difference, offset_at }
+import ./plain { difference, offset_at, worst_gap }
 
 // Four AVX2 vectors, which stay in registers while the currents go by.
 pub const block_size = 32
@@ -184,44 +184,118 @@ pub inline fn Differences.extremes(self, members: Members, strip: Size) -> (Stri
 
 // Some parts' curves, with a part in each lane. Each block of parts has a row for each current, and
 // the last block is padded with zeros.
-pub type Columns { rows: List<Row>, parts: Size }
+pub type Columns {
+  rows: List<Row>,
+  parts: Size,
+  currents: Size,
+  pub readonly curves: ProofOnly<List<Curve>>,
+}
+  claim @curves.size == @parts and every curve in @curves { curve.size == @currents }
+  claim @rows.size == @parts.ceil_div(block_size) * @currents
+  claim every at, curve in @curves { is_column(@rows, at / block_size, at % block_size, curve) }
+
+spec fn is_column(rows: [Row], block: Int, lane: Int, curve: Curve) -> Bool {
+  every current, offset in curve {
+    rows.get(block * curve.size + current) is some(row) and row.get(lane) == offset
+  }
+}
 
 pub fn Differences.columns(self, parts: [Part]) -> Columns {
-  var rows = List.filled(parts.size.ceil_div(block_size) * @currents, [Offset(0); block_size])
-  for at, part in parts {
-    for current, edit row in rows.chunk(at / block_size, @currents) {
-      row[at % block_size] = @offset(part, current)
-    }
+  require parts.all(part => part < @parts)
+  claim result.curves == parts.map(part => @curve(part))
+
+  rows = List.filled_by(
+    parts.size.ceil_div(block_size) * @currents,
+    at => @row(parts, at / @currents, at % @currents),
+  )
+  Columns {
+    rows,
+    parts: parts.size,
+    currents: @currents,
+    curves: proof_only(parts.map(part => @curve(part))),
+  }
+}
+
+inline fn Differences.row(self, parts: [Part], block: Size, current: Size) -> Row {
+  proved require parts.all(part => part < @parts)
+  claim every lane in 0..block_size {
+    if parts.get(block * block_size + lane) is some(part) { result[lane] == @at(part, current) }
   }
 
-  Columns { rows, parts: parts.size }
+  var row = [Offset(0); block_size]
+  for lane, part in parts.chunk_up_to(block, block_size) { row[lane] = @offset(part, current) }
+  row
 }
 
 inline fn Differences.offset(self, part: Part, current: Size) -> Offset {
+  claim if part < @parts { result == @at(part, current) }
+
   @strips[current / strip_size * @parts + part][current % strip_size]
 }
 
 // Fills `found` with the difference from `part` to each of the others, or `ceiling` if that's less.
 pub fn Differences.to_each(self, part: Part, others: Columns, ceiling: u32, edit found: List<u32>) {
+  require part < @parts, others.currents == @currents
+  claim found.size == others.curves.size
+  claim every at, other in others.curves {
+    found[at] == min(difference(@curve(part), other), ceiling)
+  }
+
   curve = List.filled_by(@currents, current => @offset(part, current))
+  prove curve == @curve(part)
   found.grow_to(others.parts.round_up(block_size), 0)
-  compare(curve, others.rows, ceiling, edit found)
+  compare(curve, others, ceiling, edit found)
   found.truncate(others.parts)
 }
 
-simd fn compare(curve: [Offset], rows: [Row], ceiling: u32, edit found: [u32]) {
-  for block in 0..rows.size / curve.size {
-    others = rows.chunk(block, curve.size)
-    var worst = [u32(0); block_size]
-    for current, offset in curve {
-      for lane in 0..block_size {
-        worst[lane] = max(worst[lane], (others[current][lane] - offset).abs())
+simd fn compare(curve: [Offset], others: Columns, ceiling: u32, edit found: [u32]) {
+  proved require curve.size == others.currents
+  claim every at, other in others.curves {
+    found.get(at) is some(worst) and worst == min(difference(curve, other), ceiling)
+  }
+
+  for block in 0..others.rows.size / curve.size {
+    invariant every at, other in others.curves {
+      if at < block * block_size {
+        found.get(at) is some(worst) and worst == min(difference(curve, other), ceiling)
       }
     }
 
+    worst = compare_block(curve, others, block)
     edit results = found.chunk(block, block_size)
     for lane in 0..block_size { results[lane] = min(worst[lane], ceiling) }
   }
+}
+
+inline fn compare_block(curve: [Offset], others: Columns, block: Size) -> [u32; block_size] {
+  proved require curve.size == others.currents
+  claim every lane in 0..block_size {
+    if others.curves.get(block * block_size + lane) is some(other) {
+      result[lane] == difference(curve, other)
+    }
+  }
+
+  rows = others.rows.chunk(block, curve.size)
+  var worst = [u32(0); block_size]
+  for current, offset in curve {
+    invariant every lane in 0..block_size {
+      if others.curves.get(block * block_size + lane) is some(other) {
+        worst[lane] == worst_gap(curve, other, current)
+      }
+    }
+
+    prove every lane in 0..block_size {
+      if others.curves.get(block * block_size + lane) is some(other) {
+        rows[current][lane] == other[current]
+      }
+    }
+
+    for lane in 0..block_size {
+      worst[lane] = max(worst[lane], (rows[current][lane] - offset).abs())
+    }
+  }
+
+  worst
 }
 
 // A row for each current of the first strip, with the low 16 bits of one part's offset in each

@@ -2,6 +2,7 @@
 // passing the check here, which reads the curves themselves and not the table of differences.
 import ./build_list { Circuit }
 import ./drift { Curve }
+import ./plain
 
 // `circuit` is an index in the build list, and each part is an index in the batch. `spread` is the
 // worst difference between two of the parts, in microvolts.
@@ -124,6 +125,7 @@ fn plain_spread(parts: [Size], curves: [Curve]) -> Int? {
 
 fn plain_difference(a: Curve, b: Curve) -> Int? {
   claim (result is none) == (a.size != b.size)
+  claim if result is some(worst) { worst == plain.difference(a, b) }
   claim if result is some(worst) {
     are_close(a, b, worst) and (worst == 0 or not are_close(a, b, worst - 1))
   }
