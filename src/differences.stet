@@ -22,13 +22,14 @@ pub type Strip = [Offset; strip_size]
 // `strips` has every part's first strip, then every part's second, and so on.
 pub type Differences {
   pub readonly parts: Size,
-  currents: Size,
+  pub readonly currents: Size,
   strips: List<Strip>,
   strips_per_part: u32,
   pub readonly curves: ProofOnly<List<Curve>>,
 }
   claim @curves.size == @parts and every curve in @curves { curve.size == @currents }
-  claim @strips_per_part == @currents.ceil_div(strip_size)
+  claim @currents > 0
+    and @strips_per_part == @currents.ceil_div(strip_size)
     and @strips.size == @parts * @strips_per_part
   claim every part in 0..@parts {
     every strip in 0..@strips_per_part {
@@ -41,8 +42,8 @@ spec fn is_strip(lanes: Strip, curve: Curve, strip: Int) -> Bool {
 }
 
 pub fn Differences.new(curves: [Curve], currents: Size) -> Differences {
-  require every curve in curves { curve.size == currents }
-  claim result.curves == curves
+  require currents > 0, every curve in curves { curve.size == currents }
+  claim result.curves == curves and result.currents == currents
 
   strips_per_part = u32(currents.ceil_div(strip_size))
   strips = List.filled_by(
@@ -187,7 +188,7 @@ pub inline fn Differences.extremes(self, members: Members, strip: Size) -> (Stri
 pub type Columns {
   rows: List<Row>,
   parts: Size,
-  currents: Size,
+  pub readonly currents: Size,
   pub readonly curves: ProofOnly<List<Curve>>,
 }
   claim @curves.size == @parts and every curve in @curves { curve.size == @currents }
@@ -201,9 +202,12 @@ spec fn is_column(rows: [Row], block: Int, lane: Int, curve: Curve) -> Bool {
 }
 
 pub fn Differences.columns(self, parts: [Part]) -> Columns {
-  require parts.all(part => part < @parts)
-  claim result.curves == parts.map(part => @curve(part))
+  require parts.size <= @parts, parts.all(part => part < @parts)
+  claim never panics
+  claim result.curves == parts.map(part => @curve(part)) and result.currents == @currents
 
+  prove parts.size.ceil_div(block_size) * @currents <= @parts * @currents
+  prove @parts * @currents <= @parts * @strips_per_part * strip_size
   rows = List.filled_by(
     parts.size.ceil_div(block_size) * @currents,
     at => @row(parts, at / @currents, at % @currents),
@@ -217,7 +221,10 @@ pub fn Differences.columns(self, parts: [Part]) -> Columns {
 }
 
 inline fn Differences.row(self, parts: [Part], block: Size, current: Size) -> Row {
-  proved require parts.all(part => part < @parts)
+  proved require parts.all(part => part < @parts),
+    block * block_size < parts.size,
+    current < @currents
+  claim never panics
   claim every lane in 0..block_size {
     if parts.get(block * block_size + lane) is some(part) { result[lane] == @at(part, current) }
   }
@@ -236,6 +243,7 @@ inline fn Differences.offset(self, part: Part, current: Size) -> Offset {
 // Fills `found` with the difference from `part` to each of the others, or `ceiling` if that's less.
 pub fn Differences.to_each(self, part: Part, others: Columns, ceiling: u32, edit found: List<u32>) {
   require part < @parts, others.currents == @currents
+  claim never panics
   claim found.size == others.curves.size
   claim every at, other in others.curves {
     found[at] == min(difference(@curve(part), other), ceiling)
@@ -249,7 +257,8 @@ pub fn Differences.to_each(self, part: Part, others: Columns, ceiling: u32, edit
 }
 
 simd fn compare(curve: [Offset], others: Columns, ceiling: u32, edit found: [u32]) {
-  proved require curve.size == others.currents
+  proved require 0 < curve.size == others.currents, found.size >= others.parts.round_up(block_size)
+  claim never panics
   claim every at, other in others.curves {
     found.get(at) is some(worst) and worst == min(difference(curve, other), ceiling)
   }
@@ -268,7 +277,8 @@ simd fn compare(curve: [Offset], others: Columns, ceiling: u32, edit found: [u32
 }
 
 inline fn compare_block(curve: [Offset], others: Columns, block: Size) -> [u32; block_size] {
-  proved require curve.size == others.currents
+  proved require curve.size == others.currents, block * block_size < others.parts
+  claim never panics
   claim every lane in 0..block_size {
     if others.curves.get(block * block_size + lane) is some(other) {
       result[lane] == difference(curve, other)
@@ -302,13 +312,39 @@ inline fn compare_block(curve: [Offset], others: Columns, block: Size) -> [u32; 
 // lane. Offsets that are close are also close in those bits, and a vector holds twice as many.
 pub type Block = [[u16; block_size]; strip_size]
 
+pub spec fn has_curve(block: Block, lane: Int, curve: Curve) -> Bool {
+  0 <= lane < block_size and every current in 0..strip_size {
+    block[current][lane] == offset_at(curve, current).floor_mod(1 << 16)
+  }
+}
+
 pub fn blocks_of(curves: [Curve], parts: [Part]) -> List<Block> {
+  proved require parts.all(part => part < curves.size)
+  claim result.size == parts.size.ceil_div(block_size)
+  claim every at, part in parts {
+    has_curve(result[at / block_size], at % block_size, curves[part])
+  }
+
   var blocks = List.filled(parts.size.ceil_div(block_size), [[u16(0); block_size]; strip_size])
   for at, part in parts {
-    for current, offset in curves[part].first_items(strip_size) {
-      blocks[at / block_size][current][at % block_size] = u16.wrap(offset)
+    invariant every done in 0..at {
+      has_curve(blocks[done / block_size], done % block_size, curves[parts[done]])
     }
+
+    put_curve(edit blocks[at / block_size], at % block_size, curves[part])
   }
 
   blocks
+}
+
+inline fn put_curve(edit block: Block, lane: Size, curve: Curve) {
+  claim has_curve(block, lane, curve)
+  claim every current in 0..strip_size {
+    every other in 0..block_size {
+      other == lane or block[current][other] == (old block)[current][other]
+    }
+  }
+
+  strip = strip_of(curve, 0)
+  for current in 0..strip_size { block[current][lane] = u16.wrap(strip[current]) }
 }

@@ -24,7 +24,7 @@ pub type Lineup {
 }
 
 pub fn Lineup.new(curves: [Curve], currents: Size) -> Lineup {
-  require currents > 0
+  require 0 < currents <= nearest.most_currents
 
   level_current = min(currents, strip_size) / 2
   levels = curves.map(curve => curve[level_current])
