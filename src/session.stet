@@ -6,6 +6,7 @@
 import time
 import ./input { Mistake }
 import ./position { Position, key_of }
+import ./volts { read_voltage }
 
 // No transistor tester reads more than 100 V, so a larger number is in the wrong unit.
 pub const max_reading = 100_000_000
@@ -20,7 +21,6 @@ const reference_key = key_of("REF")
 // The same, in half the memory.
 pub type Voltage = i32 where -max_reading <= it <= max_reading
 
-type Volts = Decimal(6)
 type Seconds = Decimal(3)
 
 // One reading of the reference part. `time` is in milliseconds.
@@ -110,28 +110,6 @@ fn Session.add_row(edit self, cells: [Str], ms: Int, line: Int) {
   } else {
     fail Mistake { line, message: "the reference part needs a voltage at every current" }
   }
-}
-
-inline fn read_voltage(cell: Str) -> Microvolts? {
-  tested claim same as read_any_voltage
-
-  if cell.size != 8 or cell[1] != '.' { return read_any_voltage(cell) }
-
-  // The usual form, 0.541203, is read all at once as the digits 00541203.
-  bytes = cell.bytes.load_le64(0)
-  digits = ((bytes & ~0xffff) | ((bytes & 0xff) << 8) | 0x30) ^ 0x3030_3030_3030_3030
-  if (digits | (digits +% 0x0606_0606_0606_0606)) & 0xf0f0_f0f0_f0f0_f0f0 != 0 {
-    return read_any_voltage(cell)
-  }
-
-  twos = (digits *% 10 +% (digits >> 8)) & 0x00ff_00ff_00ff_00ff
-  fours = (twos *% 100 +% (twos >> 16)) & 0x0000_ffff_0000_ffff
-  Microvolts.of(Int(fours & 0xffff) * 10_000 + Int(fours >> 32))
-}
-
-fn read_any_voltage(cell: Str) -> Microvolts? {
-  volts = try Volts.from_float(try cell.to_float(), :half_even)
-  Microvolts.of(volts.units)
 }
 
 fn next_timestamp(cell: Str, previous: Timestamp?, line: Int) -> Timestamp {

@@ -19,25 +19,6 @@ test "an empty cell is a failed reading" {
   expect parse("{header}0,REF,0.5,0.6\n1,A1,,0.6").readings[0].first_voltage is none
 }
 
-test "volts round to the nearest microvolt" {
-  expect read_voltage("+6.12345600E-01") == 612_346
-  expect read_voltage("0.6123454") == 612_345
-  expect read_voltage("0.6123455") == 612_346 and read_voltage("0.6123465") == 612_346
-  expect read_voltage("-100") == -100_000_000
-  expect read_voltage(each("100.000001", "9.9E37", "nan", "inf", "OL")) is none
-}
-
-test "whole microvolts are read exactly" (microvolts: Microvolts) {
-  expect read_voltage(Volts.units(microvolts).text()) == microvolts
-}
-
-test "the usual form of a voltage is read like any other, with any byte in any place" {
-  var cell = copy "9.876543".bytes
-  cell[each(0..8)] = u8(each(0..128))
-  text = try cell.utf8()
-  expect read_voltage(text) == read_any_voltage(text)
-}
-
 test "whole seconds are read like any others" (number: u64) {
   seconds = number % 10_000_000_000_000
   expect read_timestamp("{seconds}") == read_timestamp("{seconds}.0")
