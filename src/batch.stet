@@ -32,33 +32,38 @@ pub data Batch {
 
 // A position's latest reading decides what becomes of it.
 pub fn screen(take session: Session, limits: Limits) -> Batch {
-  var readings = session.readings.take()
-  readings.sort_with((a, b) => a.position.key.less(b.position.key))
-  is_latest = List.filled_by(readings.size, at => {
-    at + 1 == readings.size or readings[at].position.key != readings[at + 1].position.key
-  })
+  readings = session.readings
+  order = tray_order(readings)
 
   var batch = Batch {}
   batch.positions.reserve(readings.size)
   batch.curves.reserve(readings.size)
 
   var earlier: Curve? = none
-  for at, reading in take readings {
-    if not is_latest[at] {
+  for at, index in order {
+    reading = readings[index]
+    if order.get(at + 1) is some(next) and readings[next].position.key == reading.position.key {
       earlier = sound_curve(reading, session, limits) catch _ { continue }
       continue
     }
 
     curve = confirmed_curve(reading, earlier.take(), session, limits) catch doubt {
-      batch.held_back.push(HeldBack { position: take reading.position, doubt })
+      batch.held_back.push(HeldBack { position: reading.position, doubt })
       continue
     }
 
-    batch.positions.push(take reading.position)
+    batch.positions.push(reading.position)
     batch.curves.push(curve)
   }
 
   batch
+}
+
+// Returns the readings' indexes. Those of one position stay in the order that they were taken.
+fn tray_order(readings: [Reading]) -> List<Size> {
+  var order = List.filled_by(readings.size, index => Size(index))
+  order.sort_with((a, b) => readings[a].position.key.less(readings[b].position.key))
+  order
 }
 
 // Two sound readings that disagree mean an unstable part or a mistyped position, and nothing says

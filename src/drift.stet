@@ -10,9 +10,50 @@ pub type Offset = i32 where -max_offset <= it <= max_offset
 // A part's offset at each test current.
 pub type Curve = List<Offset>
 
+// What the reference would have read at a time between two of its readings.
+pub spec fn reference_at(time: Int, current: Int, before: Reference, after: Reference) -> Int {
+  (from, to) = (before.voltages.get(current) else 0, after.voltages.get(current) else 0)
+  from
+    + if before.time < after.time {
+      rounded((to - from) * (time - before.time), after.time - before.time)
+    } else {
+      rounded(to - from, 2)
+    }
+}
+
+// The nearest whole number to a fraction, with ties to even.
+spec fn rounded(top: Int, bottom: Int) -> Int {
+  require bottom > 0
+  claim -bottom <= 2 * (result * bottom - top) <= bottom
+
+  (below, rest) = (top.floor_div(bottom), top.floor_mod(bottom))
+  if 2 * rest > bottom or (2 * rest == bottom and below % 2 != 0) { below + 1 } else { below }
+}
+
+// A part that stays `offset` from a steadily drifting reference gets just that offset, whenever
+// it's measured and however fast the room drifts.
+pub proof fn steady_drift_is_removed(
+  voltages: [Voltage],
+  time: Int,
+  before: Reference,
+  after: Reference,
+  current: Size,
+  offset: Int,
+) {
+  require before.time <= time <= after.time, before.time < after.time
+  require current < voltages.size, voltages.size == before.voltages.size == after.voltages.size
+  require (voltages[current] - offset - before.voltages[current]) * (after.time - before.time)
+    == (after.voltages[current] - before.voltages[current]) * (time - before.time)
+  claim if correct(voltages, time, before, after) returns curve { curve[current] == offset }
+}
+
 // Returns the curve of a part that was measured between two readings of the reference.
 pub fn correct(voltages: [Voltage], time: Int, before: Reference, after: Reference) -> Curve {
   require before.time <= time <= after.time
+  claim result.size == voltages.size
+  claim every current, offset in result {
+    offset == voltages[current] - reference_at(time, current, before, after)
+  }
 
   // With a coarse clock, all three can have the same time. The part is then taken to be halfway.
   (elapsed, span) = if before.time == after.time {
@@ -30,6 +71,8 @@ pub fn correct(voltages: [Voltage], time: Int, before: Reference, after: Referen
 // Returns the voltage that's `elapsed / span` of the way from `from` to `to`.
 fn interpolate(from: Microvolts, to: Microvolts, elapsed: Int, span: Int) -> Microvolts {
   require 0 <= elapsed <= span, span > 0
+
+  claim result == from + rounded((to - from) * elapsed, span)
 
   // It's within half a microvolt of the straight line.
   claim -span <= 2 * ((result - from) * span - (to - from) * elapsed) <= span

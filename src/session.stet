@@ -30,13 +30,31 @@ pub data Reference { time: Int, voltages: List<Microvolts> }
 // cell was left empty.
 pub data Reading { position: Position, time: Int, first_voltage: Size?, references_before: Size }
 
-// Times never fall, and each reading has a voltage for each current.
-pub data Session {
-  currents: Size = 0,
-  references: List<Reference> = [],
-  readings: List<Reading> = [],
-  voltages: List<Voltage> = [],
+// Each complete reading has a voltage for each current.
+pub type Session {
+  pub readonly currents: Size = 0,
+  pub readonly references: List<Reference> = [],
+  pub readonly readings: List<Reading> = [],
+  pub readonly voltages: List<Voltage> = [],
+  latest: Timestamp? = none,
 }
+  // The references are in order of time, and `references_before` is a reading's place among them.
+  claim every later in 0..@references.size {
+    every earlier in 0..later { @references[earlier].time <= @references[later].time }
+  }
+  claim every reading in @readings {
+    reading.references_before <= @references.size and every at, reference in @references {
+      if at < reading.references_before {
+        reference.time <= reading.time
+      } else {
+        reading.time <= reference.time
+      }
+    }
+  }
+  claim every reference in @references { @latest is some(latest) and reference.time <= latest.ms }
+  claim every reading in @readings { @latest is some(latest) and reading.time <= latest.ms }
+  // The reference is never taken for a part.
+  claim every reading in @readings { reading.position.key != reference_key }
 
 type TimeStyle = seconds | clock | date_and_clock
 data Timestamp { style: TimeStyle, ms: Int }
@@ -46,13 +64,7 @@ pub fn parse(text: Str) -> Session {
   session.readings.reserve(text.size / typical_row_bytes)
   session.voltages.reserve(text.size / typical_cell_bytes)
 
-  var previous: Timestamp? = none
-  input.each_row(text, check_header, (cells, line) => {
-    timestamp = next_timestamp(cells[0], previous, line)
-    previous = timestamp
-    session.add_row(cells, timestamp.ms, line)
-  })
-
+  input.each_row(text, check_header, (cells, line) => session.add_row(cells, line))
   if session.references.is_empty() {
     fail Mistake { line: 1, message: "no row has the position REF, so drift can't be corrected" }
   }
@@ -77,18 +89,40 @@ fn is_current(name: Str) -> Bool {
   })
 }
 
-fn Session.add_row(edit self, cells: [Str], ms: Int, line: Int) {
-  first = @voltages.size
-  for cell in cells[2..] {
-    if cell.is_empty() { continue }
-    voltage = read_voltage(cell) else fail Mistake {
-      line,
-      message: "\"{cell}\" isn't a number of volts from -100 to 100 (leave a failed reading empty)",
-    }
-
-    @voltages.push(Voltage(voltage))
+fn Session.add_row(edit self, cells: [Str], line: Int) {
+  // A row adds one reference or one reading, which has what its cells say, and changes no other.
+  claim if succeeds {
+    (old @references).is_prefix_of(@references)
+      and (old @readings).is_prefix_of(@readings)
+      and (old @voltages).is_prefix_of(@voltages)
+      and @references.size + @readings.size == old @references.size + old @readings.size + 1
+      and @currents == cells.size - 2
   }
 
+  claim if succeeds and @references.get(old @references.size) is some(reference) {
+    Position.read(cells[1]) is some(position)
+      and position.key == reference_key
+      and read_timestamp(cells[0])?.ms == reference.time
+      and reference.voltages.size == @currents
+      and every current, cell in cells[2..] { read_voltage(cell) == reference.voltages[current] }
+  }
+
+  claim if succeeds and @readings.get(old @readings.size) is some(reading) {
+    Position.read(cells[1]) == reading.position
+      and read_timestamp(cells[0])?.ms == reading.time
+      and reading.references_before == @references.size
+      and if reading.first_voltage is some(first) {
+        first <= @voltages.size and are_read_from(@voltages[first..], cells[2..])
+      } else {
+        cells[2..].any(cell => cell.is_empty())
+      }
+  }
+
+  timestamp = next_timestamp(cells[0], @latest, line)
+  @latest = timestamp
+
+  first = @voltages.size
+  add_voltages(edit @voltages, cells[2..], line)
   @currents = cells.size - 2
   is_complete = @voltages.size == first + @currents
   position = Position.read(cells[1])
@@ -98,17 +132,52 @@ fn Session.add_row(edit self, cells: [Str], ms: Int, line: Int) {
     first_voltage: Size? = if is_complete { first } else { none }
     @readings.push(Reading {
       position,
-      time: ms,
+      time: timestamp.ms,
       first_voltage,
       references_before: @references.size,
     })
   } else if is_complete {
     @references.push(Reference {
-      time: ms,
+      time: timestamp.ms,
       voltages: @voltages.split_off(first).map(voltage => Microvolts(voltage)),
     })
   } else {
     fail Mistake { line, message: "the reference part needs a voltage at every current" }
+  }
+}
+
+// Passes over empty cells.
+inline fn add_voltages(edit voltages: List<Voltage>, cells: [Str], line: Int) {
+  claim (old voltages).is_prefix_of(voltages)
+  claim if succeeds {
+    if cells.any(cell => cell.is_empty()) {
+      voltages.size < old voltages.size + cells.size
+    } else {
+      are_read_from(voltages[old voltages.size..], cells)
+    }
+  }
+
+  for at, cell in cells {
+    invariant (old voltages).is_prefix_of(voltages)
+    invariant if cells[..at].any(done => done.is_empty()) {
+      voltages.size < old voltages.size + at
+    } else {
+      are_read_from(voltages[old voltages.size..], cells[..at])
+    }
+
+    if cell.is_empty() { continue }
+    voltage = read_voltage(cell) else fail Mistake {
+      line,
+      message: "\"{cell}\" isn't a number of volts from -100 to 100 (leave a failed reading empty)",
+    }
+
+    voltages.push(Voltage(voltage))
+  }
+}
+
+spec fn are_read_from(voltages: [Voltage], cells: [Str]) -> Bool {
+  voltages.size == cells.size and every at, cell in cells {
+    read_voltage(cell) is some(voltage) and voltage == voltages[at]
   }
 }
 
