@@ -1,14 +1,16 @@
 // Turns a session's readings into a batch, with one entry for each tray position: either a curve
 // that can be trusted, or the reason that the part has to be measured again.
-import ./drift { Curve }
+part proofs/batch
+
+import ./drift { Curve, reference_at }
 import ./position { Position }
 import ./session { Reading, Session }
 
 // Each is in microvolts, and a reading that's exactly at a limit is still trusted.
 pub data Limits {
-  max_drift: Int,         // between the reference readings on either side of a part
-  max_offset: Int,        // between a part and the reference
-  max_disagreement: Int,  // between two readings of one part
+  max_drift: Size,         // between the reference readings on either side of a part
+  max_offset: Size,        // between a part and the reference
+  max_disagreement: Size,  // between two readings of one part
 }
 
 // Why a part is kept out of every set. The numbers are in microvolts.
@@ -24,14 +26,131 @@ pub data HeldBack { position: Position, doubt: Doubt }
 
 // `positions` and `curves` go together, and a part's number is its index in them. Every list is in
 // tray order.
-pub data Batch {
-  positions: List<Position> = [],
-  curves: List<Curve> = [],
-  held_back: List<HeldBack> = [],
+pub type Batch {
+  pub readonly positions: List<Position> = [],
+  pub readonly curves: List<Curve> = [],
+  pub readonly held_back: List<HeldBack> = [],
+}
+  claim @curves.size == @positions.size
+  // No two parts share a tray position, and none is both trusted and held back.
+  claim every j in 0..@positions.size {
+    every i in 0..j { @positions[i].key < @positions[j].key }
+  }
+  claim every j in 0..@held_back.size {
+    every i in 0..j { @held_back[i].position.key < @held_back[j].position.key }
+  }
+  claim every position in @positions {
+    every held in @held_back { position.key != held.position.key }
+  }
+
+// A reading's offset from the reference, by the last reading of that before it and the first after
+// it.
+spec fn offset_of(reading: Reading, current: Int, session: Session) -> Int? {
+  voltage = try session.voltages.get((try reading.first_voltage) + current)
+  before = try session.references.get(reading.references_before - 1)
+  after = try session.references.get(reading.references_before)
+  voltage - reference_at(reading.time, current, before, after)
+}
+
+spec fn is_corrected(curve: Curve, reading: Reading, session: Session) -> Bool {
+  curve.size == session.currents
+    and every current, offset in curve { offset_of(reading, current, session) == Int(offset) }
+}
+
+spec fn are_close(a: Int?, b: Int?, limit: Int) -> Bool {
+  a is some(x) and b is some(y) and -limit <= x - y <= limit
+}
+
+// It's complete, the reference held steady around it, and it isn't so far off as to be dead.
+spec fn is_sound(reading: Reading, session: Session, limits: Limits) -> Bool {
+  opaque
+  reading.first_voltage is not none
+    and session.references.get(reading.references_before - 1) is some(before)
+    and session.references.get(reading.references_before) is some(after)
+    and every current in 0..session.currents {
+      are_close(before.voltages.get(current), after.voltages.get(current), limits.max_drift)
+        and are_close(offset_of(reading, current, session), 0, limits.max_offset)
+    }
+}
+
+// It's sound, and agrees with the part's last sound reading before it.
+spec fn is_trusted(index: Int, session: Session, limits: Limits) -> Bool {
+  opaque
+
+  require 0 <= index < session.readings.size
+
+  reading = session.readings[index]
+  is_sound(reading, session, limits)
+    and if previous(index, session, limits) is some(earlier) {
+      every current in 0..session.currents {
+        are_close(
+          offset_of(reading, current, session),
+          offset_of(earlier, current, session),
+          limits.max_disagreement,
+        )
+      }
+    }
+}
+
+spec fn previous(index: Int, session: Session, limits: Limits) -> Reading? {
+  require 0 <= index < session.readings.size
+
+  last_sound(session.readings[index].position.key, index, session, limits)
+}
+
+// A position's last sound reading among the first `count`.
+spec fn last_sound(key: [u8], count: Int, session: Session, limits: Limits) -> Reading? {
+  decreases max(count, 0)
+
+  reading = try session.readings.get(count - 1)
+  if reading.position.key == key and is_sound(reading, session, limits) { return reading }
+  last_sound(key, count - 1, session, limits)
+}
+
+spec fn is_latest(readings: [Reading], index: Int) -> Bool {
+  0 <= index < readings.size and every later in index + 1..readings.size {
+    readings[later].position.key != readings[index].position.key
+  }
+}
+
+spec fn Batch.accounts_for(self, index: Int, session: Session, limits: Limits) -> Bool {
+  require 0 <= index < session.readings.size
+
+  reading = session.readings[index]
+  if is_trusted(index, session, limits) {
+    any part, position in @positions {
+      position == reading.position
+        and @curves.get(part) is some(curve)
+        and is_corrected(curve, reading, session)
+    }
+  } else {
+    any held in @held_back { held.position == reading.position }
+  }
+}
+
+spec fn Batch.is_from(self, session: Session, limits: Limits) -> Bool {
+  (every position in @positions { is_judged(position, true, session, limits) })
+    and every held in @held_back { is_judged(held.position, false, session, limits) }
+}
+
+spec fn is_judged(position: Position, trusted: Bool, session: Session, limits: Limits) -> Bool {
+  any index, reading in session.readings {
+    reading.position == position
+      and is_latest(session.readings, index)
+      and is_trusted(index, session, limits) == trusted
+  }
 }
 
 // A position's latest reading decides what becomes of it.
 pub fn screen(take session: Session, limits: Limits) -> Batch {
+  // Each part's latest reading is either trusted and corrected, or held back.
+  claim every index in 0..session.readings.size {
+    if is_latest(session.readings, index) { result.accounts_for(index, session, limits) }
+  }
+
+  // Nothing else gets into the batch.
+  claim result.is_from(session, limits)
+
   readings = session.readings
   order = tray_order(readings)
 
@@ -40,14 +159,31 @@ pub fn screen(take session: Session, limits: Limits) -> Batch {
   batch.curves.reserve(readings.size)
 
   var earlier: Curve? = none
+  proof if order.first() is some(first) {
+    others_are_skipped(readings[first].position.key, 0, first, session, limits)
+  }
+
   for at, index in order {
+    invariant batch.is_from(session, limits)
+    invariant every done in 0..at {
+      if is_latest(readings, order[done]) { batch.accounts_for(order[done], session, limits) }
+    }
+
+    invariant if at < order.size { batch.ends_before(readings[order[at]].position.key) }
+    invariant if at < order.size {
+      is_curve_of(earlier, previous(order[at], session, limits), session)
+    }
+
     reading = readings[index]
+    proof if at + 1 < order.size { next_in_order(order, at, session, limits) }
     if order.get(at + 1) is some(next) and readings[next].position.key == reading.position.key {
       earlier = sound_curve(reading, session, limits) catch _ { continue }
       continue
     }
 
-    curve = confirmed_curve(reading, earlier.take(), session, limits) catch doubt {
+    prove is_latest(readings, index)
+    spec before = batch
+    curve = confirmed_curve(index, earlier.take(), session, limits) catch doubt {
       batch.held_back.push(HeldBack { position: reading.position, doubt })
       continue
     }
@@ -61,6 +197,8 @@ pub fn screen(take session: Session, limits: Limits) -> Batch {
 
 // Returns the readings' indexes. Those of one position stay in the order that they were taken.
 fn tray_order(readings: [Reading]) -> List<Size> {
+  claim is_tray_order(result, readings)
+
   var order = List.filled_by(readings.size, index => Size(index))
   order.sort_with((a, b) => readings[a].position.key.less(readings[b].position.key))
   order
@@ -68,8 +206,13 @@ fn tray_order(readings: [Reading]) -> List<Size> {
 
 // Two sound readings that disagree mean an unstable part or a mistyped position, and nothing says
 // which of them is right. A third settles it if it agrees with the second.
-fn confirmed_curve(reading: Reading, earlier: Curve?, session: Session, limits: Limits) -> Curve {
-  latest = sound_curve(reading, session, limits)
+fn confirmed_curve(index: Size, earlier: Curve?, session: Session, limits: Limits) -> Curve {
+  require index < session.readings.size
+  proved require is_curve_of(earlier, previous(index, session, limits), session)
+  claim succeeds == is_trusted(index, session, limits)
+  claim if succeeds { is_corrected(result, session.readings[index], session) }
+
+  latest = sound_curve(session.readings[index], session, limits)
   if earlier is some(curve) {
     disagreement = largest(latest.size, current => Int(latest[current]) - curve[current])
     if disagreement > limits.max_disagreement { fail Doubt.readings_disagree(disagreement) }
@@ -79,24 +222,37 @@ fn confirmed_curve(reading: Reading, earlier: Curve?, session: Session, limits: 
 }
 
 fn sound_curve(reading: Reading, session: Session, limits: Limits) -> Curve {
+  claim succeeds == is_sound(reading, session, limits)
+  claim if succeeds { is_corrected(result, reading, session) }
+
   first = reading.first_voltage else fail Doubt.missing_voltage
   voltages = session.voltages[first..][..session.currents]
   before = session.references.get(reading.references_before - 1) else fail Doubt.no_reference_before
   after = session.references.get(reading.references_before) else fail Doubt.no_reference_after
 
   moved = largest(voltages.size, current => after.voltages[current] - before.voltages[current])
+  prove every current in 0..session.currents {
+    are_close(before.voltages.get(current), after.voltages.get(current), moved)
+  }
+
   if moved > limits.max_drift { fail Doubt.reference_moved(moved) }
 
   // Two shorted parts, or two empty sockets, would otherwise be the best pair in the batch.
   curve = drift.correct(voltages, reading.time, before, after)
   offset = largest(curve.size, current => curve[current])
+  prove is_corrected(curve, reading, session)
+  prove every current in 0..session.currents {
+    -offset <= curve[current] <= offset
+      and are_close(offset_of(reading, current, session), 0, offset)
+  }
+
   if offset > limits.max_offset { fail Doubt.far_from_reference(offset) }
 
   curve
 }
 
 // Returns the largest magnitude that `at` has over the test currents.
-fn largest(currents: Size, at: fn(Int) -> Int) -> Int {
+inline fn largest(currents: Size, at: fn(Int) -> Int) -> Int {
   var most = 0
   for current in 0..currents { most = max(most, at(current).abs()) }
   most

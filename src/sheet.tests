@@ -1,6 +1,9 @@
+import ./batch { Limits, screen }
+import ./drift { Curve, max_offset }
 import ./helpers { scattered }
 import ./lineup { Lineup }
 import ./matching
+import ./session
 
 fn plain_sets(batch: Batch, circuits: [Circuit], plan: Plan) -> Text {
   var rows = List<List<Text>>()
@@ -29,6 +32,14 @@ fn plain_picks(batch: Batch, circuits: [Circuit], plan: Plan) -> Text {
 
 fn set_label(index: Size) -> Text { "#{index + 1}" }
 
+// The reference reads zero, so each part's curve is as given.
+fn batch_of(curves: [Curve], prefix: Str) -> Batch {
+  var rows = ""
+  for part, curve in curves { rows.add("0,{prefix}{part},{curve[0]}e-6,{curve[1]}e-6\n") }
+  measured = session.parse("time,position,1uA,1mA\n0,REF,0,0\n{rows}0,REF,0,0\n")
+  screen(measured, Limits { max_drift: 0, max_offset, max_disagreement: 0 })
+}
+
 test "the long sections are laid out as the library would, whatever a circuit is called" {
   name = each("V", "A much longer name", "濾波器のペア", "two\nlines\t", "\u{200e}", "a \u{200e}")
   parts = each(0, 2, 30, 400)
@@ -40,9 +51,7 @@ test "the long sections are laid out as the library would, whatever a circuit is
   ]
 
   curves = scattered(1, parts, 2, scatter, 9)
-  positions =
-    List.filled_by(parts, part => Position.read("{prefix}{part}") else panic("it's valid"))
-  batch = Batch { positions, curves }
+  batch = batch_of(curves, prefix)
   plan = matching.divide(curves, circuits, Lineup(curves, 2))
   expect sets(batch, circuits, plan) == plain_sets(batch, circuits, plan)
   expect picks(batch, circuits, plan) == plain_picks(batch, circuits, plan)
