@@ -4,12 +4,14 @@ const limits = Limits { max_drift: 500, max_offset: 100_000, max_disagreement: 5
 fn outcome(rows: [Str]) -> Text {
   var text = "time,position,10uA,1mA\n"
   for second, row in rows { text.add("{second},{row}\n") }
-  batch = screen(session.parse(text), limits)
+  entries_of(screen(session.parse(text), limits)).join("; ")
+}
 
+fn entries_of(batch: Batch) -> List<Text> {
   var entries = List<Text>()
   for part, position in batch.positions { entries.push("{position.name} {batch.curves[part]}") }
   for held in batch.held_back { entries.push("{held.position.name} {held.doubt}") }
-  entries.join("; ")
+  entries
 }
 
 const steady = "REF,0.5,0.6"
@@ -51,4 +53,85 @@ test "readings that disagree need another, which agrees" {
   expect outcome([steady, first, second, steady]) == "A1 readings_disagree(51)"
   expect outcome([steady, first, "A1,,", second, steady]) == "A1 readings_disagree(51)"
   expect outcome([steady, first, second, second, steady]) == "A1 [0, 51]"
+}
+
+// Few values, so that parts are often measured again, and times and limits often tie.
+table Socket | spelling: Str | part: Str {
+  reference  | "ref"         | "REF"
+  shouted    | "REF"         | "REF"
+  first      | "A1"          | "A1"
+  respelled  | "a-01"        | "A1"
+  second     | "A2"          | "A2"
+}
+
+type Small = Int where 0 <= it <= 3
+
+// A part's reading fails if its `luck` is 3.
+data Row { wait: Small, socket: Socket, microvolts: (Small, Small), luck: Small }
+
+fn Row.is_reference(self) -> Bool { @socket.part == "REF" }
+fn Row.is_complete(self) -> Bool { @is_reference() or @luck < 3 }
+
+fn worst(a: (Int, Int), b: (Int, Int)) -> Int {
+  max(max(a.0 - b.0, b.0 - a.0), max(a.1 - b.1, b.1 - a.1))
+}
+
+// Works from the rows themselves, as README.md describes it.
+fn plain_curve(rows: [Row], at: Size) -> (Int, Int) {
+  if not rows[at].is_complete() { fail Doubt.missing_voltage }
+  before = rows[..at].find_last_where(row => row.is_reference()) else fail Doubt.no_reference_before
+  after = at + (rows[at..].find_where(row => row.is_reference()) else fail Doubt.no_reference_after)
+  (from, to, taken) = (rows[before].microvolts, rows[after].microvolts, rows[at].microvolts)
+  if worst(from, to) > 2 { fail Doubt.reference_moved(worst(from, to)) }
+
+  span = rows[before + 1..=after].sum(row => row.wait)
+  elapsed = rows[before + 1..=at].sum(row => row.wait)
+  (top, bottom) = if span == 0 { (1, 2) } else { (elapsed, span) }
+  curve = (
+    taken.0 - from.0 - nearest((to.0 - from.0) * top, bottom),
+    taken.1 - from.1 - nearest((to.1 - from.1) * top, bottom),
+  )
+  if worst(curve, (0, 0)) > 2 { fail Doubt.far_from_reference(worst(curve, (0, 0))) }
+  curve
+}
+
+// The even numbers come first, to win a tie.
+fn nearest(top: Int, bottom: Int) -> Int {
+  [-2, 0, 2, -1, 1].sorted_by(whole => (whole * bottom - top).abs())[0]
+}
+
+fn plain_outcome(rows: [Row], part: Str) -> Text {
+  var entry = "", earlier: (Int, Int)? = none
+  for at, row in rows {
+    if row.socket.part != part { continue }
+    curve = plain_curve(rows, at) catch doubt {
+      entry = "{row.socket.spelling} {doubt}"
+      continue
+    }
+
+    gap = worst(curve, earlier else curve)
+    entry = "{row.socket.spelling} "
+      + if gap > 1 { "readings_disagree({gap})" } else { "[{curve.0}, {curve.1}]" }
+    earlier = curve
+  }
+
+  entry
+}
+
+test "a file's parts get the curves and the reasons that a plain model gives" (
+  early: List<Row>,
+  middle: Row,
+  late: List<Row>,
+) {
+  rows = early + [Row { ..middle, socket: :reference }] + late
+  var text = "time,position,10uA,1mA\n", time = 0
+  for row in rows {
+    time += row.wait
+    last = if row.is_complete() { "0.00000{row.microvolts.1}" } else { "" }
+    text.add("{time},{row.socket.spelling},{row.microvolts.0}e-6,{last}\n")
+  }
+
+  batch = screen(session.parse(text), Limits { max_drift: 2, max_offset: 2, max_disagreement: 1 })
+  expected = ["A1", "A2"].map(part => plain_outcome(rows, part)).filter(entry => entry != "")
+  expect entries_of(batch).sorted() == expected.sorted()
 }

@@ -54,6 +54,17 @@ fn print(sections: [Text]) {
 }
 
 fn run(options: Options) -> u8 {
+  // The parts are screened by the user's limits, and the exit code agrees with the sheet.
+  claim before batch.screen(_, limits) {
+    limits.max_drift == options.max_drift and limits.max_offset == options.max_offset
+  }
+
+  claim if succeeds {
+    any sheet.sections(plan: printed) returned _ {
+      result == if printed.missing.all(count => count == 0) { 0 } else { 1 }
+    }
+  }
+
   measured = load(options.session, session.parse)
   circuits = load(options.build_list, build_list.parse)
   (tightest, _) = build_list.tolerance_range(circuits)

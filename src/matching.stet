@@ -3,11 +3,13 @@ import ./build_list { Circuit, serving_order }
 import ./drift { Curve }
 import ./filling
 import ./lineup { Lineup }
-import ./plan { MatchedSet, Plan }
+import ./plan { MatchedSet, Plan, keep_the_rules }
 import ./tightening
 
 // `lineup` has to be of the same curves.
 pub fn divide(curves: [Curve], circuits: [Circuit], lineup: Lineup) -> Plan {
+  claim keep_the_rules(result.sets, circuits, curves) and result.states_shortages(circuits)
+
   var draft = filling.serve(circuits, lineup)
 
   // Any swap may free the parts for a set that's still missing.

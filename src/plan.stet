@@ -33,12 +33,7 @@ pub fn certify(sets: [MatchedSet], circuits: [Circuit], curves: [Curve]) -> Plan
   claim if result is some(plan) { are_all_different(plan.sets) }
 
   // What's made and what's missing add up to the order, and nothing extra is made.
-  claim if result is some(plan) {
-    plan.missing.size == circuits.size and every index, missing in plan.missing {
-      missing >= 0
-        and plan.sets.count(set => set.circuit == index) + missing == circuits[index].sets
-    }
-  }
+  claim if result is some(plan) { plan.states_shortages(circuits) }
 
   // Sets that keep all those rules are never refused.
   claim if keep_the_rules(sets, circuits, curves) { result is not none }
@@ -55,7 +50,13 @@ pub fn certify(sets: [MatchedSet], circuits: [Circuit], curves: [Curve]) -> Plan
   Plan { sets, missing }
 }
 
-spec fn keep_the_rules(sets: [MatchedSet], circuits: [Circuit], curves: [Curve]) -> Bool {
+pub spec fn Plan.states_shortages(self, circuits: [Circuit]) -> Bool {
+  @missing.size == circuits.size and every index, missing in @missing {
+    missing >= 0 and @sets.count(set => set.circuit == index) + missing == circuits[index].sets
+  }
+}
+
+pub spec fn keep_the_rules(sets: [MatchedSet], circuits: [Circuit], curves: [Curve]) -> Bool {
   are_all_different(sets)
     and (every index, circuit in circuits {
       sets.count(set => set.circuit == index) <= circuit.sets

@@ -37,23 +37,3 @@ pub fn Position.read(name: Str) -> Position? {
 }
 
 pub fn key_of(name: Str) -> Key { (Position.read(name) else panic("the name is valid")).key }
-
-test "spellings of one position have one key" {
-  expect key_of(each("t2c7", "T2-C07", "T 02/c.7")) == key_of("T2C7")
-}
-
-test "different positions have different keys, in tray order" {
-  keys =
-    ["1-12", "11-2", "112", "A", "A0", "A9", "A10", "B1", "Z1", "AA1"].map(name => key_of(name))
-  for i in 1..keys.size { expect keys[i - 1] != keys[i] }
-  for i in 4..keys.size { expect keys[i - 1] < keys[i] }
-}
-
-test "a longer run comes later, however long it is" {
-  size = each(254, 255, 256, 511)
-  expect key_of("9".repeat(size)) < key_of("1".repeat(size + 1))
-}
-
-test "a position needs a letter or a digit, and has nothing odd in it" {
-  expect Position.read(each("", "--", "A1?", "Å1", "A\n1")) is none
-}

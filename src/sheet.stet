@@ -3,7 +3,7 @@ import unicode { Align }
 import ./advice { Suggestion }
 import ./batch { Batch, Doubt }
 import ./build_list { Circuit }
-import ./plan { Plan }
+import ./plan { Plan, keep_the_rules }
 import ./position { Position }
 
 // Returns the sheet's sections, which need a blank line between them.
@@ -13,6 +13,11 @@ pub fn sections(
   plan: Plan,
   suggestions: [Suggestion],
 ) -> List<Text> {
+  // No sheet is written for a plan that breaks a rule, or that was made for other parts or
+  // circuits.
+  proved require keep_the_rules(plan.sets, circuits, batch.curves), plan.states_shortages(circuits)
+  proved require picks_no_position_twice(plan, batch)
+
   var all: List<Text> = [
     summary(batch, plan),
     shortages(circuits, plan),
@@ -24,6 +29,20 @@ pub fn sections(
 
   all.retain(section => not section.is_empty())
   all
+}
+
+spec fn picks_no_position_twice(plan: Plan, batch: Batch) -> Bool {
+  every s, first in plan.sets {
+    every t, second in plan.sets {
+      every i, a in first.parts {
+        every j, b in second.parts {
+          batch.positions.get(a) is some(one)
+            and batch.positions.get(b) is some(other)
+            and (one.key != other.key or (s == t and i == j))
+        }
+      }
+    }
+  }
 }
 
 fn summary(batch: Batch, plan: Plan) -> Text {
