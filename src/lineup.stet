@@ -2,8 +2,12 @@
 //
 // The parts are lined up by their level, which is their offset at one current. Parts that match
 // have close levels, so a search only has to look at a few blocks of the lineup.
+part proofs/lineup
+
 import masks
-import ./differences { Block, Differences, Members, Part, block_size, blocks_of, strip_size }
+import ./differences {
+  Block, Differences, Members, Part, block_size, blocks_of, has_curve, strip_size,
+}
 import ./drift { Curve, Offset }
 import ./nearest
 
@@ -22,17 +26,47 @@ pub type Lineup {
   blocks: List<Block>,
   block_levels: List<(Offset, Offset)>,  // the lowest and the highest
 }
+  claim @parts.size == @differences.parts and are_inverse(@parts, @places)
+  claim @level_current < strip_size
+  claim @blocks.size == @block_levels.size == @parts.size.ceil_div(block_size)
+  claim every place, part in @parts {
+    has_curve(@blocks[place / block_size], place % block_size, @differences.curve(part))
+  }
+  claim every place, part in @parts {
+    every block, (lowest, highest) in @block_levels {
+      level = @differences.at(part, @level_current)
+      (place / block_size < block or lowest <= level)
+        and (place / block_size > block or level <= highest)
+    }
+  }
+  claim @nearest.size == @parts.size and every part, least in @nearest {
+    every other in 0..@parts.size { other == part or least <= @differences.plain(part, other) }
+  }
+
+spec fn are_inverse(parts: [Part], places: [u32]) -> Bool {
+  parts.size == places.size
+    and (every place, part in parts { part < places.size and places[part] == place })
+    and every part, place in places { place < parts.size and parts[place] == part }
+}
 
 pub fn Lineup.new(curves: [Curve], currents: Size) -> Lineup {
   require 0 < currents <= nearest.most_currents
+  claim result.differences.curves == curves
 
   level_current = min(currents, strip_size) / 2
   levels = curves.map(curve => curve[level_current])
   var parts = List.filled_by(curves.size, part => Part(part))
   parts.sort_by_int(part => levels[part])
 
+  prove parts.all_distinct(part => part) and parts.all(part => part < parts.size)
+  proof pigeonhole_in_range(parts, part => part, 0, parts.size)
+
   var places = List.filled(parts.size, u32(0))
-  for place, part in parts { places[part] = u32(place) }
+  for place, part in parts {
+    invariant every done in 0..place { places[parts[done]] == done }
+
+    places[part] = u32(place)
+  }
 
   blocks = blocks_of(curves, parts)
   block_levels = List.filled_by(blocks.size, block => {
@@ -53,8 +87,7 @@ pub fn Lineup.new(curves: [Curve], currents: Size) -> Lineup {
   }
 }
 
-// Calls `visit` with each part of `among` that's within `limit` of all the members, which may be
-// one of them. It may also pass parts that are farther off, so the caller has to measure them.
+// Calls `visit` with each part that `near` gives.
 pub inline fn Lineup.each_near(
   self,
   members: Members,
@@ -62,22 +95,22 @@ pub inline fn Lineup.each_near(
   among: PartSet,
   visit: fn(Part),
 ) {
-  @each_block_near(
-    members,
-    limit,
-    block => among.words[block],
-    (block, lanes) => { @each_part_in(block, lanes, visit) },
-  )
+  var search = @near(members, limit)
+  while search.next(self, among) is some(part) { visit(part) }
 }
 
-// The same, a block at a time, with a bit for each lane. Only the `wanted` lanes are tested.
-pub inline fn Lineup.each_block_near(
-  self,
-  members: Members,
-  limit: Int,
-  wanted: fn(Size) -> u32,
-  visit: fn(Size, u32),
-) {
+// Starts a search for the parts that are within `limit` of all the members, which may be among
+// them. It may also give parts that are farther off, so the caller has to measure them.
+pub inline fn Lineup.near(self, members: Members, limit: Int) -> Search {
+  // No near part is missed.
+  claim if members.all(member => member < @parts.size) {
+    every part in 0..@parts.size {
+      if every member in members { @differences.plain(member, part) <= limit } {
+        result.will_give(part, self)
+      }
+    }
+  }
+
   // At each current, an offset has to be in a range. One too wide for 16 bits rules nothing out.
   (lowest, highest) = @differences.extremes(members, 0)
   reach = Offset(limit)
@@ -89,20 +122,121 @@ pub inline fn Lineup.each_block_near(
 
   (low, high) = (highest[@level_current] - reach, lowest[@level_current] + reach)
   (first, end) = @blocks_between(low, high, @places[members[0]] / block_size)
-  for block in first..end {
-    lanes = wanted(block)
-    if lanes == 0 { continue }
+  ranges = Ranges { starts, widths }
+  prove every part in 0..@parts.size {
+    if every member in members {
+      member < @parts.size and @differences.plain(member, part) <= limit
+    } {
+      first <= @places[part] / block_size < end
+        and ranges.hold(@blocks[@places[part] / block_size], @places[part] % block_size)
+    }
+  } by {
+    prove every k in 0..strip_size {
+      highest[k] - limit <= @differences.at(part, k) <= lowest[k] + limit
+    } by {
+      near_is_in_range(@differences, members, part, limit, k)
+    }
 
-    rows = @blocks[block]
-    var excess = [u16(0); block_size]
-    for current in 0..strip_size {
-      for lane in 0..block_size {
-        excess[lane] |= (rows[current][lane] -% starts[current]).saturating_sub(widths[current])
+    prove @parts[@places[part]] == part
+    prove has_curve(
+      @blocks[@places[part] / block_size],
+      @places[part] % block_size,
+      @differences.curve(part),
+    )
+    prove every k in 0..strip_size {
+      @blocks[@places[part] / block_size][k][@places[part] % block_size] -% starts[k] <= widths[k]
+    } by {
+      low_bits_are_in_range(
+        @blocks[@places[part] / block_size][k][@places[part] % block_size],
+        starts[k],
+        @differences.at(part, k),
+        highest[k] - limit,
+      )
+    }
+  }
+
+  Search { ranges, block: first, end, lanes: 0 }
+}
+
+// For each current of a block, the low 16 bits that a near part may have.
+data Ranges { starts: [u16; strip_size], widths: [u16; strip_size] }
+
+spec fn Ranges.hold(self, rows: Block, lane: Int) -> Bool {
+  0 <= lane < block_size and every k in 0..strip_size { rows[k][lane] -% @starts[k] <= @widths[k] }
+}
+
+inline fn Ranges.lanes_in(self, rows: Block) -> u32 {
+  claim every lane in 0..block_size {
+    if @hold(rows, lane) { has_bit32(result, lane) }
+  }
+
+  var excess = [u16(0); block_size]
+  for current in 0..strip_size {
+    invariant every lane in 0..block_size {
+      if @hold(rows, lane) { excess[lane] == 0 }
+    }
+
+    for lane in 0..block_size {
+      invariant every other in 0..block_size {
+        if @hold(rows, other) { excess[other] == 0 }
+      }
+
+      excess[lane] |= (rows[current][lane] -% @starts[current]).saturating_sub(@widths[current])
+    }
+  }
+
+  masks.bitmask_x32(lane => excess[lane] == 0)
+}
+
+// The blocks from `block` to `end` are still to be tested, and `lanes` is what's left of the one
+// before.
+pub type Search { ranges: Ranges, block: Size, end: Size, lanes: u32 }
+
+pub spec fn Search.will_give(self, part: Int, lineup: Lineup) -> Bool {
+  place = lineup.places.get(part) else return false
+  (block, lane) = (place / block_size, place % block_size)
+  if block == @block - 1 {
+    has_bit32(@lanes, lane)
+  } else {
+    @block <= block < @end and @ranges.hold(lineup.blocks[block], lane)
+  }
+}
+
+pub inline fn Search.next(edit self, lineup: Lineup, among: PartSet) -> Part? {
+  claim every part in 0..lineup.parts.size {
+    if (old self).will_give(part, lineup) and among.holds(part, lineup) {
+      result is some(given) and (given == part or @will_give(part, lineup))
+    }
+  }
+
+  while @lanes == 0 {
+    invariant every part in 0..lineup.parts.size {
+      if (old self).will_give(part, lineup) and among.holds(part, lineup) {
+        @will_give(part, lineup)
       }
     }
 
-    visit(block, lanes & masks.bitmask_x32(lane => excess[lane] == 0))
+    if @block >= @end { return none }
+    wanted = among.words[@block]
+    if wanted != 0 { @lanes = wanted & @ranges.lanes_in(lineup.blocks[@block]) }
+    @block += 1
   }
+
+  lane = @lanes.trailing_zeros()
+  proof only_lowest_is_cleared(@lanes)
+  @lanes &= @lanes - 1
+  lineup.parts[(@block - 1) * block_size + lane]
+}
+
+// Returns at least as many as `near` gives, without visiting them.
+pub inline fn Lineup.most_near(self, members: Members, limit: Int) -> Size {
+  search = @near(members, limit)
+  var count: Size = 0
+  for block in search.block..search.end {
+    count += search.ranges.lanes_in(@blocks[block]).count_ones()
+  }
+
+  count
 }
 
 // Returns every part that's within `limit` of any in a run of the lineup, and maybe others, in
@@ -117,6 +251,12 @@ pub fn Lineup.parts_around(self, run: [Part], limit: Int) -> List<Part> {
 
 // Returns the run of blocks around `block` that has every level from `low` to `high`.
 inline fn Lineup.blocks_between(self, low: Int, high: Int, block: Size) -> (Size, Size) {
+  claim every place, part in @parts {
+    if low <= @differences.at(part, @level_current) <= high {
+      result.0 <= place / block_size < result.1
+    }
+  }
+
   var first = block, end = block + 1
   for step in [8, 1] {
     while first >= step and @block_levels[first - step].1 >= low { first -= step }
@@ -133,7 +273,7 @@ pub fn Lineup.lanes_of(self, block: Size) -> u32 {
   u32((1 << min(block_size, @parts.size - block * block_size)) - 1)
 }
 
-pub inline fn Lineup.each_part_in(self, block: Size, lanes: u32, visit: fn(Part)) {
+inline fn Lineup.each_part_in(self, block: Size, lanes: u32, visit: fn(Part)) {
   var rest = lanes
   while rest != 0 {
     visit(@parts[block * block_size + rest.trailing_zeros()])
@@ -143,6 +283,14 @@ pub inline fn Lineup.each_part_in(self, block: Size, lanes: u32, visit: fn(Part)
 
 // Some of a lineup's parts, as a bit for each lane of each block.
 pub type PartSet { words: List<u32>, pub readonly size: Size }
+
+pub spec fn PartSet.holds(self, part: Int, lineup: Lineup) -> Bool {
+  lineup.places.get(part) is some(place) and has_place(@words, place)
+}
+
+spec fn has_place(words: [u32], place: Int) -> Bool {
+  words.get(place / block_size) is some(word) and has_bit32(word, place % block_size)
+}
 
 pub fn Lineup.no_parts(self) -> PartSet {
   PartSet { words: List.filled(@blocks.size, u32(0)), size: 0 }

@@ -65,15 +65,7 @@ pub fn Neighbors.new(lineup: Lineup, reach: u32) -> Neighbors {
 }
 
 simd fn most_neighbors(part: Part, reach: u32, lineup: Lineup) -> Size {
-  var count: Size = 0
-  lineup.each_block_near(
-    [part; 4],
-    reach,
-    _ => u32.max_value(),
-    (_, lanes) => { count += lanes.count_ones() },
-  )
-
-  count
+  lineup.most_near([part; 4], reach)
 }
 
 simd fn store(parts: [Part], is_large: Bool, edit halves: [u16]) {
