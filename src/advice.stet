@@ -5,6 +5,7 @@ import ./drift { Curve }
 import ./groups { Group, closest_groups }
 import ./lineup { Lineup }
 import ./plan { Plan }
+import ./shortage { spare_parts }
 
 // A curve is odd if its shape is more than this many times as far from the batch's as is usual.
 const odd_shape_factor = 10
@@ -25,11 +26,7 @@ pub fn suggest(
   curves: [Curve],
   lineup: Lineup,
 ) -> List<Suggestion> {
-  var free = lineup.all_parts(), suggestions = List<Suggestion>()
-  for set in plan.sets {
-    for part in set.parts { free.put(Part(part), false, lineup) }
-  }
-
+  var free = spare_parts(plan, lineup), suggestions = List<Suggestion>()
   for index in build_list.serving_order(circuits) {
     circuit = circuits[index]
     limit = near_miss_limit(circuit.tolerance)

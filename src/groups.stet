@@ -1,8 +1,12 @@
 // Finds the closest pairs and quartets among the parts that are still spare.
+part proofs/groups
+
 import parallel
 import ./build_list { Kind }
 import ./differences { Differences, Members, Part }
+import ./drift { Curve }
 import ./lineup { Lineup, PartSet }
+import ./plain { are_matched, fits_a_set }
 
 // One thread searches from this many seeds at a time.
 const seeds_per_job = 128
@@ -86,15 +90,22 @@ pub simd fn Nearby.closest_group(
   spares: PartSet,
   first: Part = 0,
 ) -> Group? {
+  // It finds a group if there is one.
+  claim if result is none {
+    not fits_a_set(
+      seed,
+      kind,
+      limit,
+      lineup.differences.curves,
+      part => part >= first and spares.holds(part, lineup),
+    )
+  }
+
   if lineup.nearest[seed] > limit { return none }
 
-  @keys.clear()
-  lineup.each_near([seed; 4], limit, spares, part => {
-    if part < first or part == seed { return }
-    difference = lineup.differences.between(seed, part)
-    if difference <= limit { @keys.push(sort_key(difference, part)) }
-  })
-
+  @gather(lineup, seed, limit, spares, first)
+  spec gathered = @keys
+  proof has_enough_keys(seed, kind, limit, @keys, lineup.differences.curves)
   if @keys.size < kind.parts - 1 { return none }
   match kind {
     :pair => {
@@ -103,24 +114,98 @@ pub simd fn Nearby.closest_group(
     }
     :quartet => {
       @keys.sort()
+      prove every part in 0..lineup.parts.size {
+        if has_key(gathered, part) { has_key(@keys, part) }
+      }
+
       closest_quartet(seed, @keys, limit, lineup.differences)
     }
+  }
+}
+
+inline fn Nearby.gather(
+  edit self,
+  lineup: Lineup,
+  seed: Part,
+  limit: Int,
+  spares: PartSet,
+  first: Part,
+) {
+  claim every key in @keys { key >> 32 <= limit }
+  claim every part in first..lineup.parts.size {
+    if spares.holds(part, lineup) and are_matched(seed, part, limit, lineup.differences.curves) {
+      has_key(@keys, part)
+    }
+  }
+
+  @keys.clear()
+  var search = lineup.near([seed; 4], limit)
+  loop {
+    invariant every key in @keys { key >> 32 <= limit }
+    invariant every other in first..lineup.parts.size {
+      if spares.holds(other, lineup)
+          and are_matched(seed, other, limit, lineup.differences.curves) {
+        has_key(@keys, other) or search.will_give(other, lineup)
+      }
+    }
+
+    part = search.next(lineup, spares) else break
+    if part < first or part == seed { continue }
+    difference = lineup.differences.between(seed, part)
+    if difference <= limit { @keys.push(sort_key(difference, part)) }
   }
 }
 
 // Tries each neighbor in turn as the member that's farthest from the seed. No quartet is closer
 // than that member is, so the search ends as soon as it's too far to beat the best so far.
 inline fn closest_quartet(seed: Part, keys: [u64], limit: Int, differences: Differences) -> Group? {
+  proved require every key in keys { key >> 32 <= limit }
+  claim if result is none {
+    not fits_a_set(seed, :quartet, limit, differences.curves, part => has_key(keys, part))
+  }
+
   var best: Group? = none
   var bound = limit
   for last in 2..keys.size {
+    invariant if best is none {
+      bound == limit and every k in 0..last {
+        every j in 0..k { is_ruled_out(seed, keys, j, k, limit, differences) }
+      }
+    }
+
     (farthest, distance) = (Part.wrap(keys[last]), u32(keys[last] >> 32))
     if distance > bound { break }
 
     for middle in 1..last {
+      invariant if best is none {
+        bound == limit and every k in 0..last {
+          every j in 0..k { is_ruled_out(seed, keys, j, k, limit, differences) }
+        }
+      }
+
+      invariant if best is none {
+        every j in 0..middle { is_ruled_out(seed, keys, j, last, limit, differences) }
+      }
+
       third = Part.wrap(keys[middle])
       trio_spread = max(distance, differences.between(farthest, third))
-      for key in keys[..middle] {
+      for at, key in keys[..middle] {
+        invariant if best is none {
+          bound == limit and every k in 0..last {
+            every j in 0..k { is_ruled_out(seed, keys, j, k, limit, differences) }
+          }
+        }
+
+        invariant if best is none {
+          every j in 0..middle { is_ruled_out(seed, keys, j, last, limit, differences) }
+        }
+
+        invariant if best is none {
+          every i in 0..at {
+            not is_quartet(seed, keys, i, middle, last, limit, differences)
+          }
+        }
+
         if trio_spread > bound { break }
         members = [seed, Part.wrap(key), third, farthest]
         spread = differences.spread(members)
@@ -129,5 +214,6 @@ inline fn closest_quartet(seed: Part, keys: [u64], limit: Int, differences: Diff
     }
   }
 
+  proof if best is none { one_order_is_enough(seed, keys, limit, differences) }
   best
 }

@@ -269,7 +269,11 @@ inline fn Lineup.blocks_between(self, low: Int, high: Int, block: Size) -> (Size
 }
 
 // Returns a bit for each lane of a block that has a part.
-pub fn Lineup.lanes_of(self, block: Size) -> u32 {
+fn Lineup.lanes_of(self, block: Size) -> u32 {
+  claim every lane in 0..block_size {
+    has_bit32(result, lane) == (block * block_size + lane < @parts.size)
+  }
+
   u32((1 << min(block_size, @parts.size - block * block_size)) - 1)
 }
 
@@ -283,6 +287,7 @@ inline fn Lineup.each_part_in(self, block: Size, lanes: u32, visit: fn(Part)) {
 
 // Some of a lineup's parts, as a bit for each lane of each block.
 pub type PartSet { words: List<u32>, pub readonly size: Size }
+  claim @size == range_list(0, @words.size * block_size).count(place => has_place(@words, place))
 
 pub spec fn PartSet.holds(self, part: Int, lineup: Lineup) -> Bool {
   lineup.places.get(part) is some(place) and has_place(@words, place)
@@ -293,22 +298,51 @@ spec fn has_place(words: [u32], place: Int) -> Bool {
 }
 
 pub fn Lineup.no_parts(self) -> PartSet {
+  claim every part in 0..@parts.size { not result.holds(part, self) }
+
   PartSet { words: List.filled(@blocks.size, u32(0)), size: 0 }
 }
 
 pub fn Lineup.all_parts(self) -> PartSet {
-  PartSet { words: List.filled_by(@blocks.size, block => @lanes_of(block)), size: @parts.size }
+  claim every part in 0..@parts.size { result.holds(part, self) }
+
+  words = List.filled_by(@blocks.size, block => @lanes_of(block))
+  prove every place in 0..words.size * block_size {
+    has_place(words, place) == (place < @parts.size)
+  }
+
+  prove every end in 0..words.size * block_size + 1 {
+    range_list(0, end).count(place => has_place(words, place)) == min(end, @parts.size)
+  }
+
+  PartSet { words, size: @parts.size }
 }
 
 pub fn PartSet.has(self, part: Part, lineup: Lineup) -> Bool {
+  claim result == @holds(part, lineup)
+
   place = lineup.places[part]
   (@words[place / block_size] >> (place % block_size)) & 1 == 1
 }
 
 pub fn PartSet.put(edit self, part: Part, is_in: Bool, lineup: Lineup) {
+  claim every other in 0..lineup.parts.size {
+    @holds(other, lineup) == if other == part { is_in } else { (old self).holds(other, lineup) }
+  }
+
   if @has(part, lineup) == is_in { return }
   place = lineup.places[part]
   @words[place / block_size] ^= u32(1) << (place % block_size)
+  prove every other in 0..@words.size * block_size {
+    has_place(@words, other) == if other == place { is_in } else { has_place(old @words, other) }
+  }
+
+  proof count_differs_at(
+    range_list(0, @words.size * block_size),
+    place,
+    other => has_place(@words, other),
+    other => has_place(old @words, other),
+  )
   @size += if is_in { 1 } else { -1 }
 }
 

@@ -3,12 +3,14 @@ import ./build_list { Circuit, serving_order }
 import ./drift { Curve }
 import ./filling
 import ./lineup { Lineup }
-import ./plan { MatchedSet, Plan, keep_the_rules }
+import ./plan { MatchedSet, Plan, certify, keep_the_rules }
+import ./shortage { misses_a_set, spares_fill_no_shortage }
 import ./tightening
 
-// `lineup` has to be of the same curves.
 pub fn divide(curves: [Curve], circuits: [Circuit], lineup: Lineup) -> Plan {
+  proved require lineup.differences.curves == curves
   claim keep_the_rules(result.sets, circuits, curves) and result.states_shortages(circuits)
+  claim spares_fill_no_shortage(result, circuits, curves)
 
   var draft = filling.serve(circuits, lineup)
 
@@ -32,5 +34,10 @@ pub fn divide(curves: [Curve], circuits: [Circuit], lineup: Lineup) -> Plan {
 
   sets.sort_by_int(set => set.spread)
   sets.sort_by_int(set => set.circuit)
-  plan.certify(sets, circuits, curves) else panic("the search proposed sets that break a rule")
+  plan = certify(sets, circuits, curves) else panic("the search proposed sets that break a rule")
+  if misses_a_set(plan, circuits, lineup) {
+    panic("the search left a wanted set among the spare parts")
+  }
+
+  plan
 }

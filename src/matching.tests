@@ -36,6 +36,15 @@ test "identical parts are all used" {
   expect plan_for(curves, [order(99, :quartet, 0), order(99, :pair, 0)]).missing == [89, 98]
 }
 
+test "a plan that leaves a wanted set among the spare parts is caught" {
+  curves = on_a_line([0, 3, 6, 9])
+  (kind, spread) = each((Kind.pair, 3), (Kind.quartet, 9))
+  (wanted, tolerance) = (each(0, 1), each(spread - 1, spread))
+  circuits = [order(wanted, kind, tolerance)]
+  empty = try certify([], circuits, curves)
+  expect misses_a_set(empty, circuits, Lineup(curves, 1)) == (wanted == 1 and tolerance == spread)
+}
+
 type FewSets = Int where 0 <= it <= 3
 
 test "a plan keeps the rules, and the spares hold no set that's missing" (
