@@ -1,13 +1,12 @@
 // Says how many more sets any amount of swapping could make, so that a hopeless search is skipped.
 // The answer may be too high, which only costs time, but it's never too low.
+import ./arrangement { Arrangement }
 import ./build_list { Circuit, Kind }
 import ./differences { Part }
 import ./draft { Draft }
 import ./groups { Nearby }
 import ./lineup { Lineup, PartSet }
-
-// An exact count is given up while it has still cost much less than a walk would.
-const steps_per_part = 200
+import ./packing { exact_most }
 
 pub fn most_new_sets(draft: Draft, wanted: Circuit, lineup: Lineup) -> Int {
   require draft.sets.all(set => set.tolerance <= wanted.tolerance)
@@ -47,7 +46,8 @@ fn most_sets(kind: Kind, limit: Int, take among: PartSet, lineup: Lineup) -> Int
   for part in lineup.parts {
     if not among.has(part, lineup) { continue }
     take_cluster(part, limit, edit among, edit cluster, lineup)
-    most += exact_most(kind, limit, cluster, lineup) else (cluster.size / kind.parts)
+    most += exact_most(kind, limit, cluster, lineup, proof_only(Arrangement {}))
+      else (cluster.size / kind.parts)
   }
 
   most
@@ -76,53 +76,4 @@ simd fn take_cluster(
     for found in cluster[known..] { among.put(found, false, lineup) }
     next += 1
   }
-}
-
-// A cluster with a bit for each part. `known` has the most sets that some of them can make.
-data Packing { size: Size, matches: List<u64>, known: Map<u64, Int> = Map(), steps_left: Int }
-
-// Tries every way to divide a cluster. Returns none if there are too many.
-fn exact_most(kind: Kind, limit: Int, cluster: [Part], lineup: Lineup) -> Int? {
-  if cluster.size < kind.parts or cluster.size > 64 { return none }
-
-  // In this order, a choice only affects the next few parts, so the same remainders keep coming up.
-  parts = cluster.sorted_by(part => lineup.places[part])
-  matches = parts.map(part => {
-    var bits: u64 = 0
-    for at, other in parts {
-      if lineup.differences.between(part, other) <= limit { bits |= u64(1) << at }
-    }
-
-    bits
-  })
-
-  var packing = Packing { size: kind.parts, matches, steps_left: steps_per_part * parts.size }
-  packing.most(u64.max_value() >> (64 - parts.size))
-}
-
-fn Packing.most(edit self, free: u64) -> Int? {
-  if free == 0 { return 0 }
-  if @known.get(free) is some(count) { return count }
-
-  rest = free & (free - 1)
-  with_first = try @most_with(@size - 1, rest & @matches[free.trailing_zeros()], rest)
-  most = max(with_first, try @most(rest))
-  @known[free] = most
-  most
-}
-
-// The same, where a set has been started, and `needs` that many more of the `candidates`.
-fn Packing.most_with(edit self, needs: Int, candidates: u64, free: u64) -> Int? {
-  @steps_left -= 1
-  if @steps_left < 0 { return none }
-  if needs == 0 { return 1 + try @most(free) }
-
-  var most = 0, rest = candidates
-  while rest != 0 {
-    at = rest.trailing_zeros()
-    rest &= rest - 1
-    most = max(most, try @most_with(needs - 1, rest & @matches[at], free ^ (u64(1) << at)))
-  }
-
-  most
 }
