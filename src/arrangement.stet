@@ -8,6 +8,10 @@ pub spec data Arrangement { set_of: List<Int> = [], sets: Size = 0 }
 
 pub spec fn Arrangement.label(self, part: Int) -> Int { @set_of.get(part) else -1 }
 
+pub spec fn Arrangement.members(self, set: Int, parts: Int) -> List<Int> {
+  range_list(0, parts).filter(part => @label(part) == set)
+}
+
 pub spec fn Arrangement.joins(self, a: Int, b: Int) -> Bool {
   0 <= @label(a) < @sets and @label(a) == @label(b)
 }

@@ -318,6 +318,24 @@ pub fn Lineup.all_parts(self) -> PartSet {
   PartSet { words, size: @parts.size }
 }
 
+pub inline fn PartSet.is_empty(self, lineup: Lineup) -> Bool {
+  claim if result {
+    every part in 0..lineup.parts.size { not @holds(part, lineup) }
+  }
+
+  spec places = range_list(0, @words.size * block_size)
+  proof count_range(places, place => has_place(@words, place))
+  prove every place in 0..places.size {
+    places[place] == place and (@size > 0 or not has_place(@words, places[place]))
+  }
+
+  prove every place in 0..places.size { @size > 0 or not has_place(@words, place) } by {
+    prove places[place] == place
+  }
+
+  @size == 0
+}
+
 pub fn PartSet.has(self, part: Part, lineup: Lineup) -> Bool {
   claim result == @holds(part, lineup)
 
