@@ -170,6 +170,8 @@ pub fn screen(take session: Session, limits: Limits) -> Batch {
     }
 
     invariant if at < order.size { batch.ends_before(readings[order[at]].position.key) }
+
+    // `earlier` is the curve that this reading has to agree with.
     invariant if at < order.size {
       is_curve_of(earlier, previous(order[at], session, limits), session)
     }
@@ -181,8 +183,6 @@ pub fn screen(take session: Session, limits: Limits) -> Batch {
       continue
     }
 
-    prove is_latest(readings, index)
-    spec before = batch
     curve = confirmed_curve(index, earlier.take(), session, limits) catch doubt {
       batch.held_back.push(HeldBack { position: reading.position, doubt })
       continue
@@ -240,12 +240,6 @@ fn sound_curve(reading: Reading, session: Session, limits: Limits) -> Curve {
   // Two shorted parts, or two empty sockets, would otherwise be the best pair in the batch.
   curve = drift.correct(voltages, reading.time, before, after)
   offset = largest(curve.size, current => curve[current])
-  prove is_corrected(curve, reading, session)
-  prove every current in 0..session.currents {
-    -offset <= curve[current] <= offset
-      and are_close(offset_of(reading, current, session), 0, offset)
-  }
-
   if offset > limits.max_offset { fail Doubt.far_from_reference(offset) }
 
   curve

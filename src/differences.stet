@@ -116,7 +116,6 @@ pub inline fn Differences.spread(self, members: Members) -> u32 {
     worst = max(worst, @spread_in(members, strip))
   }
 
-  prove are_known
   proof widest_is_spread(self, members, worst, @strips_per_part * strip_size)
   worst
 }
@@ -137,16 +136,6 @@ proof fn widest_is_spread(all: Differences, members: Members, worst: Int, curren
 
   prove every a in members {
     every b in members { all.plain(a, b) <= worst }
-  }
-
-  prove every a in members {
-    every b in members {
-      every current in 0..currents { all.at(a, current) - all.at(b, current) <= all.plain(a, b) }
-    }
-  }
-
-  prove every a in members {
-    every b in members { all.plain(a, b) <= all.plain_spread(members) }
   }
 }
 
@@ -206,8 +195,6 @@ pub fn Differences.columns(self, parts: [Part]) -> Columns {
   claim never panics
   claim result.curves == parts.map(part => @curve(part)) and result.currents == @currents
 
-  prove parts.size.ceil_div(block_size) * @currents <= @parts * @currents
-  prove @parts * @currents <= @parts * @strips_per_part * strip_size
   rows = List.filled_by(
     parts.size.ceil_div(block_size) * @currents,
     at => @row(parts, at / @currents, at % @currents),
@@ -250,7 +237,6 @@ pub fn Differences.to_each(self, part: Part, others: Columns, ceiling: u32, edit
   }
 
   curve = List.filled_by(@currents, current => @offset(part, current))
-  prove curve == @curve(part)
   found.grow_to(others.parts.round_up(block_size), 0)
   compare(curve, others, ceiling, edit found)
   found.truncate(others.parts)
@@ -264,12 +250,6 @@ simd fn compare(curve: [Offset], others: Columns, ceiling: u32, edit found: [u32
   }
 
   for block in 0..others.rows.size / curve.size {
-    invariant every at, other in others.curves {
-      if at < block * block_size {
-        found.get(at) is some(worst) and worst == min(difference(curve, other), ceiling)
-      }
-    }
-
     worst = compare_block(curve, others, block)
     edit results = found.chunk(block, block_size)
     for lane in 0..block_size { results[lane] = min(worst[lane], ceiling) }
@@ -291,12 +271,6 @@ inline fn compare_block(curve: [Offset], others: Columns, block: Size) -> [u32; 
     invariant every lane in 0..block_size {
       if others.curves.get(block * block_size + lane) is some(other) {
         worst[lane] == worst_gap(curve, other, current)
-      }
-    }
-
-    prove every lane in 0..block_size {
-      if others.curves.get(block * block_size + lane) is some(other) {
-        rows[current][lane] == other[current]
       }
     }
 
@@ -327,10 +301,6 @@ pub fn blocks_of(curves: [Curve], parts: [Part]) -> List<Block> {
 
   var blocks = List.filled(parts.size.ceil_div(block_size), [[u16(0); block_size]; strip_size])
   for at, part in parts {
-    invariant every done in 0..at {
-      has_curve(blocks[done / block_size], done % block_size, curves[parts[done]])
-    }
-
     put_curve(edit blocks[at / block_size], at % block_size, curves[part])
   }
 

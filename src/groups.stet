@@ -105,7 +105,6 @@ pub simd fn Nearby.closest_group(
 
   @gather(lineup, seed, limit, spares, first)
   spec gathered = @keys
-  proof has_enough_keys(seed, kind, limit, @keys, lineup.differences.curves)
   if @keys.size < kind.parts - 1 { return none }
   match kind {
     :pair => {

@@ -138,11 +138,6 @@ pub inline fn Lineup.near(self, members: Members, limit: Int) -> Search {
     }
 
     prove @parts[@places[part]] == part
-    prove has_curve(
-      @blocks[@places[part] / block_size],
-      @places[part] % block_size,
-      @differences.curve(part),
-    )
     prove every k in 0..strip_size {
       @blocks[@places[part] / block_size][k][@places[part] % block_size] -% starts[k] <= widths[k]
     } by {
@@ -177,10 +172,6 @@ inline fn Ranges.lanes_in(self, rows: Block) -> u32 {
     }
 
     for lane in 0..block_size {
-      invariant every other in 0..block_size {
-        if @hold(rows, other) { excess[other] == 0 }
-      }
-
       excess[lane] |= (rows[current][lane] -% @starts[current]).saturating_sub(@widths[current])
     }
   }
@@ -307,9 +298,6 @@ pub fn Lineup.all_parts(self) -> PartSet {
   claim every part in 0..@parts.size { result.holds(part, self) }
 
   words = List.filled_by(@blocks.size, block => @lanes_of(block))
-  prove every place in 0..words.size * block_size {
-    has_place(words, place) == (place < @parts.size)
-  }
 
   prove every end in 0..words.size * block_size + 1 {
     range_list(0, end).count(place => has_place(words, place)) == min(end, @parts.size)
@@ -324,14 +312,8 @@ pub inline fn PartSet.is_empty(self, lineup: Lineup) -> Bool {
   }
 
   spec places = range_list(0, @words.size * block_size)
-  proof count_range(places, place => has_place(@words, place))
-  prove every place in 0..places.size {
-    places[place] == place and (@size > 0 or not has_place(@words, places[place]))
-  }
 
-  prove every place in 0..places.size { @size > 0 or not has_place(@words, place) } by {
-    prove places[place] == place
-  }
+  prove every place in 0..places.size { @size > 0 or not has_place(@words, place) }
 
   @size == 0
 }

@@ -107,10 +107,6 @@ fn fit_in_16_bits(curves: [Curve]) -> Bool {
     every offset in curve { lowest <= offset <= highest }
   }
 
-  prove every a in curves {
-    every b in curves { difference(a, b) <= highest - lowest }
-  }
-
   highest - lowest <= i16.max_value()
 }
 
@@ -120,13 +116,8 @@ fn find_wide(all: Differences) -> List<u32> {
   claim are_nearest(result, all.curves)
 
   everyone = all.columns(List.filled_by(all.parts, part => Part(part)))
-  prove everyone.curves == all.curves
   var found = List.filled(all.parts, alone)
   found.parallel_chunks(block_size, (first, edit block) => {
-    invariant every part in 0..min(first, all.parts) {
-      found[part] == least_among(all.curves, part, all.parts)
-    }
-
     var row = List<u32>()
     for at in 0..block.size {
       block[at] = least_for(Part(first + at), all, everyone, edit row)
@@ -167,9 +158,8 @@ fn find_narrow(curves: [Curve]) -> List<u32> {
   shares = parallel.filled_by(jobs, job => compare_share(job, jobs, blocks, curves))
 
   var least = highest_rows(curves)
-  for job, share in shares {
+  for share in shares {
     invariant are_high_enough(least, curves)
-    invariant every done in 0..job { are_no_higher(least, shares[done]) }
 
     lower(edit least, share)
   }
@@ -186,21 +176,12 @@ fn find_narrow(curves: [Curve]) -> List<u32> {
     prove covers(least, max(a, b) / block_size, curves)
   }
 
-  prove every part in 0..curves.size {
-    lane_of(least, part) == least_among(curves, part, curves.size)
-  }
-
   List.filled_by(curves.size, part => u32(least[part / block_size][part % block_size]))
 }
 
 fn highest_rows(curves: [Curve]) -> List<Row> {
   proved require curves.size >= 2, are_narrow(curves)
   claim are_high_enough(result, curves)
-
-  prove every part in 0..curves.size {
-    least_among(curves, part, curves.size)
-      <= difference(curves[part], curves[if part == 0 { 1 } else { 0 }])
-  }
 
   List.filled(curves.size.ceil_div(block_size), [u16.max_value(); block_size])
 }
@@ -216,11 +197,6 @@ fn compare_share(job: Size, jobs: Size, blocks: [Block], curves: [Curve]) -> Lis
 
   var least = highest_rows(curves)
   for block in 0..blocks.size {
-    invariant are_high_enough(least, curves)
-    invariant every done in 0..block {
-      if done % jobs == job { covers(least, done, curves) }
-    }
-
     if block % jobs == job { compare_block(block, blocks, curves, edit least) }
   }
 
@@ -235,7 +211,6 @@ simd fn compare_block(last: Size, blocks: [Block], curves: [Curve], edit least: 
 
   parts = min(block_size, curves.size - last * block_size)
   for own_lane in 0..parts {
-    invariant are_high_enough(least, curves), are_no_higher(least, old least)
     invariant every done in last * block_size..last * block_size + own_lane {
       covers_part(least, done, curves)
     }
@@ -248,11 +223,8 @@ simd fn compare_block(last: Size, blocks: [Block], curves: [Curve], edit least: 
     own_block[own_lane] = u16.max_value()
     own_block[parts..].fill(u16.max_value())
 
-    spec before = least
     own = compare_earlier(curve, part, blocks, curves, edit least)
     spec answer = least_among(curves, part, curves.size)
-    prove answer <= lane_of(least, part)
-    prove every lane in 0..block_size { own_block[lane] >= answer }
     var nearest = least[last][own_lane]
     for lane in 0..block_size {
       invariant answer <= nearest <= least[last][own_lane]
@@ -274,8 +246,6 @@ simd fn compare_block(last: Size, blocks: [Block], curves: [Curve], edit least: 
     prove every other in 0..least.size * block_size {
       lane_of(least, other) == if other == part { nearest } else { lane_of(lowered, other) }
     }
-
-    prove are_no_higher(least, before) and covers_part(least, part, curves)
   }
 }
 
@@ -300,10 +270,6 @@ inline fn compare_earlier(
   var own = [u16.max_value(); block_size]
   for block in 0..part / block_size {
     invariant are_high_enough(least, curves), are_no_higher(least, old least)
-    invariant every lane in 0..block_size { own[lane] >= least_among(curves, part, curves.size) }
-    invariant every other in 0..block * block_size {
-      max(own[other % block_size], lane_of(least, other)) <= difference(curves[part], curves[other])
-    }
 
     worst = compare(curve, part, block, blocks, curves)
     spec before = least
@@ -338,14 +304,6 @@ inline fn compare(
   }
 
   rows = blocks[block]
-  prove every lane in 0..block_size {
-    if curves.get(block * block_size + lane) is some(other) {
-      has_curve(rows, lane, other)
-        and worst_gap(curves[part], other, strip_size)
-          == difference(curves[part], other)
-          <= i16.max_value()
-    }
-  }
 
   var worst = [u16(0); block_size]
   for current in 0..strip_size {

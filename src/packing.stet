@@ -71,9 +71,6 @@ fn matches_of(part: Part, others: [Part], limit: Int, differences: Differences) 
   var bits: u64 = 0
   for at, other in others {
     invariant every done in others[..at] { part < differences.parts and done < differences.parts }
-    invariant every k in 0..others.size {
-      has_bit(bits, k) == (k < at and differences.plain(part, others[k]) <= limit)
-    }
 
     if differences.between(part, other) <= limit { bits |= u64(1) << at }
   }
@@ -118,7 +115,6 @@ fn Packing.most_with(edit self, needs: Size, candidates: u64, free: u64) -> Int?
 
   var most = 0, left = candidates
   while left != 0 {
-    invariant @kind == old @kind and @rival == old @rival
     invariant every k in 0..64 {
       if has_bit(left, k) { has_bit(free, k) }
     }

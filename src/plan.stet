@@ -104,18 +104,11 @@ fn plain_spread(parts: [Size], curves: [Curve]) -> Int? {
   if parts.any(part => part >= curves.size) { return none }
   var spread = 0
   for i, a in parts {
-    invariant spread == 0 or not are_within(parts, curves, spread - 1)
-    invariant every x in parts[..i] {
-      every y in parts { are_close(curves[x], curves[y], spread) }
-    }
-
-    for j, b in parts {
+    for b in parts {
       invariant spread == 0 or not are_within(parts, curves, spread - 1)
       invariant every x in parts[..i] {
         every y in parts { are_close(curves[x], curves[y], spread) }
       }
-
-      invariant every y in parts[..j] { are_close(curves[a], curves[y], spread) }
 
       spread = max(spread, try plain_difference(curves[a], curves[b]))
     }
@@ -133,11 +126,7 @@ fn plain_difference(a: Curve, b: Curve) -> Int? {
 
   if a.size != b.size { return none }
   var worst = 0
-  for current, offset in a {
-    invariant worst == 0 or not are_close(a, b, worst - 1)
-
-    worst = max(worst, (Int(offset) - b[current]).abs())
-  }
+  for current, offset in a { worst = max(worst, (Int(offset) - b[current]).abs()) }
 
   worst
 }
@@ -170,7 +159,6 @@ fn reuses_a_part(sets: [MatchedSet], parts: Size) -> Bool {
 
     for slot, part in set.parts {
       invariant are_recorded(sets[..at], places)
-      invariant has_only_earlier(places, sets, at, slot)
 
       if places.get(part) != nowhere { return true }
       places[part] = (at, slot)

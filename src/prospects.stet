@@ -45,7 +45,6 @@ pub fn most_new_sets(
   claim if is_rival { result >= rival.sets - draft.sets.size }
 
   fair: ProofOnly<Arrangement> = proof_only(if is_rival { rival } else { Arrangement {} })
-  prove is_fair(fair, draft, wanted, lineup)
   proof fair_is_within(fair, draft, wanted, lineup)
 
   // A quartet is also two pairs.
@@ -77,10 +76,7 @@ pub fn most_new_sets(
     )
   }
 
-  proof if is_rival {
-    worth_in_pairs(in_any_set, fair, draft, wanted, lineup)
-    worth_in_quartets(in_a_quartet, fair, draft, wanted, lineup)
-  }
+  proof if is_rival { worth_in_quartets(in_a_quartet, fair, draft, wanted, lineup) }
 
   min(
     (most_sets(:pair, limit, in_any_set, lineup, fair) - pairs_made) / 2,
@@ -179,14 +175,11 @@ simd fn take_cluster(
 
   var next: Size = 0
   while next < cluster.size and not among.is_empty(lineup) {
+    // Nothing that's left is near a part that has had its turn.
     invariant next <= cluster.size
-      and cluster.has(first)
-      and is_taken_from(cluster, old among, among, lineup)
-    invariant every done in cluster[..next] { is_cut_off(done, among, limit, lineup) }
+      and every done in cluster[..next] { is_cut_off(done, among, limit, lineup) }
 
-    spec known = cluster
     take_near(cluster[next], limit, edit among, edit cluster, lineup)
-    prove every done in known[..next] { is_cut_off(done, among, limit, lineup) }
     next += 1
   }
 }

@@ -157,14 +157,7 @@ inline fn add_voltages(edit voltages: List<Voltage>, cells: [Str], line: Int) {
     }
   }
 
-  for at, cell in cells {
-    invariant (old voltages).is_prefix_of(voltages)
-    invariant if cells[..at].any(done => done.is_empty()) {
-      voltages.size < old voltages.size + at
-    } else {
-      are_read_from(voltages[old voltages.size..], cells[..at])
-    }
-
+  for cell in cells {
     if cell.is_empty() { continue }
     voltage = read_voltage(cell) else fail Mistake {
       line,

@@ -39,8 +39,6 @@ pub fn misses_a_set(plan: Plan, circuits: [Circuit], lineup: Lineup) -> Bool {
   spares = spare_parts(plan, lineup)
   var nearby = Nearby {}
   for index, circuit in circuits {
-    invariant spares_fill_no_shortage(plan, circuits[..index], lineup.differences.curves)
-
     if plan.missing[index] == 0 { continue }
     for seed in 0..lineup.parts.size {
       invariant every part in 0..seed {
@@ -73,10 +71,6 @@ pub fn spare_parts(plan: Plan, lineup: Lineup) -> PartSet {
 
   var spares = lineup.all_parts()
   for at, set in plan.sets {
-    invariant every other in 0..lineup.parts.size {
-      spares.holds(other, lineup) == is_spare(other, plan.sets[..at])
-    }
-
     for slot, part in set.parts {
       invariant every other in 0..lineup.parts.size {
         spares.holds(other, lineup)

@@ -102,10 +102,6 @@ inline fn join_digits(digits: u64) -> Int {
       + byte_of(digits, 7)
 
   twos = (digits *% 10 +% (digits >> 8)) & 0x00ff_00ff_00ff_00ff
-  prove every k in 0..4 {
-    byte_of(twos, 2 * k) == 10 * byte_of(digits, 2 * k) + byte_of(digits, 2 * k + 1)
-      and byte_of(twos, 2 * k + 1) == 0
-  } by bits
 
   fours = (twos *% 100 +% (twos >> 16)) & 0x0000_ffff_0000_ffff
   prove Int(fours & 0xffff) == 100 * byte_of(twos, 0) + byte_of(twos, 2) by bits

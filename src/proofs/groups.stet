@@ -5,12 +5,6 @@ spec fn has_key(keys: [u64], part: Int) -> Bool {
   any key in keys { Part.wrap(key) == part }
 }
 
-proof fn has_enough_keys(seed: Part, kind: Kind, limit: Int, keys: [u64], curves: [Curve]) {
-  claim if fits_a_set(seed, kind, limit, curves, part => has_key(keys, part)) {
-    keys.size >= kind.parts - 1
-  }
-}
-
 spec fn is_quartet(
   seed: Part,
   keys: [u64],

@@ -6,10 +6,6 @@ proof fn near_is_in_range(all: Differences, members: Members, part: Int, limit: 
   claim all.highest(members, current) - limit
     <= all.at(part, current)
     <= all.lowest(members, current) + limit
-
-  prove every member in members {
-    -limit <= all.at(member, current) - all.at(part, current) <= limit
-  }
 }
 
 proof fn low_bits_are_in_range(low_offset: u16, low_start: u16, offset: Int, start: Int) {

@@ -25,18 +25,11 @@ spec fn worth_without(taken: Int, set: Int, bits: u64, kind: Kind, rival: Arrang
 proof fn no_bits_no_worth(kind: Kind, rival: Arrangement) {
   claim every set in 0..rival.sets { tally(set, 0, rival) == 0 }
   claim worth(0, kind, rival) == 0
-
-  prove every set in 0..rival.sets { tally(set, 0, rival) == 0 }
 }
 
 proof fn tally_of_all(set: Int, bits: u64, rival: Arrangement) {
   require every k in 0..rival.set_of.size { has_bit(bits, k) }
   claim tally(set, bits, rival) == rival.set_of.count(label => label == set)
-
-  prove every end in 0..rival.set_of.size + 1 {
-    range_list(0, end).count(k => has_bit(bits, k) and rival.label(k) == set)
-      == rival.set_of[..end].count(label => label == set)
-  }
 }
 
 proof fn one_bit_less(bits: u64, rest: u64, at: Int, kind: Kind, rival: Arrangement) {
@@ -78,13 +71,5 @@ proof fn matches_keep_the_set(packing: Packing, bits: u64, at: Int) {
   spec rival = packing.rival
   claim if rival.joins(at, at) and packing.matches.get(at) is some(matches) {
     tally(rival.label(at), bits & matches, rival) == tally(rival.label(at), bits, rival)
-  }
-
-  if rival.joins(at, at) and packing.matches.get(at) is some(matches) {
-    count_same(
-      range_list(0, rival.set_of.size),
-      k => has_bit(bits & matches, k) and rival.label(k) == rival.label(at),
-      k => has_bit(bits, k) and rival.label(k) == rival.label(at),
-    )
   }
 }

@@ -155,7 +155,6 @@ proof fn member_fits(
 
   list_members(rival.label(part), lineup.parts.size, rival)
   members = rival.members(rival.label(part), lineup.parts.size)
-  prove members.size == terms.0.parts
   prove every i, a in members {
     every j, b in members {
       i == j or are_matched(a, b, limit, lineup.differences.curves)
