@@ -31,10 +31,16 @@ pub fn parse(text: Str) -> List<Circuit> {
 // Returns the tightest and the loosest tolerance among the circuits that want any sets.
 pub fn tolerance_range(circuits: [Circuit]) -> (Tolerance, Tolerance) {
   require circuits.any(circuit => circuit.sets > 0)
+  claim is_tightest(result.0, circuits)
 
   wanted = circuits.filter(circuit => circuit.sets > 0)
   tolerances = wanted.map(circuit => circuit.tolerance).sorted()
   (tolerances[0], tolerances[tolerances.size - 1])
+}
+
+pub spec fn is_tightest(tolerance: Int, circuits: [Circuit]) -> Bool {
+  (any circuit in circuits { circuit.sets > 0 and circuit.tolerance == tolerance })
+    and every circuit in circuits { circuit.sets == 0 or circuit.tolerance >= tolerance }
 }
 
 // Returns the circuits' indexes. The sets that are hardest to find get the first choice of parts.

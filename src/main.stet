@@ -56,7 +56,11 @@ fn print(sections: [Text]) {
 fn run(options: Options) -> u8 {
   // The parts are screened by the user's limits, and the exit code agrees with the sheet.
   claim before batch.screen(_, limits) {
-    limits.max_drift == options.max_drift and limits.max_offset == options.max_offset
+    limits.max_drift == options.max_drift
+      and limits.max_offset == options.max_offset
+      and any build_list.parse(_) returned circuits {
+        build_list.is_tightest(limits.max_disagreement, circuits)
+      }
   }
 
   claim if succeeds {

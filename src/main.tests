@@ -97,6 +97,42 @@ test "the options move the limits of trust" with scenarios {
   })
 }
 
+test "each reason to hold a part back reaches the sheet, though the parts would match"
+    with scenarios {
+  doubtful = """
+    time,position,1mA
+    0,A1,0.600000
+    1,REF,0.600000
+    2,A2,
+    3,A3,0.600011
+    4,a-03,0.600000
+    5,A4,0.000000
+    6,A5,0.000000
+    7,REF,0.600000
+    7,A6,0.600000
+    8,REF,0.600501
+    9,A7,0.600501
+    """
+
+  expected = """
+    A1        held back: the reference wasn't read before it
+    A2        held back: a voltage is missing
+    a-03      held back: two readings of it differ by 11 uV
+    A4        held back: it's 600,000 uV from the reference, so may be dead
+    A5        held back: it's 600,000 uV from the reference, so may be dead
+    A6        held back: the reference moved 501 uV around it
+    A7        held back: the reference wasn't read after it
+
+    """
+
+  with_tool(() => {
+    scenarios.write_file("session", doubtful)
+    result = run_command("session more")
+    expect result.exit_code == 1 and result.stdout.ends_with(expected)
+    expect result.stdout.contains("7 parts: 0 in sets, 0 spare, 7 held back")
+  })
+}
+
 test "bad input is named, and exits with 2" with scenarios {
   with_tool(() => {
     expect run_command("x build")
