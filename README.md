@@ -82,26 +82,44 @@ A part is **held back** from every set if:
 A **spare** part is listed if it nearly makes a missing set, or if its curve has a kink.
 
 ## What's proved, and what's tested
-**Checked on every run,** by a check that's proved to let no breach through. If one were found, the
-program would stop and print no sheet.
+**Checked on every run,** by checks that are proved to let no breach through, and to come before any
+sheet. If one were found, the program would stop and print no sheet.
 - Each set has its circuit's number of parts, and every two of their corrected curves meet its
-  tolerance at every test current.
-- No part of the batch is used twice.
+  tolerance at every test current. Its worst difference is exact.
+- No tray position is used twice. Telling that two spellings are one position is only tested.
 - For each circuit, the sets made and the sets missing add up to the order.
+- No circuit is short of a set that the spare parts could make.
 
-**Proved:** interpolating between two reference voltages gives a voltage between them, within half a
-microvolt of the straight line.
+The first three are also proved never to refuse good sets. For the last, that's only tested.
+
+**Proved,** for every run that finishes:
+- **Differences.** The SIMD difference between two curves, a set's worst difference and each part's
+  least difference from another all equal a plain version's.
+- **Voltages.** The fast reader gives the plain one's answer for any cell. A voltage is read as its
+  nearest microvolt, with ties to even, and is only refused beyond 100 V. For one with over 16
+  decimal places, or over three digits of exponent, that rounding is only tested.
+- **Drift.** Each row keeps its own time and voltages. A part is corrected by the last reference
+  before it and the first after it, to within half a microvolt of the straight line between them,
+  so steady drift is removed. Splitting the file into rows and cells, and reading a time, are only
+  tested.
+- **Holding back.** Every part that was read is either trusted or held back, and never both. It's
+  held back just when one of the reasons above applies to its latest reading, and only trusted
+  parts can be in a set. Which reason is given, and its number, are only tested.
+- **The search's shortcuts.** The 16-bit filter never misses a near part. The search around a part
+  finds a set if there is one. The bound that ends the swapping is never below what any
+  arrangement could add. How the swapping uses these is only tested.
+- **The exit code** after a whole sheet is 1 if a circuit is short, and otherwise 0.
 
 **Only tested:**
-- The SIMD differences equal a plain version's. Each set's printed difference is also compared with
-  a plain one on every run.
-- Reading the files, treating two spellings of a position as one part, the rest of the drift
-  correction, choosing the parts to measure again, and printing the sheet.
-- The search. It doesn't try everything, so a short circuit may get a few sets fewer than is
-  possible. Tests compare it with exact answers on small batches, and check that the spare parts
-  hold no missing set.
+- Reading the build list, choosing the spare parts to measure again, and the sheet's own text.
+- That the program finishes, and doesn't stop at one of its checks.
+- The rest of the search. It doesn't try everything, so a short circuit may get a few sets fewer
+  than is possible. Tests compare it with exact answers on small batches.
 - The fast search finds the same sets as the plain one in src/plain_search.tests, on any number of
   cores.
+
+`stet prove --list-claims` lists the claims. src/plain.stet and src/batch_rules.stet define their
+main terms, and src/proofs/ has the lemmas.
 
 test/thousand.py checks whole sheets for a thousand parts in a drifting room, and
 test/production.py checks that the loads below get the same sheets as before the tuning.
