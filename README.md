@@ -96,8 +96,8 @@ The first three are also proved never to refuse good sets. For the last, that's 
 - **Differences.** The SIMD difference between two curves, a set's worst difference and each part's
   least difference from another all equal a plain version's.
 - **Voltages.** The fast reader gives the plain one's answer for any cell. A voltage is read as its
-  nearest microvolt, with ties to even, and is only refused beyond 100 V. For one with over 16
-  decimal places, or over three digits of exponent, that rounding is only tested.
+  nearest microvolt, with ties to even, and is only refused beyond 100 V. That's only tested for one
+  with over 16 decimal places or over three digits of exponent, or beyond 900 V.
 - **Drift.** Each row keeps its own time and voltages. A part is corrected by the last reference
   before it and the first after it, to within half a microvolt of the straight line between them,
   so steady drift is removed. Splitting the file into rows and cells, and reading a time, are only
