@@ -133,6 +133,29 @@ test "each reason to hold a part back reaches the sheet, though the parts would 
   })
 }
 
+test "parts that were read with a lead off don't become the best pair" with scenarios {
+  lead_falls_off = """
+    time,position,10uA,1mA
+    0,REF,0.540000,0.660000
+    1,A1,0.541000,0.661000
+    2,A2,0.541008,0.661008
+    3,REF,0.540000,0.660000
+    4,REF,0.000001,0.000002
+    5,A3,0.000002,0.000001
+    6,A4,0.000000,0.000001
+    7,REF,0.000001,0.000000
+    """
+
+  with_tool(() => {
+    scenarios.write_file("session", lead_falls_off)
+    expect run_command("session build") == CommandResult {
+      exit_code: 2,
+      stderr: "matchsets: session:6: the reference is 659,998 uV from its first reading, which is "
+        + "more than room drift (remove the rows that were taken with a bad connection)\n",
+    }
+  })
+}
+
 test "bad input is named, and exits with 2" with scenarios {
   with_tool(() => {
     expect run_command("x build")
