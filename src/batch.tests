@@ -55,6 +55,42 @@ test "readings that disagree need another, which agrees" {
   expect outcome([steady, first, second, second, steady]) == "A1 [0, 51]"
 }
 
+// What any socket reads, with the tester's leads in each state.
+table Leads | cells: Str {
+  connected | "0.54,0.66"
+  shorted   | "0.000002,0.000104"
+  open      | "5,5"
+  reversed  | "-0.54,-0.66"
+}
+
+// The reference is read before and after the parts.
+data Stretch { before: Leads, parts: (Leads, Leads), after: Leads }
+
+test "a part that wasn't really measured is never trusted, if the reference ever was" (
+  stretches: [Stretch; 2],
+) {
+  var rows = List<Text>(), measured = List<Text>(), references = List<Leads>()
+  for tray, stretch in stretches {
+    rows.push("REF,{stretch.before.cells}")
+    for socket, leads in [stretch.parts.0, stretch.parts.1] {
+      rows.push("T{tray}-{socket},{leads.cells}")
+      if leads == :connected { measured.push("T{tray}-{socket}") }
+    }
+
+    rows.push("REF,{stretch.after.cells}")
+    references.extend([stretch.before, stretch.after])
+  }
+
+  if not references.has(:connected) { return }
+  text = "time,position,10uA,1mA\n" + rows.map(row => "0,{row}\n").join("")
+  if references.all(leads => leads == :connected) {
+    expect screen(session.parse(text), limits).positions.map(position => position.name) == measured
+  } else {
+    parsed = session.parse(text) catch _ { return }
+    expect screen(parsed, limits).positions.all(position => measured.has(position.name))
+  }
+}
+
 // Few values, so that parts are often measured again, and times and limits often tie.
 table Socket | spelling: Str | part: Str {
   reference  | "ref"         | "REF"

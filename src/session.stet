@@ -13,6 +13,9 @@ pub const max_reading = 100_000_000
 
 pub type Microvolts = Int where -max_reading <= it <= max_reading
 
+// It would take about 50 degrees to move a junction by this many microvolts.
+const max_room_drift = 100_000
+
 const typical_row_bytes = 64
 const typical_cell_bytes = 8
 
@@ -55,6 +58,14 @@ pub type Session {
   claim every reading in @readings { @latest is some(latest) and reading.time <= latest.ms }
   // The reference is never taken for a part.
   claim every reading in @readings { reading.position.key != reference_key }
+  // If any reading of the reference is live, no part is judged against a dead one.
+  claim every a in @references {
+    every b in @references { are_within(a.voltages, b.voltages, 2 * max_room_drift) }
+  }
+
+spec fn are_within(a: [Microvolts], b: [Microvolts], limit: Int) -> Bool {
+  a.size == b.size and every current in 0..a.size { -limit <= a[current] - b[current] <= limit }
+}
 
 type TimeStyle = seconds | clock | date_and_clock
 data Timestamp { style: TimeStyle, ms: Int }
