@@ -9,6 +9,9 @@ SPEC.md is a brief, so these are decisions that the owner may want to change.
   set until it's measured again, even if that leaves a circuit short.
 - **Does a tolerance allow for the meter's noise?** No. It applies to the corrected readings in
   whole microvolts, and a difference equal to it passes.
+- **What if the reference itself reads dead?** A session is refused if the reference is ever more
+  than 0.1 V from its first reading, even once, since nothing says which reading is the live one. If
+  it's dead in every row, that isn't noticed, because a bridge tester's reference does read 0 V.
 
 ## Rules that must always hold
 1. Every two parts in a set meet that circuit's tolerance at every test current.

@@ -63,6 +63,9 @@ A CSV file with a row for each reading, in the order that they were taken.
 
 To measure a part again, add its row to the end, with a `REF` row before and after it.
 
+A session is refused if a `REF` row is more than 0.1 V from the first one, as when a lead has fallen
+off. Remove the rows that were taken like that, and measure those parts again.
+
 ## The build list
 A CSV file with a row for each circuit. A tolerance is the most that two parts of a set may differ
 at any test current, in microvolts. When parts run short, the tightest circuit is served first.

@@ -83,12 +83,12 @@ test "a part that wasn't really measured is never trusted, if the reference ever
 
   if not references.has(:connected) { return }
   text = "time,position,10uA,1mA\n" + rows.map(row => "0,{row}\n").join("")
-  if references.all(leads => leads == :connected) {
-    expect screen(session.parse(text), limits).positions.map(position => position.name) == measured
-  } else {
-    parsed = session.parse(text) catch _ { return }
-    expect screen(parsed, limits).positions.all(position => measured.has(position.name))
+  parsed = session.parse(text) catch _ {
+    expect references.any(leads => leads != :connected)
+    return
   }
+
+  expect screen(parsed, limits).positions.map(position => position.name) == measured
 }
 
 // Few values, so that parts are often measured again, and times and limits often tie.

@@ -58,7 +58,11 @@ pub type Session {
   claim every reading in @readings { @latest is some(latest) and reading.time <= latest.ms }
   // The reference is never taken for a part.
   claim every reading in @readings { reading.position.key != reference_key }
-  // If any reading of the reference is live, no part is judged against a dead one.
+  // The reference stays near its first reading.
+  claim every reference in @references {
+    are_within(reference.voltages, @references[0].voltages, max_room_drift)
+  }
+  // So if any of its readings is live, no part is judged against a dead one.
   claim every a in @references {
     every b in @references { are_within(a.voltages, b.voltages, 2 * max_room_drift) }
   }
@@ -148,12 +152,28 @@ fn Session.add_row(edit self, cells: [Str], line: Int) {
       references_before: @references.size,
     })
   } else if is_complete {
-    @references.push(Reference {
-      time: timestamp.ms,
-      voltages: @voltages.split_off(first).map(voltage => Microvolts(voltage)),
-    })
+    voltages = @voltages.split_off(first).map(voltage => Microvolts(voltage))
+    check_reference(voltages, @references.first()?.voltages else voltages, line)
+    @references.push(Reference { time: timestamp.ms, voltages })
   } else {
     fail Mistake { line, message: "the reference part needs a voltage at every current" }
+  }
+}
+
+// With a lead off, the reference and every part read the same, so they would all seem to match.
+// Nothing says which of two far-apart readings is the live one, so the session is refused.
+fn check_reference(voltages: [Microvolts], first: [Microvolts], line: Int) {
+  require voltages.size == first.size
+  claim succeeds == are_within(voltages, first, max_room_drift)
+
+  var moved = 0
+  for current, voltage in voltages { moved = max(moved, (voltage - first[current]).abs()) }
+  if moved > max_room_drift {
+    fail Mistake {
+      line,
+      message: "the reference is {moved.with_commas()} uV from its first reading, which is more "
+        + "than room drift (remove the rows that were taken with a bad connection)",
+    }
   }
 }
 

@@ -46,3 +46,10 @@ test "a mistake is reported with its line" {
   expect mistake_in("{header}5,REF,0.5,0.6\n09:00,A1,0.5,0.6")
     .starts_with("3: the time isn't written")
 }
+
+test "the reference may stray 0.1 V from its first reading, at any current, in any number of steps" {
+  start = "{header}0,REF,0.5,0.6\n1,REF,0.45,0.65\n2,REF,"
+  expect mistake_in(start + each("0.4,0.7", "0.6,0.5")) == "no mistake"
+  expect mistake_in(start + each("0.399999,0.6", "0.5,0.700001"))
+    .starts_with("4: the reference is 100,001 uV from its first reading")
+}
