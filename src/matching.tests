@@ -77,6 +77,11 @@ test "a pair moves elsewhere to free the only quartet" {
   expect parts_in(plan) == "[[4, 5], [0, 1, 2, 3]]"
 }
 
+test "a tight circuit lets go of a pair that strands two parts, if a loose one has another for it" {
+  plan = plan_for(on_a_line([0, 10, 11, 21, 100, 102]), [order(1, :pair, 5), order(2, :pair, 10)])
+  expect parts_in(plan) == "[[4, 5], [0, 1], [2, 3]]"
+}
+
 test "swaps that gain nothing are undone" {
   plan = plan_for(on_a_line([0, 5, 6, 11, 100]), [order(2, :pair, 4), order(1, :pair, 5)])
   expect plan.missing == [1, 1] and parts_in(plan) == "[[1, 2]]"
