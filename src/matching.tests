@@ -103,7 +103,7 @@ fn most_that_fit(groups: [List<Size>]) -> Int {
   most
 }
 
-// The search isn't exact, so the next two tests have fixed seeds: they notice if it gets weaker.
+// The search isn't exact, so the next three tests have fixed seeds: they notice if it gets weaker.
 test "small batches yield as many quartets as trying everything does" {
   curves = random_curves(each(0..25), 13, 40)
   quartets =
@@ -121,6 +121,22 @@ test "larger batches yield as many pairs as a maximum matching has" {
   network = graph.Network.undirected(60, edges) else panic("the edges join parts")
   paired = network.maximum_matching().count(partner => partner is not none)
   expect plan_for(curves, [order(30, :pair, 6)]).sets.size == paired / 2
+}
+
+test "a batch that was made from a list's sets fills that list, whatever its tolerances" {
+  (kind, sets) = each((Kind.pair, 3), (Kind.quartet, 2))
+  circuits = [10, 20, 30].map(tolerance => order(sets, kind, tolerance))
+  var rng = random.new(each(0..150)), curves = List<Curve>()
+  for circuit in circuits {
+    for _ in 0..sets {
+      lowest = rng.below(300)
+      for _ in 0..kind.parts {
+        curves.push(List.filled_by(2, _ => Offset(lowest + rng.between(0, circuit.tolerance))))
+      }
+    }
+  }
+
+  expect plan_for(curves, circuits).missing == [0, 0, 0]
 }
 
 test "swapping evens out a close pair and a wide one" {
