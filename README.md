@@ -125,7 +125,7 @@ The first three are also proved never to refuse good sets. For the last, that's 
 main terms, and src/proofs/ has the lemmas.
 
 test/thousand.py checks whole sheets for a thousand parts in a drifting room, and
-test/production.py checks that the loads below get the same sheets as before the tuning.
+test/production.py checks that the loads below get the plain search's sheets.
 
 ## Speed
 `bench/loads.py tmp/loads` writes production runs with eight currents. On four cores they take about:

@@ -1,5 +1,5 @@
 // The sets that the search has so far, and where each part is.
-import ./build_list { Circuit, Kind }
+import ./build_list { Circuit, Kind, serving_order }
 import ./differences { Members, Part }
 import ./groups { Group }
 import ./lineup { Ends, Lineup, PartSet }
@@ -95,6 +95,37 @@ pub inline fn Draft.try_swap(edit self, a: Part, b: Part, lineup: Lineup) -> Boo
   @place(a, set_of_b, lineup)
   @place(b, set_of_a, lineup)
   true
+}
+
+// Has two sets trade circuits, unless they're of different kinds or one would miss its tolerance.
+pub inline fn Draft.try_trade(edit self, a: Size, b: Size) {
+  (one, other) = (@sets[a], @sets[b])
+  if one.kind == other.kind
+      and one.group.spread <= other.tolerance
+      and other.group.spread <= one.tolerance {
+    @sets[a] = DraftSet { ..one, circuit: other.circuit, tolerance: other.tolerance }
+    @sets[b] = DraftSet { ..other, circuit: one.circuit, tolerance: one.tolerance }
+  }
+}
+
+// Deals the sets out afresh, closest first, each to the tightest circuit that can still use it.
+pub fn Draft.deal(edit self, circuits: [Circuit]) {
+  order = serving_order(circuits)
+  var closest_first = List.filled_by(@sets.size, index => Size(index))
+  closest_first.sort_by_int(index => @sets[index].group.spread)
+
+  var missing = circuits.map(circuit => Int(circuit.sets))
+  for index in closest_first {
+    edit set = @sets[index]
+    circuit = order.first_where(at => {
+      missing[at] > 0
+        and circuits[at].kind == set.kind
+        and set.group.spread <= circuits[at].tolerance
+    }) else panic("every set had a circuit, and the closer ones have taken the tighter circuits")
+
+    missing[circuit] -= 1
+    (set.circuit, set.tolerance) = (u32(circuit), u32(circuits[circuit].tolerance))
+  }
 }
 
 // Returns what the set that `leaving` is in would be, if that part gave way to another.

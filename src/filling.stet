@@ -49,6 +49,7 @@ pub fn serve(circuits: [Circuit], lineup: Lineup) -> Draft {
     jobs.retain(job => not job.walk.is_over())
   }
 
+  draft.deal(circuits)
   draft
 }
 

@@ -79,7 +79,8 @@ test "a pair moves elsewhere to free the only quartet" {
 
 test "a tight circuit lets go of a pair that strands two parts, if a loose one has another for it" {
   plan = plan_for(on_a_line([0, 10, 11, 21, 100, 102]), [order(1, :pair, 5), order(2, :pair, 10)])
-  expect parts_in(plan) == "[[4, 5], [0, 1], [2, 3]]"
+  expect "{plan.sets.map(set => (set.circuit, set.parts.sorted())).sorted()}"
+    == "[(0, [4, 5]), (1, [0, 1]), (1, [2, 3])]"
 }
 
 test "swaps that gain nothing are undone" {

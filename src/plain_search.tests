@@ -1,4 +1,4 @@
-// The search as it was before it was tuned, with a whole table of differences. It says which sets
+// The search without any tuning, and with a whole table of differences. It says which sets
 // the fast one has to find, so it shares none of its code.
 import random { Rng }
 import ./build_list { Circuit, Kind, serving_order }
@@ -13,6 +13,8 @@ pub fn divide(curves: [Curve], circuits: [Circuit]) -> Plan {
     add_closest(edit draft, circuit, circuits, neighbors)
     fill(edit draft, circuit, circuits, neighbors)
   }
+
+  deal(edit draft, circuits)
 
   // Any swap may free the parts for a set that's still missing.
   loop {
@@ -30,6 +32,19 @@ fn add_closest(edit draft: Draft, circuit: Size, circuits: [Circuit], neighbors:
   missing = wanted.sets - draft.sets_made(circuit)
   for group in neighbors.closest_groups(wanted.kind, wanted.tolerance, missing, draft.is_spare) {
     draft.add(circuit, group)
+  }
+}
+
+// Each circuit in turn takes the closest sets that it can use, whichever circuits they were made
+// for.
+fn deal(edit draft: Draft, circuits: [Circuit]) {
+  var left = List.filled_by(draft.sets.size, set => set).sorted_by(set => draft.sets[set].spread)
+  for circuit in serving_order(circuits) {
+    wanted = circuits[circuit]
+    usable = left.filter(set => suits(draft.sets[set], wanted))
+    taken = usable.first_items(wanted.sets)
+    for set in taken { draft.sets[set].circuit = circuit }
+    left.retain(set => not taken.has(set))
   }
 }
 
@@ -231,8 +246,13 @@ const patience = 1000
 // How many more times a part is drawn in the hope of a spare one.
 const draws_for_a_spare = 16
 
-// It's fixed, so that the same files always give the same sheet.
+// After this many for each part, sets trade circuits, and do so again after each interval.
+const tries_before_trades = 250
+const trade_interval = 2
+
+// They're fixed, so that the same files always give the same sheet.
 const random_seed = 1
+const trade_seed = 2
 
 // Adds as many of a circuit's missing sets as it can. Swaps that lead to none are undone.
 fn fill(edit draft: Draft, circuit: Size, circuits: [Circuit], neighbors: Neighbors) {
@@ -240,8 +260,15 @@ fn fill(edit draft: Draft, circuit: Size, circuits: [Circuit], neighbors: Neighb
   var missing = wanted.sets - draft.sets_made(circuit)
   var spares = draft.is_spare.count(spare => spare)
   var trial = copy draft, rng = random.new(random_seed), tries = 0
+  var partners = random.new(trade_seed)
+  parts = draft.is_spare.size
 
-  while missing > 0 and spares >= wanted.kind.parts and tries < patience * draft.is_spare.size {
+  while missing > 0 and spares >= wanted.kind.parts and tries < patience * parts {
+    overdue = tries - tries_before_trades * parts
+    if overdue >= 0 and overdue % (trade_interval * parts) == 0 {
+      trade_circuits(edit trial, circuits, edit partners)
+    }
+
     tries += 1
 
     // The spares held no set before the move, so a new one has to use a part that it freed.
@@ -255,6 +282,20 @@ fn fill(edit draft: Draft, circuit: Size, circuits: [Circuit], neighbors: Neighb
       (missing, spares, tries) = (missing - 1, spares - wanted.kind.parts, 0)
     }
   }
+}
+
+fn trade_circuits(edit draft: Draft, circuits: [Circuit], edit rng: Rng) {
+  for a in 0..draft.sets.size {
+    b = rng.below(draft.sets.size)
+    (ours, theirs) = (draft.sets[a].circuit, draft.sets[b].circuit)
+    if suits(draft.sets[a], circuits[theirs]) and suits(draft.sets[b], circuits[ours]) {
+      (draft.sets[a].circuit, draft.sets[b].circuit) = (theirs, ours)
+    }
+  }
+}
+
+fn suits(set: MatchedSet, circuit: Circuit) -> Bool {
+  set.parts.size == circuit.kind.parts and set.spread <= circuit.tolerance
 }
 
 // Tries one move between a part and a neighbor that's within `reach`. Returns the parts it frees.

@@ -1,4 +1,8 @@
 // Makes random swaps that keep every set within its tolerance, until the spare parts meet.
+//
+// A set that's in the way may be too tight to swap with anything. So a walk that's stuck also has
+// sets trade circuits, which lends that set a looser tolerance.
+import random { Rng }
 import ./build_list { Circuit }
 import ./differences { Members, Part }
 import ./draft { Draft, no_set }
@@ -10,6 +14,12 @@ import ./routine { Routine, draws_for_a_spare, routine_draws }
 
 // A walk gives up after this many tries for each part in the batch have found no new set.
 const patience = 1000
+
+// After this many without a new set, it makes a round of trades, and another after each interval.
+const tries_before_trades = 250
+const trade_interval = 2
+
+const trade_seed = 2
 
 // How many tries it makes at a time, for each part.
 const stride = 50
@@ -26,7 +36,9 @@ pub type Walk {
   missing: Int,
   tries: Int = 0,
   last_try: Int,
+  next_trades: Int,
   draws: Draws,
+  partners: Rng = random.new(trade_seed),
   routine: Routine = Routine {},
   nearby: Nearby = Nearby {},
 }
@@ -40,6 +52,7 @@ pub fn Walk.new(draft: Draft, circuit: Size, wanted: Circuit, missing: Int) -> W
     wanted,
     missing,
     last_try: patience * parts,
+    next_trades: tries_before_trades * parts,
     draws: Draws(parts),
   }
 }
@@ -50,9 +63,11 @@ pub fn Walk.is_over(self) -> Bool { @missing == 0 or @tries == @last_try }
 pub simd fn Walk.advance(edit self, lineup: Lineup, neighbors: Neighbors) -> Bool {
   (was_missing, pause) = (@missing, @tries + stride * lineup.parts.size)
   while @tries < pause and not @is_over() {
+    if @tries == @next_trades { @trade_circuits(lineup) }
+
     var misses = @misses_ahead(lineup)
     if misses >= routine_draws {
-      count = min(misses / routine_draws, @last_try - @tries - 1)
+      count = min(misses / routine_draws, min(@last_try, @next_trades) - @tries - 1)
       done = @routine.make_tries(edit @trial, count, @draws, lineup, neighbors)
       @draws.skip(done * routine_draws)
       (misses, @tries) = (misses - done * routine_draws, @tries + done)
@@ -64,6 +79,13 @@ pub simd fn Walk.advance(edit self, lineup: Lineup, neighbors: Neighbors) -> Boo
   }
 
   @missing < was_missing
+}
+
+// Offers each set the circuit of a random other one.
+fn Walk.trade_circuits(edit self, lineup: Lineup) {
+  sets = @trial.sets.size
+  for set in 0..sets { @trial.try_trade(set, @partners.below(sets)) }
+  @next_trades += trade_interval * lineup.parts.size
 }
 
 // Returns a number of coming draws that certainly don't pick a spare part.
@@ -131,5 +153,6 @@ fn Walk.add_sets(edit self, freed: Members, lineup: Lineup, neighbors: Neighbors
     @trial.add(@circuit, @wanted, group else continue, lineup)
     @draft = copy @trial
     (@missing, @last_try) = (@missing - 1, @tries + patience * lineup.parts.size)
+    @next_trades = @tries + tries_before_trades * lineup.parts.size
   }
 }

@@ -1,7 +1,8 @@
 #!/usr/bin/env python3
-"""Checks that the loads in bench/ get the sheets that the program printed before it was tuned.
+"""Checks that the loads in bench/ get the sheets that the plain search gives.
 
-They take tens of millions of random moves, which is too many for the plain search in the tests.
+They take tens of millions of random moves, which is too many for it to make in the tests. If the
+search changes, get new digests from a build whose main calls src/plain_search.tests's `divide`.
 """
 import hashlib
 import os
@@ -9,10 +10,10 @@ import subprocess
 import sys
 
 DIGESTS = {
-    ("short", 1000): "4add6f6b0e4fb022",
-    ("short", 5000): "a9b6d2c60b9ab100",
-    ("short", 10000): "c6019fd81bd20d5a",
-    ("full", 1000): "ab790301f2fa3ba6",
+    ("short", 1000): "e323c45749294bb5",
+    ("short", 5000): "cffcf0d943695afc",
+    ("short", 10000): "79dfc34a5b5e6737",
+    ("full", 1000): "478fe44bcf16f7ad",
     ("full", 5000): "3371558aff3ea0fc",
     ("full", 10000): "e9d8c08fea2d33aa",
 }
