@@ -83,6 +83,25 @@ test "a tight circuit lets go of a pair that strands two parts, if a loose one h
     == "[(0, [4, 5]), (1, [0, 1]), (1, [2, 3])]"
 }
 
+test "a loose circuit doesn't keep a set that a tighter one is short of" {
+  // The walk for the second circuit misses a quartet, which the walk for the third then finds.
+  lows: List<Offset> = [
+    56, 236, 165, 218, 3, 145, 19, 14, 112, 168, 114, 318, 181, 50, 193, 309, 100, 86, 96, 27, 76,
+    120, 107, 266, 183, 139, 132, 37, 280, 214, 170, 119, 198, 93, 225, 269, 89, 150, 84, 154, 122,
+    23, 167, 133, 92, 154, 339, 213, 256, 300, 39, 14, 83, 144, 127, 165, 110, 50, 345,
+  ]
+
+  highs: List<Offset> = [
+    60, 236, 175, 222, 11, 148, 22, 18, 116, 171, 124, 318, 185, 52, 203, 309, 101, 90, 99, 33, 80,
+    125, 110, 266, 193, 144, 142, 46, 280, 224, 180, 121, 208, 94, 235, 269, 97, 156, 86, 160, 122,
+    25, 175, 143, 101, 164, 339, 218, 256, 300, 44, 19, 89, 152, 134, 167, 113, 57, 345,
+  ]
+
+  curves: List<Curve> = List.filled_by(lows.size, part => [lows[part], highs[part]])
+  circuits = [order(19, :pair, 8), order(3, :quartet, 16), order(1, :quartet, 30)]
+  expect plan_for(curves, circuits).missing[..2] == [0, 0]
+}
+
 test "swaps that gain nothing are undone" {
   plan = plan_for(on_a_line([0, 5, 6, 11, 100]), [order(2, :pair, 4), order(1, :pair, 5)])
   expect plan.missing == [1, 1] and parts_in(plan) == "[[1, 2]]"
