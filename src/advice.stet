@@ -26,7 +26,7 @@ pub fn suggest(
   curves: [Curve],
   lineup: Lineup,
 ) -> List<Suggestion> {
-  var free = spare_parts(plan, lineup), suggestions = List<Suggestion>()
+  var free = spare_parts(plan.sets, lineup), suggestions = List<Suggestion>()
   for index in build_list.serving_order(circuits) {
     circuit = circuits[index]
     limit = near_miss_limit(circuit.tolerance)

@@ -4,13 +4,13 @@ import ./drift { Curve }
 import ./filling
 import ./lineup { Lineup }
 import ./plan { MatchedSet, Plan, certify, keep_the_rules }
-import ./shortage { misses_a_set, spares_fill_no_shortage }
+import ./shortage { misses_a_set, serves_tightest_first }
 import ./tightening
 
 pub fn divide(curves: [Curve], circuits: [Circuit], lineup: Lineup) -> Plan {
   proved require lineup.differences.curves == curves
   claim keep_the_rules(result.sets, circuits, curves) and result.states_shortages(circuits)
-  claim spares_fill_no_shortage(result, circuits, curves)
+  claim serves_tightest_first(result, circuits, curves)
 
   var draft = filling.serve(circuits, lineup)
 
@@ -36,7 +36,7 @@ pub fn divide(curves: [Curve], circuits: [Circuit], lineup: Lineup) -> Plan {
   sets.sort_by_int(set => set.circuit)
   plan = certify(sets, circuits, curves) else panic("the search proposed sets that break a rule")
   if misses_a_set(plan, circuits, lineup) {
-    panic("the search left a wanted set among the spare parts")
+    panic("the search left a wanted set among the spare parts, or a later circuit's")
   }
 
   plan

@@ -45,6 +45,14 @@ test "a plan that leaves a wanted set among the spare parts is caught" {
   expect misses_a_set(empty, circuits, Lineup(curves, 1)) == (wanted == 1 and tolerance == spread)
 }
 
+test "a plan that gives a wanted set's parts to a later circuit is caught" {
+  curves = on_a_line([0, 3, 6, 9])
+  (rival, comes_first) = each((order(1, :pair, 3), true), (order(1, :pair, 9), false))
+  circuits = [order(1, :quartet, 9), rival]
+  plan = try certify([MatchedSet { circuit: 1, parts: [0, 1], spread: 3 }], circuits, curves)
+  expect misses_a_set(plan, circuits, Lineup(curves, 1)) == not comes_first
+}
+
 type FewSets = Int where 0 <= it <= 3
 
 test "a plan keeps the rules, and the spares hold no set that's missing" (

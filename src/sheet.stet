@@ -5,7 +5,7 @@ import ./batch { Batch, Doubt }
 import ./build_list { Circuit }
 import ./plan { Plan, keep_the_rules }
 import ./position { Position }
-import ./shortage { spares_fill_no_shortage }
+import ./shortage { serves_tightest_first }
 
 // Returns the sheet's sections, which need a blank line between them.
 pub fn sections(
@@ -17,7 +17,7 @@ pub fn sections(
   // No sheet is written for a plan that breaks a rule, or that was made for other parts or
   // circuits.
   proved require keep_the_rules(plan.sets, circuits, batch.curves), plan.states_shortages(circuits)
-  proved require spares_fill_no_shortage(plan, circuits, batch.curves)
+  proved require serves_tightest_first(plan, circuits, batch.curves)
   proved require picks_no_position_twice(plan, batch)
 
   var all: List<Text> = [

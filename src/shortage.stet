@@ -1,4 +1,4 @@
-// Checks that a plan states no shortage that its spare parts could fill.
+// Checks that a plan states no shortage that its spare parts, or a later circuit's, could fill.
 import ./build_list { Circuit }
 import ./differences { Part }
 import ./drift { Curve }
@@ -7,23 +7,27 @@ import ./lineup { Lineup, PartSet }
 import ./plain { fits_a_set }
 import ./plan { MatchedSet, Plan }
 
-// No circuit is short of a set that the spare parts could make.
-pub spec fn spares_fill_no_shortage(plan: Plan, circuits: [Circuit], curves: [Curve]) -> Bool {
+// No circuit is short of a set that could be made from the spare parts and those of later circuits.
+pub spec fn serves_tightest_first(plan: Plan, circuits: [Circuit], curves: [Curve]) -> Bool {
   every index, circuit in circuits {
-    plan.missing.get(index) == 0 or not spares_serve(circuit, plan, curves)
+    plan.missing.get(index) == 0
+      or not spares_serve(circuit, sets_up_to(index, plan, circuits), curves)
   }
 }
 
-spec fn spares_serve(circuit: Circuit, plan: Plan, curves: [Curve]) -> Bool {
+// Returns the sets of a circuit, and of those that are served before it.
+fn sets_up_to(circuit: Size, plan: Plan, circuits: [Circuit]) -> List<MatchedSet> {
+  plan.sets.filter(set => rank(set.circuit, circuits) <= rank(circuit, circuits))
+}
+
+fn rank(index: Size, circuits: [Circuit]) -> (Int, Int, Int) {
+  (circuits[index].tolerance, -circuits[index].kind.parts, index)
+}
+
+spec fn spares_serve(circuit: Circuit, sets: [MatchedSet], curves: [Curve]) -> Bool {
   any part in 0..curves.size {
-    is_spare(part, plan.sets)
-      and fits_a_set(
-        part,
-        circuit.kind,
-        circuit.tolerance,
-        curves,
-        other => is_spare(other, plan.sets),
-      )
+    is_spare(part, sets)
+      and fits_a_set(part, circuit.kind, circuit.tolerance, curves, other => is_spare(other, sets))
   }
 }
 
@@ -34,12 +38,12 @@ spec fn is_spare(part: Int, sets: [MatchedSet]) -> Bool {
 }
 
 pub fn misses_a_set(plan: Plan, circuits: [Circuit], lineup: Lineup) -> Bool {
-  claim result or spares_fill_no_shortage(plan, circuits, lineup.differences.curves)
+  claim result or serves_tightest_first(plan, circuits, lineup.differences.curves)
 
-  spares = spare_parts(plan, lineup)
   var nearby = Nearby {}
   for index, circuit in circuits {
     if plan.missing[index] == 0 { continue }
+    spares = spare_parts(sets_up_to(index, plan, circuits), lineup)
     for seed in 0..lineup.parts.size {
       invariant every part in 0..seed {
         if spares.holds(part, lineup) {
@@ -64,17 +68,15 @@ pub fn misses_a_set(plan: Plan, circuits: [Circuit], lineup: Lineup) -> Bool {
   false
 }
 
-pub fn spare_parts(plan: Plan, lineup: Lineup) -> PartSet {
-  claim every part in 0..lineup.parts.size {
-    result.holds(part, lineup) == is_spare(part, plan.sets)
-  }
+pub fn spare_parts(sets: [MatchedSet], lineup: Lineup) -> PartSet {
+  claim every part in 0..lineup.parts.size { result.holds(part, lineup) == is_spare(part, sets) }
 
   var spares = lineup.all_parts()
-  for at, set in plan.sets {
+  for at, set in sets {
     for slot, part in set.parts {
       invariant every other in 0..lineup.parts.size {
         spares.holds(other, lineup)
-          == (is_spare(other, plan.sets[..at]) and not set.parts[..slot].has(other))
+          == (is_spare(other, sets[..at]) and not set.parts[..slot].has(other))
       }
 
       spares.put(Part(part), false, lineup)
