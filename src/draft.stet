@@ -64,6 +64,18 @@ pub fn Draft.add(edit self, circuit: Size, wanted: Circuit, group: Group, lineup
   @sets[@sets.size - 1].put(group, lineup)
 }
 
+// Returns a draft with the sets of only these circuits.
+pub fn Draft.keeping(self, kept: [Size], circuits: [Circuit], lineup: Lineup) -> Draft {
+  var draft = Draft(lineup)
+  for set in @sets {
+    if kept.has(set.circuit) {
+      draft.add(set.circuit, circuits[set.circuit], set.group, lineup)
+    }
+  }
+
+  draft
+}
+
 // Gives a set new parts, and returns its old ones, which become spare.
 pub fn Draft.rebuild(edit self, set: Size, group: Group, lineup: Lineup) -> ignorable Members {
   require group.members.all(part => @is_spare(part))

@@ -20,11 +20,33 @@ const most_walks = 4
 data Job { walk: Walk, turn: Size, has_stalled: Bool = false }
 
 pub fn serve(circuits: [Circuit], lineup: Lineup) -> Draft {
+  serve_from(0, Draft(lineup), circuits, lineup)
+}
+
+// Swaps for a later circuit may turn up a set that an earlier one's walk missed. If so, this gives
+// it to the earlier one, and serves the rest again.
+pub fn serve_again(draft: Draft, circuits: [Circuit], lineup: Lineup) -> Draft? {
+  order = serving_order(circuits)
+  for turn, circuit in order {
+    if draft.sets_made(circuit) == circuits[circuit].sets { continue }
+
+    var so_far = draft.keeping(order[..=turn], circuits, lineup)
+    made = so_far.sets.size
+    if made == draft.sets.size { break }
+
+    add_closest(edit so_far, circuit, circuits[circuit], lineup)
+    if so_far.sets.size > made { return serve_from(turn, so_far, circuits, lineup) }
+  }
+
+  none
+}
+
+fn serve_from(first_turn: Size, take earlier: Draft, circuits: [Circuit], lineup: Lineup) -> Draft {
   order = serving_order(circuits)
   var jobs = List<Job>(), lists = Map<Int, Neighbors>()
 
   // What the circuits before `turn` get, if none of the jobs finds anything more.
-  var draft = Draft(lineup), turn: Size = 0
+  var draft = earlier, turn = first_turn
 
   while turn < order.size or not jobs.is_empty() {
     if turn < order.size and jobs.size < most_walks and jobs.all(job => job.has_stalled) {

@@ -1,5 +1,6 @@
 // Divides a batch into the sets that a build list asks for.
 import ./build_list { Circuit, serving_order }
+import ./draft { Draft }
 import ./drift { Curve }
 import ./filling
 import ./lineup { Lineup }
@@ -14,16 +15,10 @@ pub fn divide(curves: [Curve], circuits: [Circuit], lineup: Lineup) -> Plan {
 
   var draft = filling.serve(circuits, lineup)
 
-  // Any swap may free the parts for a set that's still missing.
-  var moved = lineup.all_parts()
+  // Each round gains a set for some circuit at no cost to an earlier one, so the rounds run out.
   loop {
-    made = draft.sets.size
-    for circuit in serving_order(circuits) {
-      filling.add_closest(edit draft, circuit, circuits[circuit], lineup)
-    }
-
-    if draft.sets.size > made { moved = lineup.all_parts() }
-    if not tightening.improve(edit draft, edit moved, circuits, lineup) { break }
+    tighten(edit draft, circuits, lineup)
+    draft = filling.serve_again(draft, circuits, lineup) else break
   }
 
   var sets = draft.sets.map(set => MatchedSet {
@@ -40,4 +35,18 @@ pub fn divide(curves: [Curve], circuits: [Circuit], lineup: Lineup) -> Plan {
   }
 
   plan
+}
+
+fn tighten(edit draft: Draft, circuits: [Circuit], lineup: Lineup) {
+  // Any swap may free the parts for a set that's still missing.
+  var moved = lineup.all_parts()
+  loop {
+    made = draft.sets.size
+    for circuit in serving_order(circuits) {
+      filling.add_closest(edit draft, circuit, circuits[circuit], lineup)
+    }
+
+    if draft.sets.size > made { moved = lineup.all_parts() }
+    if not tightening.improve(edit draft, edit moved, circuits, lineup) { break }
+  }
 }

@@ -108,6 +108,7 @@ test "a loose circuit doesn't keep a set that a tighter one is short of" {
   curves: List<Curve> = List.filled_by(lows.size, part => [lows[part], highs[part]])
   circuits = [order(19, :pair, 8), order(3, :quartet, 16), order(1, :quartet, 30)]
   expect plan_for(curves, circuits).missing[..2] == [0, 0]
+  expect_plain_sets(curves, circuits)
 }
 
 test "swaps that gain nothing are undone" {

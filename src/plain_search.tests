@@ -8,8 +8,33 @@ import ./plan { MatchedSet, Plan }
 pub fn divide(curves: [Curve], circuits: [Circuit]) -> Plan {
   neighbors =
     Neighbors(Differences(curves), circuits.map(circuit => circuit.tolerance).max() else 0)
+  order = serving_order(circuits)
   var draft = Draft(curves.size)
-  for circuit in serving_order(circuits) {
+  serve(edit draft, order, circuits, neighbors)
+
+  // A circuit that can use the parts of later ones takes them, and those are served again.
+  var turn: Size = 0
+  while turn < order.size {
+    var so_far = Draft(curves.size)
+    for set in draft.sets.filter(set => order[..=turn].has(set.circuit)) {
+      so_far.add(set.circuit, Group { parts: set.parts, spread: set.spread })
+    }
+
+    add_closest(edit so_far, order[turn], circuits, neighbors)
+    if so_far.sets_made(order[turn]) > draft.sets_made(order[turn]) {
+      serve(edit so_far, order[turn..], circuits, neighbors)
+      (draft, turn) = (so_far, 0)
+    } else {
+      turn += 1
+    }
+  }
+
+  sets = draft.sets.sorted_by(set => (set.circuit, set.spread))
+  plan.certify(sets, circuits, curves) else panic("the search proposed sets that break a rule")
+}
+
+fn serve(edit draft: Draft, waiting: [Size], circuits: [Circuit], neighbors: Neighbors) {
+  for circuit in waiting {
     add_closest(edit draft, circuit, circuits, neighbors)
     fill(edit draft, circuit, circuits, neighbors)
   }
@@ -21,9 +46,6 @@ pub fn divide(curves: [Curve], circuits: [Circuit]) -> Plan {
     for circuit in serving_order(circuits) { add_closest(edit draft, circuit, circuits, neighbors) }
     if not improve(edit draft, circuits, neighbors) { break }
   }
-
-  sets = draft.sets.sorted_by(set => (set.circuit, set.spread))
-  plan.certify(sets, circuits, curves) else panic("the search proposed sets that break a rule")
 }
 
 // Makes as many of a circuit's missing sets as the spare parts allow, closest first.
