@@ -170,6 +170,15 @@ test "bad input is named, and exits with 2" with scenarios {
   })
 }
 
+test "a mistake in either header is reported with its own line" with scenarios {
+  (file, blank_lines) = (each("session", "build"), each(0..3))
+  header = each("x", "time,position,temp", "a,a", "\"time\",position")
+  with_tool(() => {
+    scenarios.write_file(file, "{each("\n", "\r\n").repeat(blank_lines)}{header}\n")
+    expect run_command("session build").stderr.starts_with("matchsets: {file}:{blank_lines + 1}: ")
+  })
+}
+
 test "a damaged file gives a sheet or a message, and never a crash" (
   in_session: Bool,
   position: u16,
