@@ -49,9 +49,9 @@ pub fn serving_order(circuits: [Circuit]) -> List<Size> {
   indexes.sorted_by(index => (circuits[index].tolerance, -circuits[index].kind.parts))
 }
 
-fn check_header(names: [Text]) {
+fn check_header(names: [Text], line: Int) {
   if names.size != 4 or names.join(",").lower_ascii() != header {
-    fail Mistake { line: 1, message: "expected the header {header}" }
+    fail Mistake { line, message: "expected the header {header}" }
   }
 }
 

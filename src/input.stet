@@ -3,15 +3,15 @@ import csv
 
 pub data Mistake { line: Int, message: Text }
 
-// Calls `check_header` with the column names, and then `read_row` with each row's cells and its
-// line number. Spaces around a cell are dropped, and so are rows in which every cell is empty.
+// Calls `check_header` with the column names, and then `read_row` with each row's cells. Both get
+// the line number. Spaces around a cell are dropped, and so are rows in which every cell is empty.
 pub fn each_row(
   text: Str,
-  check_header: fn([Text]) fails Mistake,
+  check_header: fn([Text], Int) fails Mistake,
   read_row: fn([Str], Int) fails Mistake,
 ) {
   var reader = csv.named_reader(text, ',') catch e { fail not_csv(e) }
-  check_header(reader.names.map(name => "{name.trim()}"))
+  check_header(reader.names.map(name => "{name.trim()}"), reader.line)
   if is_simple(text) { return each_simple_row(text, reader.names.size, read_row) }
 
   while reader.next() catch e { fail not_csv(e) } {

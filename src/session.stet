@@ -87,13 +87,13 @@ pub fn parse(text: Str) -> Session {
   session
 }
 
-fn check_header(names: [Text]) {
+fn check_header(names: [Text], line: Int) {
   if names.size < 3 or names[0].lower_ascii() != "time" or names[1].lower_ascii() != "position" {
-    fail Mistake { line: 1, message: "expected a header such as time,position,10uA,100uA,1mA" }
+    fail Mistake { line, message: "expected a header such as time,position,10uA,100uA,1mA" }
   }
 
   if names[2..].first_where(name => not is_current(name)) is some(name) {
-    fail Mistake { line: 1, message: "the column \"{name}\" isn't a test current such as 100uA" }
+    fail Mistake { line, message: "the column \"{name}\" isn't a test current such as 100uA" }
   }
 }
 
