@@ -12,6 +12,12 @@ SPEC.md is a brief, so these are decisions that the owner may want to change.
 - **What if the reference itself reads dead?** A session is refused if the reference is ever more
   than 0.1 V from its first reading, even once, since nothing says which reading is the live one. If
   it's dead in every row, that isn't noticed, because a bridge tester's reference does read 0 V.
+- **Is a near-best division enough?** Yes. The search is random and not exhaustive, so it can state a
+  small shortage that some other arrangement would avoid. An exact one could take far longer.
+- **Is `REF2` or `Reference` the reference?** No. Only `REF` is, and any other name is a part, which
+  can be put in a set.
+- **Is a last row with no line ending complete?** Yes, since many programs write one. So a file that
+  was cut off inside its last number is read as it stands.
 
 ## Rules that must always hold
 1. Every two parts in a set meet that circuit's tolerance at every test current.
@@ -31,8 +37,8 @@ SPEC.md is a brief, so these are decisions that the owner may want to change.
 - A position is made of ASCII letters and digits. Case, leading zeros and the choice of separator
   (space, `-`, `_`, `.`, `/` or `:`) don't matter, so `A1` and `a-01` are one part. The sheet uses the
   latest spelling, and sorts A9 before A10 and Z1 before AA1.
-- A part's latest reading counts. It's compared with the last one before it that could be trusted,
-  so a part whose readings disagree is released by one more that agrees.
+- A part whose readings disagree is released by one more that agrees with the later of them, and not
+  by one that only agrees with the earlier.
 - A circuit that wants no sets is listed, but its tolerance affects nothing.
 - Making more sets comes before making closer ones. Swaps then lower the sum of the squares of each
   set's share of its tolerance.

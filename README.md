@@ -80,7 +80,8 @@ A part is **held back** from every set if:
 - the reference moved by more than `--max-drift` between those readings (500 uV by default)
 - it's more than `--max-offset` from the reference, as a dead part is (100,000 uV by default, which
   suits bipolar parts, so raise it for JFETs)
-- two readings of it differ by more than the tightest tolerance
+- its latest reading differs by more than the tightest tolerance from the last earlier one that had
+  none of those faults
 
 A **spare** part is listed if it nearly makes a missing set, or if its curve has a kink.
 
@@ -91,7 +92,8 @@ sheet. If one were found, the program would stop and print no sheet.
   tolerance at every test current. Its worst difference is exact.
 - No tray position is used twice. Telling that two spellings are one position is only tested.
 - For each circuit, the sets made and the sets missing add up to the order.
-- No circuit is short of a set that the spare parts could make.
+- No circuit is short of a set that could be made from the spare parts and the parts of circuits
+  that are served after it.
 
 The first three are also proved never to refuse good sets. For the last, that's only tested.
 
@@ -103,8 +105,8 @@ The first three are also proved never to refuse good sets. For the last, that's 
   with over 16 decimal places or over three digits of exponent, or beyond 900 V.
 - **Drift.** Each row keeps its own time and voltages. A part is corrected by the last reference
   before it and the first after it, to within half a microvolt of the straight line between them,
-  so steady drift is removed. Splitting the file into rows and cells, and reading a time, are only
-  tested.
+  so steady drift is removed. Every reference row is within 0.1 V of the first. Splitting the file
+  into rows and cells, and reading a time, are only tested.
 - **Holding back.** Every part that was read is either trusted or held back, and never both. It's
   held back just when one of the reasons above applies to its latest reading, and only trusted
   parts can be in a set. Which reason is given, and its number, are only tested.
@@ -116,8 +118,9 @@ The first three are also proved never to refuse good sets. For the last, that's 
 **Only tested:**
 - Reading the build list, choosing the spare parts to measure again, and the sheet's own text.
 - That the program finishes, and doesn't stop at one of its checks.
-- The rest of the search. It doesn't try everything, so a short circuit may get a few sets fewer
-  than is possible. Tests compare it with exact answers on small batches.
+- The rest of the search. It doesn't try everything, so **a list that could only just be filled may
+  still be called short,** by up to about 1 set in 100 in trials on 1,000 parts. Tests compare it
+  with exact answers on small batches.
 - The fast search finds the same sets as the plain one in src/plain_search.tests, on any number of
   cores.
 
