@@ -93,7 +93,7 @@ sheet. If one were found, the program would stop and print no sheet.
 - No tray position is used twice. Telling that two spellings are one position is only tested.
 - For each circuit, the sets made and the sets missing add up to the order.
 - No circuit is short of a set that could be made from the spare parts and the parts of circuits
-  that are served after it.
+  that are served after it. Telling which circuits those are is only tested.
 
 The first three are also proved never to refuse good sets. For the last, that's only tested.
 
