@@ -156,6 +156,54 @@ test "parts that were read with a lead off don't become the best pair" with scen
   })
 }
 
+// Asks for one pair within 50 uV.
+fn expect_result(text: Str, expected: CommandResult, options: Str = "") {
+  with_tool(() => {
+    scenarios.write_file("session", text)
+    scenarios.write_file("build", one_pair.replace("1,10", "1,50"))
+    expect run_command("session build {options}") == expected
+  })
+}
+
+fn refusal(line: Int, message: Str) -> CommandResult {
+  CommandResult { exit_code: 2, stderr: "matchsets: session:{line}: {message}\n" }
+}
+
+const flat = "the reference reads flat, as it does when the tester is dead, so check the leads "
+  + "(use --bridge for a bridge tester)"
+
+test "a tester that's dead all session is refused" with scenarios {
+  shorted = """
+    time,position,10uA,1mA
+    0,REF,0.000001,0.000002
+    10,A1,0.000002,0.000001
+    20,A2,0.000000,0.000003
+    30,REF,0.000001,0.000000
+    """
+
+  open = """
+    time,position,10uA,1mA
+    0,REF,4.999000,5.000000
+    10,A1,4.999002,5.000001
+    20,A2,4.999001,5.000003
+    30,REF,4.999000,5.000000
+    """
+
+  expect_result(each(shorted, open), refusal(2, flat))
+}
+
+test "with one test current, a reference within 1,000 uV of zero is refused" with scenarios {
+  fading = """
+    time,position,100uA
+    0,REF,-0.001001
+    10,A1,-0.000700
+    20,A2,-0.000690
+    30,REF,-0.001000
+    """
+
+  expect_result(fading, refusal(5, flat))
+}
+
 test "bad input is named, and exits with 2" with scenarios {
   with_tool(() => {
     expect run_command("x build")
