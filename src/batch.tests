@@ -66,7 +66,7 @@ table Leads | cells: Str {
 // The reference is read before and after the parts.
 data Stretch { before: Leads, parts: (Leads, Leads), after: Leads }
 
-test "a part that wasn't really measured is never trusted, if the reference ever was" (
+test "a part that wasn't really measured is never trusted, even if the reference never was" (
   stretches: [Stretch; 2],
 ) {
   var rows = List<Text>(), measured = List<Text>(), references = List<Leads>()
@@ -81,7 +81,8 @@ test "a part that wasn't really measured is never trusted, if the reference ever
     references.extend([stretch.before, stretch.after])
   }
 
-  if not references.has(:connected) { return }
+  // With its leads reversed throughout, a tester reads just as a live one does for PNP parts.
+  if references.all(leads => leads == :reversed) { return }
   text = "time,position,10uA,1mA\n" + rows.map(row => "0,{row}\n").join("")
   parsed = session.parse(text) catch _ {
     expect references.any(leads => leads != :connected)

@@ -17,6 +17,7 @@ data Options {
   build_list: cli.File,        // what's wanted, as CSV: circuit,kind,sets,tolerance_uv
   max_drift: Size = 500,       // hold a part back if the reference moved more microvolts around it
   max_offset: Size = 100_000,  // hold a part back if it's more microvolts from the reference
+  bridge: Bool,                // accept a reference that reads flat, as a bridge tester's does
 }
 
 Options is cli.Cli {
@@ -61,6 +62,11 @@ fn run(options: Options) -> u8 {
       and any build_list.parse(_) returned circuits {
         build_list.is_tightest(limits.max_disagreement, circuits)
       }
+  }
+
+  // Without --bridge, no part is judged against a flat reference.
+  claim before batch.screen(screened, _) {
+    options.bridge or every reference in screened.references { session.is_live(reference.voltages) }
   }
 
   claim if succeeds {

@@ -16,6 +16,9 @@ pub type Microvolts = Int where -max_reading <= it <= max_reading
 // It would take about 50 degrees to move a junction by this many microvolts.
 const max_room_drift = 100_000
 
+// A dead tester reads the same at every current, to within this many microvolts.
+const max_flat = 1000
+
 const typical_row_bytes = 64
 const typical_cell_bytes = 8
 
@@ -69,6 +72,18 @@ pub type Session {
 
 spec fn are_within(a: [Microvolts], b: [Microvolts], limit: Int) -> Bool {
   a.size == b.size and every current in 0..a.size { -limit <= a[current] - b[current] <= limit }
+}
+
+// A live transistor's voltage changes with its current. A lone voltage can only be told from a
+// short.
+pub spec fn is_live(voltages: [Microvolts]) -> Bool {
+  if voltages.size == 1 {
+    voltages[0] < -max_flat or voltages[0] > max_flat
+  } else {
+    any high in voltages {
+      any low in voltages { high - low > max_flat }
+    }
+  }
 }
 
 type TimeStyle = seconds | clock | date_and_clock
