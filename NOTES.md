@@ -9,9 +9,6 @@ SPEC.md is a brief, so these are decisions that the owner may want to change.
   set until it's measured again, even if that leaves a circuit short.
 - **Does a tolerance allow for the meter's noise?** No. It applies to the corrected readings in
   whole microvolts, and a difference equal to it passes.
-- **What if the reference itself reads dead?** A session is refused if the reference is ever more
-  than 0.1 V from its first reading, even once, since nothing says which reading is the live one. If
-  it's dead in every row, that isn't noticed, because a bridge tester's reference does read 0 V.
 - **Is a near-best division enough?** Yes. The search is random and not exhaustive, so it can state a
   small shortage that some other arrangement would avoid. An exact one could take far longer.
 - **Is `REF2` or `Reference` the reference?** No. Only `REF` is, and any other name is a part, which
@@ -26,6 +23,8 @@ SPEC.md is a brief, so these are decisions that the owner may want to change.
 4. Differences in whole microvolts match a plain version exactly.
 5. Room drift that the reference part saw never passes for a difference between two parts.
 6. A dead part, or one whose reading can't be trusted, is never in a set, and I'm told about it.
+   README.md names the two faults of a tester that the readings can't show.
+7. Without `--bridge`, no part is ever judged against a flat reference.
 
 ## Other rules
 - A voltage is rounded to the nearest microvolt, with ties to even. One beyond 100 V is refused, as
@@ -34,6 +33,8 @@ SPEC.md is a brief, so these are decisions that the owner may want to change.
   same time as both of its references is corrected by their average.
 - A session with no reference row, a reference row with an empty cell, a column that isn't a test
   current, and a build list that asks for no sets are refused.
+- One reference row that strays or is flat refuses the whole session. A row that does both is
+  reported as straying. Where several rows are at fault, the first is reported.
 - A position is made of ASCII letters and digits. Case, leading zeros and the choice of separator
   (space, `-`, `_`, `.`, `/` or `:`) don't matter, so `A1` and `a-01` are one part. The sheet uses the
   latest spelling, and sorts A9 before A10 and Z1 before AA1.

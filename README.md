@@ -66,6 +66,12 @@ To measure a part again, add its row to the end, with a `REF` row before and aft
 A session is refused if a `REF` row is more than 0.1 V from the first one, as when a lead has fallen
 off. Remove the rows that were taken like that, and measure those parts again.
 
+A live transistor's voltage changes with its current, so a session is also refused if a `REF` row is
+**flat**: its highest and lowest voltages differ by 1,000 uV or less, or with only one test current,
+it's 1,000 uV or less from 0 V. Check the leads, which may be shorted or open. A bridge tester's
+reference does read flat, so `--bridge` turns off this one refusal. Two faults go unnoticed: open
+leads with only one test current, and a dead tester under `--bridge`.
+
 ## The build list
 A CSV file with a row for each circuit. A tolerance is the most that two parts of a set may differ
 at any test current, in microvolts. When parts run short, the tightest circuit is served first.
@@ -107,6 +113,9 @@ The first three are also proved never to refuse good sets. For the last, that's 
   before it and the first after it, to within half a microvolt of the straight line between them,
   so steady drift is removed. Every reference row is within 0.1 V of the first. Splitting the file
   into rows and cells, and reading a time, are only tested.
+- **A dead tester.** Without `--bridge`, no part is judged in a session that has a flat `REF` row.
+  The check refuses just the rows that are flat. That `--bridge` turns it off, and changes nothing
+  else, is only tested.
 - **Holding back.** Every part that was read is either trusted or held back, and never both. It's
   held back just when one of the reasons above applies to its latest reading, and only trusted
   parts can be in a set. Which reason is given, and its number, are only tested.

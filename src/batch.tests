@@ -168,7 +168,8 @@ test "a file's parts get the curves and the reasons that a plain model gives" (
     text.add("{time},{row.socket.spelling},{row.microvolts.0}e-6,{last}\n")
   }
 
-  batch = screen(session.parse(text), Limits { max_drift: 2, max_offset: 2, max_disagreement: 1 })
+  measured = session.parse(text, is_bridge: true)
+  batch = screen(measured, Limits { max_drift: 2, max_offset: 2, max_disagreement: 1 })
   expected = ["A1", "A2"].map(part => plain_outcome(rows, part)).filter(entry => entry != "")
   expect entries_of(batch).sorted() == expected.sorted()
 }

@@ -75,7 +75,7 @@ fn run(options: Options) -> u8 {
     }
   }
 
-  measured = load(options.session, session.parse)
+  measured = load(options.session, text => session.parse(text, is_bridge: options.bridge))
   circuits = load(options.build_list, build_list.parse)
   (tightest, _) = build_list.tolerance_range(circuits)
 

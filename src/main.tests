@@ -204,6 +204,51 @@ test "with one test current, a reference within 1,000 uV of zero is refused" wit
   expect_result(fading, refusal(5, flat))
 }
 
+test "--bridge accepts a flat reference, and a dead part is still held back" with scenarios {
+  bridged = """
+    time,position,10uA,1mA
+    0,REF,0.000000,0.000000
+    10,A1,0.000310,0.000330
+    20,A2,0.000340,0.000350
+    30,A3,0.400030,0.500030
+    40,REF,0.000040,0.000040
+    """
+
+  expected = """
+    PICKING SHEET
+    3 parts: 2 in sets, 0 spare, 1 held back
+
+    No shortages.
+
+    BUILD LIST
+    Circuit  Kind  Wanted  Made  Tolerance  Worst
+    VCO      pair       1     1      50 uV  20 uV
+
+    SETS
+    Set  Circuit  Worst  Parts
+     #1  VCO      20 uV  A1, A2
+
+    PICK BY TRAY POSITION
+         Position  Set  Circuit
+    [ ]  A1         #1  VCO
+    [ ]  A2         #1  VCO
+
+    MEASURE AGAIN
+    Position  Why
+    A3        held back: it's 500,000 uV from the reference, so may be dead
+
+    """
+
+  expect_result(bridged, CommandResult { stdout: expected }, "--bridge")
+}
+
+test "--bridge changes nothing for a live reference, or for one that goes dead" with scenarios {
+  with_tool(() => {
+    scenarios.write_file("session", readings + each("", "\n70,REF,0,0", "\n70,REF,0,"))
+    expect run_command("--bridge session build") == run_command("session build")
+  })
+}
+
 test "bad input is named, and exits with 2" with scenarios {
   with_tool(() => {
     expect run_command("x build")

@@ -38,6 +38,7 @@ pub data Reading { position: Position, time: Int, first_voltage: Size?, referenc
 
 // Each complete reading has a voltage for each current.
 pub type Session {
+  pub readonly is_bridge: Bool,
   pub readonly currents: Size = 0,
   pub readonly references: List<Reference> = [],
   pub readonly readings: List<Reading> = [],
@@ -69,13 +70,14 @@ pub type Session {
   claim every a in @references {
     every b in @references { are_within(a.voltages, b.voltages, 2 * max_room_drift) }
   }
+  // Only a bridge tester's reference is ever flat.
+  claim @is_bridge or every reference in @references { is_live(reference.voltages) }
 
 spec fn are_within(a: [Microvolts], b: [Microvolts], limit: Int) -> Bool {
   a.size == b.size and every current in 0..a.size { -limit <= a[current] - b[current] <= limit }
 }
 
-// A live transistor's voltage changes with its current. A lone voltage can only be told from a
-// short.
+// A live transistor's voltage changes with its current. With one current, it's at least not 0 V.
 pub spec fn is_live(voltages: [Microvolts]) -> Bool {
   if voltages.size == 1 {
     voltages[0] < -max_flat or voltages[0] > max_flat
@@ -89,8 +91,10 @@ pub spec fn is_live(voltages: [Microvolts]) -> Bool {
 type TimeStyle = seconds | clock | date_and_clock
 data Timestamp { style: TimeStyle, ms: Int }
 
-pub fn parse(text: Str) -> Session {
-  var session = Session {}
+pub fn parse(text: Str, is_bridge: Bool = false) -> Session {
+  claim if succeeds { result.is_bridge == is_bridge }
+
+  var session = Session { is_bridge }
   session.readings.reserve(text.size / typical_row_bytes)
   session.voltages.reserve(text.size / typical_cell_bytes)
 
@@ -169,6 +173,7 @@ fn Session.add_row(edit self, cells: [Str], line: Int) {
   } else if is_complete {
     voltages = @voltages.split_off(first).map(voltage => Microvolts(voltage))
     check_reference(voltages, @references.first()?.voltages else voltages, line)
+    if not @is_bridge { check_not_flat(voltages, line) }
     @references.push(Reference { time: timestamp.ms, voltages })
   } else {
     fail Mistake { line, message: "the reference part needs a voltage at every current" }
@@ -188,6 +193,21 @@ fn check_reference(voltages: [Microvolts], first: [Microvolts], line: Int) {
       line,
       message: "the reference is {moved.with_commas()} uV from its first reading, which is more "
         + "than room drift (remove the rows that were taken with a bad connection)",
+    }
+  }
+}
+
+// A tester that's dead all session never strays from its first reading, but it does read flat.
+fn check_not_flat(voltages: [Microvolts], line: Int) {
+  claim succeeds == is_live(voltages)
+
+  (some(lowest), some(highest)) = (voltages.min(), voltages.max()) else panic("there's a voltage")
+  swing = if voltages.size == 1 { highest.abs() } else { highest - lowest }
+  if swing <= max_flat {
+    fail Mistake {
+      line,
+      message: "the reference reads flat, as it does when the tester is dead, so check the leads "
+        + "(use --bridge for a bridge tester)",
     }
   }
 }

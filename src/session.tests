@@ -53,3 +53,22 @@ test "the reference may stray 0.1 V from its first reading, at any current, in a
   expect mistake_in(start + each("0.399999,0.6", "0.5,0.700001"))
     .starts_with("4: the reference is 100,001 uV from its first reading")
 }
+
+test "a reference is flat if its highest and lowest whole microvolts are within 1,000" {
+  start = "time,position,10uA,100uA,1mA\n0,REF,0.5,0.52,0.54\n1,REF,"
+  expect mistake_in(start + each("0.5,0.501001,0.5", "0.5005,0.499999,0.501")) == "no mistake"
+  expect mistake_in(start + each("0.5,0.5,0.5", "0.501,0.5,0.5005", "0.5,0.5,0.5010004"))
+    .starts_with("3: the reference reads flat")
+}
+
+test "a lone voltage is flat within 1,000 uV of zero" {
+  start = "time,position,1mA\n0,REF,{each("", "-")}"
+  expect mistake_in(start + each("0.001001", "5")) == "no mistake"
+  expect mistake_in(start + each("0", "0.001")).starts_with("2: the reference reads flat")
+}
+
+test "a flat row that has also strayed is reported as straying, unless it comes first" {
+  expect mistake_in("{header}0,REF,0.5,0.6\n1,REF,0,0")
+    .starts_with("3: the reference is 600,000 uV")
+  expect mistake_in("{header}0,REF,0,0\n1,REF,0.5,0.6").starts_with("2: the reference reads flat")
+}

@@ -40,6 +40,6 @@ awk 'BEGIN {
   print "0,B1,0\n0,B2,0.000010\n0,B3,0.000011\n0,B4,0.000021\n0,REF,0"
 }' > large
 printf 'circuit,kind,sets,tolerance_uv\nVCO,pair,2,10\n' > two
-expect_exit 0 "$PROGRAM" large two --max-offset 9000000
+expect_exit 0 "$PROGRAM" large two --bridge --max-offset 9000000
 expect_text out 'B1, B2'
 expect_text out 'B3, B4'
