@@ -249,6 +249,52 @@ test "--bridge changes nothing for a live reference, or for one that goes dead" 
   })
 }
 
+test "the reference isn't picked for a circuit when one of its rows is misnamed" with scenarios {
+  misnamed = """
+    time,position,10uA,1mA
+    0,REF,0.541200,0.660960
+    10,A1,0.541210,0.660970
+    20,REF2,0.541200,0.660960
+    30,REF,0.541200,0.660960
+    """
+
+  message = "\"REF2\" can't be a part's position (the reference is written REF)"
+  expect_result(misnamed, refusal(4, message))
+}
+
+test "a position that only has the letters REF in it is a part" with scenarios {
+  lookalikes = """
+    time,position,10uA,1mA
+    0,REF,0.600000,0.601001
+    10,REFILL1,0.600200,0.601211
+    20,T1-REF,0.600230,0.601221
+    30,ref,0.600000,0.601001
+    """
+
+  expected = """
+    PICKING SHEET
+    2 parts: 2 in sets, 0 spare, 0 held back
+
+    No shortages.
+
+    BUILD LIST
+    Circuit  Kind  Wanted  Made  Tolerance  Worst
+    VCO      pair       1     1      50 uV  30 uV
+
+    SETS
+    Set  Circuit  Worst  Parts
+     #1  VCO      30 uV  T1-REF, REFILL1
+
+    PICK BY TRAY POSITION
+         Position  Set  Circuit
+    [ ]  T1-REF     #1  VCO
+    [ ]  REFILL1    #1  VCO
+
+    """
+
+  expect_result(lookalikes, CommandResult { stdout: expected })
+}
+
 test "bad input is named, and exits with 2" with scenarios {
   with_tool(() => {
     expect run_command("x build")
