@@ -69,6 +69,11 @@ fn run(options: Options) -> u8 {
     options.bridge or every reference in screened.references { session.is_live(reference.voltages) }
   }
 
+  // The sheet never picks the reference.
+  claim before sheet.sections(picked_from, _, _, _) {
+    every position in picked_from.positions { not session.suggests_reference(position) }
+  }
+
   claim if succeeds {
     any sheet.sections(plan: printed) returned _ {
       result == if printed.missing.all(count => count == 0) { 0 } else { 1 }

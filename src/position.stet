@@ -37,3 +37,12 @@ pub fn Position.read(name: Str) -> Position? {
 }
 
 pub fn key_of(name: Str) -> Key { (Position.read(name) else panic("the name is valid")).key }
+
+// In any case, with only separators before the word, and no letter straight after it.
+pub spec fn starts_with_word(name: [u8], word: [u8]) -> Bool {
+  start = name.skip(0, separators)
+  end = start + word.size
+  end <= name.size
+    and name[start..end].equals_no_case_ascii(word)
+    and (end == name.size or not name[end].is_letter())
+}

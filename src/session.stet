@@ -5,7 +5,7 @@
 //   09:00:25,A1,0.541877,0.601530,0.661644
 import time
 import ./input { Mistake }
-import ./position { Position, key_of }
+import ./position { Position, key_of, starts_with_word }
 import ./volts { read_voltage }
 
 // No transistor tester reads more than 100 V, so a larger number is in the wrong unit.
@@ -60,8 +60,9 @@ pub type Session {
   }
   claim every reference in @references { @latest is some(latest) and reference.time <= latest.ms }
   claim every reading in @readings { @latest is some(latest) and reading.time <= latest.ms }
-  // The reference is never taken for a part.
+  // The reference is never taken for a part, even under another name.
   claim every reading in @readings { reading.position.key != reference_key }
+  claim every reading in @readings { not suggests_reference(reading.position) }
   // The reference stays near its first reading.
   claim every reference in @references {
     are_within(reference.voltages, @references[0].voltages, max_room_drift)
@@ -72,6 +73,10 @@ pub type Session {
   }
   // Only a bridge tester's reference is ever flat.
   claim @is_bridge or every reference in @references { is_live(reference.voltages) }
+
+pub spec fn suggests_reference(position: Position) -> Bool {
+  starts_with_word(position.name, "REF") or starts_with_word(position.name, "REFERENCE")
+}
 
 spec fn are_within(a: [Microvolts], b: [Microvolts], limit: Int) -> Bool {
   a.size == b.size and every current in 0..a.size { -limit <= a[current] - b[current] <= limit }

@@ -72,3 +72,21 @@ test "a flat row that has also strayed is reported as straying, unless it comes 
     .starts_with("3: the reference is 600,000 uV")
   expect mistake_in("{header}0,REF,0,0\n1,REF,0.5,0.6").starts_with("2: the reference reads flat")
 }
+
+test "a position's first word decides whether it's the reference, a mistake or a part" {
+  before = each("", "-", "_ ./:", "2", "0-", "T1-", "P")
+  word = each("REF", "ref", "rEf", "REFERENCE", "Reference", "RE", "R-EF", "REFS", "References")
+  after = each("", "-", "0", "2", "-b", " 1 A", ".ERENCE")
+  name = before + word + after
+  text = "{header}0,REF,0.5,0.6\n1,{name},0.5,0.6"
+
+  is_first = before is "" | "-" | "_ ./:"
+  if is_first and word.lower_ascii() == "ref" and after is "" | "-" {
+    expect parse(text).references.size == 2
+  } else if is_first and word.lower_ascii() is "ref" | "reference" {
+    expect mistake_in(text.trim_suffix(each("", "0.6")))
+      == "3: \"{name}\" can't be a part's position (the reference is written REF)"
+  } else {
+    expect parse(text).readings.map(reading => reading.position.name) == [name]
+  }
+}
