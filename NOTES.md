@@ -11,8 +11,6 @@ SPEC.md is a brief, so these are decisions that the owner may want to change.
   whole microvolts, and a difference equal to it passes.
 - **Is a near-best division enough?** Yes. The search is random and not exhaustive, so it can state a
   small shortage that some other arrangement would avoid. An exact one could take far longer.
-- **Is `REF2` or `Reference` the reference?** No. Only `REF` is, and any other name is a part, which
-  can be put in a set.
 - **Is a last row with no line ending complete?** Yes, since many programs write one. So a file that
   was cut off inside its last number is read as it stands.
 
@@ -25,6 +23,7 @@ SPEC.md is a brief, so these are decisions that the owner may want to change.
 6. A dead part, or one whose reading can't be trusted, is never in a set, and I'm told about it.
    README.md names the two faults of a tester that the readings can't show.
 7. Without `--bridge`, no part is ever judged against a flat reference.
+8. No position that starts with the word `REF` or `REFERENCE` is ever in a set.
 
 ## Other rules
 - A voltage is rounded to the nearest microvolt, with ties to even. One beyond 100 V is refused, as

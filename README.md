@@ -59,6 +59,9 @@ A CSV file with a row for each reading, in the order that they were taken.
 - **position** is the part's place in its tray, such as `A1` or `T2-C07`, or `REF` for the reference
   part. Read the reference first, last, and every so often in between. A part is judged by its offset
   from the reference, which is interpolated by time between the readings on either side.
+  Any other position that starts with the word `REF` or `REFERENCE`, in any case, is refused. The
+  word is the first run of letters, with only separators before it, so `REF2`, `ref-b` and
+  `Reference` are refused, while `REFILL1` and `T1-REF` are parts.
 - **Each other column** is a test current, and holds volts. Leave a failed reading empty.
 
 To measure a part again, add its row to the end, with a `REF` row before and after it.
@@ -116,6 +119,8 @@ The first three are also proved never to refuse good sets. For the last, that's 
 - **A dead tester.** Without `--bridge`, no part is judged in a session that has a flat `REF` row.
   The check refuses just the rows that are flat. That `--bridge` turns it off, and changes nothing
   else, is only tested.
+- **A misnamed reference.** No position that starts with the word `REF` or `REFERENCE` is among the
+  parts that the sets are picked from. The check refuses no other name.
 - **Holding back.** Every part that was read is either trusted or held back, and never both. It's
   held back just when one of the reasons above applies to its latest reading, and only trusted
   parts can be in a set. Which reason is given, and its number, are only tested.

@@ -1,6 +1,7 @@
 // A place in a tray, which is all that identifies a part.
 
 const separators = ascii_set(" -_./:")
+const letters = ascii_set_where(byte => byte.is_letter())
 
 // `key` has the name's runs of letters and of digits, without case, leading zeros or separators.
 // So A1 and a-01 are one part. Each run comes after its length, which sorts A9 before A10.
@@ -34,6 +35,12 @@ pub fn Position.read(name: Str) -> Position? {
   }
 
   if key.is_empty() { none } else { Position { name, key } }
+}
+
+// The name's first run of letters. It's empty unless only separators come before it.
+pub fn Position.first_word(self) -> [u8] {
+  start = @name.bytes.skip(0, separators)
+  @name.bytes[start..@name.bytes.skip(start, letters)]
 }
 
 pub fn key_of(name: Str) -> Key { (Position.read(name) else panic("the name is valid")).key }

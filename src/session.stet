@@ -168,6 +168,7 @@ fn Session.add_row(edit self, cells: [Str], line: Int) {
     else fail Mistake { line, message: "\"{cells[1]}\" isn't a tray position such as A1 or T2-C07" }
 
   if position.key != reference_key {
+    check_part_name(position, line)
     first_voltage: Size? = if is_complete { first } else { none }
     @readings.push(Reading {
       position,
@@ -182,6 +183,19 @@ fn Session.add_row(edit self, cells: [Str], line: Int) {
     @references.push(Reference { time: timestamp.ms, voltages })
   } else {
     fail Mistake { line, message: "the reference part needs a voltage at every current" }
+  }
+}
+
+// A mistyped row of the reference would make a good part, and the sheet would say to solder it in.
+fn check_part_name(position: Position, line: Int) {
+  claim fails == suggests_reference(position)
+
+  word = position.first_word()
+  if word.equals_no_case_ascii("REF") or word.equals_no_case_ascii("REFERENCE") {
+    fail Mistake {
+      line,
+      message: "\"{position.name}\" can't be a part's position (the reference is written REF)",
+    }
   }
 }
 
