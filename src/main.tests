@@ -295,6 +295,53 @@ test "a position that only has the letters REF in it is a part" with scenarios {
   expect_result(lookalikes, CommandResult { stdout: expected })
 }
 
+test "a morning's session is read after a spreadsheet has dropped a leading zero" with scenarios {
+  morning = """
+    time,position,10uA,1mA
+    9:59:00,REF,0.541200,0.660960
+    09:59:30,A1,0.541900,0.661700
+    10:00:30,A2,0.542110,0.661925
+    10:01,REF,0.541600,0.661360
+    """
+
+  expected = """
+    PICKING SHEET
+    2 parts: 2 in sets, 0 spare, 0 held back
+
+    No shortages.
+
+    BUILD LIST
+    Circuit  Kind  Wanted  Made  Tolerance  Worst
+    VCO      pair       1     1      50 uV  25 uV
+
+    SETS
+    Set  Circuit  Worst  Parts
+     #1  VCO      25 uV  A1, A2
+
+    PICK BY TRAY POSITION
+         Position  Set  Circuit
+    [ ]  A1         #1  VCO
+    [ ]  A2         #1  VCO
+
+    """
+
+  expect_result(morning, CommandResult { stdout: expected })
+}
+
+test "after a date, an hour may have one digit, but a minute may not" with scenarios {
+  dated = """
+    time,position,10uA,1mA
+    2027-01-07 9:04,REF,0.541200,0.660960
+    2027-01-07 9:5,A1,0.541800,0.661600
+    2027-01-07 9:06,A2,0.541810,0.661620
+    2027-01-07 9:07,REF,0.541200,0.660960
+    """
+
+  message =
+    "\"2027-01-07 9:5\" isn't a time such as 09:30:15, 2027-01-07 09:30 or a number of seconds"
+  expect_result(dated, refusal(3, message))
+}
+
 test "bad input is named, and exits with 2" with scenarios {
   with_tool(() => {
     expect run_command("x build")
