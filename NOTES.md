@@ -24,12 +24,14 @@ SPEC.md is a brief, so these are decisions that the owner may want to change.
    README.md names the two faults of a tester that the readings can't show.
 7. Without `--bridge`, no part is ever judged against a flat reference.
 8. No position that starts with the word `REF` or `REFERENCE` is ever in a set.
+9. A time means the same with or without its hour's leading zero.
 
 ## Other rules
 - A voltage is rounded to the nearest microvolt, with ties to even. One beyond 100 V is refused, as
   being in the wrong unit, and so is a tolerance beyond 100 V.
-- Times may repeat but never go backward, and one file writes them all in one way. A part with the
-  same time as both of its references is corrected by their average.
+- Times may repeat but never go backward, and one file writes them all in one way. `9:59` and
+  `09:59` are the same way. A part with the same time as both of its references is corrected by
+  their average.
 - A session with no reference row, a reference row with an empty cell, a column that isn't a test
   current, and a build list that asks for no sets are refused.
 - One reference row that strays or is flat refuses the whole session. A row that does both is

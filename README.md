@@ -55,7 +55,9 @@ A CSV file with a row for each reading, in the order that they were taken.
     09:00:00,REF,0.541200,0.600870,0.660960
     09:00:30,A1,0.541840,0.601515,0.661620
 
-- **time** is `09:30`, `09:30:15`, `2027-01-07 09:30:15` or a number of seconds.
+- **time** is `09:30`, `09:30:15`, `2027-01-07 09:30:15` or a number of seconds. An hour may have
+  one digit, as in `9:30`, and one file may have both. Minutes and seconds need two. Zones, AM and
+  PM, and other forms of date are refused.
 - **position** is the part's place in its tray, such as `A1` or `T2-C07`, or `REF` for the reference
   part. Read the reference first, last, and every so often in between. A part is judged by its offset
   from the reference, which is interpolated by time between the readings on either side.
@@ -130,6 +132,7 @@ The first three are also proved never to refuse good sets. For the last, that's 
 - **The exit code** after a whole sheet is 1 if a circuit is short, and otherwise 0.
 
 **Only tested:**
+- That a time means the same with or without its hour's leading zero.
 - Reading the build list, choosing the spare parts to measure again, and the sheet's own text.
 - That the program finishes, and doesn't stop at one of its checks.
 - The rest of the search. It doesn't try everything, so **a list that could only just be filled may

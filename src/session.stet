@@ -288,7 +288,12 @@ fn read_timestamp(cell: Str) -> Timestamp? {
   }
 
   (first, rest) = cell.cut(if cell.has('T') { 'T' } else { ' ' })
-  clock = (try time.TimeOfDay.parse(rest else first)).ms_since_midnight()
+  clock = (try read_clock(rest else first)).ms_since_midnight()
   if rest is none { return Timestamp { style: :clock, ms: clock } }
   Timestamp { style: :date_and_clock, ms: (try time.Date.read(first)).start_of_day().ms() + clock }
+}
+
+// A spreadsheet drops the hour's leading zero, which the library needs.
+fn read_clock(text: Str) -> time.TimeOfDay? {
+  if text.get(1) == ':' { time.TimeOfDay.parse("0{text}") } else { time.TimeOfDay.parse(text) }
 }
