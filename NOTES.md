@@ -1,18 +1,7 @@
 # Notes
 
 ## Open questions
-SPEC.md is a brief, so these are decisions that the owner may want to change.
-
-- **Who goes short?** The circuit with the tightest tolerance is served first. At equal tolerances
-  quartets come before pairs, and then the build list's order decides.
-- **Is a doubtful part still used?** No. A part whose reading can't be trusted stays out of every
-  set until it's measured again, even if that leaves a circuit short.
-- **Does a tolerance allow for the meter's noise?** No. It applies to the corrected readings in
-  whole microvolts, and a difference equal to it passes.
-- **Is a near-best division enough?** Yes. The search is random and not exhaustive, so it can state a
-  small shortage that some other arrangement would avoid. An exact one could take far longer.
-- **Is a last row with no line ending complete?** Yes, since many programs write one. So a file that
-  was cut off inside its last number is read as it stands.
+None.
 
 ## Rules that must always hold
 1. Every two parts in a set meet that circuit's tolerance at every test current.
@@ -27,6 +16,15 @@ SPEC.md is a brief, so these are decisions that the owner may want to change.
 9. A time means the same with or without its hour's leading zero.
 
 ## Other rules
+- The circuit with the tightest tolerance is served first. At equal tolerances quartets come before
+  pairs, and then the build list's order decides.
+- A doubtful part stays out of every set until it's measured again, even if that leaves a circuit
+  short.
+- A tolerance applies to the corrected readings in whole microvolts, and a difference equal to it
+  passes.
+- A near-best division is enough. The search needn't be exhaustive or directed, and any sets that
+  keep the rules will do, so it can state a small shortage that another arrangement would avoid.
+- A last row with no line ending is complete.
 - A voltage is rounded to the nearest microvolt, with ties to even. One beyond 100 V is refused, as
   being in the wrong unit, and so is a tolerance beyond 100 V.
 - Times may repeat but never go backward, and one file writes them all in one way. `9:59` and

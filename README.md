@@ -68,6 +68,9 @@ A CSV file with a row for each reading, in the order that they were taken.
 
 To measure a part again, add its row to the end, with a `REF` row before and after it.
 
+A last row needs no line ending, so **a file that was cut off inside its last number is read as it
+stands.** That goes for the build list too. If a copy or a save was interrupted, check the last row.
+
 A session is refused if a `REF` row is more than 0.1 V from the first one, as when a lead has fallen
 off. Remove the rows that were taken like that, and measure those parts again.
 
