@@ -14,10 +14,24 @@ None.
 7. Without `--bridge`, no part is ever judged against a flat reference.
 8. No position that starts with the word `REF` or `REFERENCE` is ever in a set.
 9. A time means the same with or without its hour's leading zero.
+10. With a list of instruments, every part picked is in a whole unit, which has exactly the sets
+    that its instrument needs.
+11. For each instrument, the units made and missing add up to the order.
 
 ## Other rules
-- The circuit with the tightest tolerance is served first. At equal tolerances quartets come before
-  pairs, and then the build list's order decides.
+- In a plain list, the circuit with the tightest tolerance is served first. At equal tolerances
+  quartets come before pairs, and then the build list's order decides.
+- Instruments are served in the order of their first rows, whatever their tolerances. An earlier one
+  keeps its number of units, but not particular parts.
+- An instrument is short only if two plain lists are: one more unit along with those made of it and
+  of earlier instruments, on all the trusted parts, and one unit on the spare parts. Both have their
+  rows in the build list's order.
+- A circuit's sets are dealt round the units closest first, and then by earliest tray position.
+- For holding back and kinks, the tightest tolerance is among all that's ordered, made or not.
+- Circuits' names within an instrument are compared without regard to ASCII case, as instruments'
+  are. The rows of an instrument of 0 units are checked like any others.
+- A wrong header is told the instruments' form if it has an `instrument` or a `units` column, and
+  otherwise the plain form. A list that orders nothing is refused at line 1.
 - A doubtful part stays out of every set until it's measured again, even if that leaves a circuit
   short.
 - A tolerance applies to the corrected readings in whole microvolts, and a difference equal to it
