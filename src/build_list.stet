@@ -20,7 +20,12 @@ const header = "circuit,kind,sets,tolerance_uv"
 
 pub fn parse(text: Str) -> List<Circuit> {
   var circuits = List<Circuit>()
-  input.each_row(text, check_header, (cells, line) => circuits.push(read_circuit(cells, line)))
+  input.each_row(
+    text,
+    (names, line) => check_header(names, header, line),
+    (cells, line) => circuits.push(read_circuit(cells, line)),
+  )
+
   if circuits.all(circuit => circuit.sets == 0) {
     fail Mistake { line: 1, message: "the build list asks for no sets" }
   }
@@ -49,13 +54,13 @@ pub fn serving_order(circuits: [Circuit]) -> List<Size> {
   indexes.sorted_by(index => (circuits[index].tolerance, -circuits[index].kind.parts))
 }
 
-fn check_header(names: [Text], line: Int) {
-  if names.size != 4 or names.join(",").lower_ascii() != header {
-    fail Mistake { line, message: "expected the header {header}" }
+pub fn check_header(names: [Text], expected: Str, line: Int) {
+  if names.size != expected.split(',').count() or names.join(",").lower_ascii() != expected {
+    fail Mistake { line, message: "expected the header {expected}" }
   }
 }
 
-fn read_circuit(cells: [Str], line: Int) -> Circuit {
+pub fn read_circuit(cells: [Str], line: Int) -> Circuit {
   [name, kind, sets, tolerance] = cells else panic("a row has as many cells as the header")
   if name.is_empty() { fail Mistake { line, message: "the circuit has no name" } }
 

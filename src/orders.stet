@@ -1,0 +1,99 @@
+// Reads the second form of build list, which orders whole instruments.
+//
+//   instrument,units,circuit,kind,sets,tolerance_uv
+//   Voice,40,VCO,pair,3,50
+import ./build_list { Circuit }
+import ./input { Mistake }
+
+const max_units = 1_000_000
+const max_sets_per_unit = 1000
+
+// `units` is how many are ordered.
+pub data Instrument { name: Text, units: Size }
+
+// `instrument` is an index in the order, and the circuit's `sets` is how many one unit needs.
+pub data Row { instrument: Size, circuit: Circuit }
+
+// The instruments are in the order of their first rows, which is the order that they're served in.
+pub data Order { instruments: List<Instrument> = [], rows: List<Row> = [] }
+
+// Returns the plain list for so many units of each instrument. It has a circuit for every row, even
+// one that wants no sets, so a circuit has the same index in all such lists.
+pub fn Order.circuits_for(self, units: [Size]) -> List<Circuit> {
+  @rows.map(row => Circuit { ..row.circuit, sets: row.circuit.sets * units[row.instrument] })
+}
+
+// Returns the plain list for all that's ordered.
+pub fn Order.circuits(self) -> List<Circuit> {
+  @circuits_for(@instruments.map(instrument => instrument.units))
+}
+
+const header = "instrument,units,circuit,kind,sets,tolerance_uv"
+
+pub fn parse(text: Str) -> Order {
+  var reader = Reader {}
+  input.each_row(
+    text,
+    (names, line) => build_list.check_header(names, header, line),
+    (cells, line) => reader.add_row(cells, line),
+  )
+
+  if reader.order.instruments.all(instrument => instrument.units == 0) {
+    fail Mistake { line: 1, message: "the build list orders no units" }
+  }
+
+  reader.order
+}
+
+// The keys have their names in lower case.
+data Reader {
+  order: Order = Order {},
+  indexes: Map<Text, Size> = Map(),
+  circuits_named: Set<(Size, Text)> = Set(),
+}
+
+fn Reader.add_row(edit self, cells: [Str], line: Int) {
+  [name, units, _, _, sets, _] = cells else panic("a row has as many cells as the header")
+  instrument = @index_of(read_instrument(name, units, line), line)
+  circuit = build_list.read_circuit(cells[2..], line)
+  if not 1 <= circuit.sets <= max_sets_per_unit {
+    fail Mistake {
+      line,
+      message: "\"{sets}\" isn't a number of sets from 1 to {max_sets_per_unit}",
+    }
+  }
+
+  key = (instrument, circuit.name.lower_ascii())
+  if @circuits_named.has(key) {
+    fail Mistake { line, message: "\"{name}\" already has a circuit named \"{circuit.name}\"" }
+  }
+
+  @circuits_named.add(key)
+  @order.rows.push(Row { instrument, circuit })
+}
+
+// Adds the instrument if this is its first row.
+fn Reader.index_of(edit self, instrument: Instrument, line: Int) -> Size {
+  index = @indexes.get_or_insert(instrument.name.lower_ascii(), @order.instruments.size)
+  if index == @order.instruments.size { @order.instruments.push(instrument) }
+
+  first = @order.instruments[index]
+  if instrument.units != first.units {
+    fail Mistake {
+      line,
+      message: "\"{instrument.name}\" has {instrument.units.with_noun("unit")} here, "
+        + "but {first.units.with_commas()} in its first row",
+    }
+  }
+
+  index
+}
+
+fn read_instrument(name: Str, units: Str, line: Int) -> Instrument {
+  if name.is_empty() { fail Mistake { line, message: "the instrument has no name" } }
+  if units.to_int() is some(count) and 0 <= count <= max_units {
+    return Instrument { name, units: count }
+  }
+
+  fail Mistake { line, message: "\"{units}\" isn't a number of units from 0 to {max_units}" }
+}
