@@ -48,6 +48,10 @@ pub spec fn is_tightest(tolerance: Int, circuits: [Circuit]) -> Bool {
     and every circuit in circuits { circuit.sets == 0 or circuit.tolerance >= tolerance }
 }
 
+pub fn parts_needed(circuits: [Circuit]) -> Int {
+  circuits.sum(circuit => circuit.sets * circuit.kind.parts)
+}
+
 // Returns the circuits' indexes. The sets that are hardest to find get the first choice of parts.
 pub fn serving_order(circuits: [Circuit]) -> List<Size> {
   indexes = List.filled_by(circuits.size, index => Size(index))

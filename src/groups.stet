@@ -1,6 +1,7 @@
 // Finds the closest pairs and quartets among the parts that are still spare.
 part proofs/groups
 
+import arrays
 import parallel
 import ./build_list { Kind }
 import ./differences { Differences, Members, Part }
@@ -13,6 +14,11 @@ const seeds_per_job = 128
 
 // Parts that could be a set, and the worst difference between two of them.
 pub data Group { members: Members, spread: u32 }
+
+pub fn Group.of(parts: [Size], spread: Int) -> Group {
+  members = arrays.map([0, 1, 2, 3], slot => Part(parts[slot * parts.size / 4]))
+  Group { members, spread: u32(spread) }
+}
 
 pub fn Group.parts(self) -> List<Size> {
   [a, b, c, d] = @members

@@ -3,6 +3,7 @@ import ./build_list { Circuit, serving_order }
 import ./draft { Draft }
 import ./drift { Curve }
 import ./filling
+import ./groups { Group }
 import ./lineup { Lineup }
 import ./plan { MatchedSet, Plan, certify, keep_the_rules }
 import ./shortage { misses_a_set, serves_tightest_first }
@@ -21,6 +22,24 @@ pub fn divide(curves: [Curve], circuits: [Circuit], lineup: Lineup) -> Plan {
     draft = filling.serve_again(draft, circuits, lineup) else break
   }
 
+  sets = sets_in(draft)
+  plan = certify(sets, circuits, curves) else panic("the search proposed sets that break a rule")
+  if misses_a_set(plan, circuits, lineup) {
+    panic("the search left a wanted set among the spare parts, or a later circuit's")
+  }
+
+  plan
+}
+
+// Returns the sets that fill a list, after swaps have made them closer.
+pub fn tightened(sets: [MatchedSet], circuits: [Circuit], lineup: Lineup) -> List<MatchedSet> {
+  var draft = draft_of(sets, circuits, lineup)
+  tighten(edit draft, circuits, lineup)
+  sets_in(draft)
+}
+
+// Returns them by circuit, and then closest first.
+fn sets_in(draft: Draft) -> List<MatchedSet> {
   var sets = draft.sets.map(set => MatchedSet {
     circuit: set.circuit,
     parts: set.group.parts(),
@@ -29,12 +48,16 @@ pub fn divide(curves: [Curve], circuits: [Circuit], lineup: Lineup) -> Plan {
 
   sets.sort_by_int(set => set.spread)
   sets.sort_by_int(set => set.circuit)
-  plan = certify(sets, circuits, curves) else panic("the search proposed sets that break a rule")
-  if misses_a_set(plan, circuits, lineup) {
-    panic("the search left a wanted set among the spare parts, or a later circuit's")
+  sets
+}
+
+fn draft_of(sets: [MatchedSet], circuits: [Circuit], lineup: Lineup) -> Draft {
+  var draft = Draft(lineup)
+  for set in sets {
+    draft.add(set.circuit, circuits[set.circuit], Group.of(set.parts, set.spread), lineup)
   }
 
-  plan
+  draft
 }
 
 fn tighten(edit draft: Draft, circuits: [Circuit], lineup: Lineup) {
