@@ -1,9 +1,11 @@
 // Picks out the spare parts that another measurement might put to use.
+import ./allotment { Allotment }
 import ./build_list { Circuit, Tolerance }
 import ./differences { Part }
 import ./drift { Curve }
 import ./groups { Group, closest_groups }
-import ./lineup { Lineup }
+import ./lineup { Lineup, PartSet }
+import ./orders { Order }
 import ./plan { Plan }
 import ./shortage { spare_parts }
 
@@ -26,12 +28,39 @@ pub fn suggest(
   curves: [Curve],
   lineup: Lineup,
 ) -> List<Suggestion> {
-  var free = spare_parts(plan.sets, lineup), suggestions = List<Suggestion>()
+  spares = spare_parts(plan.sets, lineup)
+  with_kinks(near_misses(circuits, plan.missing, spares, lineup), spares, circuits, curves, lineup)
+}
+
+// The near misses are those of the first short instrument's trial. That picks nothing, so a part in
+// one of its sets is still spare, and may be listed for a kink.
+pub fn suggest_for_kits(
+  allotment: Allotment,
+  order: Order,
+  curves: [Curve],
+  lineup: Lineup,
+) -> List<Suggestion> {
+  picked = allotment.kits.plan.sets
+  var misses = List<Suggestion>()
+  if allotment.trials.first() is some(trial) {
+    left = spare_parts(picked + trial.sets, lineup)
+    misses = near_misses(trial.circuits, trial.missing, left, lineup)
+  }
+
+  with_kinks(misses, spare_parts(picked, lineup), order.circuits(), curves, lineup)
+}
+
+fn near_misses(
+  circuits: [Circuit],
+  missing: [Int],
+  take free: PartSet,
+  lineup: Lineup,
+) -> List<Suggestion> {
+  var suggestions = List<Suggestion>()
   for index in build_list.serving_order(circuits) {
     circuit = circuits[index]
     limit = near_miss_limit(circuit.tolerance)
-    missing = plan.missing[index]
-    for group in closest_groups(lineup, circuit.kind, limit, missing, copy free, limit) {
+    for group in closest_groups(lineup, circuit.kind, limit, missing[index], copy free, limit) {
       for part in group.parts() {
         free.put(Part(part), false, lineup)
         suggestions.push(Suggestion { part, reason: :near_miss(index, group) })
@@ -39,8 +68,20 @@ pub fn suggest(
     }
   }
 
-  // A bad contact at one current puts a kink in a curve. One within every tolerance does no harm.
+  suggestions
+}
+
+// A bad contact at one current puts a kink in a curve. One within every tolerance does no harm.
+fn with_kinks(
+  take suggestions: List<Suggestion>,
+  take free: PartSet,
+  circuits: [Circuit],
+  curves: [Curve],
+  lineup: Lineup,
+) -> List<Suggestion> {
+  for suggestion in suggestions { free.put(Part(suggestion.part), false, lineup) }
   if free.size == 0 { return suggestions }
+
   errors = shape_errors(curves)
   (tightest, _) = build_list.tolerance_range(circuits)
   threshold = max(tightest, odd_shape_factor * Int(median(errors)))

@@ -1,12 +1,20 @@
 import ./drift { Offset, max_offset }
-import ./helpers { on_a_line }
+import ./helpers { on_a_line, order_of }
 import ./matching
 
 fn suggestions_for(curves: [Curve], pairs: Size, tolerance: Tolerance) -> Text {
   circuits = [Circuit { name: "VCO", kind: :pair, sets: pairs, tolerance }]
   lineup = Lineup(curves, curves.first()?.size else 1)
-  suggestions = suggest(matching.divide(curves, circuits, lineup), circuits, curves, lineup)
+  describe(suggest(matching.divide(curves, circuits, lineup), circuits, curves, lineup))
+}
 
+fn suggestions_for_kits(curves: [Curve], rows: Str) -> Text {
+  order = order_of(rows)
+  lineup = Lineup(curves, curves[0].size)
+  describe(suggest_for_kits(allotment.divide(curves, order, lineup), order, curves, lineup))
+}
+
+fn describe(suggestions: [Suggestion]) -> Text {
   suggestions
     .sorted_by(suggestion => suggestion.part)
     .map(suggestion => match suggestion.reason {
@@ -33,6 +41,27 @@ test "a kink within the tolerance isn't suggested" {
   curves: List<Curve> = [[0, 0], [1, 1], [900, 900], [500, 550]]
   expect suggestions_for(curves, 1, 50) == ""
   expect suggestions_for(curves, 1, 49) == "3 is odd by 50"
+}
+
+test "only the first short instrument's next unit has near misses" {
+  curves = on_a_line([0, 50, 1000, 1060, 2000, 2051, 3000, 3061])
+  expect suggestions_for_kits(curves, "Lead,1,VCO,pair,1,50") == ""
+  expect suggestions_for_kits(curves, "Lead,9,VCO,pair,1,50\nBass,9,VCO,pair,1,50")
+    == "4 misses at 51, 5 misses at 51"
+  expect suggestions_for_kits(curves, "Lead,9,VCO,pair,1,5\nBass,9,VCO,pair,1,50") == ""
+}
+
+test "a part in a trial's set is no near miss, but may have a kink" {
+  curves: List<Curve> = [[0, 0], [55, 55], [900, 900], [5000, 5500], [5001, 5501]]
+  expect suggestions_for_kits(curves, "Lead,1,VCO,pair,2,50")
+    == "0 misses at 55, 1 misses at 55, 3 is odd by 500, 4 is odd by 500"
+}
+
+test "a kink is judged by the tightest tolerance that's ordered, made or not" {
+  curves: List<Curve> = [[0, 0], [1, 1], [900, 900], [500, 550]]
+  (units, expected) = each((0, ""), (1, "3 is odd by 50"))
+  expect suggestions_for_kits(curves, "Lead,1,VCO,pair,1,50\nDrone,{units},Ring,quartet,1,49")
+    == expected
 }
 
 test "an empty batch has no suggestions" { expect suggestions_for([], 1, 50) == "" }

@@ -1,11 +1,7 @@
 import random
 import ./build_list { Kind }
-import ./helpers { on_a_line, scattered, spread_of }
+import ./helpers { on_a_line, order_of, scattered, spread_of }
 import ./plain_search
-
-fn order_of(rows: Str) -> Order {
-  orders.parse("instrument,units,circuit,kind,sets,tolerance_uv\n{rows}")
-}
 
 fn allot(curves: [Curve], order: Order) -> Allotment {
   divide(curves, order, Lineup(curves, curves.first()?.size else 1))

@@ -1,6 +1,7 @@
 // Plain versions for the tests of the search, which share none of its code.
 import random
 import ./drift { Curve, Offset }
+import ./orders { Order }
 
 // Few values, so that generated parts often tie and often match.
 pub type Level = Int where 0 <= it <= 12
@@ -19,6 +20,10 @@ pub fn scattered(seed: Int, parts: Size, currents: Size, scatter: Int, shape: In
     offset = rng.between(0, scatter) - rng.between(0, scatter)
     List.filled_by(currents, _ => Offset(offset + rng.between(0, shape)))
   })
+}
+
+pub fn order_of(rows: Str) -> Order {
+  orders.parse("instrument,units,circuit,kind,sets,tolerance_uv\n{rows}")
 }
 
 pub fn spread_of(parts: [Size], curves: [Curve]) -> Int {
