@@ -3,6 +3,7 @@
 //   circuit,kind,sets,tolerance_uv
 //   VCO exponential converter,pair,40,50
 import ./input { Mistake }
+import ./orders { Order }
 import ./session { max_reading }
 
 pub table Kind | parts: Size {
@@ -16,9 +17,28 @@ pub type Tolerance = Int where 0 <= it <= max_reading
 // `sets` is how many are wanted.
 pub data Circuit { name: Text, kind: Kind, sets: Size, tolerance: Tolerance }
 
+pub type BuildList = plain(List<Circuit>) | instruments(Order)
+
+// Returns all that's ordered, as a plain list.
+pub fn BuildList.circuits(self) -> List<Circuit> {
+  match self {
+    :plain(circuits) => circuits
+    :instruments(order) => order.circuits()
+  }
+}
+
+// One column tells the forms apart, so a mistyped header is shown the form that was meant.
+pub fn parse(text: Str) -> BuildList {
+  if input.has_column(text, "instrument") or input.has_column(text, "units") {
+    :instruments(orders.parse(text))
+  } else {
+    :plain(parse_plain(text))
+  }
+}
+
 const header = "circuit,kind,sets,tolerance_uv"
 
-pub fn parse(text: Str) -> List<Circuit> {
+fn parse_plain(text: Str) -> List<Circuit> {
   var circuits = List<Circuit>()
   input.each_row(
     text,

@@ -4,7 +4,7 @@ fn mistake_in(text: Str) -> Text {
 }
 
 test "reads pairs and quartets" {
-  expect parse("{header}\n\"VCO, left\",pair,3,50\nVCA, Quartet ,0,0\n") == [
+  expect parse_plain("{header}\n\"VCO, left\",pair,3,50\nVCA, Quartet ,0,0\n") == [
     Circuit { name: "VCO, left", kind: :pair, sets: 3, tolerance: 50 },
     Circuit { name: "VCA", kind: :quartet, sets: 0, tolerance: 0 },
   ]
@@ -21,5 +21,19 @@ test "a mistake is reported with its line" {
 }
 
 test "a circuit that wants no sets has no say in the range of tolerances" {
-  expect tolerance_range(parse("{header}\nA,pair,1,90\nB,pair,0,5\nC,quartet,2,50")) == (50, 90)
+  expect tolerance_range(parse_plain("{header}\nA,pair,1,90\nB,pair,0,5\nC,quartet,2,50"))
+    == (50, 90)
+}
+
+test "the header tells the two forms apart, and a mistyped one is shown its own form" {
+  expect parse("{header}\ninstrument,pair,1,50") is :plain(_)
+
+  start = each("instrument,units", "\u{feff}Instrument , UNITS", "\r\n\"instrument\",units")
+  expect parse("{start},{header}\nVoice,1,VCO,pair,1,50") is :instruments(_)
+
+  mistyped = each("instrument", "instruments,units", "units,instrument")
+  expect parse("{mistyped},{header}\n") fails Mistake {
+    line: 1,
+    message: "expected the header instrument,units,circuit,kind,sets,tolerance_uv",
+  }
 }

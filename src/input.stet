@@ -20,6 +20,11 @@ pub fn each_row(
   }
 }
 
+pub fn has_column(text: Str, name: Str) -> Bool {
+  reader = csv.named_reader(text, ',') catch e { fail not_csv(e) }
+  reader.names.any(column => column.trim().equals_no_case_ascii(name))
+}
+
 // Returns whether every comma ends a cell, and every line is a row.
 simd fn is_simple(text: [u8]) -> Bool {
   var oddities = u8(Int(text.ends_with("\r") or text.has('"')))

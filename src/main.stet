@@ -3,6 +3,7 @@ import cli
 import io
 import system
 import ./advice
+import ./allotment
 import ./batch { Limits }
 import ./build_list
 import ./input { Mistake }
@@ -14,7 +15,7 @@ import ./sheet
 // Divides a batch of measured transistors into matched pairs and quartets.
 data Options {
   session: cli.File,           // the readings in volts, as CSV: time,position,10uA,100uA,...
-  build_list: cli.File,        // what's wanted, as CSV: circuit,kind,sets,tolerance_uv
+  build_list: cli.File,        // what's wanted: [instrument,units,]circuit,kind,sets,tolerance_uv
   max_drift: Size = 500,       // hold a part back if the reference moved more microvolts around it
   max_offset: Size = 100_000,  // hold a part back if it's more microvolts from the reference
   bridge: Bool,                // accept a reference that reads flat, as a bridge tester's does
@@ -59,8 +60,8 @@ fn run(options: Options) -> u8 {
   claim before batch.screen(_, limits) {
     limits.max_drift == options.max_drift
       and limits.max_offset == options.max_offset
-      and any build_list.parse(_) returned circuits {
-        build_list.is_tightest(limits.max_disagreement, circuits)
+      and any build_list.parse(_) returned list {
+        build_list.is_tightest(limits.max_disagreement, list.circuits())
       }
   }
 
@@ -74,15 +75,22 @@ fn run(options: Options) -> u8 {
     every position in picked_from.positions { not session.suggests_reference(position) }
   }
 
+  claim before sheet.kit_sections(picked_from, _, _, _) {
+    every position in picked_from.positions { not session.suggests_reference(position) }
+  }
+
   claim if succeeds {
-    any sheet.sections(plan: printed) returned _ {
+    (any sheet.sections(plan: printed) returned _ {
       result == if printed.missing.all(count => count == 0) { 0 } else { 1 }
-    }
+    })
+      or any sheet.kit_sections(allotted: printed) returned _ {
+        result == if printed.kits.missing.all(count => count == 0) { 0 } else { 1 }
+      }
   }
 
   measured = load(options.session, text => session.parse(text, is_bridge: options.bridge))
-  circuits = load(options.build_list, build_list.parse)
-  (tightest, _) = build_list.tolerance_range(circuits)
+  wanted = load(options.build_list, build_list.parse)
+  (tightest, _) = build_list.tolerance_range(wanted.circuits())
 
   limits = Limits {
     max_drift: options.max_drift,
@@ -93,11 +101,24 @@ fn run(options: Options) -> u8 {
   currents = measured.currents
   parts = batch.screen(measured, limits)
   lineup = Lineup(parts.curves, currents)
-  plan = matching.divide(parts.curves, circuits, lineup)
-  suggestions = advice.suggest(plan, circuits, parts.curves, lineup)
+  match wanted {
+    :plain(circuits) => {
+      plan = matching.divide(parts.curves, circuits, lineup)
+      suggestions = advice.suggest(plan, circuits, parts.curves, lineup)
+      print(sheet.sections(parts, circuits, plan, suggestions))
+      exit_code_for(plan.missing)
+    }
+    :instruments(order) => {
+      allotted = allotment.divide(parts.curves, order, lineup)
+      suggestions = advice.suggest_for_kits(allotted, order, parts.curves, lineup)
+      print(sheet.kit_sections(parts, order, allotted, suggestions))
+      exit_code_for(allotted.kits.missing)
+    }
+  }
+}
 
-  print(sheet.sections(parts, circuits, plan, suggestions))
-  if plan.missing.any(count => count > 0) { exit_short } else { 0 }
+fn exit_code_for(missing: [Int]) -> u8 {
+  if missing.any(count => count > 0) { exit_short } else { 0 }
 }
 
 fn main() -> u8 {

@@ -394,3 +394,142 @@ test "a reader that goes away ends the tool with 141" with scenarios {
     expect process.wait_for_exit(1m) == 141
   })
 }
+
+fn expect_kits(session_text: Str, list: Str, expected: CommandResult) {
+  with_tool(() => {
+    scenarios.write_file("session", session_text)
+    scenarios.write_file("build", list)
+    expect run_command("session build") == expected
+  })
+}
+
+test "sets are dealt round the units, and numbered by unit and then by row" with scenarios {
+  measured = """
+    time,position,10uA,1mA
+    0,REF,0.541200,0.660960
+    10,A1,0.541203,0.660963
+    20,A2,0.541236,0.661006
+    30,A3,0.542209,0.661969
+    40,A4,0.544212,0.663972
+    50,A5,0.544235,0.663995
+    60,A6,0.543218,0.662978
+    70,A7,0.543231,0.662986
+    80,A8,0.545224,0.664984
+    90,A9,0.545327,0.665087
+    100,A10,0.542250,0.662010
+    110,A11,0.545393,0.665153
+    120,A12,0.545456,0.665216
+    130,A13,0.546239,0.665999
+    140,A14,0.546302,0.666062
+    150,A15,0.546365,0.666125
+    160,A16,0.546428,0.666188
+    170,REF,0.541251,0.661011
+    """
+
+  list = """
+    instrument,units,circuit,kind,sets,tolerance_uv
+    Voice,2,Filter,quartet,1,250
+    Voice,2,VCO,pair,2,50
+    """
+
+  expected = """
+    PICKING SHEET
+    16 parts: 16 in sets, 0 spare, 0 held back
+
+    No shortages.
+
+    INSTRUMENTS
+    Instrument  Wanted  Made
+    Voice            2     2
+
+    BUILD LIST
+    Instrument  Circuit  Kind     Wanted  Made  Tolerance   Worst
+    Voice       Filter   quartet       2     2     250 uV  220 uV
+    Voice       VCO      pair          4     4      50 uV   40 uV
+
+    SETS
+    Set  Unit     Circuit   Worst  Parts
+     #1  Voice 1  Filter   180 uV  A13, A14, A15, A16
+     #2  Voice 1  VCO       10 uV  A6, A7
+     #3  Voice 1  VCO       20 uV  A4, A5
+     #4  Voice 2  Filter   220 uV  A8, A9, A11, A12
+     #5  Voice 2  VCO       20 uV  A3, A10
+     #6  Voice 2  VCO       40 uV  A1, A2
+
+    PICK BY TRAY POSITION
+         Position  Set  Unit     Circuit
+    [ ]  A1         #6  Voice 2  VCO
+    [ ]  A2         #6  Voice 2  VCO
+    [ ]  A3         #5  Voice 2  VCO
+    [ ]  A4         #3  Voice 1  VCO
+    [ ]  A5         #3  Voice 1  VCO
+    [ ]  A6         #2  Voice 1  VCO
+    [ ]  A7         #2  Voice 1  VCO
+    [ ]  A8         #4  Voice 2  Filter
+    [ ]  A9         #4  Voice 2  Filter
+    [ ]  A10        #5  Voice 2  VCO
+    [ ]  A11        #4  Voice 2  Filter
+    [ ]  A12        #4  Voice 2  Filter
+    [ ]  A13        #1  Voice 1  Filter
+    [ ]  A14        #1  Voice 1  Filter
+    [ ]  A15        #1  Voice 1  Filter
+    [ ]  A16        #1  Voice 1  Filter
+
+    """
+
+  expect_kits(measured, list, CommandResult { stdout: expected })
+}
+
+test "a tight circuit takes no more sets than there are whole units for" with scenarios {
+  measured = """
+    time,position,10uA,1mA
+    0,REF,0.541200,0.660960
+    10,A1,0.541200,0.660960
+    20,A2,0.541230,0.660990
+    30,A3,0.542200,0.661960
+    40,A4,0.542220,0.661980
+    50,A5,0.542400,0.662160
+    60,A6,0.542410,0.662170
+    70,REF,0.541200,0.660960
+    """
+
+  list = """
+    instrument,units,circuit,kind,sets,tolerance_uv
+    Voice,3,VCO,pair,1,50
+    Voice,3,Filter,quartet,1,250
+    """
+
+  expected = """
+    PICKING SHEET
+    6 parts: 6 in sets, 0 spare, 0 held back
+
+    SHORTAGES
+    Voice  short by 2 units: the next lacks 1 pair for VCO, 1 quartet for Filter
+
+    INSTRUMENTS
+    Instrument  Wanted  Made
+    Voice            3     1
+
+    BUILD LIST
+    Instrument  Circuit  Kind     Wanted  Made  Tolerance   Worst
+    Voice       VCO      pair          3     1      50 uV   30 uV
+    Voice       Filter   quartet       3     1     250 uV  210 uV
+
+    SETS
+    Set  Unit     Circuit   Worst  Parts
+     #1  Voice 1  VCO       30 uV  A1, A2
+     #2  Voice 1  Filter   210 uV  A3, A4, A5, A6
+
+    PICK BY TRAY POSITION
+         Position  Set  Unit     Circuit
+    [ ]  A1         #1  Voice 1  VCO
+    [ ]  A2         #1  Voice 1  VCO
+    [ ]  A3         #2  Voice 1  Filter
+    [ ]  A4         #2  Voice 1  Filter
+    [ ]  A5         #2  Voice 1  Filter
+    [ ]  A6         #2  Voice 1  Filter
+
+    """
+
+  expect_kits(measured, list, CommandResult { exit_code: 1, stdout: expected })
+}

@@ -1,8 +1,13 @@
 // Writes the picking sheet.
+part kit_sheet
+
 import unicode { Align }
 import ./advice { Suggestion }
+import ./allotment { Allotment, Trial }
 import ./batch { Batch, Doubt }
 import ./build_list { Circuit }
+import ./kits { Kits }
+import ./orders { Order }
 import ./plan { Plan, keep_the_rules }
 import ./position { Position }
 import ./shortage { serves_tightest_first }
@@ -63,11 +68,21 @@ fn shortages(circuits: [Circuit], plan: Plan) -> Text {
     }
   }
 
+  shortage_section(rows)
+}
+
+fn shortage_section(rows: [List<Text>]) -> Text {
   if rows.is_empty() { "No shortages.\n" } else { "SHORTAGES\n{unicode.format_table(rows, [])}" }
 }
 
 fn totals(circuits: [Circuit], plan: Plan) -> Text {
-  rows = List.filled_by(circuits.size, index => {
+  headings = ["Circuit", "Kind", "Wanted", "Made", "Tolerance", "Worst"]
+  rows = circuit_totals(circuits, plan)
+  section("BUILD LIST", headings, [:left, :left, :right, :right, :right, :right], rows)
+}
+
+fn circuit_totals(circuits: [Circuit], plan: Plan) -> List<List<Text>> {
+  List.filled_by(circuits.size, index => {
     circuit = circuits[index]
     spreads =
       plan.sets.filter_map(set => if set.circuit == index { some(set.spread) } else { none })
@@ -82,9 +97,6 @@ fn totals(circuits: [Circuit], plan: Plan) -> Text {
     ]
     row
   })
-
-  headings = ["Circuit", "Kind", "Wanted", "Made", "Tolerance", "Worst"]
-  section("BUILD LIST", headings, [:left, :left, :right, :right, :right, :right], rows)
 }
 
 // This section and the next are long, so they're written straight out, without a text for each

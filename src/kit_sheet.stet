@@ -1,0 +1,110 @@
+// Writes the picking sheet for an order of instruments.
+part of sheet
+
+// Returns the sheet's sections, which need a blank line between them.
+pub fn kit_sections(
+  batch: Batch,
+  order: Order,
+  allotted: Allotment,
+  suggestions: [Suggestion],
+) -> List<Text> {
+  // No sheet is written for kits that break a rule, or that were made for other parts or another
+  // order.
+  proved require allotted.kits.fulfill(order, batch.curves)
+  proved require picks_no_position_twice(allotted.kits.plan, batch)
+
+  plan = allotted.kits.plan
+  unit_of = unit_names(order, allotted.kits)
+  var all: List<Text> = [
+    summary(batch, plan),
+    unit_shortages(order, allotted),
+    instruments(order, allotted.kits),
+    kit_totals(order, plan),
+    kit_sets(batch, order, plan, unit_of),
+    kit_picks(batch, order, plan, unit_of),
+    to_measure_again(batch, order.circuits(), suggestions),
+  ]
+
+  all.retain(section => not section.is_empty())
+  all
+}
+
+// Returns the name of each set's unit, in the plan's order.
+fn unit_names(order: Order, made: Kits) -> List<Text> {
+  var names = List<Text>()
+  for index, instrument in order.instruments {
+    for unit, kit in made.units[index] { names.grow_by(kit.size, "{instrument.name} {unit + 1}") }
+  }
+
+  names
+}
+
+fn unit_shortages(order: Order, allotted: Allotment) -> Text {
+  var rows = List<List<Text>>()
+  for trial in allotted.trials {
+    units = allotted.kits.missing[trial.instrument].with_noun("unit")
+    name = order.instruments[trial.instrument].name
+    rows.push([name, "short by {units}: the next lacks {lacking(trial)}"])
+  }
+
+  shortage_section(rows)
+}
+
+fn lacking(trial: Trial) -> Text {
+  var lacks = List<Text>()
+  for index, circuit in trial.circuits {
+    missing = trial.missing[index]
+    if missing > 0 {
+      lacks.push("{missing.with_noun(circuit.kind.name)} for {circuit.name}")
+    }
+  }
+
+  lacks.join(", ")
+}
+
+fn instruments(order: Order, made: Kits) -> Text {
+  var rows = List<List<Text>>()
+  for index, instrument in order.instruments {
+    count = made.units[index].size
+    rows.push([instrument.name, instrument.units.with_commas(), count.with_commas()])
+  }
+
+  section("INSTRUMENTS", ["Instrument", "Wanted", "Made"], [:left, :right, :right], rows)
+}
+
+fn kit_totals(order: Order, plan: Plan) -> Text {
+  var rows = circuit_totals(order.circuits(), plan)
+  for index, row in order.rows {
+    rows[index].insert(0, order.instruments[row.instrument].name)
+  }
+
+  headings = ["Instrument", "Circuit", "Kind", "Wanted", "Made", "Tolerance", "Worst"]
+  section("BUILD LIST", headings, [:left, :left, :left, :right, :right, :right, :right], rows)
+}
+
+fn kit_sets(batch: Batch, order: Order, plan: Plan, unit_of: [Text]) -> Text {
+  var rows = List<List<Text>>()
+  for index, set in plan.sets {
+    (circuit, parts) = (order.rows[set.circuit].circuit, names_of(set.parts, batch))
+    rows.push(["#{index + 1}", unit_of[index], circuit.name, microvolts(set.spread), parts])
+  }
+
+  headings = ["Set", "Unit", "Circuit", "Worst", "Parts"]
+  section("SETS", headings, [:right, :left, :left, :right], rows)
+}
+
+fn kit_picks(batch: Batch, order: Order, plan: Plan, unit_of: [Text]) -> Text {
+  var places = List<(Size, Size)>()
+  for index, set in plan.sets {
+    for part in set.parts { places.push((part, index)) }
+  }
+
+  var rows = List<List<Text>>()
+  for (part, index) in places.sorted() {
+    circuit = order.rows[plan.sets[index].circuit].circuit
+    rows.push(["[ ]", batch.positions[part].name, "#{index + 1}", unit_of[index], circuit.name])
+  }
+
+  headings = ["", "Position", "Set", "Unit", "Circuit"]
+  section("PICK BY TRAY POSITION", headings, [:left, :left, :right], rows)
+}
