@@ -533,3 +533,279 @@ test "a tight circuit takes no more sets than there are whole units for" with sc
 
   expect_kits(measured, list, CommandResult { exit_code: 1, stdout: expected })
 }
+
+test "instruments are served in the list's order, even after one is short" with scenarios {
+  measured = """
+    time,position,10uA,1mA
+    0,REF,0.541200,0.660960
+    10,A1,0.541200,0.660960
+    20,A2,0.541210,0.660970
+    30,A3,0.541400,0.661160
+    40,A4,0.541600,0.661360
+    50,A5,0.544200,0.663960
+    60,A6,0.544230,0.663990
+    70,A7,0.546200,0.665960
+    80,A8,0.547000,0.666760
+    90,REF,0.541200,0.660960
+    """
+
+  list = """
+    instrument,units,circuit,kind,sets,tolerance_uv
+    Drone,1,Ring,quartet,1,500
+    Lead,2,VCO,pair,1,50
+    Fuzz,1,Input,pair,1,1000
+    """
+
+  expected = """
+    PICKING SHEET
+    8 parts: 8 in sets, 0 spare, 0 held back
+
+    SHORTAGES
+    Lead  short by 1 unit: the next lacks 1 pair for VCO
+
+    INSTRUMENTS
+    Instrument  Wanted  Made
+    Drone            1     1
+    Lead             2     1
+    Fuzz             1     1
+
+    BUILD LIST
+    Instrument  Circuit  Kind     Wanted  Made  Tolerance   Worst
+    Drone       Ring     quartet       1     1     500 uV  400 uV
+    Lead        VCO      pair          2     1      50 uV   30 uV
+    Fuzz        Input    pair          1     1   1,000 uV  800 uV
+
+    SETS
+    Set  Unit     Circuit   Worst  Parts
+     #1  Drone 1  Ring     400 uV  A1, A2, A3, A4
+     #2  Lead 1   VCO       30 uV  A5, A6
+     #3  Fuzz 1   Input    800 uV  A7, A8
+
+    PICK BY TRAY POSITION
+         Position  Set  Unit     Circuit
+    [ ]  A1         #1  Drone 1  Ring
+    [ ]  A2         #1  Drone 1  Ring
+    [ ]  A3         #1  Drone 1  Ring
+    [ ]  A4         #1  Drone 1  Ring
+    [ ]  A5         #2  Lead 1   VCO
+    [ ]  A6         #2  Lead 1   VCO
+    [ ]  A7         #3  Fuzz 1   Input
+    [ ]  A8         #3  Fuzz 1   Input
+
+    """
+
+  expect_kits(measured, list, CommandResult { exit_code: 1, stdout: expected })
+}
+
+test "an instrument gives up parts that a later one needs, and one of no units affects nothing"
+    with scenarios {
+  measured = """
+    time,position,10uA,1mA
+    0,REF,0.541200,0.660960
+    10,A1,0.541200,0.660960
+    20,A2,0.541210,0.660970
+    30,A3,0.543200,0.662960
+    40,A4,0.543600,0.663360
+    50,A5,0.547200,0.666960
+    60,A6,0.548100,0.667860
+    70,A1,0.541220,0.660980
+    80,REF,0.541200,0.660960
+    """
+
+  list = """
+    instrument,units,circuit,kind,sets,tolerance_uv
+    Mixer,1,Core,pair,1,500
+    Prototype,0,Core,quartet,1,5
+    Lead,1,Core,pair,1,50
+    MIXER,1,Mirror,pair,1,1000
+    """
+
+  expected = """
+    PICKING SHEET
+    6 parts: 6 in sets, 0 spare, 0 held back
+
+    No shortages.
+
+    INSTRUMENTS
+    Instrument  Wanted  Made
+    Mixer            1     1
+    Prototype        0     0
+    Lead             1     1
+
+    BUILD LIST
+    Instrument  Circuit  Kind     Wanted  Made  Tolerance   Worst
+    Mixer       Core     pair          1     1     500 uV  400 uV
+    Prototype   Core     quartet       0     0       5 uV       -
+    Lead        Core     pair          1     1      50 uV   10 uV
+    Mixer       Mirror   pair          1     1   1,000 uV  900 uV
+
+    SETS
+    Set  Unit     Circuit   Worst  Parts
+     #1  Mixer 1  Core     400 uV  A3, A4
+     #2  Mixer 1  Mirror   900 uV  A5, A6
+     #3  Lead 1   Core      10 uV  A1, A2
+
+    PICK BY TRAY POSITION
+         Position  Set  Unit     Circuit
+    [ ]  A1         #3  Lead 1   Core
+    [ ]  A2         #3  Lead 1   Core
+    [ ]  A3         #1  Mixer 1  Core
+    [ ]  A4         #1  Mixer 1  Core
+    [ ]  A5         #2  Mixer 1  Mirror
+    [ ]  A6         #2  Mixer 1  Mirror
+
+    """
+
+  expect_kits(measured, list, CommandResult { stdout: expected })
+}
+
+test "a shortage says what the next unit lacks, and only the first one's near misses are listed"
+    with scenarios {
+  measured = """
+    time,position,10uA,1mA
+    0,REF,0.541200,0.660960
+    10,A1,0.541200,0.660960
+    20,A2,0.541255,0.661015
+    30,A3,0.542200,0.661960
+    40,A4,0.542220,0.661980
+    50,A5,0.544200,0.663960
+    60,A6,0.544200,0.663960
+    70,A7,0.547200,0.666960
+    80,A8,0.547500,0.667260
+    90,A9,0.547800,0.667560
+    100,A10,0.548300,0.668060
+    110,A6,0.544230,0.663990
+    120,REF,0.541200,0.660960
+    """
+
+  list = """
+    instrument,units,circuit,kind,sets,tolerance_uv
+    Voice,1000000,Expo,pair,1,25
+    Voice,1000000,VCO,pair,2,50
+    Drone,1,Ring,quartet,1,1000
+    """
+
+  expected = """
+    PICKING SHEET
+    10 parts: 0 in sets, 9 spare, 1 held back
+
+    SHORTAGES
+    Voice  short by 1,000,000 units: the next lacks 2 pairs for VCO
+    Drone  short by 1 unit: the next lacks 1 quartet for Ring
+
+    INSTRUMENTS
+    Instrument     Wanted  Made
+    Voice       1,000,000     0
+    Drone               1     0
+
+    BUILD LIST
+    Instrument  Circuit  Kind        Wanted  Made  Tolerance  Worst
+    Voice       Expo     pair     1,000,000     0      25 uV      -
+    Voice       VCO      pair     2,000,000     0      50 uV      -
+    Drone       Ring     quartet          1     0   1,000 uV      -
+
+    MEASURE AGAIN
+    Position  Why
+    A1        spare: with A2, it misses VCO by 5 uV
+    A2        spare: with A1, it misses VCO by 5 uV
+    A6        held back: two readings of it differ by 30 uV
+
+    """
+
+  expect_kits(measured, list, CommandResult { exit_code: 1, stdout: expected })
+}
+
+test "an instrument that can't be made leaves its parts for the next" with scenarios {
+  measured = """
+    time,position,10uA,1mA
+    0,REF,0.541200,0.660960
+    10,A1,0.541200,0.660960
+    20,A2,0.541220,0.660980
+    30,A3,0.542200,0.661960
+    40,A4,0.542210,0.661970
+    50,A5,0.545200,0.664960
+    60,REF,0.541200,0.660960
+    """
+
+  list = """
+    instrument,units,circuit,kind,sets,tolerance_uv
+    Voice,1,VCO,pair,2,50
+    Voice,1,Filter,quartet,1,250
+    Fuzz,2,Input,pair,1,500
+    """
+
+  expected = """
+    PICKING SHEET
+    5 parts: 4 in sets, 1 spare, 0 held back
+
+    SHORTAGES
+    Voice  short by 1 unit: the next lacks 2 pairs for VCO, 1 quartet for Filter
+
+    INSTRUMENTS
+    Instrument  Wanted  Made
+    Voice            1     0
+    Fuzz             2     2
+
+    BUILD LIST
+    Instrument  Circuit  Kind     Wanted  Made  Tolerance  Worst
+    Voice       VCO      pair          2     0      50 uV      -
+    Voice       Filter   quartet       1     0     250 uV      -
+    Fuzz        Input    pair          2     2     500 uV  20 uV
+
+    SETS
+    Set  Unit    Circuit  Worst  Parts
+     #1  Fuzz 1  Input    10 uV  A3, A4
+     #2  Fuzz 2  Input    20 uV  A1, A2
+
+    PICK BY TRAY POSITION
+         Position  Set  Unit    Circuit
+    [ ]  A1         #2  Fuzz 2  Input
+    [ ]  A2         #2  Fuzz 2  Input
+    [ ]  A3         #1  Fuzz 1  Input
+    [ ]  A4         #1  Fuzz 1  Input
+
+    """
+
+  expect_kits(measured, list, CommandResult { exit_code: 1, stdout: expected })
+}
+
+test "units unlike the instrument's first row are refused" with scenarios {
+  measured = """
+    time,position,10uA,1mA
+    0,REF,0.541200,0.660960
+    10,A1,0.541200,0.660960
+    20,A2,0.541210,0.660970
+    30,REF,0.541200,0.660960
+    """
+
+  list = """
+    instrument,units,circuit,kind,sets,tolerance_uv
+    Voice,2,VCO,pair,1,50
+    Fuzz,3,Input,pair,1,500
+    voice,3,Filter,quartet,1,250
+    """
+
+  stderr = "matchsets: build:4: \"voice\" has 3 units here, but 2 in its first row\n"
+  expect_kits(measured, list, CommandResult { exit_code: 2, stderr })
+}
+
+test "a circuit that's named twice in one instrument is refused" with scenarios {
+  measured = """
+    time,position,10uA,1mA
+    0,REF,0.541200,0.660960
+    10,A1,0.541200,0.660960
+    20,A2,0.541210,0.660970
+    30,REF,0.541200,0.660960
+    """
+
+  list = """
+    instrument,units,circuit,kind,sets,tolerance_uv
+    Voice,2,VCO,pair,1,50
+    Lead,1,VCO,pair,1,50
+    Voice,2,Filter,quartet,1,250
+    Voice,2,vco,pair,1,100
+    """
+
+  stderr = "matchsets: build:5: \"Voice\" already has a circuit named \"vco\"\n"
+  expect_kits(measured, list, CommandResult { exit_code: 2, stderr })
+}
