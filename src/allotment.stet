@@ -1,4 +1,7 @@
 // Decides how many units of each instrument a batch makes, and finds their sets.
+//
+// A plain list has the last word on whether an instrument is short. But one that's nearly too long
+// for its batch takes seconds, so units are first added to the sets that have been found so far.
 import ./build_list { Circuit }
 import ./drift { Curve }
 import ./kits { Kits }
@@ -7,6 +10,9 @@ import ./matching
 import ./orders { Order }
 import ./plan { MatchedSet }
 import ./shortage { spare_parts }
+
+// The longest steps in which units are added would use up the batch in about this many.
+const steps_per_batch = 128
 
 // One unit of an instrument, tried as the plain list `circuits` on the spare parts. `missing` has
 // each circuit's shortage, in sets.
@@ -20,32 +26,37 @@ pub data Trial {
 // There's a trial for each instrument that's short, in order. Their sets aren't picked.
 pub data Allotment { kits: Kits, trials: List<Trial> }
 
-// `made` has each instrument's number of units, and `sets` has just what those need.
-data Progress { made: List<Size>, sets: List<MatchedSet> }
+// `made` has each instrument's number of units, and `sets` has just what those need. `too_many` has
+// the numbers of units for which a plain list is known to be short.
+data Progress { made: List<Size>, sets: List<MatchedSet> = [], too_many: Set<List<Size>> = Set() }
 
 pub fn divide(curves: [Curve], order: Order, lineup: Lineup) -> Allotment {
   proved require lineup.differences.curves == curves
   claim result.kits.fulfill(order, curves)
 
-  var progress = Progress { made: order.instruments.map(_ => Size(0)), sets: [] }
-  var first: Size = 0
+  var progress = Progress { made: order.instruments.map(_ => Size(0)) }
 
-  // Each round gains a unit for some instrument at no cost to an earlier one, so the rounds run
-  // out.
+  // The search can miss a shorter list and yet fill a longer one, so the whole order goes first.
+  if plain_sets(order.units(), order, curves, lineup) is some(sets) {
+    progress = Progress { made: order.units(), sets }
+  }
+
+  // Each round gains a unit for an instrument at no cost to an earlier one, so the rounds run out.
   loop {
-    for instrument in first..order.instruments.size {
+    for instrument in 0..order.instruments.size {
       progress.serve(instrument, order, curves, lineup)
     }
 
-    trials = progress.use_up_spares(order, curves, lineup)
-    if progress.beaten_by_a_plain_list(order, curves, lineup) is some(better) {
-      (first, progress) = better
-      continue
-    }
+    // A plain list gives the tightest circuits the first choice of parts, so its sets are closer.
+    made = copy progress.made
+    if plain_sets(made, order, curves, lineup) is some(sets) { progress.sets = sets }
 
-    checked = kits.certify(kits.deal(progress.sets, progress.made, order), order, curves)
-      else panic("the search proposed kits that break a rule")
-    return Allotment { kits: checked, trials }
+    trials = progress.use_up_spares(order, curves, lineup)
+    if progress.made == made {
+      checked = kits.certify(kits.deal(progress.sets, made, order), order, curves)
+        else panic("the search proposed kits that break a rule")
+      return Allotment { kits: checked, trials }
+    }
   }
 }
 
@@ -53,19 +64,41 @@ fn Progress.is_short(self, instrument: Size, order: Order) -> Bool {
   @made[instrument] < order.instruments[instrument].units
 }
 
-// Adds as many units as it can. It doubles its step until one fails, and then halves what's left.
+// Adds units until a plain list can't make one more. If one can, the later instruments lose theirs.
 fn Progress.serve(edit self, instrument: Size, order: Order, curves: [Curve], lineup: Lineup) {
   proved require lineup.differences.curves == curves
 
-  var most: Int = order.instruments[instrument].units, step = 1
-  while @made[instrument] < most {
-    var goal = copy @made
-    goal[instrument] += min(step, (most - @made[instrument]).ceil_div(2))
+  while not @too_many.has(one_more(instrument, @made)) {
+    @grow(instrument, order, lineup)
+    if not @is_short(instrument, order) { return }
+
+    goal = one_more(instrument, @made)
     if plain_sets(goal, order, curves, lineup) is some(sets) {
-      (@made, @sets, step) = (goal, sets, 2 * step)
+      (@made, @sets) = (goal, sets)
     } else {
-      most = goal[instrument] - 1
+      @too_many.add(goal)
     }
+  }
+}
+
+// Adds units until a single one fails. A step that fails wastes all its swaps, so the steps are
+// kept short, and are shorter after each failure.
+fn Progress.grow(edit self, instrument: Size, order: Order, lineup: Lineup) {
+  parts_per_unit = build_list.parts_needed(order.one_unit_of(instrument))
+  var step = 1, longest = max(lineup.parts.size / steps_per_batch / parts_per_unit, 1)
+  while @is_short(instrument, order) {
+    step = min(step, order.instruments[instrument].units - @made[instrument])
+    var goal = copy @made
+    goal[instrument] += step
+    if matching.extended(@sets, order.circuits_for(goal), lineup) is some(sets) {
+      (@made, @sets) = (goal, sets)
+    } else if step == 1 {
+      break
+    } else {
+      longest = step.ceil_div(4)
+    }
+
+    step = min(2 * step, longest)
   }
 }
 
@@ -101,35 +134,13 @@ fn try_on_spares(
   curves: [Curve],
   lineup: Lineup,
 ) -> Trial {
-  one_unit = List.filled_by(order.instruments.size, index => Size(Int(index == instrument)))
-  circuits = order.circuits_for(one_unit)
-
+  circuits = order.one_unit_of(instrument)
   spares = spare_parts(picked, lineup).list(lineup).sorted()
   spare_curves = spares.map(part => curves[part])
   plan = matching.divide(spare_curves, circuits, Lineup(spare_curves, curves.first()?.size else 1))
 
   sets = plan.sets.map(set => MatchedSet { ..set, parts: set.parts.map(at => Size(spares[at])) })
   Trial { instrument, circuits, sets, missing: plan.missing }
-}
-
-// Returns the first short instrument that a plain list can make one more of, along with the earlier
-// instruments' units, and what that list makes.
-fn Progress.beaten_by_a_plain_list(
-  self,
-  order: Order,
-  curves: [Curve],
-  lineup: Lineup,
-) -> (Size, Progress)? {
-  proved require lineup.differences.curves == curves
-
-  for instrument in 0..@made.size {
-    made = one_more(instrument, @made)
-    if @is_short(instrument, order) and plain_sets(made, order, curves, lineup) is some(sets) {
-      return (instrument, Progress { made, sets })
-    }
-  }
-
-  none
 }
 
 // The later instruments get none.

@@ -31,7 +31,7 @@ test "identical parts make as many units as there's room for, up to the order" {
 
 test "units that the spare parts fill are made, and the last trial is of what's then left" {
   curves = on_a_line([0, 10, 11, 21, 100, 101, 200, 201, 300, 301])
-  var progress = Progress { made: [0], sets: [] }
+  var progress = Progress { made: [0] }
   trials = progress.use_up_spares(order_of("Voice,9,VCO,pair,2,10"), curves, Lineup(curves, 1))
 
   // The four closest pairs leave 0 and 21.
@@ -63,7 +63,7 @@ fn plainly_missing(curves: [Curve], order: Order, units_of: fn(Size) -> Int) -> 
 
 fn expect_the_rules(curves: [Curve], order: Order) {
   allotment = allot(curves, order)
-  made = allotment.kits.units.map(units => units.size)
+  made: List<Size> = allotment.kits.units.map(units => units.size)
 
   var is_spare = List.filled(curves.size, true)
   for instrument, units in allotment.kits.units {
@@ -77,6 +77,12 @@ fn expect_the_rules(curves: [Curve], order: Order) {
       expect spread_of(set.parts, curves) <= order.rows[set.circuit].circuit.tolerance
       for part in set.parts { expect replace(edit is_spare[part], false) }
     }
+  }
+
+  // The sets are as close as a plain list's, if that's filled.
+  as_plain = plain_search.divide(curves, order.circuits_for(made))
+  if as_plain.missing.sum() == 0 {
+    expect allotment.kits.units == kits.deal(as_plain.sets, made, order)
   }
 
   spare_curves = helpers.spare_parts(is_spare).map(part => curves[part])

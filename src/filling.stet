@@ -7,7 +7,7 @@
 // circuits start beside it on other cores, and start again if it finds another set after all. The
 // result is the same as if each had waited.
 import ./build_list { Circuit, serving_order }
-import ./draft { Draft }
+import ./draft { Draft, DraftSet }
 import ./groups { closest_groups }
 import ./lineup { Lineup }
 import ./neighbors { Neighbors }
@@ -21,6 +21,17 @@ data Job { walk: Walk, turn: Size, has_stalled: Bool = false }
 
 pub fn serve(circuits: [Circuit], lineup: Lineup) -> Draft {
   serve_from(0, Draft(lineup), circuits, lineup)
+}
+
+// Serves a longer list than `had` was made for. Each circuit starts with those of its old sets that
+// the earlier circuits haven't broken up, so that a long walk needn't be made again.
+pub fn serve_more(take had: Draft, circuits: [Circuit], lineup: Lineup) -> Draft {
+  // New sets come from the spare parts where they can, since that breaks up nothing.
+  for circuit in serving_order(circuits) {
+    add_closest(edit had, circuit, circuits[circuit], lineup)
+  }
+
+  serve_from(0, Draft(lineup), circuits, lineup, had.sets)
 }
 
 // Swaps for a later circuit may turn up a set that an earlier one's walk missed. If so, this gives
@@ -41,7 +52,13 @@ pub fn serve_again(draft: Draft, circuits: [Circuit], lineup: Lineup) -> Draft? 
   none
 }
 
-fn serve_from(first_turn: Size, take earlier: Draft, circuits: [Circuit], lineup: Lineup) -> Draft {
+fn serve_from(
+  first_turn: Size,
+  take earlier: Draft,
+  circuits: [Circuit],
+  lineup: Lineup,
+  old_sets: [DraftSet] = [],
+) -> Draft {
   order = serving_order(circuits)
   var jobs = List<Job>(), lists = Map<Int, Neighbors>()
 
@@ -50,6 +67,7 @@ fn serve_from(first_turn: Size, take earlier: Draft, circuits: [Circuit], lineup
 
   while turn < order.size or not jobs.is_empty() {
     if turn < order.size and jobs.size < most_walks and jobs.all(job => job.has_stalled) {
+      keep_unbroken(edit draft, old_sets, order[turn], circuits[order[turn]], lineup)
       if start(edit draft, order[turn], circuits[order[turn]], lineup) is some(walk) {
         jobs.push(Job { walk, turn })
         prepare_lists(edit lists, jobs, lineup)
@@ -73,6 +91,20 @@ fn serve_from(first_turn: Size, take earlier: Draft, circuits: [Circuit], lineup
 
   draft.deal(circuits)
   draft
+}
+
+fn keep_unbroken(
+  edit draft: Draft,
+  old_sets: [DraftSet],
+  circuit: Size,
+  wanted: Circuit,
+  lineup: Lineup,
+) {
+  for set in old_sets {
+    if set.circuit == circuit and set.group.members.all(part => draft.is_spare(part)) {
+      draft.add(circuit, wanted, set.group, lineup)
+    }
+  }
 }
 
 // Makes as many of a circuit's missing sets as the spare parts allow, closest first.

@@ -116,6 +116,15 @@ test "swaps that gain nothing are undone" {
   expect plan.missing == [1, 1] and parts_in(plan) == "[[1, 2]]"
 }
 
+test "a longer list keeps the sets that it was given, unless a tighter circuit needs their parts" {
+  had = [MatchedSet { circuit: 0, parts: [1, 2], spread: 9 }]
+  circuits = [order(1, :pair, 10), order(1, :pair, 2)]
+  (last, expected) = each((102, "[[1, 2], [3, 4]]"), (110, "[[3, 4], [0, 1]]"), (111, "[]"))
+
+  sets = extended(had, circuits, Lineup(on_a_line([0, 1, 10, 100, Offset(last)]), 1)) else []
+  expect "{sets.map(set => set.parts.sorted())}" == expected
+}
+
 fn random_curves(seed: Int, parts: Size, widest: Int) -> List<Curve> {
   var rng = random.new(seed)
   List.filled_by(parts, _ => [Offset(rng.below(widest)), Offset(rng.below(widest / 4))])

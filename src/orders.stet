@@ -23,9 +23,13 @@ pub fn Order.circuits_for(self, units: [Size]) -> List<Circuit> {
   @rows.map(row => Circuit { ..row.circuit, sets: row.circuit.sets * units[row.instrument] })
 }
 
+pub fn Order.units(self) -> List<Size> { @instruments.map(instrument => instrument.units) }
+
 // Returns the plain list for all that's ordered.
-pub fn Order.circuits(self) -> List<Circuit> {
-  @circuits_for(@instruments.map(instrument => instrument.units))
+pub fn Order.circuits(self) -> List<Circuit> { @circuits_for(@units()) }
+
+pub fn Order.one_unit_of(self, instrument: Size) -> List<Circuit> {
+  @circuits_for(List.filled_by(@instruments.size, index => Size(Int(index == instrument))))
 }
 
 const header = "instrument,units,circuit,kind,sets,tolerance_uv"
