@@ -10,6 +10,7 @@ import ./matching
 import ./orders { Order }
 import ./plan { MatchedSet }
 import ./shortage { spare_parts }
+import ./walk { full_patience }
 
 // The longest steps in which units are added would use up the batch in about this many.
 const steps_per_batch = 128
@@ -82,7 +83,7 @@ fn Progress.serve(edit self, instrument: Size, order: Order, curves: [Curve], li
 }
 
 // Adds units until a single one fails. A step that fails wastes all its swaps, so the steps are
-// kept short, and are shorter after each failure.
+// kept short, and are shorter after each failure. One of several units also gives up sooner.
 fn Progress.grow(edit self, instrument: Size, order: Order, lineup: Lineup) {
   parts_per_unit = build_list.parts_needed(order.one_unit_of(instrument))
   var step = 1, longest = max(lineup.parts.size / steps_per_batch / parts_per_unit, 1)
@@ -90,7 +91,8 @@ fn Progress.grow(edit self, instrument: Size, order: Order, lineup: Lineup) {
     step = min(step, order.instruments[instrument].units - @made[instrument])
     var goal = copy @made
     goal[instrument] += step
-    if matching.extended(@sets, order.circuits_for(goal), lineup) is some(sets) {
+    patience = if step == 1 { full_patience } else { full_patience / 10 }
+    if matching.extended(@sets, order.circuits_for(goal), lineup, patience) is some(sets) {
       (@made, @sets) = (goal, sets)
     } else if step == 1 {
       break

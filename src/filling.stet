@@ -12,7 +12,7 @@ import ./groups { closest_groups }
 import ./lineup { Lineup }
 import ./neighbors { Neighbors }
 import ./prospects
-import ./walk { Walk }
+import ./walk { Walk, full_patience }
 
 const most_walks = 4
 
@@ -25,13 +25,13 @@ pub fn serve(circuits: [Circuit], lineup: Lineup) -> Draft {
 
 // Serves a longer list than `had` was made for. Each circuit starts with those of its old sets that
 // the earlier circuits haven't broken up, so that a long walk needn't be made again.
-pub fn serve_more(take had: Draft, circuits: [Circuit], lineup: Lineup) -> Draft {
+pub fn serve_more(take had: Draft, circuits: [Circuit], lineup: Lineup, patience: Int) -> Draft {
   // New sets come from the spare parts where they can, since that breaks up nothing.
   for circuit in serving_order(circuits) {
     add_closest(edit had, circuit, circuits[circuit], lineup)
   }
 
-  serve_from(0, Draft(lineup), circuits, lineup, had.sets)
+  serve_from(0, Draft(lineup), circuits, lineup, had.sets, patience)
 }
 
 // Swaps for a later circuit may turn up a set that an earlier one's walk missed. If so, this gives
@@ -58,6 +58,7 @@ fn serve_from(
   circuits: [Circuit],
   lineup: Lineup,
   old_sets: [DraftSet] = [],
+  patience: Int = full_patience,
 ) -> Draft {
   order = serving_order(circuits)
   var jobs = List<Job>(), lists = Map<Int, Neighbors>()
@@ -68,7 +69,7 @@ fn serve_from(
   while turn < order.size or not jobs.is_empty() {
     if turn < order.size and jobs.size < most_walks and jobs.all(job => job.has_stalled) {
       keep_unbroken(edit draft, old_sets, order[turn], circuits[order[turn]], lineup)
-      if start(edit draft, order[turn], circuits[order[turn]], lineup) is some(walk) {
+      if start(edit draft, order[turn], circuits[order[turn]], lineup, patience) is some(walk) {
         jobs.push(Job { walk, turn })
         prepare_lists(edit lists, jobs, lineup)
       }
@@ -118,13 +119,19 @@ pub fn add_closest(edit draft: Draft, circuit: Size, wanted: Circuit, lineup: Li
 }
 
 // Adds a circuit's closest sets, and returns a walk if swapping might make more.
-fn start(edit draft: Draft, circuit: Size, wanted: Circuit, lineup: Lineup) -> Walk? {
+fn start(
+  edit draft: Draft,
+  circuit: Size,
+  wanted: Circuit,
+  lineup: Lineup,
+  patience: Int,
+) -> Walk? {
   add_closest(edit draft, circuit, wanted, lineup)
   missing = min(wanted.sets - draft.sets_made(circuit), draft.spares.size / wanted.kind.parts)
   if missing == 0 { return none }
 
   goal = min(missing, prospects.most_new_sets(draft, wanted, lineup))
-  if goal == 0 { none } else { Walk(draft, circuit, wanted, goal) }
+  if goal == 0 { none } else { Walk(draft, circuit, wanted, goal, patience) }
 }
 
 // Leaves the lists of neighbors for the jobs' tolerances, and no others.

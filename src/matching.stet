@@ -33,10 +33,15 @@ pub fn divide(curves: [Curve], circuits: [Circuit], lineup: Lineup) -> Plan {
 
 // Returns sets that fill a list, or none. It starts from those of a shorter list, so it's much
 // faster than `divide` when parts are scarce, but it doesn't make the sets close.
-pub fn extended(sets: [MatchedSet], circuits: [Circuit], lineup: Lineup) -> List<MatchedSet>? {
+pub fn extended(
+  sets: [MatchedSet],
+  circuits: [Circuit],
+  lineup: Lineup,
+  patience: Int,
+) -> List<MatchedSet>? {
   if build_list.parts_needed(circuits) > lineup.parts.size { return none }
 
-  draft = filling.serve_more(draft_of(sets, circuits, lineup), circuits, lineup)
+  draft = filling.serve_more(draft_of(sets, circuits, lineup), circuits, lineup, patience)
   if draft.sets.size < circuits.sum(circuit => circuit.sets) { none } else { sets_in(draft) }
 }
 

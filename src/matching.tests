@@ -4,6 +4,7 @@ import ./build_list { Kind, Tolerance }
 import ./drift { Offset }
 import ./helpers { Level, choices, curves_of, least_spread, on_a_line, scattered, spread_of }
 import ./plain_search
+import ./walk { full_patience }
 
 fn order(sets: Size, kind: Kind, tolerance: Tolerance) -> Circuit {
   Circuit { name: "circuit", kind, sets, tolerance }
@@ -121,7 +122,8 @@ test "a longer list keeps the sets that it was given, unless a tighter circuit n
   circuits = [order(1, :pair, 10), order(1, :pair, 2)]
   (last, expected) = each((102, "[[1, 2], [3, 4]]"), (110, "[[3, 4], [0, 1]]"), (111, "[]"))
 
-  sets = extended(had, circuits, Lineup(on_a_line([0, 1, 10, 100, Offset(last)]), 1)) else []
+  lineup = Lineup(on_a_line([0, 1, 10, 100, Offset(last)]), 1)
+  sets = extended(had, circuits, lineup, full_patience) else []
   expect "{sets.map(set => set.parts.sorted())}" == expected
 }
 

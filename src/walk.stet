@@ -12,8 +12,8 @@ import ./lineup { Lineup }
 import ./neighbors { Neighbors }
 import ./routine { Routine, draws_for_a_spare, routine_draws }
 
-// A walk gives up after this many tries for each part in the batch have found no new set.
-const patience = 1000
+// A walk gives up after `patience` tries for each part in the batch have found no new set.
+pub const full_patience = 1000
 
 // After this many without a new set, it makes a round of trades, and another after each interval.
 const tries_before_trades = 250
@@ -34,6 +34,7 @@ pub type Walk {
   circuit: Size,
   pub readonly wanted: Circuit,
   missing: Int,
+  patience: Int,
   tries: Int = 0,
   last_try: Int,
   next_trades: Int,
@@ -43,7 +44,7 @@ pub type Walk {
   nearby: Nearby = Nearby {},
 }
 
-pub fn Walk.new(draft: Draft, circuit: Size, wanted: Circuit, missing: Int) -> Walk {
+pub fn Walk.new(draft: Draft, circuit: Size, wanted: Circuit, missing: Int, patience: Int) -> Walk {
   parts = u32(draft.set_of.size)
   Walk {
     draft,
@@ -51,6 +52,7 @@ pub fn Walk.new(draft: Draft, circuit: Size, wanted: Circuit, missing: Int) -> W
     circuit,
     wanted,
     missing,
+    patience,
     last_try: patience * parts,
     next_trades: tries_before_trades * parts,
     draws: Draws(parts),
@@ -152,7 +154,7 @@ fn Walk.add_sets(edit self, freed: Members, lineup: Lineup, neighbors: Neighbors
     group = @nearby.closest_group(lineup, part, @wanted.kind, @wanted.tolerance, @trial.spares)
     @trial.add(@circuit, @wanted, group else continue, lineup)
     @draft = copy @trial
-    (@missing, @last_try) = (@missing - 1, @tries + patience * lineup.parts.size)
+    (@missing, @last_try) = (@missing - 1, @tries + @patience * lineup.parts.size)
     @next_trades = @tries + tries_before_trades * lineup.parts.size
   }
 }
