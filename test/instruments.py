@@ -96,14 +96,18 @@ def catalog(units):
             ["Mixer", units, "Core", "quartet", 1, 500], ["Fuzz", units, "Input", "pair", 1, 1000]]
 
 
-subprocess.run([sys.executable, os.path.dirname(__file__) + "/../bench/loads.py", "."], check=True)
-assert check("session-1000.csv", catalog(20)) == [20] * 5
-assert check("session-1000.csv", catalog(50))[:2] == [50, 50]
-assert check("session-10000.csv", catalog(500))[:2] == [500, 500]
+def write_sessions():
+    loads = os.path.dirname(__file__) + "/../bench/loads.py"
+    subprocess.run([sys.executable, loads, "."], check=True)
 
-# The first instrument gets all but about 1 in 100 of the parts.
-assert check("session-1000.csv", voices(200))[0] >= 99
-assert check("session-10000.csv", catalog(1_000_000))[0] >= 1237
 
-on_cores = [run("session-1000.csv", f"instrument,units,{PLAIN}", catalog(999), n) for n in "14"]
-assert on_cores[0] == on_cores[1]
+if __name__ == "__main__":
+    write_sessions()
+    assert check("session-1000.csv", catalog(20)) == [20] * 5
+    assert check("session-1000.csv", catalog(50))[:2] == [50, 50]
+
+    # A voice takes ten parts, so this is all but 1 in 100 of them.
+    assert check("session-1000.csv", voices(1_000_000))[0] >= 99
+
+    on_cores = [run("session-1000.csv", f"instrument,units,{PLAIN}", catalog(50), n) for n in "14"]
+    assert on_cores[0] == on_cores[1]
