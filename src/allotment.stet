@@ -27,13 +27,18 @@ pub data Trial {
 // There's a trial for each instrument that's short, in order. Their sets aren't picked.
 pub data Allotment { kits: Kits, trials: List<Trial> }
 
-// `made` has each instrument's number of units, and `sets` has just what those need. `too_many` has
-// the numbers of units for which a plain list is known to be short.
-data Progress { made: List<Size>, sets: List<MatchedSet> = [], too_many: Set<List<Size>> = Set() }
+// `made` has each instrument's number of units, and `sets` has just what those need. `maximal` has
+// numbers of units for the first few instruments, where a plain list can't add one to the last.
+data Progress { made: List<Size>, sets: List<MatchedSet> = [], maximal: Set<List<Size>> = Set() }
 
 pub fn divide(curves: [Curve], order: Order, lineup: Lineup) -> Allotment {
   proved require lineup.differences.curves == curves
   claim result.kits.fulfill(order, curves)
+
+  // An instrument is only short if a plain list can't make one more of it.
+  claim every instrument, missing in result.kits.missing {
+    missing == 0 or is_maximal(result.kits.made()[..=instrument], order, curves, lineup)
+  }
 
   var progress = Progress { made: order.instruments.map(_ => Size(0)) }
 
@@ -45,6 +50,11 @@ pub fn divide(curves: [Curve], order: Order, lineup: Lineup) -> Allotment {
   // Each round gains a unit for an instrument at no cost to an earlier one, so the rounds run out.
   loop {
     for instrument in 0..order.instruments.size {
+      invariant progress.is_sound(order, curves, lineup)
+      invariant every earlier in 0..instrument {
+        not progress.is_short(earlier, order) or progress.maximal.has(progress.made[..=earlier])
+      }
+
       progress.serve(instrument, order, curves, lineup)
     }
 
@@ -61,6 +71,19 @@ pub fn divide(curves: [Curve], order: Order, lineup: Lineup) -> Allotment {
   }
 }
 
+// A plain list for one more unit needs more parts than there are, or is short.
+spec fn is_maximal(made: [Size], order: Order, curves: [Curve], lineup: Lineup) -> Bool {
+  circuits = order.circuits_for(one_more(made, order))
+  build_list.parts_needed(circuits) > curves.size
+    or (lineup.differences.curves == curves
+      and matching.divide(curves, circuits, lineup).missing.any(count => count > 0))
+}
+
+spec fn Progress.is_sound(self, order: Order, curves: [Curve], lineup: Lineup) -> Bool {
+  @made.size == order.instruments.size
+    and every units in @maximal { is_maximal(units, order, curves, lineup) }
+}
+
 fn Progress.is_short(self, instrument: Size, order: Order) -> Bool {
   @made[instrument] < order.instruments[instrument].units
 }
@@ -68,16 +91,20 @@ fn Progress.is_short(self, instrument: Size, order: Order) -> Bool {
 // Adds units until a plain list can't make one more. If one can, the later instruments lose theirs.
 fn Progress.serve(edit self, instrument: Size, order: Order, curves: [Curve], lineup: Lineup) {
   proved require lineup.differences.curves == curves
+  proved require @is_sound(order, curves, lineup), instrument < @made.size
+  claim @is_sound(order, curves, lineup)
+  claim @maximal.has_all(old @maximal) and @made[..instrument] == (old @made)[..instrument]
+  claim not @is_short(instrument, order) or @maximal.has(@made[..=instrument])
 
-  while not @too_many.has(one_more(instrument, @made)) {
+  while not @maximal.has(@made[..=instrument]) {
     @grow(instrument, order, lineup)
     if not @is_short(instrument, order) { return }
 
-    goal = one_more(instrument, @made)
+    goal = one_more(@made[..=instrument], order)
     if plain_sets(goal, order, curves, lineup) is some(sets) {
       (@made, @sets) = (goal, sets)
     } else {
-      @too_many.add(goal)
+      @maximal.add(@made[..=instrument])
     }
   }
 }
@@ -145,11 +172,12 @@ fn try_on_spares(
   Trial { instrument, circuits, sets, missing: plan.missing }
 }
 
-// The later instruments get none.
-fn one_more(instrument: Size, made: [Size]) -> List<Size> {
-  List.filled_by(made.size, index => {
-    if index > instrument { Size(0) } else { Size(made[index] + Int(index == instrument)) }
-  })
+// `made` is for the first few instruments. The last of them gains a unit, and the rest get none.
+fn one_more(made: [Size], order: Order) -> List<Size> {
+  var units = copy made
+  units[made.size - 1] += 1
+  units.grow_to(order.instruments.size, 0)
+  units
 }
 
 // Returns the sets that a plain list for so many units gets, or none if it's short.

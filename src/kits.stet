@@ -15,9 +15,13 @@ pub type Kits {
   pub readonly plan: Plan,
 }
 
+pub fn Kits.made(self) -> List<Size> { @units.map(kits => kits.size) }
+
 // Deals each circuit's sets round the units like cards, so that the worst are spread out. `made`
 // has each instrument's number of units.
 pub fn deal(sets: [MatchedSet], made: [Size], order: Order) -> List<List<Kit>> {
+  claim result.size == made.size and every index, count in made { result[index].size == count }
+
   var units = made.map(count => List.filled(count, Kit()))
   var dealt = List.filled(order.rows.size, 0)
 
