@@ -40,6 +40,13 @@ pub fn divide(curves: [Curve], order: Order, lineup: Lineup) -> Allotment {
     missing == 0 or is_maximal(result.kits.made()[..=instrument], order, curves, lineup)
   }
 
+  // Just the short instruments have trials, and each of those lacks something.
+  claim every instrument, missing in result.kits.missing {
+    (missing > 0) == result.trials.any(trial => trial.instrument == instrument)
+  }
+
+  claim every trial in result.trials { trial.missing.any(count => count > 0) }
+
   var progress = Progress { made: order.instruments.map(_ => Size(0)) }
 
   // The search can miss a shorter list and yet fill a longer one, so the whole order goes first.
@@ -134,12 +141,24 @@ fn Progress.grow(edit self, instrument: Size, order: Order, lineup: Lineup) {
 // Makes the sets closer, and adds any units that the spare parts fill. Returns the trials that
 // failed on the parts that are left.
 fn Progress.use_up_spares(edit self, order: Order, curves: [Curve], lineup: Lineup) -> List<Trial> {
+  proved require @made.size == order.instruments.size
+  claim @made.size == order.instruments.size
+  claim every trial in result { trial.missing.any(count => count > 0) }
+  claim every index in 0..@made.size {
+    @is_short(index, order) == result.any(trial => trial.instrument == index)
+  }
+
   // Swaps change which parts are spare, so they have to come before the last trials.
   loop {
     @sets = matching.tightened(@sets, order.circuits_for(@made), lineup)
     had = @sets.size
     var trials = List<Trial>()
     for instrument in 0..@made.size {
+      invariant every trial in trials { trial.instrument < instrument }
+      invariant every index in 0..instrument {
+        @is_short(index, order) == trials.any(trial => trial.instrument == index)
+      }
+
       while @is_short(instrument, order) {
         trial = try_on_spares(instrument, @sets, order, curves, lineup)
         if trial.missing.any(count => count > 0) {
