@@ -2,7 +2,8 @@
 
 Divides a batch of measured transistors into matched pairs and quartets. It corrects the readings
 for room drift, finds the worst difference between every two curves with SIMD, forms the sets on a
-build list, improves them by swapping, and prints a picking sheet.
+build list, improves them by swapping, and prints a picking sheet. A build list can also order
+[whole instruments](#whole-instruments), and each unit then gets a kit.
 
     stet build -o tmp/matchsets
     tmp/matchsets samples/session.csv samples/build.csv
@@ -45,8 +46,8 @@ prints
     B2        held back: a voltage is missing
     B3        spare: its curve has a kink of 8,070 uV, so check its contacts
 
-It exits with 0 if the list is filled, 1 if a circuit is short, 2 for bad input and 3 if the sheet
-couldn't be written.
+It exits with 0 if the list is filled, 1 if a circuit or an instrument is short, 2 for bad input and
+3 if the sheet couldn't be written.
 
 ## The session
 A CSV file with a row for each reading, in the order that they were taken.
@@ -88,6 +89,65 @@ at any test current, in microvolts. When parts run short, the tightest circuit i
     VCO converter,pair,3,50
     Ladder filter,quartet,1,250
 
+## Whole instruments
+A build list with this header orders instruments, and a unit gets all of its sets or none.
+
+    instrument,units,circuit,kind,sets,tolerance_uv
+    Voice,2,VCO,pair,2,50
+    Voice,2,Filter,quartet,1,250
+    Fuzz,1,Input,pair,1,1000
+
+- **units** is how many are ordered, from 0 to 1,000,000, and has to be the same in all of an
+  instrument's rows. An instrument of 0 units is listed and affects nothing, but a list has to order
+  something.
+- **sets** is how many one unit needs, from 1 to 1,000.
+- Names are compared without regard to ASCII case. An instrument's rows needn't be together, and
+  can't name a circuit twice.
+
+`tmp/matchsets samples/session.csv samples/instruments.csv` prints
+
+    PICKING SHEET
+    14 parts: 10 in sets, 2 spare, 2 held back
+
+    SHORTAGES
+    Voice  short by 1 unit: the next lacks 2 pairs for VCO, 1 quartet for Filter
+
+    INSTRUMENTS
+    Instrument  Wanted  Made
+    Voice            2     1
+    Fuzz             1     1
+
+    BUILD LIST
+    Instrument  Circuit  Kind     Wanted  Made  Tolerance   Worst
+    Voice       VCO      pair          4     2      50 uV   33 uV
+    Voice       Filter   quartet       2     1     250 uV  160 uV
+    Fuzz        Input    pair          1     1   1,000 uV   35 uV
+
+    SETS
+    Set  Unit     Circuit   Worst  Parts
+     #1  Voice 1  VCO       15 uV  A1, A3
+     #2  Voice 1  VCO       33 uV  A5, B1
+     #3  Voice 1  Filter   160 uV  A2, A6, A8, A10
+     #4  Fuzz 1   Input     35 uV  A7, A9
+
+    PICK BY TRAY POSITION
+         Position  Set  Unit     Circuit
+    [ ]  A1         #1  Voice 1  VCO
+    [ ]  A2         #3  Voice 1  Filter
+    [ ]  A3         #1  Voice 1  VCO
+    ...
+
+**Instruments are served in the order of their first rows,** whatever their tolerances. Each gets as
+many units as can be made, even if an earlier one is short. An earlier one keeps its number of
+units, but gives up particular parts if others will do.
+
+An instrument is only called short if a plain list would be short too, when asked for one more unit
+along with those made of it and of earlier instruments. What the next unit lacks is what a plain
+list for one unit is short of, on the spare parts. That trial picks nothing.
+
+Each circuit's sets are dealt round the units like cards, closest first, so that the worst are
+spread out.
+
 ## Parts to measure again
 A part is **held back** from every set if:
 - a voltage is missing, or the reference wasn't read both before and after it
@@ -97,7 +157,9 @@ A part is **held back** from every set if:
 - its latest reading differs by more than the tightest tolerance from the last earlier one that had
   none of those faults
 
-A **spare** part is listed if it nearly makes a missing set, or if its curve has a kink.
+A **spare** part is listed if it nearly makes a missing set, or if its curve has a kink. With
+instruments, the missing sets are those that the first short one's next unit lacks, and the tightest
+tolerance is among all that's ordered, made or not.
 
 ## What's proved, and what's tested
 **Checked on every run,** by checks that are proved to let no breach through, and to come before any
@@ -106,10 +168,12 @@ sheet. If one were found, the program would stop and print no sheet.
   tolerance at every test current. Its worst difference is exact.
 - No tray position is used twice. Telling that two spellings are one position is only tested.
 - For each circuit, the sets made and the sets missing add up to the order.
-- No circuit is short of a set that could be made from the spare parts and the parts of circuits
-  that are served after it. Telling which circuits those are is only tested.
+- In a plain list, no circuit is short of a set that could be made from the spare parts and the
+  parts of circuits that are served after it. Telling which circuits those are is only tested.
+- With instruments, every set is in a unit, which has exactly the sets that its instrument needs.
+- For each instrument, the units made and the units missing add up to the order.
 
-The first three are also proved never to refuse good sets. For the last, that's only tested.
+The first three are also proved never to refuse good sets. For the rest, that's only tested.
 
 **Proved,** for every run that finishes:
 - **Differences.** The SIMD difference between two curves, a set's worst difference and each part's
@@ -132,11 +196,16 @@ The first three are also proved never to refuse good sets. For the last, that's 
 - **The search's shortcuts.** The 16-bit filter never misses a near part. The search around a part
   finds a set if there is one. The bound that ends the swapping is never below what any
   arrangement could add. How the swapping uses these is only tested.
-- **The exit code** after a whole sheet is 1 if a circuit is short, and otherwise 0.
+- **A short instrument.** A plain list for one more unit is short too, or needs more parts than
+  there are. Drawing up that list, and counting its parts, are only tested. Just the short
+  instruments have a trial, and each trial lacks a set. That it was made on the parts that are left
+  spare is only tested.
+- **The exit code** after a whole sheet is 1 if a circuit or an instrument is short, and otherwise 0.
 
 **Only tested:**
 - That a time means the same with or without its hour's leading zero.
 - Reading the build list, choosing the spare parts to measure again, and the sheet's own text.
+- The order in which sets are dealt, and that a later instrument never costs an earlier one a unit.
 - That the program finishes, and doesn't stop at one of its checks.
 - The rest of the search. It doesn't try everything, so **a list that could only just be filled may
   still be called short,** by up to about 1 set in 100 in trials on 1,000 parts. Tests compare it
@@ -149,6 +218,8 @@ main terms, and src/proofs/ has the lemmas.
 
 test/thousand.py checks whole sheets for a thousand parts in a drifting room, and
 test/production.py checks that the loads below get the plain search's sheets.
+test/instruments.py checks whole sheets of kits against plain lists, and slow/large_orders.py, which
+is run by hand, does the same for 10,000 parts.
 
 ## Speed
 `bench/loads.py tmp/loads` writes production runs with eight currents. On four cores they take about:
@@ -165,3 +236,8 @@ where no arrangement could make another set, and take up to half as long again w
 Memory grows in step with the batch, until a circuit needs those swaps. Each part then takes two
 bytes for every other that's within that circuit's tolerance, for up to four tolerances at once.
 For 10,000 parts that's about 35 MB at 500 uV, and 130 MB at 2,000 uV.
+
+Five instruments from 10,000 such parts usually take from 0.1 to 5 s, however many units are
+ordered. Each short instrument costs a search of its own, so it's slower when a circuit of 40 uV or
+less takes nearly all that the batch can give it. Such orders took 15 to 50 s in trials, and the
+worst took 80 s. A single plain list for that one's units takes 14 s.

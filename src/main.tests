@@ -809,3 +809,38 @@ test "a circuit that's named twice in one instrument is refused" with scenarios 
   stderr = "matchsets: build:5: \"Voice\" already has a circuit named \"vco\"\n"
   expect_kits(measured, list, CommandResult { exit_code: 2, stderr })
 }
+
+const sample_instruments: [u8] = embed "../samples/instruments.csv"
+
+fn run_on_sample_session(list: [u8], check: fn(CommandResult)) {
+  with_tool(() => {
+    scenarios.write_file("session", sample_session)
+    scenarios.write_file("build", list)
+    check(run_command("session build"))
+  })
+}
+
+test "the sample's second voice can't be made, and the fuzz still is" with scenarios {
+  run_on_sample_session(sample_instruments, result => {
+    expect result.exit_code == 1 and result.stdout.contains("Voice  short by 1 unit: ")
+    expect result.stdout.contains(" #4  Fuzz 1   Input     35 uV  A7, A9\n")
+  })
+}
+
+test "a damaged list of instruments gives a sheet or a message, and never a crash" (
+  position: u16,
+  new_byte: u8?,
+) with scenarios {
+  var damaged = copy sample_instruments
+  index = Int(position) % damaged.size
+  if new_byte is some(byte) { damaged[index] = byte } else { damaged.truncate(index) }
+
+  run_on_sample_session(damaged, result => {
+    if result.exit_code == 2 {
+      expect result.stdout == "" and result.stderr.starts_with("matchsets: ")
+    } else {
+      expect result.stdout.starts_with("PICKING SHEET") and result.stderr == ""
+      expect result.exit_code == if result.stdout.contains("SHORTAGES") { 1 } else { 0 }
+    }
+  })
+}
