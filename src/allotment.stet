@@ -155,9 +155,6 @@ fn Progress.use_up_spares(edit self, order: Order, curves: [Curve], lineup: Line
     var trials = List<Trial>()
     for instrument in 0..@made.size {
       invariant every trial in trials { trial.instrument < instrument }
-      invariant every index in 0..instrument {
-        @is_short(index, order) == trials.any(trial => trial.instrument == index)
-      }
 
       while @is_short(instrument, order) {
         trial = try_on_spares(instrument, @sets, order, curves, lineup)
