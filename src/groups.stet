@@ -1,7 +1,6 @@
 // Finds the closest pairs and quartets among the parts that are still spare.
 part proofs/groups
 
-import arrays
 import parallel
 import ./build_list { Kind }
 import ./differences { Differences, Members, Part }
@@ -15,8 +14,10 @@ const seeds_per_job = 128
 // Parts that could be a set, and the worst difference between two of them.
 pub data Group { members: Members, spread: u32 }
 
+// Each part of a pair is a member twice.
 pub fn Group.of(parts: [Size], spread: Int) -> Group {
-  members = arrays.map([0, 1, 2, 3], slot => Part(parts[slot * parts.size / 4]))
+  var members = [Part(0); 4]
+  for slot in 0..4 { members[slot] = Part(parts[slot * parts.size / 4]) }
   Group { members, spread: u32(spread) }
 }
 
