@@ -1,22 +1,31 @@
 # Notes
 
 ## Open questions
-None.
+- Should a set go without a standby when the closest spare part is out of its circuit's tolerance?
+  The ticket gives no limit, but soldering that part in could break rule 1, so the set gets `-`.
+- Which set gets a part that's the closest standby for several? The ticket doesn't say, and rule 2
+  allows only one. The sets choose in the order that they're served, as below, even where another
+  order would give more of them a standby.
 
 ## Rules that must always hold
-1. Every two parts in a set meet that circuit's tolerance at every test current.
-2. No part is used twice, however often it was measured and however its position was spelled.
+1. Every two parts in a set meet that circuit's tolerance at every test current. They still do when
+   its standby replaces any one of them.
+2. No part is used twice, in a set or as a standby, however often it was measured and however its
+   position was spelled.
 3. Shortages are stated: for each circuit, the sets made and the sets missing add up to the order.
 4. Differences in whole microvolts match a plain version exactly.
 5. Room drift that the reference part saw never passes for a difference between two parts.
-6. A dead part, or one whose reading can't be trusted, is never in a set, and I'm told about it.
-   README.md names the two faults of a tester that the readings can't show.
+6. A dead part, or one whose reading can't be trusted, is never in a set or on standby, and I'm told
+   about it. README.md names the two faults of a tester that the readings can't show.
 7. Without `--bridge`, no part is ever judged against a flat reference.
 8. No position that starts with the word `REF` or `REFERENCE` is ever in a set.
 9. A time means the same with or without its hour's leading zero.
 10. With a list of instruments, every part picked is in a whole unit, which has exactly the sets
     that its instrument needs.
 11. For each instrument, the units made and missing add up to the order.
+12. The sets, the units, the shortages, the parts to measure again and the exit code are the same
+    with `--standby` as without it.
+13. A part that's listed under MEASURE AGAIN is never a standby.
 
 ## Other rules
 - In a plain list, the circuit with the tightest tolerance is served first. At equal tolerances
@@ -60,3 +69,10 @@ None.
 - A near miss is at most a fifth over the tolerance, and no more are listed than sets are missing.
 - A kink is a step between two neighboring currents that differs from the batch's median step by
   more than the tightest tolerance, and by more than ten times as much as the median part's does.
+- A set's standby is the closest spare part that's within tolerance and that no other set has taken,
+  by its worst difference from the set's parts, and then by earliest tray position.
+- Sets choose their standbys in the order that a plain list serves their circuits, and then by set
+  number. With instruments, all of an earlier instrument's sets choose before a later one's.
+- What a short instrument's next unit lacks is worked out before standbys are chosen, so it may count
+  on a part that's now on standby.
+- The times that README.md gives for an order that takes nearly all of a batch are acceptable.
