@@ -16,7 +16,7 @@ pub fn kit_sections(
   plan = allotted.kits.plan
   unit_of = unit_names(order, allotted.kits)
   var all: List<Text> = [
-    summary(batch, plan),
+    summary(batch, plan, none),
     unit_shortages(order, allotted),
     instruments(order, allotted.kits),
     kit_totals(order, plan),

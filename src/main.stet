@@ -5,12 +5,13 @@ import system
 import ./advice
 import ./allotment
 import ./batch { Limits }
-import ./build_list
+import ./build_list { serving_order }
 import ./input { Mistake }
 import ./lineup { Lineup }
 import ./matching
 import ./session
 import ./sheet
+import ./standby { Standbys }
 
 // Divides a batch of measured transistors into matched pairs and quartets.
 data Options {
@@ -19,6 +20,7 @@ data Options {
   max_drift: Size = 500,       // hold a part back if the reference moved more microvolts around it
   max_offset: Size = 100_000,  // hold a part back if it's more microvolts from the reference
   bridge: Bool,                // accept a reference that reads flat, as a bridge tester's does
+  standby: Bool,               // add to each set's bag the closest spare part within tolerance
 }
 
 Options is cli.Cli {
@@ -71,7 +73,7 @@ fn run(options: Options) -> u8 {
   }
 
   // The sheet never picks the reference.
-  claim before sheet.sections(picked_from, _, _, _) {
+  claim before sheet.sections(picked_from, _, _, _, _) {
     every position in picked_from.positions { not session.suggests_reference(position) }
   }
 
@@ -105,7 +107,12 @@ fn run(options: Options) -> u8 {
     :plain(circuits) => {
       plan = matching.divide(parts.curves, circuits, lineup)
       suggestions = advice.suggest(plan, circuits, parts.curves, lineup)
-      print(sheet.sections(parts, circuits, plan, suggestions))
+      var standbys: Standbys? = none
+      if options.standby {
+        standbys = standby.choose(plan.sets, circuits, serving_order(circuits), suggestions, lineup)
+      }
+
+      print(sheet.sections(parts, circuits, plan, suggestions, standbys))
       exit_code_for(plan.missing)
     }
     :instruments(order) => {

@@ -395,11 +395,11 @@ test "a reader that goes away ends the tool with 141" with scenarios {
   })
 }
 
-fn expect_kits(session_text: Str, list: Str, expected: CommandResult) {
+fn expect_sheet(session_text: Str, list: Str, expected: CommandResult, options: Str = "") {
   with_tool(() => {
     scenarios.write_file("session", session_text)
     scenarios.write_file("build", list)
-    expect run_command("session build") == expected
+    expect run_command("session build {options}") == expected
   })
 }
 
@@ -477,7 +477,7 @@ test "sets are dealt round the units, and numbered by unit and then by row" with
 
     """
 
-  expect_kits(measured, list, CommandResult { stdout: expected })
+  expect_sheet(measured, list, CommandResult { stdout: expected })
 }
 
 test "a tight circuit takes no more sets than there are whole units for" with scenarios {
@@ -531,7 +531,7 @@ test "a tight circuit takes no more sets than there are whole units for" with sc
 
     """
 
-  expect_kits(measured, list, CommandResult { exit_code: 1, stdout: expected })
+  expect_sheet(measured, list, CommandResult { exit_code: 1, stdout: expected })
 }
 
 test "instruments are served in the list's order, even after one is short" with scenarios {
@@ -594,7 +594,7 @@ test "instruments are served in the list's order, even after one is short" with 
 
     """
 
-  expect_kits(measured, list, CommandResult { exit_code: 1, stdout: expected })
+  expect_sheet(measured, list, CommandResult { exit_code: 1, stdout: expected })
 }
 
 test "an instrument gives up parts that a later one needs, and one of no units affects nothing"
@@ -656,7 +656,7 @@ test "an instrument gives up parts that a later one needs, and one of no units a
 
     """
 
-  expect_kits(measured, list, CommandResult { stdout: expected })
+  expect_sheet(measured, list, CommandResult { stdout: expected })
 }
 
 test "a shortage says what the next unit lacks, and only the first one's near misses are listed"
@@ -712,7 +712,7 @@ test "a shortage says what the next unit lacks, and only the first one's near mi
 
     """
 
-  expect_kits(measured, list, CommandResult { exit_code: 1, stdout: expected })
+  expect_sheet(measured, list, CommandResult { exit_code: 1, stdout: expected })
 }
 
 test "an instrument that can't be made leaves its parts for the next" with scenarios {
@@ -766,7 +766,7 @@ test "an instrument that can't be made leaves its parts for the next" with scena
 
     """
 
-  expect_kits(measured, list, CommandResult { exit_code: 1, stdout: expected })
+  expect_sheet(measured, list, CommandResult { exit_code: 1, stdout: expected })
 }
 
 test "units unlike the instrument's first row are refused" with scenarios {
@@ -786,7 +786,7 @@ test "units unlike the instrument's first row are refused" with scenarios {
     """
 
   stderr = "matchsets: build:4: \"voice\" has 3 units here, but 2 in its first row\n"
-  expect_kits(measured, list, CommandResult { exit_code: 2, stderr })
+  expect_sheet(measured, list, CommandResult { exit_code: 2, stderr })
 }
 
 test "a circuit that's named twice in one instrument is refused" with scenarios {
@@ -807,7 +807,7 @@ test "a circuit that's named twice in one instrument is refused" with scenarios 
     """
 
   stderr = "matchsets: build:5: \"Voice\" already has a circuit named \"vco\"\n"
-  expect_kits(measured, list, CommandResult { exit_code: 2, stderr })
+  expect_sheet(measured, list, CommandResult { exit_code: 2, stderr })
 }
 
 const sample_instruments: [u8] = embed "../samples/instruments.csv"
@@ -843,4 +843,86 @@ test "a damaged list of instruments gives a sheet or a message, and never a cras
       expect result.exit_code == if result.stdout.contains("SHORTAGES") { 1 } else { 0 }
     }
   })
+}
+
+test "--standby adds a count, a column and a row for each standby" with scenarios {
+  measured = """
+    time,position,10uA,1mA
+    09:00,REF,0.541200,0.660960
+    09:01,A1,0.541300,0.661060
+    09:02,A2,0.543200,0.662960
+    09:03,A3,0.541335,0.661095
+    09:04,A4,0.541310,0.661070
+    09:05,A5,0.543220,0.662980
+    09:06,A6,0.543250,0.663010
+    09:07,A7,0.543380,0.663140
+    09:08,A8,0.543260,0.663020
+    09:09,A9,0.538200,0.657960
+    09:10,REF,0.541200,0.660960
+    """
+
+  list = """
+    circuit,kind,sets,tolerance_uv
+    VCO,pair,1,50
+    Ladder filter,quartet,1,250
+    """
+
+  expected = """
+    PICKING SHEET
+    9 parts: 6 in sets, 2 on standby, 1 spare, 0 held back
+
+    No shortages.
+
+    BUILD LIST
+    Circuit        Kind     Wanted  Made  Tolerance  Worst
+    VCO            pair          1     1      50 uV  10 uV
+    Ladder filter  quartet       1     1     250 uV  60 uV
+
+    SETS
+    Set  Circuit        Worst  Parts           Standby
+     #1  VCO            10 uV  A1, A4          A3
+     #2  Ladder filter  60 uV  A2, A5, A6, A8  A7
+
+    PICK BY TRAY POSITION
+         Position  Set  Circuit
+    [ ]  A1         #1  VCO
+    [ ]  A2         #2  Ladder filter
+    [ ]  A3         #1  VCO (standby)
+    [ ]  A4         #1  VCO
+    [ ]  A5         #2  Ladder filter
+    [ ]  A6         #2  Ladder filter
+    [ ]  A7         #2  Ladder filter (standby)
+    [ ]  A8         #2  Ladder filter
+
+    """
+
+  without = """
+    PICKING SHEET
+    9 parts: 6 in sets, 3 spare, 0 held back
+
+    No shortages.
+
+    BUILD LIST
+    Circuit        Kind     Wanted  Made  Tolerance  Worst
+    VCO            pair          1     1      50 uV  10 uV
+    Ladder filter  quartet       1     1     250 uV  60 uV
+
+    SETS
+    Set  Circuit        Worst  Parts
+     #1  VCO            10 uV  A1, A4
+     #2  Ladder filter  60 uV  A2, A5, A6, A8
+
+    PICK BY TRAY POSITION
+         Position  Set  Circuit
+    [ ]  A1         #1  VCO
+    [ ]  A2         #2  Ladder filter
+    [ ]  A4         #1  VCO
+    [ ]  A5         #2  Ladder filter
+    [ ]  A6         #2  Ladder filter
+    [ ]  A8         #2  Ladder filter
+
+    """
+
+  expect_sheet(measured, list, CommandResult { stdout: expected }, "--standby")
+  expect_sheet(measured, list, CommandResult { stdout: without })
 }

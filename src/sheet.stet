@@ -11,13 +11,18 @@ import ./orders { Order }
 import ./plan { Plan, keep_the_rules }
 import ./position { Position }
 import ./shortage { serves_tightest_first }
+import ./standby { Standbys }
 
-// Returns the sheet's sections, which need a blank line between them.
+const standby_mark = " (standby)"
+
+// Returns the sheet's sections, which need a blank line between them. `standbys` is none if they
+// weren't asked for.
 pub fn sections(
   batch: Batch,
   circuits: [Circuit],
   plan: Plan,
   suggestions: [Suggestion],
+  standbys: Standbys?,
 ) -> List<Text> {
   // No sheet is written for a plan that breaks a rule, or that was made for other parts or
   // circuits.
@@ -26,11 +31,11 @@ pub fn sections(
   proved require picks_no_position_twice(plan, batch)
 
   var all: List<Text> = [
-    summary(batch, plan),
+    summary(batch, plan, standbys),
     shortages(circuits, plan),
     totals(circuits, plan),
-    sets(batch, circuits, plan),
-    picks(batch, circuits, plan),
+    sets(batch, circuits, plan, standbys),
+    picks(batch, circuits, plan, standbys else []),
     to_measure_again(batch, circuits, suggestions),
   ]
 
@@ -52,11 +57,14 @@ spec fn picks_no_position_twice(plan: Plan, batch: Batch) -> Bool {
   }
 }
 
-fn summary(batch: Batch, plan: Plan) -> Text {
+fn summary(batch: Batch, plan: Plan, standbys: Standbys?) -> Text {
   (usable, held_back) = (batch.positions.size, batch.held_back.size)
   picked = plan.sets.sum(set => set.parts.size)
+  on_standby = standbys?.count(part => part is not none) else 0
+  standby_count = if standbys is none { "" } else { "{on_standby.with_commas()} on standby, " }
+  spare = usable - picked - on_standby
   "PICKING SHEET\n{(usable + held_back).with_noun("part")}: {picked.with_commas()} in sets, "
-    + "{(usable - picked).with_commas()} spare, {held_back.with_commas()} held back\n"
+    + "{standby_count}{spare.with_commas()} spare, {held_back.with_commas()} held back\n"
 }
 
 fn shortages(circuits: [Circuit], plan: Plan) -> Text {
@@ -101,20 +109,36 @@ fn circuit_totals(circuits: [Circuit], plan: Plan) -> List<List<Text>> {
 
 // This section and the next are long, so they're written straight out, without a text for each
 // cell.
-fn sets(batch: Batch, circuits: [Circuit], plan: Plan) -> Text {
+fn sets(batch: Batch, circuits: [Circuit], plan: Plan, standbys: Standbys?) -> Text {
   widest = plan.sets.max_by(set => set.spread)?.spread else return ""
   (label_width, worst_width) = (label_width_of(plan), max("Worst".size, microvolts(widest).size))
   names = circuit_column(circuits, plan, is_last: false)
 
-  var text =
-    "SETS\n{"Set".pad_start(label_width)}{names[0]}{"Worst".pad_start(worst_width)}  Parts\n"
+  var text = "SETS\n{"Set".pad_start(label_width)}{names[0]}{"Worst".pad_start(worst_width)}  Parts"
+  var parts_width = "Parts".size
+  if standbys is not none {
+    for set in plan.sets {
+      parts_width = max(parts_width, names_of(set.parts, batch).size)
+    }
+
+    add_spaces(edit text, parts_width - "Parts".size)
+    text.add("  Standby")
+  }
+
+  text.push('\n')
   for index, set in plan.sets {
     add_label(edit text, index, label_width)
     text.add(names[set.circuit + 1])
     worst = set.spread.with_commas()
     add_spaces(edit text, worst_width - worst.size - " uV".size)
     text.add("{worst} uV  ")
+    parts_end = text.size + parts_width
     add_names(edit text, set.parts, batch)
+    if standbys is some(chosen) {
+      add_spaces(edit text, parts_end - text.size)
+      text.add("  {standby_name(chosen[index], batch)}")
+    }
+
     text.push('\n')
   }
 
@@ -122,7 +146,7 @@ fn sets(batch: Batch, circuits: [Circuit], plan: Plan) -> Text {
 }
 
 // Parts are numbered in tray order, so the picker crosses each tray once.
-fn picks(batch: Batch, circuits: [Circuit], plan: Plan) -> Text {
+fn picks(batch: Batch, circuits: [Circuit], plan: Plan, standbys: Standbys) -> Text {
   if plan.sets.is_empty() { return "" }
   var set_of: List<u32?> = List.filled(batch.positions.size, none)
   var position_width = "Position".size
@@ -133,15 +157,24 @@ fn picks(batch: Batch, circuits: [Circuit], plan: Plan) -> Text {
     }
   }
 
+  for index, standby in standbys {
+    part = standby else continue
+    set_of[part] = u32(index)
+    position_width = max(position_width, batch.positions[part].name.size)
+  }
+
   label_width = label_width_of(plan)
   names = circuit_column(circuits, plan, is_last: true)
+  marked_names = circuit_column(circuits, plan, is_last: true, mark: standby_mark)
   var text = "PICK BY TRAY POSITION\n"
   text.add("     {"Position".pad_end(position_width)}  {"Set".pad_start(label_width)}{names[0]}\n")
   for part, position in batch.positions {
     index = set_of[part] else continue
     text.add("[ ]  {position.name}")
     add_label(edit text, index, position_width - position.name.size + 2 + label_width)
-    text.add("{names[plan.sets[index].circuit + 1]}\n")
+    row = plan.sets[index].circuit + 1
+    text.add(if standbys.get(index) == some(part) { marked_names[row] } else { names[row] })
+    text.push('\n')
   }
 
   text
@@ -149,10 +182,10 @@ fn picks(batch: Batch, circuits: [Circuit], plan: Plan) -> Text {
 
 // Returns the heading and then each circuit's name as `format_table` would show them, which is made
 // safe to print, and with the spaces on either side.
-fn circuit_column(circuits: [Circuit], plan: Plan, is_last: Bool) -> List<Text> {
+fn circuit_column(circuits: [Circuit], plan: Plan, is_last: Bool, mark: Str = "") -> List<Text> {
   var rows: List<List<Text>> = [["|", "Circuit"]]
   for index, circuit in circuits {
-    rows.push(["|", if plan.missing[index] < circuit.sets { circuit.name } else { "" }])
+    rows.push(["|", if plan.missing[index] < circuit.sets { circuit.name + mark } else { "" }])
   }
 
   if not is_last {
@@ -215,6 +248,10 @@ fn section(title: Str, headings: [Str], alignments: [Align], rows: [List<Text>])
   var table: List<List<Text>> = [headings.map(heading => "{heading}")]
   table.extend(rows)
   "{title}\n{unicode.format_table(table, alignments)}"
+}
+
+fn standby_name(standby: Size?, batch: Batch) -> Str {
+  if standby is some(part) { batch.positions[part].name } else { "-" }
 }
 
 fn names_of(parts: [Size], batch: Batch) -> Text {

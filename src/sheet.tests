@@ -5,26 +5,32 @@ import ./lineup { Lineup }
 import ./matching
 import ./session
 
-fn plain_sets(batch: Batch, circuits: [Circuit], plan: Plan) -> Text {
+fn plain_sets(batch: Batch, circuits: [Circuit], plan: Plan, standbys: Standbys?) -> Text {
   var rows = List<List<Text>>()
   for index, set in plan.sets {
     parts = names_of(set.parts, batch)
     rows.push([set_label(index), circuits[set.circuit].name, microvolts(set.spread), parts])
+    if standbys is some(chosen) { rows[index].push(standby_name(chosen[index], batch)) }
   }
 
-  section("SETS", ["Set", "Circuit", "Worst", "Parts"], [:right, :left, :right], rows)
+  var headings: List<Str> = ["Set", "Circuit", "Worst", "Parts"]
+  if standbys is not none { headings.push("Standby") }
+  section("SETS", headings, [:right, :left, :right], rows)
 }
 
-fn plain_picks(batch: Batch, circuits: [Circuit], plan: Plan) -> Text {
-  var places = List<(Size, Size)>()
+fn plain_picks(batch: Batch, circuits: [Circuit], plan: Plan, standbys: Standbys?) -> Text {
+  var places = List<(Size, Size, Str)>()
   for index, set in plan.sets {
-    for part in set.parts { places.push((part, index)) }
+    for part in set.parts { places.push((part, index, "")) }
+    if standbys is some(chosen) and chosen[index] is some(part) {
+      places.push((part, index, " (standby)"))
+    }
   }
 
   var rows = List<List<Text>>()
-  for (part, index) in places.sorted() {
+  for (part, index, mark) in places.sorted() {
     circuit = circuits[plan.sets[index].circuit]
-    rows.push(["[ ]", batch.positions[part].name, set_label(index), circuit.name])
+    rows.push(["[ ]", batch.positions[part].name, set_label(index), circuit.name + mark])
   }
 
   section("PICK BY TRAY POSITION", ["", "Position", "Set", "Circuit"], [:left, :left, :right], rows)
@@ -53,6 +59,10 @@ test "the long sections are laid out as the library would, whatever a circuit is
   curves = scattered(1, parts, 2, scatter, 9)
   batch = batch_of(curves, prefix)
   plan = matching.divide(curves, circuits, Lineup(curves, 2))
-  expect sets(batch, circuits, plan) == plain_sets(batch, circuits, plan)
-  expect picks(batch, circuits, plan) == plain_picks(batch, circuits, plan)
+  chosen = standby.choose(plan.sets, circuits, [0, 1, 2], [], Lineup(curves, 2))
+  for standbys in [none, some(chosen)] {
+    expect sets(batch, circuits, plan, standbys) == plain_sets(batch, circuits, plan, standbys)
+    expect picks(batch, circuits, plan, standbys else [])
+      == plain_picks(batch, circuits, plan, standbys)
+  }
 }
