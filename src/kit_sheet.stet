@@ -1,12 +1,14 @@
 // Writes the picking sheet for an order of instruments.
 part of sheet
 
-// Returns the sheet's sections, which need a blank line between them.
+// Returns the sheet's sections, which need a blank line between them. `standbys` is none if they
+// weren't asked for.
 pub fn kit_sections(
   batch: Batch,
   order: Order,
   allotted: Allotment,
   suggestions: [Suggestion],
+  standbys: Standbys?,
 ) -> List<Text> {
   // No sheet is written for kits that break a rule, or that were made for other parts or another
   // order.
@@ -16,12 +18,12 @@ pub fn kit_sections(
   plan = allotted.kits.plan
   unit_of = unit_names(order, allotted.kits)
   var all: List<Text> = [
-    summary(batch, plan, none),
+    summary(batch, plan, standbys),
     unit_shortages(order, allotted),
     instruments(order, allotted.kits),
     kit_totals(order, plan),
-    kit_sets(batch, order, plan, unit_of),
-    kit_picks(batch, order, plan, unit_of),
+    kit_sets(batch, order, plan, unit_of, standbys),
+    kit_picks(batch, order, plan, unit_of, standbys else []),
     to_measure_again(batch, order.circuits(), suggestions),
   ]
 
@@ -82,27 +84,33 @@ fn kit_totals(order: Order, plan: Plan) -> Text {
   section("BUILD LIST", headings, [:left, :left, :left, :right, :right, :right, :right], rows)
 }
 
-fn kit_sets(batch: Batch, order: Order, plan: Plan, unit_of: [Text]) -> Text {
+fn kit_sets(batch: Batch, order: Order, plan: Plan, unit_of: [Text], standbys: Standbys?) -> Text {
   var rows = List<List<Text>>()
   for index, set in plan.sets {
     (circuit, parts) = (order.rows[set.circuit].circuit, names_of(set.parts, batch))
     rows.push(["#{index + 1}", unit_of[index], circuit.name, microvolts(set.spread), parts])
+    if standbys is some(chosen) { rows[index].push(standby_name(chosen[index], batch)) }
   }
 
-  headings = ["Set", "Unit", "Circuit", "Worst", "Parts"]
+  var headings: List<Str> = ["Set", "Unit", "Circuit", "Worst", "Parts"]
+  if standbys is not none { headings.push("Standby") }
   section("SETS", headings, [:right, :left, :left, :right], rows)
 }
 
-fn kit_picks(batch: Batch, order: Order, plan: Plan, unit_of: [Text]) -> Text {
-  var places = List<(Size, Size)>()
+fn kit_picks(batch: Batch, order: Order, plan: Plan, unit_of: [Text], standbys: Standbys) -> Text {
+  var places = List<(Size, Size, Str)>()
   for index, set in plan.sets {
-    for part in set.parts { places.push((part, index)) }
+    for part in set.parts { places.push((part, index, "")) }
+  }
+
+  for index, standby in standbys {
+    if standby is some(part) { places.push((part, index, standby_mark)) }
   }
 
   var rows = List<List<Text>>()
-  for (part, index) in places.sorted() {
-    circuit = order.rows[plan.sets[index].circuit].circuit
-    rows.push(["[ ]", batch.positions[part].name, "#{index + 1}", unit_of[index], circuit.name])
+  for (part, index, mark) in places.sorted() {
+    circuit = order.rows[plan.sets[index].circuit].circuit.name + mark
+    rows.push(["[ ]", batch.positions[part].name, "#{index + 1}", unit_of[index], circuit])
   }
 
   headings = ["", "Position", "Set", "Unit", "Circuit"]

@@ -77,7 +77,7 @@ fn run(options: Options) -> u8 {
     every position in picked_from.positions { not session.suggests_reference(position) }
   }
 
-  claim before sheet.kit_sections(picked_from, _, _, _) {
+  claim before sheet.kit_sections(picked_from, _, _, _, _) {
     every position in picked_from.positions { not session.suggests_reference(position) }
   }
 
@@ -118,7 +118,13 @@ fn run(options: Options) -> u8 {
     :instruments(order) => {
       allotted = allotment.divide(parts.curves, order, lineup)
       suggestions = advice.suggest_for_kits(allotted, order, parts.curves, lineup)
-      print(sheet.kit_sections(parts, order, allotted, suggestions))
+      var standbys: Standbys? = none
+      if options.standby {
+        (sets, circuits) = (allotted.kits.plan.sets, order.circuits())
+        standbys = standby.choose(sets, circuits, order.serving_order(), suggestions, lineup)
+      }
+
+      print(sheet.kit_sections(parts, order, allotted, suggestions, standbys))
       exit_code_for(allotted.kits.missing)
     }
   }

@@ -926,3 +926,94 @@ test "--standby adds a count, a column and a row for each standby" with scenario
   expect_sheet(measured, list, CommandResult { stdout: expected }, "--standby")
   expect_sheet(measured, list, CommandResult { stdout: without })
 }
+
+test "a standby in a kit is picked with its set's unit" with scenarios {
+  measured = """
+    time,position,10uA,1mA
+    09:00,REF,0.541200,0.660960
+    09:01,A1,0.542230,0.661990
+    09:02,A2,0.541300,0.661060
+    09:03,A3,0.541305,0.661065
+    09:04,A4,0.542200,0.661960
+    09:05,A5,0.542212,0.661972
+    09:06,A6,0.541280,0.661040
+    09:07,B1,0.546200,0.665960
+    09:08,B2,0.546300,0.666060
+    09:09,B3,0.546600,0.666360
+    09:10,REF,0.541200,0.660960
+    """
+
+  list = """
+    instrument,units,circuit,kind,sets,tolerance_uv
+    Voice,2,VCO,pair,1,50
+    """
+
+  expected = """
+    PICKING SHEET
+    9 parts: 4 in sets, 2 on standby, 3 spare, 0 held back
+
+    No shortages.
+
+    INSTRUMENTS
+    Instrument  Wanted  Made
+    Voice            2     2
+
+    BUILD LIST
+    Instrument  Circuit  Kind  Wanted  Made  Tolerance  Worst
+    Voice       VCO      pair       2     2      50 uV  12 uV
+
+    SETS
+    Set  Unit     Circuit  Worst  Parts   Standby
+     #1  Voice 1  VCO       5 uV  A2, A3  A6
+     #2  Voice 2  VCO      12 uV  A4, A5  A1
+
+    PICK BY TRAY POSITION
+         Position  Set  Unit     Circuit
+    [ ]  A1         #2  Voice 2  VCO (standby)
+    [ ]  A2         #1  Voice 1  VCO
+    [ ]  A3         #1  Voice 1  VCO
+    [ ]  A4         #2  Voice 2  VCO
+    [ ]  A5         #2  Voice 2  VCO
+    [ ]  A6         #1  Voice 1  VCO (standby)
+
+    """
+
+  expect_sheet(measured, list, CommandResult { stdout: expected }, "--standby")
+}
+
+test "the one spare part goes to the tightest circuit of the first instrument" with scenarios {
+  measured = """
+    time,position,1mA
+    0,REF,0.600000
+    0,A1,0.600000
+    0,A2,0.600001
+    0,A3,0.600020
+    0,A4,0.600022
+    0,A5,0.600040
+    0,A6,0.600043
+    0,A7,0.600010
+    0,REF,0.600000
+    """
+
+  list = """
+    instrument,units,circuit,kind,sets,tolerance_uv
+    Fuzz,1,Input,pair,1,1000
+    Voice,1,VCO,pair,1,50
+    Fuzz,1,Octave,pair,1,250
+    """
+
+  expected = """
+    Set  Unit     Circuit  Worst  Parts   Standby
+     #1  Fuzz 1   Input     3 uV  A5, A6  -
+     #2  Fuzz 1   Octave    2 uV  A3, A4  A7
+     #3  Voice 1  VCO       1 uV  A1, A2  -
+
+    """
+
+  with_tool(() => {
+    scenarios.write_file("session", measured)
+    scenarios.write_file("build", list)
+    result = run_command("session build --standby")
+    expect result.exit_code == 0 and result.stdout.contains(expected)
+  })
+}

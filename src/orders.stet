@@ -32,6 +32,11 @@ pub fn Order.one_unit_of(self, instrument: Size) -> List<Circuit> {
   @circuits_for(List.filled_by(@instruments.size, index => Size(Int(index == instrument))))
 }
 
+// Returns the rows' indexes, by instrument and then as a plain list would serve them.
+pub fn Order.serving_order(self) -> List<Size> {
+  build_list.serving_order(@circuits()).sorted_by(row => @rows[row].instrument)
+}
+
 const header = "instrument,units,circuit,kind,sets,tolerance_uv"
 
 pub fn parse(text: Str) -> Order {
