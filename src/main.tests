@@ -1017,3 +1017,209 @@ test "the one spare part goes to the tightest circuit of the first instrument" w
     expect result.exit_code == 0 and result.stdout.contains(expected)
   })
 }
+
+test "a standby is judged against each of the set's parts, at each current" with scenarios {
+  measured = """
+    time,position,10uA,1mA
+    09:00,REF,0.541200,0.660960
+    09:01,A1,0.541300,0.661060
+    09:02,A2,0.541310,0.661060
+    09:03,A3,0.541288,0.661060
+    09:04,A4,0.541305,0.661090
+    09:05,A5,0.541305,0.661042
+    09:06,REF,0.541200,0.660960
+    """
+
+  list = """
+    circuit,kind,sets,tolerance_uv
+    VCO,pair,1,50
+    """
+
+  expected = """
+    PICKING SHEET
+    5 parts: 2 in sets, 1 on standby, 2 spare, 0 held back
+
+    No shortages.
+
+    BUILD LIST
+    Circuit  Kind  Wanted  Made  Tolerance  Worst
+    VCO      pair       1     1      50 uV  10 uV
+
+    SETS
+    Set  Circuit  Worst  Parts   Standby
+     #1  VCO      10 uV  A1, A2  A5
+
+    PICK BY TRAY POSITION
+         Position  Set  Circuit
+    [ ]  A1         #1  VCO
+    [ ]  A2         #1  VCO
+    [ ]  A5         #1  VCO (standby)
+
+    """
+
+  expect_sheet(measured, list, CommandResult { stdout: expected }, "--standby")
+}
+
+test "of two equally close parts, A9 stands by before A10" with scenarios {
+  measured = """
+    time,position,10uA,1mA
+    09:00,REF,0.541200,0.660960
+    09:01,A1,0.541300,0.661060
+    09:02,A2,0.541310,0.661070
+    09:03,A10,0.541280,0.661040
+    09:04,A9,0.541330,0.661090
+    09:05,REF,0.541200,0.660960
+    """
+
+  list = """
+    circuit,kind,sets,tolerance_uv
+    VCO,pair,1,50
+    """
+
+  expected = """
+    PICKING SHEET
+    4 parts: 2 in sets, 1 on standby, 1 spare, 0 held back
+
+    No shortages.
+
+    BUILD LIST
+    Circuit  Kind  Wanted  Made  Tolerance  Worst
+    VCO      pair       1     1      50 uV  10 uV
+
+    SETS
+    Set  Circuit  Worst  Parts   Standby
+     #1  VCO      10 uV  A1, A2  A9
+
+    PICK BY TRAY POSITION
+         Position  Set  Circuit
+    [ ]  A1         #1  VCO
+    [ ]  A2         #1  VCO
+    [ ]  A9         #1  VCO (standby)
+
+    """
+
+  expect_sheet(measured, list, CommandResult { stdout: expected }, "--standby")
+}
+
+test "a part that's held back is no standby, and that's no shortage" with scenarios {
+  measured = """
+    time,position,10uA,1mA
+    09:00,REF,0.541200,0.660960
+    09:01,A1,0.541300,0.661060
+    09:02,A2,0.541310,0.661070
+    09:03,A3,0.541305,
+    09:04,REF,0.541200,0.660960
+    """
+
+  list = """
+    circuit,kind,sets,tolerance_uv
+    VCO,pair,1,50
+    """
+
+  expected = """
+    PICKING SHEET
+    3 parts: 2 in sets, 0 on standby, 0 spare, 1 held back
+
+    No shortages.
+
+    BUILD LIST
+    Circuit  Kind  Wanted  Made  Tolerance  Worst
+    VCO      pair       1     1      50 uV  10 uV
+
+    SETS
+    Set  Circuit  Worst  Parts   Standby
+     #1  VCO      10 uV  A1, A2  -
+
+    PICK BY TRAY POSITION
+         Position  Set  Circuit
+    [ ]  A1         #1  VCO
+    [ ]  A2         #1  VCO
+
+    MEASURE AGAIN
+    Position  Why
+    A3        held back: a voltage is missing
+
+    """
+
+  expect_sheet(measured, list, CommandResult { stdout: expected }, "--standby")
+}
+
+test "a near miss stays in its tray, though it's the closest spare part" with scenarios {
+  measured = """
+    time,position,10uA,1mA
+    09:00,REF,0.541200,0.660960
+    09:01,A1,0.541200,0.660960
+    09:02,A2,0.541252,0.661012
+    09:03,A3,0.541400,0.661160
+    09:04,A4,0.541458,0.661218
+    09:05,A5,0.540800,0.660560
+    09:06,REF,0.541200,0.660960
+    """
+
+  list = """
+    circuit,kind,sets,tolerance_uv
+    VCO,pair,1,50
+    Mirror,pair,1,1000
+    """
+
+  expected = """
+    PICKING SHEET
+    5 parts: 2 in sets, 1 on standby, 2 spare, 0 held back
+
+    SHORTAGES
+    VCO  short by 1 pair
+
+    BUILD LIST
+    Circuit  Kind  Wanted  Made  Tolerance  Worst
+    VCO      pair       1     0      50 uV      -
+    Mirror   pair       1     1   1,000 uV  52 uV
+
+    SETS
+    Set  Circuit  Worst  Parts   Standby
+     #1  Mirror   52 uV  A1, A2  A5
+
+    PICK BY TRAY POSITION
+         Position  Set  Circuit
+    [ ]  A1         #1  Mirror
+    [ ]  A2         #1  Mirror
+    [ ]  A5         #1  Mirror (standby)
+
+    MEASURE AGAIN
+    Position  Why
+    A3        spare: with A4, it misses VCO by 8 uV
+    A4        spare: with A3, it misses VCO by 8 uV
+
+    """
+
+  expect_sheet(measured, list, CommandResult { exit_code: 1, stdout: expected }, "--standby")
+}
+
+test "a sheet with no sets still counts its standbys" with scenarios {
+  measured = """
+    time,position,10uA,1mA
+    09:00,REF,0.541200,0.660960
+    09:01,A1,0.541200,0.660960
+    09:02,A2,0.542100,0.661860
+    09:03,REF,0.541200,0.660960
+    """
+
+  list = """
+    circuit,kind,sets,tolerance_uv
+    VCO,pair,1,50
+    """
+
+  expected = """
+    PICKING SHEET
+    2 parts: 0 in sets, 0 on standby, 2 spare, 0 held back
+
+    SHORTAGES
+    VCO  short by 1 pair
+
+    BUILD LIST
+    Circuit  Kind  Wanted  Made  Tolerance  Worst
+    VCO      pair       1     0      50 uV      -
+
+    """
+
+  expect_sheet(measured, list, CommandResult { exit_code: 1, stdout: expected }, "--standby")
+}
