@@ -49,6 +49,8 @@ simd fn closest(set: MatchedSet, tolerance: Int, free: PartSet, lineup: Lineup) 
   var least = tolerance
   var search = lineup.near(members, tolerance)
   while search.next(lineup, free) is some(part) {
+    // With a loose tolerance every part is near, but one difference rules most of them out.
+    if lineup.differences.between(members[0], part) > least { continue }
     distance = distance_from(members, part, lineup.differences)
     if distance < least or (distance == least and not (best is some(other) and other < part)) {
       (best, least) = (part, distance)

@@ -32,6 +32,7 @@ expect_text err 'no such file or folder'
 
 expect_exit 0 "$PROGRAM" --help
 expect_text out usage
+expect_text out --standby
 
 # Only the last four parts match, their numbers need 17 bits, and it takes a swap to pair them all.
 awk 'BEGIN {
