@@ -14,6 +14,9 @@ pub fn kit_sections(
   // order.
   proved require allotted.kits.fulfill(order, batch.curves)
   proved require picks_no_position_twice(allotted.kits.plan, batch)
+  proved require if standbys is some(chosen) {
+    standby.are_safe(chosen, allotted.kits.plan.sets, order.circuits(), suggestions, batch.curves)
+  }
 
   plan = allotted.kits.plan
   unit_of = unit_names(order, allotted.kits)

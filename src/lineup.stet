@@ -193,7 +193,20 @@ pub spec fn Search.will_give(self, part: Int, lineup: Lineup) -> Bool {
   }
 }
 
+// What's left of the latest block is all in the set.
+pub spec fn Search.is_among(self, among: PartSet) -> Bool {
+  every lane in 0..block_size {
+    if has_bit32(@lanes, lane) {
+      among.words.get(@block - 1) is some(word) and has_bit32(word, lane)
+    }
+  }
+}
+
 pub inline fn Search.next(edit self, lineup: Lineup, among: PartSet) -> Part? {
+  claim if (old self).is_among(among) {
+    @is_among(among) and if result is some(given) { among.holds(given, lineup) }
+  }
+
   claim every part in 0..lineup.parts.size {
     if (old self).will_give(part, lineup) and among.holds(part, lineup) {
       result is some(given) and (given == part or @will_give(part, lineup))
@@ -201,6 +214,7 @@ pub inline fn Search.next(edit self, lineup: Lineup, among: PartSet) -> Part? {
   }
 
   while @lanes == 0 {
+    invariant if (old self).is_among(among) { @is_among(among) }
     invariant every part in 0..lineup.parts.size {
       if (old self).will_give(part, lineup) and among.holds(part, lineup) {
         @will_give(part, lineup)

@@ -29,6 +29,9 @@ pub fn sections(
   proved require keep_the_rules(plan.sets, circuits, batch.curves), plan.states_shortages(circuits)
   proved require serves_tightest_first(plan, circuits, batch.curves)
   proved require picks_no_position_twice(plan, batch)
+  proved require if standbys is some(chosen) {
+    standby.are_safe(chosen, plan.sets, circuits, suggestions, batch.curves)
+  }
 
   var all: List<Text> = [
     summary(batch, plan, standbys),

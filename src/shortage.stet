@@ -31,7 +31,7 @@ spec fn spares_serve(circuit: Circuit, sets: [MatchedSet], curves: [Curve]) -> B
   }
 }
 
-spec fn is_spare(part: Int, sets: [MatchedSet]) -> Bool {
+pub spec fn is_spare(part: Int, sets: [MatchedSet]) -> Bool {
   every set in sets {
     every used in set.parts { used != part }
   }

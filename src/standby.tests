@@ -1,4 +1,4 @@
-import ./build_list { Kind, Tolerance }
+import ./build_list { Kind }
 import ./helpers { Level, curves_of, on_a_line, scattered, spread_of }
 import ./matching
 
