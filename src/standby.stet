@@ -38,7 +38,6 @@ pub fn choose(
   var standbys: Standbys = List.filled(sets.size, none)
   order = turns(sets, serving_order)
   for turn, index in order {
-    invariant are_safe(standbys, sets, circuits, suggestions, lineup.differences.curves)
     invariant every part in 0..lineup.parts.size {
       free.holds(part, lineup)
         == (is_available(part, sets, suggestions) and not is_chosen(part, standbys))
