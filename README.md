@@ -3,7 +3,8 @@
 Divides a batch of measured transistors into matched pairs and quartets. It corrects the readings
 for room drift, finds the worst difference between every two curves with SIMD, forms the sets on a
 build list, improves them by swapping, and prints a picking sheet. A build list can also order
-[whole instruments](#whole-instruments), and each unit then gets a kit.
+[whole instruments](#whole-instruments), and each unit then gets a kit. `--standby` adds
+[a standby part](#standby-parts) to each set's bag.
 
     stet build -o tmp/matchsets
     tmp/matchsets samples/session.csv samples/build.csv
@@ -161,6 +162,37 @@ A **spare** part is listed if it nearly makes a missing set, or if its curve has
 instruments, the missing sets are those that the first short one's next unit lacks, and the tightest
 tolerance is among all that's ordered, made or not.
 
+## Standby parts
+With either form of build list, `--standby` adds one part to each set's bag. Solder it in for
+whichever one you ruin, without measuring anything. The sheet changes in three places:
+
+    9 parts: 6 in sets, 2 on standby, 1 spare, 0 held back
+    ...
+    SETS
+    Set  Circuit        Worst  Parts           Standby
+     #1  VCO            10 uV  A1, A4          A3
+     #2  Ladder filter  60 uV  A2, A5, A6, A8  A7
+
+    PICK BY TRAY POSITION
+         Position  Set  Circuit
+    [ ]  A1         #1  VCO
+    [ ]  A2         #2  Ladder filter
+    [ ]  A3         #1  VCO (standby)
+    ...
+
+A set's standby is the closest spare part, by its worst difference from any of the set's parts at
+any test current, and then the earliest in the trays. A part that's listed under MEASURE AGAIN is
+never one. Worst is still that of the set's own parts.
+
+**A standby has to be within the circuit's tolerance of every part in its set.** If no spare part
+is, the set shows `-`, which isn't a shortage.
+
+A part goes in only one bag. The tightest circuit's sets choose first, by set number. With
+instruments, that holds within each one, and an earlier instrument chooses before a later one.
+
+Standbys are chosen last, so the sets, the units, the shortages, the parts to measure again and the
+exit code don't change. What a short instrument's next unit lacks still treats them as spare.
+
 ## What's proved, and what's tested
 **Checked on every run,** by checks that are proved to let no breach through, and to come before any
 sheet. If one were found, the program would stop and print no sheet.
@@ -200,12 +232,18 @@ The first three are also proved never to refuse good sets. For the rest, that's 
   there are. Drawing up that list, and counting its parts, are only tested. Just the short
   instruments have a trial, and each trial lacks a set. That it was made on the parts that are left
   spare is only tested.
+- **Standbys.** A standby is a trusted part, and is within its circuit's tolerance of each of its
+  set's parts at every test current. It's in no set and no other bag, and isn't among the parts to
+  measure again. If a part that's left spare could have been a set's standby, the set has a closer
+  one, or an earlier one that's as close. Which set gets a part that several could use is only
+  tested.
 - **The exit code** after a whole sheet is 1 if a circuit or an instrument is short, and otherwise 0.
 
 **Only tested:**
 - That a time means the same with or without its hour's leading zero.
 - Reading the build list, choosing the spare parts to measure again, and the sheet's own text.
 - The order in which sets are dealt, and that a later instrument never costs an earlier one a unit.
+- That `--standby` changes the sheet in just three places.
 - That the program finishes, and doesn't stop at one of its checks.
 - The rest of the search. It doesn't try everything, so **a list that could only just be filled may
   still be called short,** by up to about 1 set in 100 in trials on 1,000 parts. Tests compare it
@@ -219,7 +257,8 @@ main terms, and src/proofs/ has the lemmas.
 test/thousand.py checks whole sheets for a thousand parts in a drifting room, and
 test/production.py checks that the loads below get the plain search's sheets.
 test/instruments.py checks whole sheets of kits against plain lists, and slow/large_orders.py, which
-is run by hand, does the same for 10,000 parts.
+is run by hand, does the same for 10,000 parts. test/standby.py compares sheets with and without
+`--standby` for up to 10,000 parts, and works the standbys out again.
 
 ## Speed
 `bench/loads.py tmp/loads` writes production runs with eight currents. On four cores they take about:
@@ -236,6 +275,9 @@ where no arrangement could make another set, and take up to half as long again w
 Memory grows in step with the batch, until a circuit needs those swaps. Each part then takes two
 bytes for every other that's within that circuit's tolerance, for up to four tolerances at once.
 For 10,000 parts that's about 35 MB at 500 uV, and 130 MB at 2,000 uV.
+
+`--standby` adds under 0.2 s for 10,000 such parts, even when a tolerance is so loose that every
+spare part suits every set. With 100 currents, that case adds up to 0.9 s.
 
 Five instruments from 10,000 such parts usually take from 0.1 to 5 s, however many units are
 ordered. Each short instrument costs a search of its own, so it's slower when a circuit of 40 uV or
