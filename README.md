@@ -194,18 +194,22 @@ Standbys are chosen last, so the sets, the units, the shortages, the parts to me
 exit code don't change. What a short instrument's next unit lacks still treats them as spare.
 
 ## What's proved, and what's tested
-**Checked on every run,** by checks that are proved to let no breach through, and to come before any
-sheet. If one were found, the program would stop and print no sheet.
+The checks and proofs cover what the program decides. Splitting the files into rows and cells,
+reading times and the build list, telling that two spellings are one position, and writing the
+sheet's text are only tested.
+
+**Checked on every run.** Each check is proved to come before the sheet, and to catch any breach of
+its rule. The program would then stop and print no sheet.
 - Each set has its circuit's number of parts, and every two of their corrected curves meet its
   tolerance at every test current. Its worst difference is exact.
-- No tray position is used twice. Telling that two spellings are one position is only tested.
+- No tray position is used twice.
 - For each circuit, the sets made and the sets missing add up to the order.
 - In a plain list, no circuit is short of a set that could be made from the spare parts and the
   parts of circuits that are served after it. Telling which circuits those are is only tested.
 - With instruments, every set is in a unit, which has exactly the sets that its instrument needs.
 - For each instrument, the units made and the units missing add up to the order.
 
-The first three are also proved never to refuse good sets. For the rest, that's only tested.
+The first three checks are also proved never to refuse good sets. For the rest, that's only tested.
 
 **Proved,** for every run that finishes:
 - **Differences.** The SIMD difference between two curves, a set's worst difference and each part's
@@ -215,8 +219,7 @@ The first three are also proved never to refuse good sets. For the rest, that's 
   with over 16 decimal places or over three digits of exponent, or beyond 900 V.
 - **Drift.** Each row keeps its own time and voltages. A part is corrected by the last reference
   before it and the first after it, to within half a microvolt of the straight line between them,
-  so steady drift is removed. Every reference row is within 0.1 V of the first. Splitting the file
-  into rows and cells, and reading a time, are only tested.
+  so steady drift is removed. Every reference row is within 0.1 V of the first.
 - **A dead tester.** Without `--bridge`, no part is judged in a session that has a flat `REF` row.
   The check refuses just the rows that are flat. That `--bridge` turns it off, and changes nothing
   else, is only tested.
@@ -224,14 +227,18 @@ The first three are also proved never to refuse good sets. For the rest, that's 
   parts that the sets are picked from. The check refuses no other name.
 - **Holding back.** Every part that was read is either trusted or held back, and never both. It's
   held back just when one of the reasons above applies to its latest reading, and only trusted
-  parts can be in a set. Which reason is given, and its number, are only tested.
-- **The search's shortcuts.** The 16-bit filter never misses a near part. The search around a part
-  finds a set if there is one. The bound that ends the swapping is never below what any
-  arrangement could add. How the swapping uses these is only tested.
-- **A short instrument.** A plain list for one more unit is short too, or needs more parts than
-  there are. Drawing up that list, and counting its parts, are only tested. Just the short
-  instruments have a trial, and each trial lacks a set. That it was made on the parts that are left
-  spare is only tested.
+  parts can be in a set. Which reason is given, and its number, are only tested. A dead part should
+  never be picked, but that's only proved for one that's more than `--max-offset` from the
+  reference. **A shorted part within that limit is trusted,** as can happen with JFETs or germanium
+  parts (see REVIEWS.md).
+- **The search's shortcuts.** The quick search for near parts misses none, and the search around a
+  part finds a set if there is one. The estimate of how many more sets swapping could make is never
+  too low. How the swapping uses these is only tested.
+- **A short instrument.** An instrument is only called short if a plain list with one more unit is
+  short too, or needs more parts than there are. That list gets the same search, which can miss a
+  set. Drawing it up, and counting its parts, are only tested.
+- **What the next unit lacks** is worked out for just the short instruments, and is at least one
+  set. Which sets those are, and how many, is only tested.
 - **Standbys.** A standby is a trusted part, and is within its circuit's tolerance of each of its
   set's parts at every test current. It's in no set and no other bag, and isn't among the parts to
   measure again. If a part that's left spare could have been a set's standby, the set has a closer
@@ -241,12 +248,13 @@ The first three are also proved never to refuse good sets. For the rest, that's 
 
 **Only tested:**
 - That a time means the same with or without its hour's leading zero.
-- Reading the build list, choosing the spare parts to measure again, and the sheet's own text.
+- Choosing the spare parts to measure again.
 - The order in which sets are dealt, and that a later instrument never costs an earlier one a unit.
 - That `--standby` changes the sheet in just three places.
 - That the program finishes, and doesn't stop at one of its checks.
 - The rest of the search. It doesn't try everything, so **a list that could only just be filled may
-  still be called short,** by up to about 1 set in 100 in trials on 1,000 parts. Tests compare it
+  still be called short.** In trials on 1,000 parts, that was by up to about 1 in 100 of the list's
+  sets, or 4 in 100 of one circuit's. It can happen with only eight parts. Tests compare the search
   with exact answers on small batches.
 - The fast search finds the same sets as the plain one in src/plain_search.tests, on any number of
   cores.
