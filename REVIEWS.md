@@ -94,3 +94,81 @@ README.md or NOTES.md names each of these, and I saw each happen.
   under 0.4 s.
 - Odd times, voltages, positions and names, the limits of each number, byte-order marks and line
   endings, a file that's given twice over, links, pipes, and output that's full or closed.
+
+## 2027-01-08, of f5156f0
+The code is the same as in the review above, so its two bugs are still open. This one looked
+elsewhere.
+
+### Bugs, worst first
+
+**1. A date that's written without separators is accepted, and gives sets that are out of
+tolerance.** These times are 09:58 to 10:02, as a logger's `%Y%m%d%H%M%S` writes them. The room
+drifts by a steady 100 uV a minute:
+
+    time,position,1mA
+    20270107095800,REF,0.660000
+    20270107095900,A1,0.661100
+    20270107100100,A2,0.661482
+    20270107100200,REF,0.660400
+
+Run it with the plain list `VCO,pair,1,50`.
+- **Right:** line 2 is refused, with exit code 2. README.md says that other forms of date are
+  refused, and as a number of seconds this would be 640,000 years. If it's read at all, there's no
+  pair, since the parts are 182 uV apart (rules 1 and 5 in NOTES.md). With `09:58` and so on, the
+  program does say that VCO is short.
+- **Seen:** `#1  VCO  0 uV  A1, A2`, `No shortages.`, no warning, and exit code 0.
+
+It doesn't need chosen numbers. I took session-1000.csv and short-1000.csv from `bench/loads.py`, and
+wrote the times in this way from 09:00:00. Of the 333 sets, 16 were out of tolerance, and one that
+was shown as 15 uV for a 30 uV circuit was really 47 uV. None was with `2027-01-07 09:00:00`.
+
+`202701070958` gives the same false pair. So do the clock times `0958` and `9.58`, though those could
+fairly be seconds.
+
+**2. A plain list with rows for each voice takes two minutes, where its totals take a second.**
+
+    bench/loads.py tmp/loads
+    (echo circuit,kind,sets,tolerance_uv
+     for v in $(seq 1250); do echo "VCO $v,pair,3,50"; echo "Filter $v,quartet,1,250"; done
+    ) > tmp/voices.csv
+    tmp/main tmp/loads/session-10000.csv tmp/voices.csv
+
+- **Right:** a few seconds. The same sets in two rows, `VCO,pair,3750,50` and
+  `Filter,quartet,1250,250`, take 0.9 s and are short by the same 628 quartets.
+- **Seen:** 128 s on four cores, and over six minutes of processor time. On session-5000.csv, 1,250
+  rows of one 30 uV quartet took 64 s, against 1.5 s as one row. The times that the owner has accepted
+  end at 80 s, and are for circuits of 40 uV or less. It's much less serious than the first, as it
+  needs hundreds of short rows: 125 voices from 1,000 parts took 3.4 s.
+
+### Known gaps that could hurt, for the owner to decide
+Each of these follows a rule in README.md or NOTES.md, or lies at its edge, and I saw each happen.
+- **More than README.md's two faults of a tester go unnoticed.** Leads that are shorted through
+  0.2 ohm read about `0.000020,0.000200,0.002000` in every row at `100uA,1mA,10mA`. That isn't flat,
+  so I got a 2 uV pair of parts that were never measured. One current that reads 0 V in every row,
+  beside a live one, also gives a pair with no warning.
+- **A part can be paired with itself if a separator between letters is left out.** `B-C07` and `BC07`
+  are two parts, as are `Tray A1` and `TrayA1`, and each made a 2 uV pair. `T2-C07` and `T2C7` are one
+  part. Rule 2 says "however its position was spelled". A row typed as `R.E.F.` is picked as a part
+  too.
+- **A row that's pasted twice releases a doubtful part.** A1 was held back for two readings that
+  differ by 3,990 uV. With a copy of its last row, at the same time, it went into a 50 uV pair.
+- **A later instrument can cost an earlier one a unit,** though README.md lists "never" as tested.
+  Read A1 at 1,000 and then 1,060 uV, and A2 at 1,300 uV. `Fuzz,1,In,pair,1,1000` is made. With
+  `Voice,1,VCO,pair,1,50` below it, A1 is held back by Voice's tolerance, and neither is made. The
+  instruments' ticket asks for that, and the sheet does list A1.
+
+### What else I tried, and found no bug in
+- About 4,400 sessions of up to 1,000 parts, with offsets of up to 90 V, and numbers of parts and
+  currents on either side of a vector's width. Each gave the same sheet on one core, with quoted cells
+  and CRLF under `--bridge`, and with its currents shuffled and its voltages negated and written with
+  exponents. A row of 0 sets or 0 units changed no set, standby or advice.
+- About 63,000 orders at the very limit of what their batch can make, alone and with a later
+  instrument that can't be filled. No part was read twice, and the first never lost a unit.
+- Quartets from `bench/loads.py`'s sessions, in 13 cases from 20 to 100 uV, against a separate
+  annealing search. That won only once, by 652 to 644. On 1,000 contrived parts, whose planted sets
+  were all exactly at the tolerance, the program was short by up to a fifth.
+- 2,300 timed runs on 1,000 parts whose differences are mostly meter noise, with kinks and up to 100
+  currents. None took 3 s. Short lists from 65,536 and 65,537 parts, where a part's number outgrows
+  16 bits, both finished in about 100 s on a busy machine. I stopped one from 70,000 at 120 s.
+- Times across midnight, a leap day and 1970, a repeated column, stray quotes, and control, wide and
+  right-to-left characters in circuits' names.
