@@ -1223,3 +1223,95 @@ test "a sheet with no sets still counts its standbys" with scenarios {
 
   expect_sheet(measured, list, CommandResult { exit_code: 1, stdout: expected }, "--standby")
 }
+
+test "shorted JFETs are neither the best pair nor its standby" with scenarios {
+  measured = """
+    time,position,10uA,100uA,1mA
+    0,REF,-0.900000,-0.800000,-0.500000
+    1,A1,-1.700000,-1.600000,-1.250000
+    2,A2,-1.700400,-1.600300,-1.250200
+    3,A3,0.000001,0.000002,0.000004
+    4,A4,0.000002,0.000001,0.000003
+    5,A5,0.000000,0.000000,0.000000
+    6,A6,-1.200000,-1.100000,-0.780000
+    7,A7,-0.700000,-0.600000,-0.320000
+    8,REF,-0.900000,-0.800000,-0.500000
+    """
+
+  expected = """
+    PICKING SHEET
+    7 parts: 2 in sets, 0 on standby, 2 spare, 3 held back
+
+    No shortages.
+
+    BUILD LIST
+    Circuit  Kind  Wanted  Made  Tolerance   Worst
+    Input    pair       1     1   1,000 uV  400 uV
+
+    SETS
+    Set  Circuit   Worst  Parts   Standby
+     #1  Input    400 uV  A1, A2  -
+
+    PICK BY TRAY POSITION
+         Position  Set  Circuit
+    [ ]  A1         #1  Input
+    [ ]  A2         #1  Input
+
+    MEASURE AGAIN
+    Position  Why
+    A3        held back: it reads flat, so may be dead
+    A4        held back: it reads flat, so may be dead
+    A5        held back: it reads flat, so may be dead
+
+    """
+
+  list = "circuit,kind,sets,tolerance_uv\nInput,pair,1,1000"
+  expect_sheet(measured, list, CommandResult { stdout: expected }, "--max-offset 1000000 --standby")
+}
+
+test "shorted germanium parts are held back, until they're read live" with scenarios {
+  measured = """
+    time,position,10uA,100uA
+    0,REF,0.035000,0.092000
+    1,A1,0.000000,0.000000
+    2,A2,0.036200,0.093300
+    3,A3,0.000000,0.000000
+    4,A4,0.050000,0.051000
+    5,A5,0.036100,0.093100
+    6,A6,0.500000,0.500000
+    7,A1,0.036000,0.093000
+    8,A5,0.000000,0.000000
+    9,REF,0.035000,0.092000
+    """
+
+  expected = """
+    PICKING SHEET
+    6 parts: 2 in sets, 0 spare, 4 held back
+
+    No shortages.
+
+    BUILD LIST
+    Circuit  Kind  Wanted  Made  Tolerance   Worst
+    Input    pair       1     1   1,000 uV  300 uV
+
+    SETS
+    Set  Circuit   Worst  Parts
+     #1  Input    300 uV  A1, A2
+
+    PICK BY TRAY POSITION
+         Position  Set  Circuit
+    [ ]  A1         #1  Input
+    [ ]  A2         #1  Input
+
+    MEASURE AGAIN
+    Position  Why
+    A3        held back: it reads flat, so may be dead
+    A4        held back: it reads flat, so may be dead
+    A5        held back: it reads flat, so may be dead
+    A6        held back: it's 465,000 uV from the reference, so may be dead
+
+    """
+
+  list = "circuit,kind,sets,tolerance_uv\nInput,pair,1,1000"
+  expect_sheet(measured, list, CommandResult { stdout: expected })
+}
