@@ -4,7 +4,7 @@ part batch_rules, proofs/batch
 
 import ./drift { Curve, reference_at }
 import ./position { Position }
-import ./session { Reading, Session }
+import ./session { Reading, Session, is_live }
 
 // Each is in microvolts, and a reading that's exactly at a limit is still trusted.
 pub data Limits {
@@ -52,6 +52,13 @@ pub fn screen(take session: Session, limits: Limits) -> Batch {
 
   // Nothing else gets into the batch.
   claim result.is_from(session, limits)
+
+  // A part that may be shorted or open is held back, whatever the limits are.
+  claim every index, reading in session.readings {
+    if is_latest(session.readings, index) and reads_flat(reading, session) {
+      any held in result.held_back { held.position == reading.position }
+    }
+  }
 
   readings = session.readings
   order = tray_order(readings)

@@ -92,6 +92,33 @@ test "a part that wasn't really measured is never trusted, even if the reference
   expect screen(parsed, limits).positions.map(position => position.name) == measured
 }
 
+// What a live part of each family reads. The last two are within their limits of a short.
+table Family | cells: Str    | max_offset: Size {
+  silicon    | "0.54,0.66"   | 100_000
+  germanium  | "0.035,0.092" | 100_000
+  jfet       | "-0.9,-0.5"   | 10_000_000
+}
+
+test "a part is trusted just if it was last read live, in any family" (
+  family: Family,
+  readings: [List<Bool>; 2],
+) {
+  dead = each(Leads.shorted, Leads.open)
+  var rows = "", live = List<Text>()
+  for socket, states in readings {
+    for is_connected in states {
+      rows.add("{rows.size},A{socket},{if is_connected { family.cells } else { dead.cells }}\n")
+    }
+
+    if states.last() == true { live.push("A{socket}") }
+  }
+
+  text = "time,position,10uA,1mA\n0,REF,{family.cells}\n{rows}{rows.size},REF,{family.cells}"
+  batch = screen(session.parse(text), Limits { ..limits, max_offset: family.max_offset })
+  expect batch.positions.map(position => position.name) == live
+  expect batch.held_back.size == readings.count(states => states.last() == false)
+}
+
 // Few values, so that parts are often measured again, and times and limits often tie.
 table Socket | spelling: Str | part: Str {
   reference  | "ref"         | "REF"

@@ -19,6 +19,14 @@ spec fn are_close(a: Int?, b: Int?, limit: Int) -> Bool {
   a is some(x) and b is some(y) and -limit <= x - y <= limit
 }
 
+// Its own voltages, before any correction, aren't a live transistor's. A bridge's needn't be.
+spec fn reads_flat(reading: Reading, session: Session) -> Bool {
+  not session.is_bridge
+    and reading.first_voltage is some(first)
+    and first + session.currents <= session.voltages.size
+    and not is_live(session.voltages[first..][..session.currents])
+}
+
 // It's complete, the reference held steady around it, and it isn't so far off as to be dead.
 spec fn is_sound(reading: Reading, session: Session, limits: Limits) -> Bool {
   opaque

@@ -105,7 +105,7 @@ test "the widest readings over the longest session fit" {
 test "steady drift doesn't change a part's curve" (offset: i16, rate: i8, wait: u8, rest: u8) {
   end = Int(wait) + rest
   before = Reference { time: 0, voltages: [600_000] }
-  after = Reference { time: end, voltages: [600_000 + rate * end] }
+  after = Reference { time: end, voltages: [Voltage(600_000 + rate * end)] }
   expect correct([Voltage(600_000 + Int(rate) * wait + offset)], wait, before, after)
     == [Offset(offset)]
 }

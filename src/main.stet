@@ -72,6 +72,9 @@ fn run(options: Options) -> u8 {
     options.bridge or every reference in screened.references { session.is_live(reference.voltages) }
   }
 
+  // Nothing but --bridge lets a flat part through the screen.
+  claim before batch.screen(screened, _) { screened.is_bridge == options.bridge }
+
   // The sheet never picks the reference.
   claim before sheet.sections(picked_from, _, _, _, _) {
     every position in picked_from.positions { not session.suggests_reference(position) }

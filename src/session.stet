@@ -30,7 +30,7 @@ pub type Voltage = i32 where -max_reading <= it <= max_reading
 type Seconds = Decimal(3)
 
 // One reading of the reference part. `time` is in milliseconds.
-pub data Reference { time: Int, voltages: List<Microvolts> }
+pub data Reference { time: Int, voltages: List<Voltage> }
 
 // One reading of a part. `first_voltage` is an index in the session's `voltages`, and is none if a
 // cell was left empty.
@@ -78,12 +78,12 @@ pub spec fn suggests_reference(position: Position) -> Bool {
   starts_with_word(position.name, "REF") or starts_with_word(position.name, "REFERENCE")
 }
 
-spec fn are_within(a: [Microvolts], b: [Microvolts], limit: Int) -> Bool {
+spec fn are_within(a: [Voltage], b: [Voltage], limit: Int) -> Bool {
   a.size == b.size and every current in 0..a.size { -limit <= a[current] - b[current] <= limit }
 }
 
 // A live transistor's voltage changes with its current. With one current, it's at least not 0 V.
-pub spec fn is_live(voltages: [Microvolts]) -> Bool {
+pub spec fn is_live(voltages: [Voltage]) -> Bool {
   if voltages.size == 1 {
     voltages[0] < -max_flat or voltages[0] > max_flat
   } else {
@@ -177,7 +177,7 @@ fn Session.add_row(edit self, cells: [Str], line: Int) {
       references_before: @references.size,
     })
   } else if is_complete {
-    voltages = @voltages.split_off(first).map(voltage => Microvolts(voltage))
+    voltages = @voltages.split_off(first)
     check_reference(voltages, @references.first()?.voltages else voltages, line)
     if not @is_bridge { check_not_flat(voltages, line) }
     @references.push(Reference { time: timestamp.ms, voltages })
@@ -201,7 +201,7 @@ fn check_part_name(position: Position, line: Int) {
 
 // With a lead off, the reference and every part read the same, so they would all seem to match.
 // Nothing says which of two far-apart readings is the live one, so the session is refused.
-fn check_reference(voltages: [Microvolts], first: [Microvolts], line: Int) {
+fn check_reference(voltages: [Voltage], first: [Voltage], line: Int) {
   require voltages.size == first.size
   claim succeeds == are_within(voltages, first, max_room_drift)
 
@@ -217,11 +217,11 @@ fn check_reference(voltages: [Microvolts], first: [Microvolts], line: Int) {
 }
 
 // A tester that's dead all session never strays from its first reading, but it does read flat.
-fn check_not_flat(voltages: [Microvolts], line: Int) {
+fn check_not_flat(voltages: [Voltage], line: Int) {
   claim succeeds == is_live(voltages)
 
   (some(lowest), some(highest)) = (voltages.min(), voltages.max()) else panic("there's a voltage")
-  swing = if voltages.size == 1 { highest.abs() } else { highest - lowest }
+  swing: Int = if voltages.size == 1 { highest.abs() } else { highest - lowest }
   if swing <= max_flat {
     fail Mistake {
       line,
