@@ -16,8 +16,9 @@
 4. Differences in whole microvolts match a plain version exactly.
 5. Room drift that the reference part saw never passes for a difference between two parts.
 6. A dead part, or one whose reading can't be trusted, is never in a set or on standby, and I'm told
-   about it. README.md names the two faults of a tester that the readings can't show.
-7. Without `--bridge`, no part is ever judged against a flat reference.
+   about it. README.md says when a dead part or tester can go unnoticed.
+7. Without `--bridge`, no part is ever judged against a flat reference. A part whose latest reading
+   is flat is never in a set or on standby, and I'm told about it.
 8. No position that starts with the word `REF` or `REFERENCE` is ever in a set.
 9. A time means the same with or without its hour's leading zero.
 10. With a list of instruments, every part picked is in a whole unit, which has exactly the sets

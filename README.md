@@ -78,9 +78,13 @@ off. Remove the rows that were taken like that, and measure those parts again.
 
 A live transistor's voltage changes with its current, so a session is also refused if a `REF` row is
 **flat**: its highest and lowest voltages differ by 1,000 uV or less, or with only one test current,
-it's 1,000 uV or less from 0 V. Check the leads, which may be shorted or open. A bridge tester's
-reference does read flat, so `--bridge` turns off this one refusal. Two faults go unnoticed: open
-leads with only one test current, and a dead tester under `--bridge`.
+it's 1,000 uV or less from 0 V. Check the leads, which may be shorted or open.
+A part that reads flat is [held back](#parts-to-measure-again). A bridge tester's readings are
+flat anyway, so `--bridge` turns off these two checks.
+
+**A dead part or tester can go unnoticed whenever it doesn't read flat,** as with a short through
+some resistance, one dead current, or open leads with only one test current. **It can under
+`--bridge` too.**
 
 ## The build list
 A CSV file with a row for each circuit. A tolerance is the most that two parts of a set may differ
@@ -155,8 +159,12 @@ A part is **held back** from every set if:
 - the reference moved by more than `--max-drift` between those readings (500 uV by default)
 - it's more than `--max-offset` from the reference, as a dead part is (100,000 uV by default, which
   suits bipolar parts, so raise it for JFETs)
+- its own voltages are flat, before any correction, by the rule for a `REF` row (unless `--bridge`
+  is given)
 - its latest reading differs by more than the tightest tolerance from the last earlier one that had
   none of those faults
+
+The sheet gives the first of these reasons that applies.
 
 A **spare** part is listed if it nearly makes a missing set, or if its curve has a kink. With
 instruments, the missing sets are those that the first short one's next unit lacks, and the tightest
@@ -221,16 +229,14 @@ The first three checks are also proved never to refuse good sets. For the rest, 
   before it and the first after it, to within half a microvolt of the straight line between them,
   so steady drift is removed. Every reference row is within 0.1 V of the first.
 - **A dead tester.** Without `--bridge`, no part is judged in a session that has a flat `REF` row.
-  The check refuses just the rows that are flat. That `--bridge` turns it off, and changes nothing
-  else, is only tested.
+  The check refuses just the rows that are flat. That `--bridge` turns it off is only tested.
+- **A dead part.** Without `--bridge`, a part whose latest reading is flat is held back, whatever
+  `--max-offset` is.
 - **A misnamed reference.** No position that starts with the word `REF` or `REFERENCE` is among the
   parts that the sets are picked from. The check refuses no other name.
 - **Holding back.** Every part that was read is either trusted or held back, and never both. It's
   held back just when one of the reasons above applies to its latest reading, and only trusted
-  parts can be in a set. Which reason is given, and its number, are only tested. A dead part should
-  never be picked, but that's only proved for one that's more than `--max-offset` from the
-  reference. **A shorted part within that limit is trusted,** as can happen with JFETs or germanium
-  parts (see REVIEWS.md).
+  parts can be in a set. Which reason is given, and its number, are only tested.
 - **The search's shortcuts.** The quick search for near parts misses none, and the search around a
   part finds a set if there is one. The estimate of how many more sets swapping could make is never
   too low. How the swapping uses these is only tested.

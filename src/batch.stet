@@ -4,7 +4,7 @@ part batch_rules, proofs/batch
 
 import ./drift { Curve, reference_at }
 import ./position { Position }
-import ./session { Reading, Session, is_live }
+import ./session { Reading, Session, is_flat, is_live }
 
 // Each is in microvolts, and a reading that's exactly at a limit is still trusted.
 pub data Limits {
@@ -20,6 +20,7 @@ pub type Doubt =
   | no_reference_after
   | reference_moved(Int)
   | far_from_reference(Int)
+  | flat
   | readings_disagree(Int)
 
 pub data HeldBack { position: Position, doubt: Doubt }
@@ -150,6 +151,9 @@ fn sound_curve(reading: Reading, session: Session, limits: Limits) -> Curve {
   curve = drift.correct(voltages, reading.time, before, after)
   offset = largest(curve.size, current => curve[current])
   if offset > limits.max_offset { fail Doubt.far_from_reference(offset) }
+
+  // That limit can't keep them out where live parts are as far off, as JFETs are.
+  if not session.is_bridge and is_flat(voltages) { fail Doubt.flat }
 
   curve
 }

@@ -42,6 +42,19 @@ test "shorted and open parts are held back" {
       + "A4 far_from_reference(100001)"
 }
 
+test "a part is flat by its own voltages, and not by its offsets from a drifting reference" {
+  rows = ["REF,0.5,0.52", "A1,0.5,0.501", "A2,0.5,0.501001", "A3,0.501,0.5", "REF,0.5,0.5204"]
+  expect outcome(rows) == "A2 [0, -19199]; A1 flat; A3 flat"
+}
+
+test "with one test current, a part is flat within 1,000 uV of zero" {
+  sign = each("", "-")
+  text = "time,position,1mA\n0,REF,0.05\n1,A1,{sign}0.001\n2,A2,{sign}0.001001\n3,REF,0.05"
+  batch = screen(session.parse(text), limits)
+  expect batch.positions.map(position => position.name) == ["A2"]
+  expect batch.held_back.map(held => held.doubt) == [:flat]
+}
+
 test "a part that's measured again is one part, and its latest reading counts" {
   expect outcome([steady, "A1,0.5,0.6", "a-01,0.5,0.60005", steady]) == "a-01 [0, 50]"
   expect outcome([steady, "A1,0,0", "A1,0.5,0.6", steady]) == "A1 [0, 0]"
@@ -92,7 +105,7 @@ test "a part that wasn't really measured is never trusted, even if the reference
   expect screen(parsed, limits).positions.map(position => position.name) == measured
 }
 
-// What a live part of each family reads. The last two are within their limits of a short.
+// What a live part of each family reads. For the last two, a short is within `max_offset` of that.
 table Family | cells: Str    | max_offset: Size {
   silicon    | "0.54,0.66"   | 100_000
   germanium  | "0.035,0.092" | 100_000
@@ -130,7 +143,7 @@ table Socket | spelling: Str | part: Str {
 
 type Small = Int where 0 <= it <= 3
 
-// A part's reading fails if its `luck` is 3.
+// The second voltage is written 1,000 uV higher. A part's reading fails if its `luck` is 3.
 data Row { wait: Small, socket: Socket, microvolts: (Small, Small), luck: Small }
 
 fn Row.is_reference(self) -> Bool { @socket.part == "REF" }
@@ -141,7 +154,7 @@ fn worst(a: (Int, Int), b: (Int, Int)) -> Int {
 }
 
 // Works from the rows themselves, as README.md describes it.
-fn plain_curve(rows: [Row], at: Size) -> (Int, Int) {
+fn plain_curve(rows: [Row], at: Size, is_bridge: Bool) -> (Int, Int) {
   if not rows[at].is_complete() { fail Doubt.missing_voltage }
   before = rows[..at].find_last_where(row => row.is_reference()) else fail Doubt.no_reference_before
   after = at + (rows[at..].find_where(row => row.is_reference()) else fail Doubt.no_reference_after)
@@ -156,6 +169,7 @@ fn plain_curve(rows: [Row], at: Size) -> (Int, Int) {
     taken.1 - from.1 - nearest((to.1 - from.1) * top, bottom),
   )
   if worst(curve, (0, 0)) > 2 { fail Doubt.far_from_reference(worst(curve, (0, 0))) }
+  if not is_bridge and 1000 + taken.1 - taken.0 <= 1000 { fail Doubt.flat }
   curve
 }
 
@@ -164,11 +178,11 @@ fn nearest(top: Int, bottom: Int) -> Int {
   [-2, 0, 2, -1, 1].sorted_by(whole => (whole * bottom - top).abs())[0]
 }
 
-fn plain_outcome(rows: [Row], part: Str) -> Text {
+fn plain_outcome(rows: [Row], part: Str, is_bridge: Bool) -> Text {
   var entry = "", earlier: (Int, Int)? = none
   for at, row in rows {
     if row.socket.part != part { continue }
-    curve = plain_curve(rows, at) catch doubt {
+    curve = plain_curve(rows, at, is_bridge) catch doubt {
       entry = "{row.socket.spelling} {doubt}"
       continue
     }
@@ -187,16 +201,25 @@ test "a file's parts get the curves and the reasons that a plain model gives" (
   middle: Row,
   late: List<Row>,
 ) {
-  rows = early + [Row { ..middle, socket: :reference }] + late
+  is_bridge = each(true, false)
+  var rows = early + [Row { ..middle, socket: :reference }] + late
+  for edit row in rows {
+    // Only a bridge's reference may be flat.
+    if row.is_reference() and not is_bridge {
+      row.microvolts = (row.microvolts.0 % 2, 2 + row.microvolts.1 % 2)
+    }
+  }
+
   var text = "time,position,10uA,1mA\n", time = 0
   for row in rows {
     time += row.wait
-    last = if row.is_complete() { "0.00000{row.microvolts.1}" } else { "" }
+    last = if row.is_complete() { "0.00100{row.microvolts.1}" } else { "" }
     text.add("{time},{row.socket.spelling},{row.microvolts.0}e-6,{last}\n")
   }
 
-  measured = session.parse(text, is_bridge: true)
+  measured = session.parse(text, is_bridge)
   batch = screen(measured, Limits { max_drift: 2, max_offset: 2, max_disagreement: 1 })
-  expected = ["A1", "A2"].map(part => plain_outcome(rows, part)).filter(entry => entry != "")
+  expected =
+    ["A1", "A2"].map(part => plain_outcome(rows, part, is_bridge)).filter(entry => entry != "")
   expect entries_of(batch).sorted() == expected.sorted()
 }

@@ -27,10 +27,12 @@ spec fn reads_flat(reading: Reading, session: Session) -> Bool {
     and not is_live(session.voltages[first..][..session.currents])
 }
 
-// It's complete, the reference held steady around it, and it isn't so far off as to be dead.
+// It's complete, the reference held steady around it, and it's neither flat nor so far off as to be
+// dead.
 spec fn is_sound(reading: Reading, session: Session, limits: Limits) -> Bool {
   opaque
   reading.first_voltage is not none
+    and not reads_flat(reading, session)
     and session.references.get(reading.references_before - 1) is some(before)
     and session.references.get(reading.references_before) is some(after)
     and every current in 0..session.currents {

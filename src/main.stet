@@ -19,7 +19,7 @@ data Options {
   build_list: cli.File,        // what's wanted: [instrument,units,]circuit,kind,sets,tolerance_uv
   max_drift: Size = 500,       // hold a part back if the reference moved more microvolts around it
   max_offset: Size = 100_000,  // hold a part back if it's more microvolts from the reference
-  bridge: Bool,                // accept a reference that reads flat, as a bridge tester's does
+  bridge: Bool,                // accept readings that are flat, as a bridge tester's are
   standby: Bool,               // add to each set's bag the closest spare part within tolerance
 }
 

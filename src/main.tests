@@ -93,7 +93,10 @@ test "the options move the limits of trust" with scenarios {
   with_tool(() => {
     expect run_command("session build --max-drift 499").stdout
       .contains("B2        held back: the reference moved 500 uV around it")
-    expect run_command("session build --max-offset 599700").stdout.contains("2 spare, 1 held back")
+    expect run_command("session build --max-offset 599700").stdout
+      .contains("A1        held back: it reads flat")
+    expect run_command("session build --max-offset 599700 --bridge").stdout
+      .contains("2 spare, 1 held back")
   })
 }
 
@@ -292,7 +295,26 @@ test "a position that only has the letters REF in it is a part" with scenarios {
 
     """
 
-  expect_result(lookalikes, CommandResult { stdout: expected })
+  // T1-REF rises by only 991 uV, which is flat.
+  without_bridge = """
+    PICKING SHEET
+    2 parts: 0 in sets, 1 spare, 1 held back
+
+    SHORTAGES
+    VCO  short by 1 pair
+
+    BUILD LIST
+    Circuit  Kind  Wanted  Made  Tolerance  Worst
+    VCO      pair       1     0      50 uV      -
+
+    MEASURE AGAIN
+    Position  Why
+    T1-REF    held back: it reads flat, so may be dead
+
+    """
+
+  expect_result(lookalikes, CommandResult { stdout: expected }, "--bridge")
+  expect_result(lookalikes, CommandResult { exit_code: 1, stdout: without_bridge })
 }
 
 test "a morning's session is read after a spreadsheet has dropped a leading zero" with scenarios {

@@ -16,7 +16,7 @@ pub type Microvolts = Int where -max_reading <= it <= max_reading
 // It would take about 50 degrees to move a junction by this many microvolts.
 const max_room_drift = 100_000
 
-// A dead tester reads the same at every current, to within this many microvolts.
+// A dead tester or part reads the same at every current, to within this many microvolts.
 const max_flat = 1000
 
 const typical_row_bytes = 64
@@ -220,15 +220,21 @@ fn check_reference(voltages: [Voltage], first: [Voltage], line: Int) {
 fn check_not_flat(voltages: [Voltage], line: Int) {
   claim succeeds == is_live(voltages)
 
-  (some(lowest), some(highest)) = (voltages.min(), voltages.max()) else panic("there's a voltage")
-  swing: Int = if voltages.size == 1 { highest.abs() } else { highest - lowest }
-  if swing <= max_flat {
+  if is_flat(voltages) {
     fail Mistake {
       line,
       message: "the reference reads flat, as it does when the tester is dead, so check the leads "
         + "(use --bridge for a bridge tester)",
     }
   }
+}
+
+pub fn is_flat(voltages: [Voltage]) -> Bool {
+  claim result == not is_live(voltages)
+
+  (some(lowest), some(highest)) = (voltages.min(), voltages.max()) else panic("there's a voltage")
+  swing: Int = if voltages.size == 1 { highest.abs() } else { highest - lowest }
+  swing <= max_flat
 }
 
 // Passes over empty cells.

@@ -241,6 +241,7 @@ fn explain_doubt(doubt: Doubt) -> Text {
     :no_reference_after => "the reference wasn't read after it"
     :reference_moved(amount) => "the reference moved {microvolts(amount)} around it"
     :far_from_reference(amount) => "it's {microvolts(amount)} from the reference, so may be dead"
+    :flat => "it reads flat, so may be dead"
     :readings_disagree(amount) => "two readings of it differ by {microvolts(amount)}"
   }
 }
