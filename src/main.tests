@@ -1337,3 +1337,31 @@ test "shorted germanium parts are held back, until they're read live" with scena
   list = "circuit,kind,sets,tolerance_uv\nInput,pair,1,1000"
   expect_sheet(measured, list, CommandResult { stdout: expected })
 }
+
+fn too_large(time: Str) -> Text {
+  "\"{time}\" is too large to be a number of seconds (write a date as 2027-01-07 09:30:15)"
+}
+
+test "a date without separators is refused, and not taken for seconds" with scenarios {
+  measured = """
+    time,position,1mA
+    20270107095800,REF,0.660000
+    20270107095900,A1,0.661100
+    20270107100100,A2,0.661482
+    20270107100200,REF,0.660400
+    """
+
+  expect_result(measured, refusal(2, too_large("20270107095800")))
+}
+
+test "seconds stop just short of ten billion" with scenarios {
+  measured = """
+    time,position,1mA
+    9999999997,REF,0.660000
+    9999999998,A1,0.660100
+    9999999999.5,A2,0.660110
+    1E+10,REF,0.660000
+    """
+
+  expect_result(measured, refusal(5, too_large("1E+10")))
+}
