@@ -53,6 +53,36 @@ test "a clock time means the same with or without its hour's leading zero" (
     == Timestamp { style, ms: midnight + (hour * 60 + minute) * 60_000 + ms }
 }
 
+type Day = Int where 1 <= it <= 28
+
+test "a date and time with no separators is never taken for seconds" (day: Day, minute: Sixty) {
+  date = each("197001", "202712") + day.zero_pad(2)
+  time = date + each("00", "09", "23") + minute.zero_pad(2) + each("", "59", "59.25", "59250")
+  expect mistake_in("{header}{time},REF,0.5,0.6").starts_with("2: \"{time}\" is too large")
+}
+
+test "a number is seconds just if it's under ten billion, however it's written" (drawn: u64) {
+  whole = each(0, 9_999_999_999, 10_000_000_000, drawn % 20_000_000_000, drawn)
+  (fraction, ms) = each(("", 0), ("25", 250), ("9".repeat(20), 1000))
+  number = each("", "+", "000") + each(
+    "{whole}" + if fraction == "" { "" } else { ".{fraction}" },
+    "{whole}{fraction}00e-{fraction.size + 2}",
+    ".{whole}{fraction}E+{"{whole}".size}",
+  )
+
+  text = "{header}{number},REF,0.5,0.6"
+  if whole < 10_000_000_000 {
+    expect parse(text).references[0].time == Int(whole) * 1000 + ms
+  } else {
+    expect mistake_in(text).starts_with("2: \"{number}\" is too large")
+  }
+}
+
+test "a number that no float can hold is too large too" {
+  number = each("1e999", "1e99999999999999999999", "9".repeat(400))
+  expect mistake_in("{header}{number},REF,0.5,0.6").starts_with("2: \"{number}\" is too large")
+}
+
 test "other ways to write a time are refused, however many digits the hour has" {
   (date, hour) = (each("", "2027-01-07 ", "2027-01-07T"), each("9", "09"))
   rest = each(":", ":5", ":5:00", ":05:0", ":60", ":05Z", ":05:00+01:00", ":05 AM", ":05:00pm")
