@@ -59,7 +59,9 @@ A CSV file with a row for each reading, in the order that they were taken.
 
 - **time** is `09:30`, `09:30:15`, `2027-01-07 09:30:15` or a number of seconds. An hour may have
   one digit, as in `9:30`, and one file may have both. Minutes and seconds need two. Zones, AM and
-  PM, and other forms of date are refused.
+  PM, and other forms of date are refused, and so is a number of 10,000,000,000 or more, such as
+  `20270107095800`. **Any smaller number is seconds, even `0958` or `9.58`,** and drift would be
+  corrected wrongly if you meant 09:58.
 - **position** is the part's place in its tray, such as `A1` or `T2-C07`, or `REF` for the reference
   part. Read the reference first, last, and every so often in between. A part is judged by its offset
   from the reference, which is interpolated by time between the readings on either side.
@@ -253,7 +255,8 @@ The first three checks are also proved never to refuse good sets. For the rest, 
 - **The exit code** after a whole sheet is 1 if a circuit or an instrument is short, and otherwise 0.
 
 **Only tested:**
-- That a time means the same with or without its hour's leading zero.
+- That a time means the same with or without its hour's leading zero, and that a number is seconds
+  just if it's under 10,000,000,000.
 - Choosing the spare parts to measure again.
 - The order in which sets are dealt, and that a later instrument never costs an earlier one a unit.
 - That `--standby` changes the sheet in just three places.

@@ -3,6 +3,7 @@
 //   time,position,10uA,100uA,1mA
 //   09:00:00,REF,0.541203,0.600871,0.660962
 //   09:00:25,A1,0.541877,0.601530,0.661644
+import decimal
 import time
 import ./input { Mistake }
 import ./position { Position, key_of, starts_with_word }
@@ -18,6 +19,9 @@ const max_room_drift = 100_000
 
 // A dead tester or part reads the same at every current, to within this many microvolts.
 const max_flat = 1000
+
+// Unix time has this many digits until 2286, so a longer number is a date without its separators.
+const max_seconds_digits = 10
 
 const typical_row_bytes = 64
 const typical_cell_bytes = 8
@@ -266,6 +270,14 @@ spec fn are_read_from(voltages: [Voltage], cells: [Str]) -> Bool {
 }
 
 fn next_timestamp(cell: Str, previous: Timestamp?, line: Int) -> Timestamp {
+  if is_too_large_for_seconds(cell) {
+    fail Mistake {
+      line,
+      message: "\"{cell}\" is too large to be a number of seconds "
+        + "(write a date as 2027-01-07 09:30:15)",
+    }
+  }
+
   timestamp = read_timestamp(cell) else fail Mistake {
     line,
     message: "\"{cell}\" isn't a time such as 09:30:15, 2027-01-07 09:30 or a number of seconds",
@@ -281,6 +293,13 @@ fn next_timestamp(cell: Str, previous: Timestamp?, line: Int) -> Timestamp {
   }
 
   timestamp
+}
+
+// This goes by the digits, since a float would round 9999999999.9999999 up to the limit.
+fn is_too_large_for_seconds(cell: Str) -> Bool {
+  written = decimal.split(cell) else return false
+  (digits, scale) = written.significant()
+  not written.is_negative and digits.size + scale > max_seconds_digits
 }
 
 fn read_timestamp(cell: Str) -> Timestamp? {
