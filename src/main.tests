@@ -1365,3 +1365,25 @@ test "seconds stop just short of ten billion" with scenarios {
 
   expect_result(measured, refusal(5, too_large("1E+10")))
 }
+
+test "a circuit that's named twice in a plain list is refused" with scenarios {
+  measured = """
+    time,position,1mA
+    0,REF,0.660000
+    1,A1,0.660000
+    2,A2,0.660010
+    3,A3,0.660500
+    4,A4,0.660900
+    5,REF,0.660000
+    """
+
+  list = """
+    circuit,kind,sets,tolerance_uv
+    VCO,pair,2,50
+    Filter,quartet,0,250
+    vco,pair,1,500
+    """
+
+  stderr = "matchsets: build:4: the list already has a circuit named \"vco\"\n"
+  expect_sheet(measured, list, CommandResult { exit_code: 2, stderr })
+}
