@@ -37,3 +37,42 @@ test "the header tells the two forms apart, and a mistyped one is shown its own 
     message: "expected the header instrument,units,circuit,kind,sets,tolerance_uv",
   }
 }
+
+// Few names, so that they often repeat. Only ASCII letters have their case ignored.
+table Name | spelling: Str | circuit: Int {
+  upper    | "VCO"         | 0
+  lower    | "vco"         | 0
+  quoted   | "\" Vco \""   | 0
+  longer   | "VCO 2"       | 1
+  accented | "É"           | 2
+  small    | "é"           | 3
+}
+
+data Entry { name: Name, kind: Kind, is_wanted: Bool, is_for_lead: Bool }
+
+test "either form of list is refused at the first row whose sets would have another's label" (
+  entries: List<Entry>,
+) {
+  has_instruments = each(false, true)
+  var text = if has_instruments { "instrument,units,{header}\nDrum,1," } else { "{header}\n" }
+  text.add("Noise,pair,1,50\n")
+
+  var labels = List<(Str, Int)>(), repeat: Int? = none
+  for at, entry in entries {
+    (instrument, units) = if entry.is_for_lead { ("Lead", 0) } else { ("Voice", 2) }
+    if has_instruments { text.add("{instrument},{units},") }
+    sets = Int(entry.is_wanted or has_instruments)
+    text.add("{entry.name.spelling},{entry.kind.name},{sets},{at}\n")
+
+    label = (if has_instruments { instrument } else { "" }, entry.name.circuit)
+    if repeat is none and labels.has(label) { repeat = at }
+    labels.push(label)
+  }
+
+  if repeat is some(at) {
+    expect mistake_in(text).starts_with("{at + 3}: ")
+    expect mistake_in(text).contains("already has a circuit named")
+  } else {
+    expect parse(text).circuits().size == entries.size + 1
+  }
+}
