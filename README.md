@@ -91,6 +91,7 @@ some resistance, one dead current, or open leads with only one test current. **I
 ## The build list
 A CSV file with a row for each circuit. A tolerance is the most that two parts of a set may differ
 at any test current, in microvolts. When parts run short, the tightest circuit is served first.
+A list that names a circuit twice, in any ASCII case, is refused even if a row wants 0 sets.
 
     circuit,kind,sets,tolerance_uv
     VCO converter,pair,3,50
@@ -109,7 +110,7 @@ A build list with this header orders instruments, and a unit gets all of its set
   something.
 - **sets** is how many one unit needs, from 1 to 1,000.
 - Names are compared without regard to ASCII case. An instrument's rows needn't be together, and
-  can't name a circuit twice.
+  can't name a circuit twice. Different instruments may share a circuit's name.
 
 `tmp/matchsets samples/session.csv samples/instruments.csv` prints
 
@@ -257,6 +258,7 @@ The first three checks are also proved never to refuse good sets. For the rest, 
 **Only tested:**
 - That a time means the same with or without its hour's leading zero, and that a number is seconds
   just if it's under 10,000,000,000.
+- That a circuit's name isn't repeated.
 - Choosing the spare parts to measure again.
 - The order in which sets are dealt, and that a later instrument never costs an earlier one a unit.
 - That `--standby` changes the sheet in just three places.

@@ -39,11 +39,20 @@ pub fn parse(text: Str) -> BuildList {
 const header = "circuit,kind,sets,tolerance_uv"
 
 fn parse_plain(text: Str) -> List<Circuit> {
-  var circuits = List<Circuit>()
+  var circuits = List<Circuit>(), named = Set<Text>()
   input.each_row(
     text,
     (names, line) => check_header(names, header, line),
-    (cells, line) => circuits.push(read_circuit(cells, line)),
+    (cells, line) => {
+      circuit = read_circuit(cells, line)
+
+      // The name is all that tells one circuit's sets from another's on the sheet.
+      if not named.put(circuit.name.lower_ascii()) {
+        fail Mistake { line, message: "the list already has a circuit named \"{circuit.name}\"" }
+      }
+
+      circuits.push(circuit)
+    },
   )
 
   if circuits.all(circuit => circuit.sets == 0) {
