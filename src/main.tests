@@ -1387,3 +1387,32 @@ test "a circuit that's named twice in a plain list is refused" with scenarios {
   stderr = "matchsets: build:4: the list already has a circuit named \"vco\"\n"
   expect_sheet(measured, list, CommandResult { exit_code: 2, stderr })
 }
+
+test "a part isn't paired with itself when a separator between letters is left out" with scenarios {
+  measured = """
+    time,position,1mA
+    0,REF,0.660000
+    1,B-C07,0.660100
+    2,b c 7,0.660101
+    3,A1,0.661000
+    4,BC07,0.660102
+    5,REF,0.660000
+    """
+
+  message = "\"BC07\" and \"B-C07\" may be one part, as only separators between letters tell them "
+    + "apart (spell them alike, or rename one)"
+  expect_result(measured, refusal(6, message))
+}
+
+test "the reference isn't picked when its name has separators in it" with scenarios {
+  measured = """
+    time,position,1mA
+    0,R.E.F.,0.660000
+    1,REF,0.660000
+    2,A1,0.660002
+    3,REF,0.660000
+    """
+
+  message = "\"R.E.F.\" can't be a part's position (the reference is written REF)"
+  expect_result(measured, refusal(2, message))
+}
