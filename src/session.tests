@@ -1,3 +1,5 @@
+import sim
+
 const header = "time,position,10uA,1 mA\n"
 
 fn mistake_in(text: Str) -> Text {
@@ -149,4 +151,63 @@ test "a position's first word decides whether it's the reference, a mistake or a
   } else {
     expect parse(text).readings.map(reading => reading.position.name) == [name]
   }
+}
+
+table Stem  | text: Str {
+  letters   | "ABC"
+  mixed     | "AB1"
+  digits    | "A11"
+  zero      | "A0B"
+  no_zero   | "AB"
+  reference | "REF"
+  longer    | "PREF"
+}
+
+// Each of `cuts` puts a separator after one of the stem's characters.
+data Spelling { stem: Stem, cuts: [Bool; 4], is_lower: Bool }
+
+fn Spelling.name(self) -> Text {
+  var name = ""
+  for at, byte in @stem.text.bytes {
+    name.push(if @is_lower { byte.lower_ascii() } else { byte })
+    if @cuts[at] { name.add(sim.one_of([" ", "-", "_", ".", "/", ":", " - "])) }
+  }
+
+  "{name.trim()}"
+}
+
+// Returns where there's a separator between two characters of one kind.
+fn Spelling.cuts_between(self, is_of_kind: fn(u8) -> Bool) -> List<Int> {
+  var cuts = List<Int>()
+  for at in 0..@stem.text.size - 1 {
+    if @cuts[at] and is_of_kind(@stem.text[at]) and is_of_kind(@stem.text[at + 1]) { cuts.push(at) }
+  }
+
+  cuts
+}
+
+fn Spelling.socket(self) -> (Stem, List<Int>) { (@stem, @cuts_between(byte => byte.is_digit())) }
+fn Spelling.words(self) -> List<Int> { @cuts_between(byte => byte.is_letter()) }
+
+test "one socket is never two parts, and only a row that would make it so is refused" (
+  spellings: List<Spelling>,
+) {
+  names = spellings.map(spelling => spelling.name())
+  var text: Text = header
+  for at, name in names { text.add("{at},{name},0.5,0.6\n") }
+  text.add("{names.size},REF,0.5,0.6")
+
+  for at, spelling in spellings {
+    first = spellings.find_where(other => other.socket() == spelling.socket()) else at
+    is_reference = spelling.stem == :reference
+    if spelling.words() != if is_reference { [] } else { spellings[first].words() } {
+      expect mistake_in(text).starts_with("{at + 2}: \"{names[at]}\"")
+      expect mistake_in(text).contains(if is_reference { "REF" } else { "\"{names[first]}\"" })
+      return
+    }
+  }
+
+  parts = spellings.filter(spelling => spelling.stem != :reference)
+  expect Set.of(parse(text).readings.map(reading => reading.position.key)).size
+    == Set.of(parts.map(spelling => spelling.socket())).size
 }
