@@ -61,6 +61,8 @@
 - A position is made of ASCII letters and digits. Case, leading zeros and the choice of separator
   (space, `-`, `_`, `.`, `/` or `:`) don't matter, so `A1` and `a-01` are one part. The sheet uses the
   latest spelling, and sorts A9 before A10 and Z1 before AA1.
+- A position that differs from an earlier part's only in separators between letters is quoted with
+  that part's first spelling. `R-EF2` is a part, since it would be `REF2` without them, and not `REF`.
 - A part whose readings disagree is released by one more that agrees with the later of them, and not
   by one that only agrees with the earlier.
 - A circuit that wants no sets is listed, but its tolerance affects nothing.

@@ -68,6 +68,9 @@ A CSV file with a row for each reading, in the order that they were taken.
   Any other position that starts with the word `REF` or `REFERENCE`, in any case, is refused. The
   word is the first run of letters, with only separators before it, so `REF2`, `ref-b` and
   `Reference` are refused, while `REFILL1` and `T1-REF` are parts.
+  Two positions that differ only in separators between letters, such as `B-C07` and `BC07`, may be
+  one part, so the second is refused. So is one that differs from `REF` in that way, such as
+  `R.E.F.`. A separator between digits does count, so `1-11`, `11-1` and `111` are three parts.
 - **Each other column** is a test current, and holds volts. Leave a failed reading empty.
 
 To measure a part again, add its row to the end, with a `REF` row before and after it.
@@ -206,8 +209,8 @@ exit code don't change. What a short instrument's next unit lacks still treats t
 
 ## What's proved, and what's tested
 The checks and proofs cover what the program decides. Splitting the files into rows and cells,
-reading times and the build list, telling that two spellings are one position, and writing the
-sheet's text are only tested.
+reading times and the build list, telling that two spellings are or may be one position, and writing
+the sheet's text are only tested.
 
 **Checked on every run.** Each check is proved to come before the sheet, and to catch any breach of
 its rule. The program would then stop and print no sheet.
@@ -236,7 +239,8 @@ The first three checks are also proved never to refuse good sets. For the rest, 
 - **A dead part.** Without `--bridge`, a part whose latest reading is flat is held back, whatever
   `--max-offset` is.
 - **A misnamed reference.** No position that starts with the word `REF` or `REFERENCE` is among the
-  parts that the sets are picked from. The check refuses no other name.
+  parts that the sets are picked from. That check refuses no other name. Refusing `R.E.F.` and the
+  like is only tested.
 - **Holding back.** Every part that was read is either trusted or held back, and never both. It's
   held back just when one of the reasons above applies to its latest reading, and only trusted
   parts can be in a set. Which reason is given, and its number, are only tested.

@@ -43,6 +43,17 @@ pub fn Position.first_word(self) -> [u8] {
   @name.bytes[start..@name.bytes.skip(start, letters)]
 }
 
+// The key that it would have without any separators between letters, so B-C07's is that of BC07.
+pub fn Position.joined_key(self) -> Key {
+  var joined = ""
+  for piece in @name.split_in(separators) {
+    if piece.get(0) is some(first) and first.is_digit() { joined.push('-') }
+    joined.add(piece)
+  }
+
+  key_of(joined)
+}
+
 pub fn key_of(name: Str) -> Key { (Position.read(name) else panic("the name is valid")).key }
 
 // In any case, with only separators before the word, and no letter straight after it.

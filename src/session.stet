@@ -6,7 +6,7 @@
 import decimal
 import time
 import ./input { Mistake }
-import ./position { Position, key_of, starts_with_word }
+import ./position { Key, Position, key_of, starts_with_word }
 import ./volts { read_voltage }
 
 // No transistor tester reads more than 100 V, so a larger number is in the wrong unit.
@@ -48,6 +48,7 @@ pub type Session {
   pub readonly readings: List<Reading> = [],
   pub readonly voltages: List<Voltage> = [],
   latest: Timestamp? = none,
+  first_readings: Map<Key, Size> = Map(),  // each part's, by its joined key
 }
   // The references are in order of time, and `references_before` is a reading's place among them.
   claim every later in 0..@references.size {
@@ -173,6 +174,7 @@ fn Session.add_row(edit self, cells: [Str], line: Int) {
 
   if position.key != reference_key {
     check_part_name(position, line)
+    check_spelling(position, edit @first_readings, @readings, line)
     first_voltage: Size? = if is_complete { first } else { none }
     @readings.push(Reading {
       position,
@@ -196,9 +198,34 @@ fn check_part_name(position: Position, line: Int) {
 
   word = position.first_word()
   if word.equals_no_case_ascii("REF") or word.equals_no_case_ascii("REFERENCE") {
+    fail misnamed_reference(position, line)
+  }
+}
+
+fn misnamed_reference(position: Position, line: Int) -> Mistake {
+  Mistake {
+    line,
+    message: "\"{position.name}\" can't be a part's position (the reference is written REF)",
+  }
+}
+
+// Nothing says whether B-C07 and BC07 are two parts, and if not, they'd be the best pair of all.
+// `position` is that of the reading which comes next after `readings`.
+fn check_spelling(
+  position: Position,
+  edit first_readings: Map<Key, Size>,
+  readings: [Reading],
+  line: Int,
+) {
+  joined = position.joined_key()
+  if joined == reference_key { fail misnamed_reference(position, line) }
+
+  first = first_readings.get_or_insert(joined, readings.size)
+  if readings.get(first) is some(earlier) and earlier.position.key != position.key {
     fail Mistake {
       line,
-      message: "\"{position.name}\" can't be a part's position (the reference is written REF)",
+      message: "\"{position.name}\" and \"{earlier.position.name}\" may be one part, as only "
+        + "separators between letters tell them apart (spell them alike, or rename one)",
     }
   }
 }

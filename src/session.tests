@@ -143,9 +143,10 @@ test "a position's first word decides whether it's the reference, a mistake or a
   text = "{header}0,REF,0.5,0.6\n1,{name},0.5,0.6"
 
   is_first = before is "" | "-" | "_ ./:"
+  is_split = word == "R-EF" and after is "" | "-"
   if is_first and word.lower_ascii() == "ref" and after is "" | "-" {
     expect parse(text).references.size == 2
-  } else if is_first and word.lower_ascii() is "ref" | "reference" {
+  } else if is_first and (word.lower_ascii() is "ref" | "reference" or is_split) {
     expect mistake_in(text.trim_suffix(each("", "0.6")))
       == "3: \"{name}\" can't be a part's position (the reference is written REF)"
   } else {
