@@ -1416,3 +1416,46 @@ test "the reference isn't picked when its name has separators in it" with scenar
   message = "\"R.E.F.\" can't be a part's position (the reference is written REF)"
   expect_result(measured, refusal(2, message))
 }
+
+test "a pasted row doesn't release a doubtful part, though a later reading does" with scenarios {
+  measured = """
+    time,position,1mA
+    1799315880,REF,0.660000
+    1799315881,A1,0.664000
+    1799315882,1-11,0.660020
+    1799315883,11-1,0.665000
+    1799315884,111,0.669000
+    1799315885,A1,0.660010
+    1799315885,11-1,0.660050
+    1799315885,a-01,0.66001
+    1799315886,11-1,0.660050
+    1799315887,REF,0.660000
+    """
+
+  expected = """
+    PICKING SHEET
+    4 parts: 2 in sets, 1 spare, 1 held back
+
+    No shortages.
+
+    BUILD LIST
+    Circuit  Kind  Wanted  Made  Tolerance  Worst
+    VCO      pair       1     1      50 uV  30 uV
+
+    SETS
+    Set  Circuit  Worst  Parts
+     #1  VCO      30 uV  1-11, 11-1
+
+    PICK BY TRAY POSITION
+         Position  Set  Circuit
+    [ ]  1-11       #1  VCO
+    [ ]  11-1       #1  VCO
+
+    MEASURE AGAIN
+    Position  Why
+    A1        held back: two readings of it differ by 3,990 uV
+
+    """
+
+  expect_result(measured, CommandResult { stdout: expected })
+}
