@@ -149,6 +149,16 @@ data Row { wait: Small, socket: Socket, microvolts: (Small, Small), luck: Small 
 fn Row.is_reference(self) -> Bool { @socket.part == "REF" }
 fn Row.is_complete(self) -> Bool { @is_reference() or @luck < 3 }
 
+// What its cells say. A failed reading has its first voltage, but not its second.
+fn Row.cells(self) -> (Str, Int, Int?) {
+  (@socket.part, @microvolts.0, if @is_complete() { @microvolts.1 } else { none })
+}
+
+fn is_pasted(rows: [Row], at: Size) -> Bool {
+  same_time = rows[..=at].find_last_where(row => row.wait > 0) else 0
+  rows[same_time..at].any(earlier => earlier.cells() == rows[at].cells())
+}
+
 fn worst(a: (Int, Int), b: (Int, Int)) -> Int {
   max(max(a.0 - b.0, b.0 - a.0), max(a.1 - b.1, b.1 - a.1))
 }
@@ -181,7 +191,7 @@ fn nearest(top: Int, bottom: Int) -> Int {
 fn plain_outcome(rows: [Row], part: Str, is_bridge: Bool) -> Text {
   var entry = "", earlier: (Int, Int)? = none
   for at, row in rows {
-    if row.socket.part != part { continue }
+    if row.socket.part != part or is_pasted(rows, at) { continue }
     curve = plain_curve(rows, at, is_bridge) catch doubt {
       entry = "{row.socket.spelling} {doubt}"
       continue

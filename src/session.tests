@@ -212,3 +212,52 @@ test "one socket is never two parts, and only a row that would make it so is ref
   expect Set.of(parse(text).readings.map(reading => reading.position.key)).size
     == Set.of(parts.map(spelling => spelling.socket())).size
 }
+
+// Each has two ways to write it.
+table Cell | texts: (Str, Str) {
+  empty    | ("", "\"\"")
+  zero     | ("0", "-0.0000004")
+  live     | ("0.66", "660.000e-3")
+}
+
+table Place | names: (Str, Str) {
+  reference | ("REF", "ref")
+  first     | ("A1", "a-01")
+  second    | ("A2", "a 2")
+}
+
+// It's pasted again straight after itself, or after the last row with its time, or both.
+data Taken { is_later: Bool, place: Place, cells: (Cell, Cell), pastes: (Bool, Bool) }
+
+test "pasted rows change nothing, and every other row counts" (rows: List<Taken>) {
+  var once = "{header}0,REF,0,0\n", pasted = copy once, waiting = "", time = 0
+  var kept = List<(Int, Place, (Cell, Cell))>()
+  for row in rows {
+    if row.is_later {
+      time += 1
+      pasted.add(replace(edit waiting, ""))
+    }
+
+    (low, high) = if row.place == :reference { (Cell.zero, Cell.zero) } else { row.cells }
+    original = "{time},{row.place.names.0},{low.texts.0},{high.texts.0}\n"
+    once.add(original)
+    pasted.add(original)
+    if row.place == :reference { continue }
+
+    kept.push_unique((time, row.place, row.cells))
+    respelled = "{time}.0,{row.place.names.1},{low.texts.1},{high.texts.1}\n"
+    if row.pastes.0 { pasted.add(original) }
+    if row.pastes.1 { waiting.add(respelled) }
+  }
+
+  session = parse(pasted + waiting, is_bridge: true)
+  expect session == parse(once, is_bridge: true)
+  expect session.references.size == 1 + rows.count(row => row.place == :reference)
+  expect session.readings.map(reading => (reading.time, reading.position.name[..]))
+    == kept.map(((second, place, _)) => (second * 1000, place.names.0))
+}
+
+test "a row that's pasted after a later one still goes backward" {
+  expect mistake_in("{header}0,REF,0.5,0.6\n1,A1,0.5,0.6\n2,A2,0.5,0.6\n1,A1,0.5,0.6")
+    .starts_with("5: the time goes backward")
+}
