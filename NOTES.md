@@ -27,6 +27,7 @@
 12. The sets, the units, the shortages, the parts to measure again and the exit code are the same
     with `--standby` as without it.
 13. A part that's listed under MEASURE AGAIN is never a standby.
+14. Pasting a part's row twice never changes the sheet.
 
 ## Other rules
 - In a plain list, the circuit with the tightest tolerance is served first. At equal tolerances
@@ -62,7 +63,8 @@
   (space, `-`, `_`, `.`, `/` or `:`) don't matter, so `A1` and `a-01` are one part. The sheet uses the
   latest spelling, and sorts A9 before A10 and Z1 before AA1.
 - A position that differs from an earlier part's only in separators between letters is quoted with
-  that part's first spelling. `R-EF2` is a part, since it would be `REF2` without them, and not `REF`.
+  that part's first spelling. `R-EF2` is a part, as without them it would be `REF2` and not `REF`.
+- A pasted row's time is compared to the millisecond, and the sheet doesn't use its spelling.
 - A part whose readings disagree is released by one more that agrees with the later of them, and not
   by one that only agrees with the earlier.
 - A circuit that wants no sets is listed, but its tolerance affects nothing.

@@ -75,6 +75,11 @@ A CSV file with a row for each reading, in the order that they were taken.
 
 To measure a part again, add its row to the end, with a `REF` row before and after it.
 
+A part's row is ignored if an earlier one has the same time, position and voltages, as when it was
+pasted twice. They're compared as they're read, so `a-01` is `A1` and `0.66` is `0.660000`, and an
+empty cell equals only an empty cell. Times still can't go backward. The same voltages at a later
+time are a new reading, and every `REF` row counts.
+
 A last row needs no line ending, so **a file that was cut off inside its last number is read as it
 stands.** That goes for the build list too. If a copy or a save was interrupted, check the last row.
 
@@ -234,6 +239,9 @@ The first three checks are also proved never to refuse good sets. For the rest, 
 - **Drift.** Each row keeps its own time and voltages. A part is corrected by the last reference
   before it and the first after it, to within half a microvolt of the straight line between them,
   so steady drift is removed. Every reference row is within 0.1 V of the first.
+- **Pasted rows.** A row is only ignored if an earlier reading has its time and position, and either
+  has the same voltages or, like the row, has an empty cell. That every pasted row is ignored, and
+  how two rows with empty cells compare, are only tested.
 - **A dead tester.** Without `--bridge`, no part is judged in a session that has a flat `REF` row.
   The check refuses just the rows that are flat. That `--bridge` turns it off is only tested.
 - **A dead part.** Without `--bridge`, a part whose latest reading is flat is held back, whatever

@@ -40,6 +40,9 @@ pub data Reference { time: Int, voltages: List<Voltage> }
 // cell was left empty.
 pub data Reading { position: Position, time: Int, first_voltage: Size?, references_before: Size }
 
+// What a part's row says, however it's written. There's a voltage for each cell that isn't empty.
+data Measurement { key: Key, voltages: List<Voltage>, are_empty: List<Bool> }
+
 // Each complete reading has a voltage for each current.
 pub type Session {
   pub readonly is_bridge: Bool,
@@ -48,7 +51,8 @@ pub type Session {
   pub readonly readings: List<Reading> = [],
   pub readonly voltages: List<Voltage> = [],
   latest: Timestamp? = none,
-  first_readings: Map<Key, Size> = Map(),  // each part's, by its joined key
+  first_readings: Map<Key, Size> = Map(),         // each part's, by its joined key
+  latest_measurements: Set<Measurement> = Set(),  // of the readings at the latest time
 }
   // The references are in order of time, and `references_before` is a reading's place among them.
   claim every later in 0..@references.size {
@@ -65,6 +69,12 @@ pub type Session {
   }
   claim every reference in @references { @latest is some(latest) and reference.time <= latest.ms }
   claim every reading in @readings { @latest is some(latest) and reading.time <= latest.ms }
+  // Only what has been read at the latest time can make a row count as pasted.
+  claim every measurement in @latest_measurements {
+    any reading in @readings {
+      @latest?.ms == reading.time and is_recorded(measurement, reading, @voltages)
+    }
+  }
   // The reference is never taken for a part, even under another name.
   claim every reading in @readings { reading.position.key != reference_key }
   claim every reading in @readings { not suggests_reference(reading.position) }
@@ -78,6 +88,17 @@ pub type Session {
   }
   // Only a bridge tester's reference is ever flat.
   claim @is_bridge or every reference in @references { is_live(reference.voltages) }
+
+spec fn is_recorded(measurement: Measurement, reading: Reading, voltages: [Voltage]) -> Bool {
+  measurement.key == reading.position.key
+    and if reading.first_voltage is some(first) {
+      not measurement.are_empty.has(true)
+        and first <= voltages.size
+        and measurement.voltages.is_prefix_of(voltages[first..])
+    } else {
+      measurement.are_empty.has(true)
+    }
+}
 
 pub spec fn suggests_reference(position: Position) -> Bool {
   starts_with_word(position.name, "REF") or starts_with_word(position.name, "REFERENCE")
@@ -134,13 +155,29 @@ fn is_current(name: Str) -> Bool {
 }
 
 fn Session.add_row(edit self, cells: [Str], line: Int) {
-  // A row adds one reference or one reading, which has what its cells say, and changes no other.
+  // A row adds at most one reference or reading, which has what its cells say, and changes no
+  // other.
   claim if succeeds {
     (old @references).is_prefix_of(@references)
       and (old @readings).is_prefix_of(@readings)
       and (old @voltages).is_prefix_of(@voltages)
-      and @references.size + @readings.size == old @references.size + old @readings.size + 1
+      and @references.size + @readings.size <= old @references.size + old @readings.size + 1
       and @currents == cells.size - 2
+  }
+
+  // It only adds nothing if it repeats a part's earlier reading.
+  claim if succeeds
+      and @references.size + @readings.size == old @references.size + old @readings.size {
+    any reading in @readings {
+      Position.read(cells[1])?.key == reading.position.key
+        and read_timestamp(cells[0])?.ms == reading.time
+        and if reading.first_voltage is some(first) {
+          first + @currents <= @voltages.size
+            and are_read_from(@voltages[first..][..@currents], cells[2..])
+        } else {
+          cells[2..].any(cell => cell.is_empty())
+        }
+    }
   }
 
   claim if succeeds and @references.get(old @references.size) is some(reference) {
@@ -163,6 +200,7 @@ fn Session.add_row(edit self, cells: [Str], line: Int) {
   }
 
   timestamp = next_timestamp(cells[0], @latest, line)
+  if timestamp != @latest { @latest_measurements.clear() }
   @latest = timestamp
 
   first = @voltages.size
@@ -175,6 +213,17 @@ fn Session.add_row(edit self, cells: [Str], line: Int) {
   if position.key != reference_key {
     check_part_name(position, line)
     check_spelling(position, edit @first_readings, @readings, line)
+
+    // A pasted row would pass for another reading that agrees, and so release a doubtful part.
+    measurement = Measurement {
+      key: position.key,
+      voltages: copy @voltages[first..],
+      are_empty: cells[2..].map(cell => cell.is_empty()),
+    }
+
+    spec added = measurement
+    if not @latest_measurements.put(measurement) { return @voltages.truncate(first) }
+
     first_voltage: Size? = if is_complete { first } else { none }
     @readings.push(Reading {
       position,
@@ -182,6 +231,15 @@ fn Session.add_row(edit self, cells: [Str], line: Int) {
       first_voltage,
       references_before: @references.size,
     })
+
+    prove is_recorded(added, @readings[@readings.size - 1], @voltages)
+    prove every other in old @latest_measurements {
+      every at, reading in old @readings {
+        if is_recorded(other, reading, old @voltages) {
+          is_recorded(other, @readings[at], @voltages)
+        }
+      }
+    }
   } else if is_complete {
     voltages = @voltages.split_off(first)
     check_reference(voltages, @references.first()?.voltages else voltages, line)
