@@ -125,6 +125,10 @@ fn confirmed_curve(index: Size, earlier: Curve?, session: Session, limits: Limit
   latest = sound_curve(session.readings[index], session, limits)
   if earlier is some(curve) {
     disagreement = largest(latest.size, current => Int(latest[current]) - curve[current])
+    prove every current in 0..session.currents {
+      are_close(Int(latest[current]), Int(curve[current]), disagreement)
+    }
+
     if disagreement > limits.max_disagreement { fail Doubt.readings_disagree(disagreement) }
   }
 
@@ -150,6 +154,10 @@ fn sound_curve(reading: Reading, session: Session, limits: Limits) -> Curve {
   // Two shorted parts, or two empty sockets, would otherwise be the best pair in the batch.
   curve = drift.correct(voltages, reading.time, before, after)
   offset = largest(curve.size, current => curve[current])
+  prove every current in 0..session.currents {
+    are_close(offset_of(reading, current, session), 0, offset)
+  }
+
   if offset > limits.max_offset { fail Doubt.far_from_reference(offset) }
 
   // That limit can't keep them out where live parts are as far off, as JFETs are.
