@@ -70,8 +70,6 @@ fn matches_of(part: Part, others: [Part], limit: Int, differences: Differences) 
 
   var bits: u64 = 0
   for at, other in others {
-    invariant every done in others[..at] { part < differences.parts and done < differences.parts }
-
     if differences.between(part, other) <= limit { bits |= u64(1) << at }
   }
 

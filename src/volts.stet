@@ -104,8 +104,10 @@ inline fn join_digits(digits: u64) -> Int {
   twos = (digits *% 10 +% (digits >> 8)) & 0x00ff_00ff_00ff_00ff
 
   fours = (twos *% 100 +% (twos >> 16)) & 0x0000_ffff_0000_ffff
+
+  // Each half holds the value of four digits.
   prove Int(fours & 0xffff) == 100 * byte_of(twos, 0) + byte_of(twos, 2) by bits
-  prove Int(fours >> 32) == 100 * byte_of(twos, 4) + byte_of(twos, 6) by bits
+  prove Int(fours >> 32) == 100 * byte_of(twos, 4) + byte_of(twos, 6) by bits  // likewise
   Int(fours & 0xffff) * 10_000 + Int(fours >> 32)
 }
 
