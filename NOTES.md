@@ -1,11 +1,7 @@
 # Notes
 
 ## Open questions
-- Should a set go without a standby when the closest spare part is out of its circuit's tolerance?
-  The ticket gives no limit, but soldering that part in could break rule 1, so the set gets `-`.
-- Which set gets a part that's the closest standby for several? The ticket doesn't say, and rule 2
-  allows only one. The sets choose in the order that they're served, as below, even where another
-  order would give more of them a standby.
+None.
 
 ## Rules that must always hold
 1. Every two parts in a set meet that circuit's tolerance at every test current. They still do when
@@ -77,7 +73,8 @@
 - A set's standby is the closest spare part that's within tolerance and that no other set has taken,
   by its worst difference from the set's parts, and then by earliest tray position.
 - Sets choose their standbys in the order that a plain list serves their circuits, and then by set
-  number. With instruments, all of an earlier instrument's sets choose before a later one's.
+  number. With instruments, all of an earlier instrument's sets choose before a later one's. That
+  holds even where another order would give more sets a standby.
 - What a short instrument's next unit lacks is worked out before standbys are chosen, so it may count
   on a part that's now on standby.
-- The times that README.md gives for an order that takes nearly all of a batch are acceptable.
+- The times that README.md gives for its slowest lists and orders are acceptable.

@@ -155,7 +155,9 @@ A build list with this header orders instruments, and a unit gets all of its set
 
 **Instruments are served in the order of their first rows,** whatever their tolerances. Each gets as
 many units as can be made, even if an earlier one is short. An earlier one keeps its number of
-units, but gives up particular parts if others will do.
+units, but gives up particular parts if others will do. There's one exception: **a later
+instrument's tighter tolerance can hold back a part** whose readings disagree, and so cost an
+earlier instrument a unit.
 
 An instrument is only called short if a plain list would be short too, when asked for one more unit
 along with those made of it and of earlier instruments. What the next unit lacks is what a plain
@@ -236,9 +238,9 @@ The first three checks are also proved never to refuse good sets. For the rest, 
 - **Voltages.** The fast reader gives the plain one's answer for any cell. A voltage is read as its
   nearest microvolt, with ties to even, and is only refused beyond 100 V. That's only tested for one
   with over 16 decimal places or over three digits of exponent, or beyond 900 V.
-- **Drift.** Each row keeps its own time and voltages. A part is corrected by the last reference
-  before it and the first after it, to within half a microvolt of the straight line between them,
-  so steady drift is removed. Every reference row is within 0.1 V of the first.
+- **Drift.** Each reading keeps its row's time and voltages. A part is corrected by the last
+  reference before it and the first after it, to within half a microvolt of the straight line
+  between them, so steady drift is removed. Every reference row is within 0.1 V of the first.
 - **Pasted rows.** A row is only ignored if an earlier reading has its time and position, and either
   has the same voltages or, like the row, has an empty cell. That every pasted row is ignored, and
   how two rows with empty cells compare, are only tested.
@@ -272,7 +274,8 @@ The first three checks are also proved never to refuse good sets. For the rest, 
   just if it's under 10,000,000,000.
 - That a circuit's name isn't repeated.
 - Choosing the spare parts to measure again.
-- The order in which sets are dealt, and that a later instrument never costs an earlier one a unit.
+- The order in which sets are dealt, and that a later instrument doesn't cost an earlier one a unit
+  unless its tolerance holds back a part.
 - That `--standby` changes the sheet in just three places.
 - That the program finishes, and doesn't stop at one of its checks.
 - The rest of the search. It doesn't try everything, so **a list that could only just be filled may
@@ -297,8 +300,8 @@ is run by hand, does the same for 10,000 parts. test/standby.py compares sheets 
 | Parts | 5 circuits, just filled | 20 circuits, some short |
 |-|-|-|
 | 1,000 | 5 ms, 5 MB | 35 ms, 4 MB |
-| 5,000 | 10 ms, 4 MB | 170 ms, 14 MB |
-| 10,000 | 20 ms, 7 MB | 340 ms, 41 MB |
+| 5,000 | 10 ms, 5 MB | 170 ms, 14 MB |
+| 10,000 | 22 ms, 8 MB | 340 ms, 41 MB |
 
 Most of a short list's time goes to random swaps, so it varies from batch to batch. They're skipped
 where no arrangement could make another set, and take up to half as long again without AVX-512.
@@ -314,3 +317,6 @@ Five instruments from 10,000 such parts usually take from 0.1 to 5 s, however ma
 ordered. Each short instrument costs a search of its own, so it's slower when a circuit of 40 uV or
 less takes nearly all that the batch can give it. Such orders took 15 to 50 s in trials, and the
 worst took 80 s. A single plain list for that one's units takes 14 s.
+
+On 10,000 parts, a list with hundreds of short rows, or instruments from readings that mostly tie,
+can take a minute or two.
