@@ -32,7 +32,8 @@ def number_in(text):
 
 
 def plain_shortages(session, order, units):
-    rows = [[circuit, kind, sets * units[name], tolerance]
+    """Two instruments may share a circuit's name, but two rows of a plain list may not."""
+    rows = [[f"{name}/{circuit}", kind, sets * units[name], tolerance]
             for name, _, circuit, kind, sets, tolerance in order if units.get(name)]
     return rows_of(run(session, PLAIN, rows), "SHORTAGES", 1)
 
@@ -74,8 +75,8 @@ def check(session, order):
     for name, count in made.items():
         if missing := wanted[name] - count:
             assert plain_shortages(session, order, earlier | {name: count + 1}), name
-            lacks = [f"{text.removeprefix('short by ')} for {circuit}"
-                     for circuit, text in plain_shortages("spares.csv", order, {name: 1})]
+            lacks = [f"{text.removeprefix('short by ')} for {label.removeprefix(name + '/')}"
+                     for label, text in plain_shortages("spares.csv", order, {name: 1})]
             assert lacks, name
             units = f"{missing:,} unit{'s' * (missing > 1)}"
             shortages.append([name, f"short by {units}: the next lacks {', '.join(lacks)}"])
