@@ -1459,3 +1459,276 @@ test "a pasted row doesn't release a doubtful part, though a later reading does"
 
   expect_result(measured, CommandResult { stdout: expected })
 }
+
+test "the reference may move by just --max-drift around a part" with scenarios {
+  measured = """
+    time,position,10uA,1mA
+    0,A1,0.541200,0.660960
+    10,REF,0.541200,0.660960
+    20,A2,0.541400,0.661160
+    40,A3,0.541620,0.661390
+    60,REF,0.541700,0.661460
+    70,A4,0.541900,0.661660
+    80,REF,0.542200,0.661961
+    90,A5,0.542300,0.662061
+    """
+
+  expected = """
+    PICKING SHEET
+    5 parts: 2 in sets, 0 spare, 3 held back
+
+    No shortages.
+
+    BUILD LIST
+    Circuit  Kind  Wanted  Made  Tolerance  Worst
+    VCO      pair       1     1      50 uV  30 uV
+
+    SETS
+    Set  Circuit  Worst  Parts
+     #1  VCO      30 uV  A2, A3
+
+    PICK BY TRAY POSITION
+         Position  Set  Circuit
+    [ ]  A2         #1  VCO
+    [ ]  A3         #1  VCO
+
+    MEASURE AGAIN
+    Position  Why
+    A1        held back: the reference wasn't read before it
+    A4        held back: the reference moved 501 uV around it
+    A5        held back: the reference wasn't read after it
+
+    """
+
+  stricter = """
+    PICKING SHEET
+    5 parts: 0 in sets, 0 spare, 5 held back
+
+    SHORTAGES
+    VCO  short by 1 pair
+
+    BUILD LIST
+    Circuit  Kind  Wanted  Made  Tolerance  Worst
+    VCO      pair       1     0      50 uV      -
+
+    MEASURE AGAIN
+    Position  Why
+    A1        held back: the reference wasn't read before it
+    A2        held back: the reference moved 500 uV around it
+    A3        held back: the reference moved 500 uV around it
+    A4        held back: the reference moved 501 uV around it
+    A5        held back: the reference wasn't read after it
+
+    """
+
+  expect_result(measured, CommandResult { stdout: expected })
+  expect_result(measured, CommandResult { exit_code: 1, stdout: stricter }, "--max-drift 499")
+}
+
+test "a spare part with a kink is listed, and those that are only far off aren't" with scenarios {
+  measured = """
+    time,position,10uA,100uA,1mA
+    09:00,REF,0.541200,0.600870,0.660960
+    09:01,A1,0.541200,0.600870,0.660960
+    09:02,A2,0.541210,0.600882,0.660971
+    09:03,A3,0.543200,0.602871,0.662963
+    09:04,A4,0.540300,0.599969,0.660060
+    09:05,A5,0.541600,0.601770,0.661360
+    09:06,REF,0.541200,0.600870,0.660960
+    """
+
+  expected = """
+    PICKING SHEET
+    5 parts: 2 in sets, 3 spare, 0 held back
+
+    No shortages.
+
+    BUILD LIST
+    Circuit  Kind  Wanted  Made  Tolerance  Worst
+    VCO      pair       1     1      50 uV  12 uV
+
+    SETS
+    Set  Circuit  Worst  Parts
+     #1  VCO      12 uV  A1, A2
+
+    PICK BY TRAY POSITION
+         Position  Set  Circuit
+    [ ]  A1         #1  VCO
+    [ ]  A2         #1  VCO
+
+    MEASURE AGAIN
+    Position  Why
+    A5        spare: its curve has a kink of 500 uV, so check its contacts
+
+    """
+
+  expect_result(measured, CommandResult { stdout: expected })
+}
+
+test "a reference is refused a microvolt past 0.1 V from its first reading" with scenarios {
+  measured = """
+    time,position,10uA,1mA
+    0,REF,0.541200,0.660960
+    10,A1,0.541210,0.660970
+    20,REF,0.541200,0.760960
+    30,A2,0.541220,0.760980
+    40,REF,0.541200,0.760961
+    """
+
+  message = "the reference is 100,001 uV from its first reading, which is more than room drift "
+    + "(remove the rows that were taken with a bad connection)"
+  expect_result(measured, refusal(6, message))
+}
+
+test "both files are read as a spreadsheet saves them" with scenarios {
+  measured = "\u{feff}Time,Position,10µA,1 mA\r\n"
+    + "2027-01-07 23:58,ref,0.5412,0.66096\r\n"
+    + "2027-01-07 23:59,\"A1\",5.413005E-01,0.66106\r\n"
+    + ",,,\r\n"
+    + "2027-01-08 0:01, A2 ,0.5415215,0.66127\r\n"
+    + "2027-01-08 0:02,REF,0.5416,0.66136"
+  list = "\u{feff}Circuit,Kind,Sets,Tolerance_uV\r\n\"VCO, left\",Pair,1,22\r\n"
+
+  expected = """
+    PICKING SHEET
+    2 parts: 2 in sets, 0 spare, 0 held back
+
+    No shortages.
+
+    BUILD LIST
+    Circuit    Kind  Wanted  Made  Tolerance  Worst
+    VCO, left  pair       1     1      22 uV  22 uV
+
+    SETS
+    Set  Circuit    Worst  Parts
+     #1  VCO, left  22 uV  A1, A2
+
+    PICK BY TRAY POSITION
+         Position  Set  Circuit
+    [ ]  A1         #1  VCO, left
+    [ ]  A2         #1  VCO, left
+
+    """
+
+  expect_sheet(measured, list, CommandResult { stdout: expected })
+}
+
+test "clock times can't pass midnight without dates" with scenarios {
+  measured = """
+    time,position,10uA,1mA
+    23:58,REF,0.541200,0.660960
+    23:59,A1,0.541300,0.661060
+    00:01,A2,0.541522,0.661270
+    00:02,REF,0.541600,0.661360
+    """
+
+  expect_result(
+    measured,
+    refusal(4, "the time goes backward (add dates if the session spans days)"),
+  )
+}
+
+test "the tightest circuit chooses first, and a standby's name can widen its column"
+    with scenarios {
+  measured = """
+    time,position,1mA
+    0,REF,0.660000
+    1,A1,0.660000
+    2,A2,0.660001
+    3,A3,0.660020
+    4,A4,0.660022
+    5,A5,0.660010
+    6,Drawer 2-A10,0.660200
+    7,B1,0.665000
+    8,B2,0.665005
+    9,B3,0.666001
+    10,REF,0.660000
+    """
+
+  list = """
+    circuit,kind,sets,tolerance_uv
+    Rückkopplung,pair,1,250
+    VCO,pair,1,50
+    Input,pair,1,1000
+    """
+
+  expected = """
+    PICKING SHEET
+    9 parts: 6 in sets, 2 on standby, 1 spare, 0 held back
+
+    No shortages.
+
+    BUILD LIST
+    Circuit       Kind  Wanted  Made  Tolerance  Worst
+    Rückkopplung  pair       1     1     250 uV   2 uV
+    VCO           pair       1     1      50 uV   1 uV
+    Input         pair       1     1   1,000 uV   5 uV
+
+    SETS
+    Set  Circuit       Worst  Parts   Standby
+     #1  Rückkopplung   2 uV  A3, A4  Drawer 2-A10
+     #2  VCO            1 uV  A1, A2  A5
+     #3  Input          5 uV  B1, B2  -
+
+    PICK BY TRAY POSITION
+         Position      Set  Circuit
+    [ ]  A1             #2  VCO
+    [ ]  A2             #2  VCO
+    [ ]  A3             #1  Rückkopplung
+    [ ]  A4             #1  Rückkopplung
+    [ ]  A5             #2  VCO (standby)
+    [ ]  B1             #3  Input
+    [ ]  B2             #3  Input
+    [ ]  Drawer 2-A10   #1  Rückkopplung (standby)
+
+    """
+
+  expect_sheet(measured, list, CommandResult { stdout: expected }, "--standby")
+}
+
+test "equally close sets are dealt to the units in tray order" with scenarios {
+  measured = """
+    time,position,1mA
+    0,REF,0.660000
+    1,AA1,0.660000
+    2,Z1,0.660010
+    3,A10,0.660011
+    4,A9,0.660021
+    5,REF,0.660000
+    """
+
+  list = """
+    instrument,units,circuit,kind,sets,tolerance_uv
+    Flöte,2,VCO,pair,1,10
+    """
+
+  expected = """
+    PICKING SHEET
+    4 parts: 4 in sets, 0 spare, 0 held back
+
+    No shortages.
+
+    INSTRUMENTS
+    Instrument  Wanted  Made
+    Flöte            2     2
+
+    BUILD LIST
+    Instrument  Circuit  Kind  Wanted  Made  Tolerance  Worst
+    Flöte       VCO      pair       2     2      10 uV  10 uV
+
+    SETS
+    Set  Unit     Circuit  Worst  Parts
+     #1  Flöte 1  VCO      10 uV  A9, A10
+     #2  Flöte 2  VCO      10 uV  Z1, AA1
+
+    PICK BY TRAY POSITION
+         Position  Set  Unit     Circuit
+    [ ]  A9         #1  Flöte 1  VCO
+    [ ]  A10        #1  Flöte 1  VCO
+    [ ]  Z1         #2  Flöte 2  VCO
+    [ ]  AA1        #2  Flöte 2  VCO
+
+    """
+
+  expect_sheet(measured, list, CommandResult { stdout: expected })
+}
