@@ -3,10 +3,9 @@
 //   time,position,10uA,100uA,1mA
 //   09:00:00,REF,0.541203,0.600871,0.660962
 //   09:00:25,A1,0.541877,0.601530,0.661644
-import decimal
-import time
 import ./input { Mistake }
 import ./position { Key, Position, key_of, starts_with_word }
+import ./timestamps { Timestamp, next_timestamp, read_timestamp }
 import ./volts { read_voltage }
 
 // No transistor tester reads more than 100 V, so a larger number is in the wrong unit.
@@ -20,9 +19,6 @@ const max_room_drift = 100_000
 // A dead tester or part reads the same at every current, to within this many microvolts.
 const max_flat = 1000
 
-// Unix time has this many digits until 2286, so a longer number is a date without its separators.
-const max_seconds_digits = 10
-
 const typical_row_bytes = 64
 const typical_cell_bytes = 8
 
@@ -30,8 +26,6 @@ const reference_key = key_of("REF")
 
 // The same, in half the memory.
 pub type Voltage = i32 where -max_reading <= it <= max_reading
-
-type Seconds = Decimal(3)
 
 // One reading of the reference part. `time` is in milliseconds.
 pub data Reference { time: Int, voltages: List<Voltage> }
@@ -118,9 +112,6 @@ pub spec fn is_live(voltages: [Voltage]) -> Bool {
     }
   }
 }
-
-type TimeStyle = seconds | clock | date_and_clock
-data Timestamp { style: TimeStyle, ms: Int }
 
 pub fn parse(text: Str, is_bridge: Bool = false) -> Session {
   claim if succeeds { result.is_bridge == is_bridge }
@@ -352,58 +343,4 @@ spec fn are_read_from(voltages: [Voltage], cells: [Str]) -> Bool {
   voltages.size == cells.size and every at, cell in cells {
     read_voltage(cell) is some(voltage) and voltage == voltages[at]
   }
-}
-
-fn next_timestamp(cell: Str, previous: Timestamp?, line: Int) -> Timestamp {
-  if is_too_large_for_seconds(cell) {
-    fail Mistake {
-      line,
-      message: "\"{cell}\" is too large to be a number of seconds "
-        + "(write a date as 2027-01-07 09:30:15)",
-    }
-  }
-
-  timestamp = read_timestamp(cell) else fail Mistake {
-    line,
-    message: "\"{cell}\" isn't a time such as 09:30:15, 2027-01-07 09:30 or a number of seconds",
-  }
-
-  before = previous else return timestamp
-  if timestamp.style != before.style {
-    fail Mistake { line, message: "the time isn't written in the same way as the one above" }
-  }
-
-  if timestamp.ms < before.ms {
-    fail Mistake { line, message: "the time goes backward (add dates if the session spans days)" }
-  }
-
-  timestamp
-}
-
-// This goes by the digits, since a float would round 9999999999.9999999 up to the limit.
-fn is_too_large_for_seconds(cell: Str) -> Bool {
-  written = decimal.split(cell) else return false
-  (digits, scale) = written.significant()
-  not written.is_negative and digits.size + scale > max_seconds_digits
-}
-
-fn read_timestamp(cell: Str) -> Timestamp? {
-  if cell.size <= 12 and cell.parse_digits(10) is some(whole) {
-    return Timestamp { style: :seconds, ms: whole * 1000 }
-  }
-
-  if cell.to_float() is some(number) {
-    seconds = try Seconds.from_float(number, :half_even)
-    return if seconds.units < 0 { none } else { Timestamp { style: :seconds, ms: seconds.units } }
-  }
-
-  (first, rest) = cell.cut(if cell.has('T') { 'T' } else { ' ' })
-  clock = (try read_clock(rest else first)).ms_since_midnight()
-  if rest is none { return Timestamp { style: :clock, ms: clock } }
-  Timestamp { style: :date_and_clock, ms: (try time.Date.read(first)).start_of_day().ms() + clock }
-}
-
-// A spreadsheet drops the hour's leading zero, which the library needs.
-fn read_clock(text: Str) -> time.TimeOfDay? {
-  if text.get(1) == ':' { time.TimeOfDay.parse("0{text}") } else { time.TimeOfDay.parse(text) }
 }
