@@ -4,7 +4,8 @@ part batch_rules, proofs/batch
 
 import ./drift { Curve, reference_at }
 import ./position { Position }
-import ./session { Reading, Session, is_flat, is_live }
+import ./session { Reading, Session }
+import ./volts { is_flat, is_live }
 
 // Each is in microvolts, and a reading that's exactly at a limit is still trusted.
 pub data Limits {

@@ -4,7 +4,7 @@
 //   VCO exponential converter,pair,40,50
 import ./input { Mistake }
 import ./orders { Order }
-import ./session { max_reading }
+import ./volts { max_reading }
 
 pub table Kind | parts: Size {
   pair         | 2

@@ -1,6 +1,7 @@
 // Removes room drift. The room moves every part's voltage along with the reference part's, so a
 // part is described by its offset from what the reference would have read at the same moment.
-import ./session { Microvolts, Reference, Voltage, max_reading }
+import ./session { Reference }
+import ./volts { Microvolts, Voltage, max_reading }
 
 pub const max_offset = 2 * max_reading
 

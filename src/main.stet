@@ -12,6 +12,7 @@ import ./matching
 import ./session
 import ./sheet
 import ./standby { Standbys }
+import ./volts
 
 // Divides a batch of measured transistors into matched pairs and quartets.
 data Options {
@@ -69,7 +70,7 @@ fn run(options: Options) -> u8 {
 
   // Without --bridge, no part is judged against a flat reference.
   claim before batch.screen(screened, _) {
-    options.bridge or every reference in screened.references { session.is_live(reference.voltages) }
+    options.bridge or every reference in screened.references { volts.is_live(reference.voltages) }
   }
 
   // Nothing but --bridge lets a flat part through the screen.

@@ -6,26 +6,15 @@
 import ./input { Mistake }
 import ./position { Key, Position, key_of, starts_with_word }
 import ./timestamps { Timestamp, next_timestamp, read_timestamp }
-import ./volts { read_voltage }
-
-// No transistor tester reads more than 100 V, so a larger number is in the wrong unit.
-pub const max_reading = 100_000_000
-
-pub type Microvolts = Int where -max_reading <= it <= max_reading
+import ./volts { Voltage, is_flat, is_live, read_voltage }
 
 // It would take about 50 degrees to move a junction by this many microvolts.
 const max_room_drift = 100_000
-
-// A dead tester or part reads the same at every current, to within this many microvolts.
-const max_flat = 1000
 
 const typical_row_bytes = 64
 const typical_cell_bytes = 8
 
 const reference_key = key_of("REF")
-
-// The same, in half the memory.
-pub type Voltage = i32 where -max_reading <= it <= max_reading
 
 // One reading of the reference part. `time` is in milliseconds.
 pub data Reference { time: Int, voltages: List<Voltage> }
@@ -100,17 +89,6 @@ pub spec fn suggests_reference(position: Position) -> Bool {
 
 spec fn are_within(a: [Voltage], b: [Voltage], limit: Int) -> Bool {
   a.size == b.size and every current in 0..a.size { -limit <= a[current] - b[current] <= limit }
-}
-
-// A live transistor's voltage changes with its current. With one current, it's at least not 0 V.
-pub spec fn is_live(voltages: [Voltage]) -> Bool {
-  if voltages.size == 1 {
-    voltages[0] < -max_flat or voltages[0] > max_flat
-  } else {
-    any high in voltages {
-      any low in voltages { high - low > max_flat }
-    }
-  }
 }
 
 pub fn parse(text: Str, is_bridge: Bool = false) -> Session {
@@ -307,14 +285,6 @@ fn check_not_flat(voltages: [Voltage], line: Int) {
         + "(use --bridge for a bridge tester)",
     }
   }
-}
-
-pub fn is_flat(voltages: [Voltage]) -> Bool {
-  claim result == not is_live(voltages)
-
-  (some(lowest), some(highest)) = (voltages.min(), voltages.max()) else panic("there's a voltage")
-  swing: Int = if voltages.size == 1 { highest.abs() } else { highest - lowest }
-  swing <= max_flat
 }
 
 // Passes over empty cells.

@@ -1,10 +1,39 @@
-// Reads a number of volts as whole microvolts.
+// Voltages in whole microvolts: their range, when they read flat, and how a cell is read as one.
 import decimal
-import ./session { Microvolts, max_reading }
+
+// No transistor tester reads more than 100 V, so a larger number is in the wrong unit.
+pub const max_reading = 100_000_000
+
+pub type Microvolts = Int where -max_reading <= it <= max_reading
+
+// The same, in half the memory.
+pub type Voltage = i32 where -max_reading <= it <= max_reading
+
+// A dead tester or part reads the same at every current, to within this many microvolts.
+const max_flat = 1000
 
 // The most decimal places at which 100 V fits in an Int, and a microvolt in those units.
 const fine_places = 16
 const fine_microvolt = 10_000_000_000
+
+// A live transistor's voltage changes with its current. With one current, it's at least not 0 V.
+pub spec fn is_live(voltages: [Voltage]) -> Bool {
+  if voltages.size == 1 {
+    voltages[0] < -max_flat or voltages[0] > max_flat
+  } else {
+    any high in voltages {
+      any low in voltages { high - low > max_flat }
+    }
+  }
+}
+
+pub fn is_flat(voltages: [Voltage]) -> Bool {
+  claim result == not is_live(voltages)
+
+  (some(lowest), some(highest)) = (voltages.min(), voltages.max()) else panic("there's a voltage")
+  swing: Int = if voltages.size == 1 { highest.abs() } else { highest - lowest }
+  swing <= max_flat
+}
 
 pub inline fn read_voltage(cell: Str) -> Microvolts? {
   claim same as read_any_voltage
