@@ -9,6 +9,7 @@ import ./build_list { serving_order }
 import ./input { Mistake }
 import ./lineup { Lineup }
 import ./matching
+import ./part_names { suggests_reference }
 import ./session
 import ./sheet
 import ./standby { Standbys }
@@ -78,11 +79,11 @@ fn run(options: Options) -> u8 {
 
   // The sheet never picks the reference.
   claim before sheet.sections(picked_from, _, _, _, _) {
-    every position in picked_from.positions { not session.suggests_reference(position) }
+    every position in picked_from.positions { not suggests_reference(position) }
   }
 
   claim before sheet.kit_sections(picked_from, _, _, _, _) {
-    every position in picked_from.positions { not session.suggests_reference(position) }
+    every position in picked_from.positions { not suggests_reference(position) }
   }
 
   claim if succeeds {

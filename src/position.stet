@@ -8,7 +8,9 @@ const letters = ascii_set_where(byte => byte.is_letter())
 pub type Position { pub readonly name: Text, pub readonly key: Key }
 pub type Key = List<u8>
 
-pub fn Position.read(name: Str) -> Position? {
+pub fn Position.read(name: Str) -> Position? { Position { name, key: try read_key(name) } }
+
+fn read_key(name: Str) -> Key? {
   var key = List<u8>()
   key.reserve(2 * name.size)
   var at: Size = 0
@@ -34,7 +36,7 @@ pub fn Position.read(name: Str) -> Position? {
     for byte in run { key.push(byte.upper_ascii()) }
   }
 
-  if key.is_empty() { none } else { Position { name, key } }
+  if key.is_empty() { none } else { key }
 }
 
 // The name's first run of letters. It's empty unless only separators come before it.
@@ -45,6 +47,8 @@ pub fn Position.first_word(self) -> [u8] {
 
 // The key that it would have without any separators between letters, so B-C07's is that of BC07.
 pub fn Position.joined_key(self) -> Key {
+  if not has_separator_after_letter(@name) { return @key }
+
   var joined = ""
   for piece in @name.split_in(separators) {
     if piece.get(0) is some(first) and first.is_digit() { joined.push('-') }
@@ -54,7 +58,15 @@ pub fn Position.joined_key(self) -> Key {
   key_of(joined)
 }
 
-pub fn key_of(name: Str) -> Key { (Position.read(name) else panic("the name is valid")).key }
+fn has_separator_after_letter(name: Str) -> Bool {
+  for at in 1..name.size {
+    if name[at - 1].is_letter() and separators.has(name[at]) { return true }
+  }
+
+  false
+}
+
+pub fn key_of(name: Str) -> Key { read_key(name) else panic("the name is valid") }
 
 // In any case, with only separators before the word, and no letter straight after it.
 pub spec fn starts_with_word(name: [u8], word: [u8]) -> Bool {

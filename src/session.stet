@@ -4,7 +4,8 @@
 //   09:00:00,REF,0.541203,0.600871,0.660962
 //   09:00:25,A1,0.541877,0.601530,0.661644
 import ./input { Mistake }
-import ./position { Key, Position, key_of, starts_with_word }
+import ./part_names { PartNames, reference_key, suggests_reference }
+import ./position { Key, Position }
 import ./timestamps { Timestamp, next_timestamp, read_timestamp }
 import ./volts { Voltage, is_flat, is_live, read_voltage }
 
@@ -13,8 +14,6 @@ const max_room_drift = 100_000
 
 const typical_row_bytes = 64
 const typical_cell_bytes = 8
-
-const reference_key = key_of("REF")
 
 // One reading of the reference part. `time` is in milliseconds.
 pub data Reference { time: Int, voltages: List<Voltage> }
@@ -34,7 +33,7 @@ pub type Session {
   pub readonly readings: List<Reading> = [],
   pub readonly voltages: List<Voltage> = [],
   latest: Timestamp? = none,
-  first_readings: Map<Key, Size> = Map(),         // each part's, by its joined key
+  part_names: PartNames = PartNames(),
   latest_measurements: Set<Measurement> = Set(),  // of the readings at the latest time
 }
   // The references are in order of time, and `references_before` is a reading's place among them.
@@ -81,10 +80,6 @@ spec fn is_recorded(measurement: Measurement, reading: Reading, voltages: [Volta
     } else {
       measurement.are_empty.has(true)
     }
-}
-
-pub spec fn suggests_reference(position: Position) -> Bool {
-  starts_with_word(position.name, "REF") or starts_with_word(position.name, "REFERENCE")
 }
 
 spec fn are_within(a: [Voltage], b: [Voltage], limit: Int) -> Bool {
@@ -180,8 +175,7 @@ fn Session.add_row(edit self, cells: [Str], line: Int) {
     else fail Mistake { line, message: "\"{cells[1]}\" isn't a tray position such as A1 or T2-C07" }
 
   if position.key != reference_key {
-    check_part_name(position, line)
-    check_spelling(position, edit @first_readings, @readings, line)
+    @part_names.add(position, line)
 
     // A pasted row would pass for another reading that agrees, and so release a doubtful part.
     measurement = Measurement {
@@ -216,44 +210,6 @@ fn Session.add_row(edit self, cells: [Str], line: Int) {
     @references.push(Reference { time: timestamp.ms, voltages })
   } else {
     fail Mistake { line, message: "the reference part needs a voltage at every current" }
-  }
-}
-
-// A mistyped row of the reference would make a good part, and the sheet would say to solder it in.
-fn check_part_name(position: Position, line: Int) {
-  claim fails == suggests_reference(position)
-
-  word = position.first_word()
-  if word.equals_no_case_ascii("REF") or word.equals_no_case_ascii("REFERENCE") {
-    fail misnamed_reference(position, line)
-  }
-}
-
-fn misnamed_reference(position: Position, line: Int) -> Mistake {
-  Mistake {
-    line,
-    message: "\"{position.name}\" can't be a part's position (the reference is written REF)",
-  }
-}
-
-// Nothing says whether B-C07 and BC07 are two parts, and if not, they'd be the best pair of all.
-// `position` is that of the reading which comes next after `readings`.
-fn check_spelling(
-  position: Position,
-  edit first_readings: Map<Key, Size>,
-  readings: [Reading],
-  line: Int,
-) {
-  joined = position.joined_key()
-  if joined == reference_key { fail misnamed_reference(position, line) }
-
-  first = first_readings.get_or_insert(joined, readings.size)
-  if readings.get(first) is some(earlier) and earlier.position.key != position.key {
-    fail Mistake {
-      line,
-      message: "\"{position.name}\" and \"{earlier.position.name}\" may be one part, as only "
-        + "separators between letters tell them apart (spell them alike, or rename one)",
-    }
   }
 }
 
