@@ -29,7 +29,8 @@ pub fn BuildList.circuits(self) -> List<Circuit> {
 
 // One column tells the forms apart, so a mistyped header is shown the form that was meant.
 pub fn parse(text: Str) -> BuildList {
-  if input.has_column(text, "instrument") or input.has_column(text, "units") {
+  columns = input.read_header(text)
+  if columns.has("instrument") or columns.has("units") {
     :instruments(orders.parse(text))
   } else {
     :plain(parse_plain(text))
@@ -39,21 +40,19 @@ pub fn parse(text: Str) -> BuildList {
 const header = "circuit,kind,sets,tolerance_uv"
 
 fn parse_plain(text: Str) -> List<Circuit> {
+  input.read_header(text).check_is(header)
+
   var circuits = List<Circuit>(), named = Set<Text>()
-  input.each_row(
-    text,
-    (names, line) => check_header(names, header, line),
-    (cells, line) => {
-      circuit = read_circuit(cells, line)
+  input.each_row(text, (cells, line) => {
+    circuit = read_circuit(cells, line)
 
-      // The name is all that tells one circuit's sets from another's on the sheet.
-      if not named.put(circuit.name.lower_ascii()) {
-        fail Mistake { line, message: "the list already has a circuit named \"{circuit.name}\"" }
-      }
+    // The name is all that tells one circuit's sets from another's on the sheet.
+    if not named.put(circuit.name.lower_ascii()) {
+      fail Mistake { line, message: "the list already has a circuit named \"{circuit.name}\"" }
+    }
 
-      circuits.push(circuit)
-    },
-  )
+    circuits.push(circuit)
+  })
 
   if circuits.all(circuit => circuit.sets == 0) {
     fail Mistake { line: 1, message: "the build list asks for no sets" }
@@ -85,12 +84,6 @@ pub fn parts_needed(circuits: [Circuit]) -> Int {
 pub fn serving_order(circuits: [Circuit]) -> List<Size> {
   indexes = List.filled_by(circuits.size, index => Size(index))
   indexes.sorted_by(index => (circuits[index].tolerance, -circuits[index].kind.parts))
-}
-
-pub fn check_header(names: [Text], expected: Str, line: Int) {
-  if names.size != expected.split(',').count() or names.join(",").lower_ascii() != expected {
-    fail Mistake { line, message: "expected the header {expected}" }
-  }
 }
 
 pub fn read_circuit(cells: [Str], line: Int) -> Circuit {

@@ -3,26 +3,35 @@ import csv
 
 pub data Mistake { line: Int, message: Text }
 
-// Calls `check_header` with the column names, and then `read_row` with each row's cells. Both get
-// the line number. Spaces around a cell are dropped, and so are rows in which every cell is empty.
-pub fn each_row(
-  text: Str,
-  check_header: fn([Text], Int) fails Mistake,
-  read_row: fn([Str], Int) fails Mistake,
-) {
+// The column names, without the spaces around them.
+pub data Header { names: List<Text>, line: Int }
+
+pub fn read_header(text: Str) -> Header {
+  reader = csv.named_reader(text, ',') catch e { fail not_csv(e) }
+  Header { names: reader.names.map(name => "{name.trim()}"), line: reader.line }
+}
+
+pub fn Header.has(self, column: Str) -> Bool {
+  @names.any(name => name.equals_no_case_ascii(column))
+}
+
+// `columns` has the names in lower case, with commas between them.
+pub fn Header.check_is(self, columns: Str) {
+  if @names.size != columns.split(',').count() or @names.join(",").lower_ascii() != columns {
+    fail Mistake { line: @line, message: "expected the header {columns}" }
+  }
+}
+
+// Calls `read_row` with the cells and the line number of each row after the header. Spaces around a
+// cell are dropped, and so are rows in which every cell is empty.
+pub fn each_row(text: Str, read_row: fn([Str], Int) fails Mistake) {
   var reader = csv.named_reader(text, ',') catch e { fail not_csv(e) }
-  check_header(reader.names.map(name => "{name.trim()}"), reader.line)
   if is_simple(text) { return each_simple_row(text, reader.names.size, read_row) }
 
   while reader.next() catch e { fail not_csv(e) } {
     cells = reader.row.map(cell => cell.trim())
     if cells.any(cell => not cell.is_empty()) { read_row(cells, reader.line) }
   }
-}
-
-pub fn has_column(text: Str, name: Str) -> Bool {
-  reader = csv.named_reader(text, ',') catch e { fail not_csv(e) }
-  reader.names.any(column => column.trim().equals_no_case_ascii(name))
 }
 
 // Returns whether every comma ends a cell, and every line is a row.

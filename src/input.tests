@@ -1,6 +1,6 @@
 fn rows_of(text: Str) -> Text {
   var log = ""
-  each_row(text, (_, _) => {}, (cells, line) => log.add("{line} {cells};")) catch e {
+  each_row(text, (cells, line) => log.add("{line} {cells};")) catch e {
     log.add("{e.line}: {e.message}")
   }
 

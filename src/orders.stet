@@ -40,13 +40,10 @@ pub fn Order.serving_order(self) -> List<Size> {
 const header = "instrument,units,circuit,kind,sets,tolerance_uv"
 
 pub fn parse(text: Str) -> Order {
-  var reader = Reader {}
-  input.each_row(
-    text,
-    (names, line) => build_list.check_header(names, header, line),
-    (cells, line) => reader.add_row(cells, line),
-  )
+  input.read_header(text).check_is(header)
 
+  var reader = Reader {}
+  input.each_row(text, (cells, line) => reader.add_row(cells, line))
   if reader.order.instruments.all(instrument => instrument.units == 0) {
     fail Mistake { line: 1, message: "the build list orders no units" }
   }

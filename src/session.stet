@@ -3,7 +3,7 @@
 //   time,position,10uA,100uA,1mA
 //   09:00:00,REF,0.541203,0.600871,0.660962
 //   09:00:25,A1,0.541877,0.601530,0.661644
-import ./input { Mistake }
+import ./input { Header, Mistake }
 import ./part_names { PartNames, reference_key, suggests_reference }
 import ./position { Key, Position }
 import ./timestamps { Timestamp, next_timestamp, read_timestamp }
@@ -28,7 +28,7 @@ data Measurement { key: Key, voltages: List<Voltage>, are_empty: List<Bool> }
 // Each complete reading has a voltage for each current.
 pub type Session {
   pub readonly is_bridge: Bool,
-  pub readonly currents: Size = 0,
+  pub readonly currents: Size,
   pub readonly references: List<Reference> = [],
   pub readonly readings: List<Reading> = [],
   pub readonly voltages: List<Voltage> = [],
@@ -89,11 +89,11 @@ spec fn are_within(a: [Voltage], b: [Voltage], limit: Int) -> Bool {
 pub fn parse(text: Str, is_bridge: Bool = false) -> Session {
   claim if succeeds { result.is_bridge == is_bridge }
 
-  var session = Session { is_bridge }
+  var session = Session { is_bridge, currents: count_currents(input.read_header(text)) }
   session.readings.reserve(text.size / typical_row_bytes)
   session.voltages.reserve(text.size / typical_cell_bytes)
 
-  input.each_row(text, check_header, (cells, line) => session.add_row(cells, line))
+  input.each_row(text, (cells, line) => session.add_row(cells, line))
   if session.references.is_empty() {
     fail Mistake { line: 1, message: "no row has the position REF, so drift can't be corrected" }
   }
@@ -101,7 +101,8 @@ pub fn parse(text: Str, is_bridge: Bool = false) -> Session {
   session
 }
 
-fn check_header(names: [Text], line: Int) {
+fn count_currents(header: Header) -> Size {
+  Header { names, line } = header
   if names.size < 3 or names[0].lower_ascii() != "time" or names[1].lower_ascii() != "position" {
     fail Mistake { line, message: "expected a header such as time,position,10uA,100uA,1mA" }
   }
@@ -109,6 +110,8 @@ fn check_header(names: [Text], line: Int) {
   if names[2..].first_where(name => not is_current(name)) is some(name) {
     fail Mistake { line, message: "the column \"{name}\" isn't a test current such as 100uA" }
   }
+
+  names.size - 2
 }
 
 fn is_current(name: Str) -> Bool {
@@ -119,6 +122,8 @@ fn is_current(name: Str) -> Bool {
 }
 
 fn Session.add_row(edit self, cells: [Str], line: Int) {
+  require cells.size == 2 + @currents
+
   // A row adds at most one reference or reading, which has what its cells say, and changes no
   // other.
   claim if succeeds {
@@ -126,7 +131,6 @@ fn Session.add_row(edit self, cells: [Str], line: Int) {
       and (old @readings).is_prefix_of(@readings)
       and (old @voltages).is_prefix_of(@voltages)
       and @references.size + @readings.size <= old @references.size + old @readings.size + 1
-      and @currents == cells.size - 2
   }
 
   // It only adds nothing if it repeats a part's earlier reading.
@@ -169,7 +173,6 @@ fn Session.add_row(edit self, cells: [Str], line: Int) {
 
   first = @voltages.size
   add_voltages(edit @voltages, cells[2..], line)
-  @currents = cells.size - 2
   is_complete = @voltages.size == first + @currents
   position = Position.read(cells[1])
     else fail Mistake { line, message: "\"{cells[1]}\" isn't a tray position such as A1 or T2-C07" }
