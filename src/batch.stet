@@ -137,11 +137,11 @@ fn confirmed_curve(index: Size, earlier: Curve?, session: Session, limits: Limit
 }
 
 fn sound_curve(reading: Reading, session: Session, limits: Limits) -> Curve {
+  proved require reading.voltages.count() == session.currents
   claim succeeds == is_sound(reading, session, limits)
   claim if succeeds { is_corrected(result, reading, session) }
 
-  first = reading.first_voltage else fail Doubt.missing_voltage
-  voltages = session.voltages[first..][..session.currents]
+  :complete(voltages) = reading.voltages else fail Doubt.missing_voltage
   before = session.references.get(reading.references_before - 1) else fail Doubt.no_reference_before
   after = session.references.get(reading.references_before) else fail Doubt.no_reference_after
 

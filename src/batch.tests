@@ -1,10 +1,12 @@
+import ./session_file
+
 const limits = Limits { max_drift: 500, max_offset: 100_000, max_disagreement: 50 }
 
 // Screens rows of a position and two voltages, taken a second apart, and lists what became of each.
 fn outcome(rows: [Str]) -> Text {
   var text = "time,position,10uA,1mA\n"
   for second, row in rows { text.add("{second},{row}\n") }
-  entries_of(screen(session.parse(text), limits)).join("; ")
+  entries_of(screen(session_file.parse(text), limits)).join("; ")
 }
 
 fn entries_of(batch: Batch) -> List<Text> {
@@ -50,7 +52,7 @@ test "a part is flat by its own voltages, and not by its offsets from a drifting
 test "with one test current, a part is flat within 1,000 uV of zero" {
   sign = each("", "-")
   text = "time,position,1mA\n0,REF,0.05\n1,A1,{sign}0.001\n2,A2,{sign}0.001001\n3,REF,0.05"
-  batch = screen(session.parse(text), limits)
+  batch = screen(session_file.parse(text), limits)
   expect batch.positions.map(position => position.name) == ["A2"]
   expect batch.held_back.map(held => held.doubt) == [:flat]
 }
@@ -97,7 +99,7 @@ test "a part that wasn't really measured is never trusted, even if the reference
   // With its leads reversed throughout, a tester reads just as a live one does for PNP parts.
   if references.all(leads => leads == :reversed) { return }
   text = "time,position,10uA,1mA\n" + rows.map(row => "0,{row}\n").join("")
-  parsed = session.parse(text) catch _ {
+  parsed = session_file.parse(text) catch _ {
     expect references.any(leads => leads != :connected)
     return
   }
@@ -127,7 +129,7 @@ test "a part is trusted just if it was last read live, in any family" (
   }
 
   text = "time,position,10uA,1mA\n0,REF,{family.cells}\n{rows}{rows.size},REF,{family.cells}"
-  batch = screen(session.parse(text), Limits { ..limits, max_offset: family.max_offset })
+  batch = screen(session_file.parse(text), Limits { ..limits, max_offset: family.max_offset })
   expect batch.positions.map(position => position.name) == live
   expect batch.held_back.size == readings.count(states => states.last() == false)
 }
@@ -227,7 +229,7 @@ test "a file's parts get the curves and the reasons that a plain model gives" (
     text.add("{time},{row.socket.spelling},{row.microvolts.0}e-6,{last}\n")
   }
 
-  measured = session.parse(text, is_bridge)
+  measured = session_file.parse(text, is_bridge)
   batch = screen(measured, Limits { max_drift: 2, max_offset: 2, max_disagreement: 1 })
   expected =
     ["A1", "A2"].map(part => plain_outcome(rows, part, is_bridge)).filter(entry => entry != "")

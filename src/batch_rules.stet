@@ -4,7 +4,8 @@ part of batch
 // A reading's offset from the reference, by the last reading of that before it and the first after
 // it.
 spec fn offset_of(reading: Reading, current: Int, session: Session) -> Int? {
-  voltage = try session.voltages.get((try reading.first_voltage) + current)
+  :complete(voltages) = reading.voltages else return none
+  voltage = try voltages.get(current)
   before = try session.references.get(reading.references_before - 1)
   after = try session.references.get(reading.references_before)
   voltage - reference_at(reading.time, current, before, after)
@@ -21,17 +22,14 @@ spec fn are_close(a: Int?, b: Int?, limit: Int) -> Bool {
 
 // Its own voltages, before any correction, aren't a live transistor's. A bridge's needn't be.
 spec fn reads_flat(reading: Reading, session: Session) -> Bool {
-  not session.is_bridge
-    and reading.first_voltage is some(first)
-    and first + session.currents <= session.voltages.size
-    and not is_live(session.voltages[first..][..session.currents])
+  not session.is_bridge and reading.voltages is :complete(voltages) and not is_live(voltages)
 }
 
 // It's complete, the reference held steady around it, and it's neither flat nor so far off as to be
 // dead.
 spec fn is_sound(reading: Reading, session: Session, limits: Limits) -> Bool {
   opaque
-  reading.first_voltage is not none
+  reading.voltages is :complete(_)
     and not reads_flat(reading, session)
     and session.references.get(reading.references_before - 1) is some(before)
     and session.references.get(reading.references_before) is some(after)

@@ -10,7 +10,7 @@ import ./input { Mistake }
 import ./lineup { Lineup }
 import ./matching
 import ./part_names { suggests_reference }
-import ./session
+import ./session_file
 import ./sheet
 import ./standby { Standbys }
 import ./volts
@@ -95,7 +95,7 @@ fn run(options: Options) -> u8 {
       }
   }
 
-  measured = load(options.session, text => session.parse(text, is_bridge: options.bridge))
+  measured = load(options.session, text => session_file.parse(text, is_bridge: options.bridge))
   wanted = load(options.build_list, build_list.parse)
   (tightest, _) = build_list.tolerance_range(wanted.circuits())
 

@@ -7,7 +7,11 @@ pub const reference_key = key_of("REF")
 // Each part's first spelling, by its joined key.
 pub type PartNames { firsts: Map<Key, Text> }
 
-pub fn PartNames.new() -> PartNames { PartNames { firsts: Map() } }
+pub fn PartNames.new(likely_parts: Size) -> PartNames {
+  var firsts = Map<Key, Text>()
+  firsts.reserve(likely_parts)
+  PartNames { firsts }
+}
 
 pub fn PartNames.add(edit self, position: Position, line: Int) {
   claim if succeeds { not suggests_reference(position) }

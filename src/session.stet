@@ -1,41 +1,36 @@
-// Reads a measuring session: a row for each reading, in the order that they were taken.
-//
-//   time,position,10uA,100uA,1mA
-//   09:00:00,REF,0.541203,0.600871,0.660962
-//   09:00:25,A1,0.541877,0.601530,0.661644
-import ./input { Header, Mistake }
-import ./part_names { PartNames, reference_key, suggests_reference }
-import ./position { Key, Position }
-import ./timestamps { Timestamp, next_timestamp, read_timestamp }
-import ./volts { Voltage, is_flat, is_live, read_voltage }
+// A measuring session: the readings of the reference and of the parts, in the order that they were
+// taken.
+import ./input { Mistake }
+import ./part_names { reference_key, suggests_reference }
+import ./position { Position }
+import ./volts { Voltage, is_flat, is_live }
 
 // It would take about 50 degrees to move a junction by this many microvolts.
 const max_room_drift = 100_000
 
-const typical_row_bytes = 64
-const typical_cell_bytes = 8
-
 // One reading of the reference part. `time` is in milliseconds.
 pub data Reference { time: Int, voltages: List<Voltage> }
 
-// One reading of a part. `first_voltage` is an index in the session's `voltages`, and is none if a
-// cell was left empty.
-pub data Reading { position: Position, time: Int, first_voltage: Size?, references_before: Size }
+// What was read at each test current. It's incomplete if any cell was left empty.
+pub type Voltages = complete(List<Voltage>) | incomplete(List<Voltage?>)
 
-// What a part's row says, however it's written. There's a voltage for each cell that isn't empty.
-data Measurement { key: Key, voltages: List<Voltage>, are_empty: List<Bool> }
+pub spec fn Voltages.count(self) -> Int {
+  match self {
+    :complete(all) => all.size
+    :incomplete(found) => found.size
+  }
+}
 
-// Each complete reading has a voltage for each current.
+// One reading of a part.
+pub data Reading { position: Position, time: Int, voltages: Voltages, references_before: Size }
+
 pub type Session {
   pub readonly is_bridge: Bool,
   pub readonly currents: Size,
   pub readonly references: List<Reference> = [],
   pub readonly readings: List<Reading> = [],
-  pub readonly voltages: List<Voltage> = [],
-  latest: Timestamp? = none,
-  part_names: PartNames = PartNames(),
-  latest_measurements: Set<Measurement> = Set(),  // of the readings at the latest time
 }
+  claim every reading in @readings { reading.voltages.count() == @currents }
   // The references are in order of time, and `references_before` is a reading's place among them.
   claim every later in 0..@references.size {
     every earlier in 0..later { @references[earlier].time <= @references[later].time }
@@ -49,14 +44,6 @@ pub type Session {
       }
     }
   }
-  claim every reference in @references { @latest is some(latest) and reference.time <= latest.ms }
-  claim every reading in @readings { @latest is some(latest) and reading.time <= latest.ms }
-  // Only what has been read at the latest time can make a row count as pasted.
-  claim every measurement in @latest_measurements {
-    any reading in @readings {
-      @latest?.ms == reading.time and is_recorded(measurement, reading, @voltages)
-    }
-  }
   // The reference is never taken for a part, even under another name.
   claim every reading in @readings { reading.position.key != reference_key }
   claim every reading in @readings { not suggests_reference(reading.position) }
@@ -64,156 +51,41 @@ pub type Session {
   claim every reference in @references {
     are_within(reference.voltages, @references[0].voltages, max_room_drift)
   }
-  // So if any of its readings is live, no part is judged against a dead one.
-  claim every a in @references {
-    every b in @references { are_within(a.voltages, b.voltages, 2 * max_room_drift) }
-  }
-  // Only a bridge tester's reference is ever flat.
+  // Only a bridge tester's reference is ever flat, so otherwise no part is judged against a flat
+  // one.
   claim @is_bridge or every reference in @references { is_live(reference.voltages) }
-
-spec fn is_recorded(measurement: Measurement, reading: Reading, voltages: [Voltage]) -> Bool {
-  measurement.key == reading.position.key
-    and if reading.first_voltage is some(first) {
-      not measurement.are_empty.has(true)
-        and first <= voltages.size
-        and measurement.voltages.is_prefix_of(voltages[first..])
-    } else {
-      measurement.are_empty.has(true)
-    }
-}
 
 spec fn are_within(a: [Voltage], b: [Voltage], limit: Int) -> Bool {
   a.size == b.size and every current in 0..a.size { -limit <= a[current] - b[current] <= limit }
 }
 
-pub fn parse(text: Str, is_bridge: Bool = false) -> Session {
-  claim if succeeds { result.is_bridge == is_bridge }
+pub spec fn Session.ends_by(self, time: Int) -> Bool {
+  (every reference in @references { reference.time <= time })
+    and every reading in @readings { reading.time <= time }
+}
 
-  var session = Session { is_bridge, currents: count_currents(input.read_header(text)) }
-  session.readings.reserve(text.size / typical_row_bytes)
-  session.voltages.reserve(text.size / typical_cell_bytes)
-
-  input.each_row(text, (cells, line) => session.add_row(cells, line))
-  if session.references.is_empty() {
-    fail Mistake { line: 1, message: "no row has the position REF, so drift can't be corrected" }
-  }
-
+pub fn Session.new(currents: Size, is_bridge: Bool, likely_readings: Size) -> Session {
+  var session = Session { is_bridge, currents }
+  session.readings.reserve(likely_readings)
   session
 }
 
-fn count_currents(header: Header) -> Size {
-  Header { names, line } = header
-  if names.size < 3 or names[0].lower_ascii() != "time" or names[1].lower_ascii() != "position" {
-    fail Mistake { line, message: "expected a header such as time,position,10uA,100uA,1mA" }
-  }
+pub fn Session.add_reading(edit self, take position: Position, time: Int, take voltages: Voltages) {
+  proved require @ends_by(time), voltages.count() == @currents
+  proved require position.key != reference_key, not suggests_reference(position)
 
-  if names[2..].first_where(name => not is_current(name)) is some(name) {
-    fail Mistake { line, message: "the column \"{name}\" isn't a test current such as 100uA" }
-  }
-
-  names.size - 2
+  @readings.push(Reading { position, time, voltages, references_before: @references.size })
 }
 
-fn is_current(name: Str) -> Bool {
-  lower = name.lower_ascii()
-  ["pa", "na", "ua", "µa", "μa", "ma", "a"].any(unit => {
-    lower.strip_suffix(unit) is some(number) and number.trim().to_float() is not none
-  })
-}
+pub fn Session.add_reference(edit self, time: Int, take voltages: Voltages, line: Int) {
+  proved require @ends_by(time)
 
-fn Session.add_row(edit self, cells: [Str], line: Int) {
-  require cells.size == 2 + @currents
+  :complete(all) = take voltages
+    else fail Mistake { line, message: "the reference part needs a voltage at every current" }
 
-  // A row adds at most one reference or reading, which has what its cells say, and changes no
-  // other.
-  claim if succeeds {
-    (old @references).is_prefix_of(@references)
-      and (old @readings).is_prefix_of(@readings)
-      and (old @voltages).is_prefix_of(@voltages)
-      and @references.size + @readings.size <= old @references.size + old @readings.size + 1
-  }
-
-  // It only adds nothing if it repeats a part's earlier reading.
-  claim if succeeds
-      and @references.size + @readings.size == old @references.size + old @readings.size {
-    any reading in @readings {
-      Position.read(cells[1])?.key == reading.position.key
-        and read_timestamp(cells[0])?.ms == reading.time
-        and if reading.first_voltage is some(first) {
-          first + @currents <= @voltages.size
-            and are_read_from(@voltages[first..][..@currents], cells[2..])
-        } else {
-          cells[2..].any(cell => cell.is_empty())
-        }
-    }
-  }
-
-  claim if succeeds and @references.get(old @references.size) is some(reference) {
-    Position.read(cells[1]) is some(position)
-      and position.key == reference_key
-      and read_timestamp(cells[0])?.ms == reference.time
-      and reference.voltages.size == @currents
-      and every current, cell in cells[2..] { read_voltage(cell) == reference.voltages[current] }
-  }
-
-  claim if succeeds and @readings.get(old @readings.size) is some(reading) {
-    Position.read(cells[1]) == reading.position
-      and read_timestamp(cells[0])?.ms == reading.time
-      and reading.references_before == @references.size
-      and if reading.first_voltage is some(first) {
-        first <= @voltages.size and are_read_from(@voltages[first..], cells[2..])
-      } else {
-        cells[2..].any(cell => cell.is_empty())
-      }
-  }
-
-  timestamp = next_timestamp(cells[0], @latest, line)
-  if timestamp != @latest { @latest_measurements.clear() }
-  @latest = timestamp
-
-  first = @voltages.size
-  add_voltages(edit @voltages, cells[2..], line)
-  is_complete = @voltages.size == first + @currents
-  position = Position.read(cells[1])
-    else fail Mistake { line, message: "\"{cells[1]}\" isn't a tray position such as A1 or T2-C07" }
-
-  if position.key != reference_key {
-    @part_names.add(position, line)
-
-    // A pasted row would pass for another reading that agrees, and so release a doubtful part.
-    measurement = Measurement {
-      key: position.key,
-      voltages: copy @voltages[first..],
-      are_empty: cells[2..].map(cell => cell.is_empty()),
-    }
-
-    spec added = measurement
-    if not @latest_measurements.put(measurement) { return @voltages.truncate(first) }
-
-    first_voltage: Size? = if is_complete { first } else { none }
-    @readings.push(Reading {
-      position,
-      time: timestamp.ms,
-      first_voltage,
-      references_before: @references.size,
-    })
-
-    prove is_recorded(added, @readings[@readings.size - 1], @voltages)
-    prove every other in old @latest_measurements {
-      every at, reading in old @readings {
-        if is_recorded(other, reading, old @voltages) {
-          is_recorded(other, @readings[at], @voltages)
-        }
-      }
-    }
-  } else if is_complete {
-    voltages = @voltages.split_off(first)
-    check_reference(voltages, @references.first()?.voltages else voltages, line)
-    if not @is_bridge { check_not_flat(voltages, line) }
-    @references.push(Reference { time: timestamp.ms, voltages })
-  } else {
-    fail Mistake { line, message: "the reference part needs a voltage at every current" }
-  }
+  check_reference(all, @references.first()?.voltages else all, line)
+  if not @is_bridge { check_not_flat(all, line) }
+  @references.push(Reference { time, voltages: all })
 }
 
 // With a lead off, the reference and every part read the same, so they would all seem to match.
@@ -243,33 +115,5 @@ fn check_not_flat(voltages: [Voltage], line: Int) {
       message: "the reference reads flat, as it does when the tester is dead, so check the leads "
         + "(use --bridge for a bridge tester)",
     }
-  }
-}
-
-// Passes over empty cells.
-inline fn add_voltages(edit voltages: List<Voltage>, cells: [Str], line: Int) {
-  claim (old voltages).is_prefix_of(voltages)
-  claim if succeeds {
-    if cells.any(cell => cell.is_empty()) {
-      voltages.size < old voltages.size + cells.size
-    } else {
-      are_read_from(voltages[old voltages.size..], cells)
-    }
-  }
-
-  for cell in cells {
-    if cell.is_empty() { continue }
-    voltage = read_voltage(cell) else fail Mistake {
-      line,
-      message: "\"{cell}\" isn't a number of volts from -100 to 100 (leave a failed reading empty)",
-    }
-
-    voltages.push(Voltage(voltage))
-  }
-}
-
-spec fn are_read_from(voltages: [Voltage], cells: [Str]) -> Bool {
-  voltages.size == cells.size and every at, cell in cells {
-    read_voltage(cell) is some(voltage) and voltage == voltages[at]
   }
 }

@@ -3,7 +3,7 @@ import ./drift { Curve, max_offset }
 import ./helpers { scattered }
 import ./lineup { Lineup }
 import ./matching
-import ./session
+import ./session_file
 
 fn plain_sets(batch: Batch, circuits: [Circuit], plan: Plan, standbys: Standbys?) -> Text {
   var rows = List<List<Text>>()
@@ -42,7 +42,8 @@ fn set_label(index: Size) -> Text { "#{index + 1}" }
 fn batch_of(curves: [Curve], prefix: Str) -> Batch {
   var rows = ""
   for part, curve in curves { rows.add("0,{prefix}{part},{curve[0]}e-6,{curve[1]}e-6\n") }
-  measured = session.parse("time,position,1uA,1mA\n0,REF,0,0\n{rows}0,REF,0,0\n", is_bridge: true)
+  measured =
+    session_file.parse("time,position,1uA,1mA\n0,REF,0,0\n{rows}0,REF,0,0\n", is_bridge: true)
   screen(measured, Limits { max_drift: 0, max_offset, max_disagreement: 0 })
 }
 

@@ -1,4 +1,5 @@
 import sim
+import ./session { Reference }
 
 const header = "time,position,10uA,1 mA\n"
 
@@ -14,11 +15,12 @@ test "reads references and parts, as a spreadsheet saves them" {
   expect session.references == [Reference { time: 0, voltages: [500_000, 600_000] }]
   [reading] = session.readings else panic("there's one reading")
   expect reading.position.name == "A1" and reading.time == 2500 and reading.references_before == 1
-  expect reading.first_voltage is some(first) and session.voltages[first..] == [510_000, -610_000]
+  expect reading.voltages == :complete([510_000, -610_000])
 }
 
 test "an empty cell is a failed reading" {
-  expect parse("{header}0,REF,0.5,0.6\n1,A1,,0.6").readings[0].first_voltage is none
+  expect parse("{header}0,REF,0.5,0.6\n1,A1,,0.6").readings[0].voltages
+    == :incomplete([none, 600_000])
 }
 
 type Day = Int where 1 <= it <= 28
