@@ -1,14 +1,14 @@
 // Refuses a part's position if it may be the reference, or an earlier part under another name.
 import ./input { Mistake }
-import ./position { Key, Position, key_of, starts_with_word }
+import ./position { Position, key_of, starts_with_word }
 
 pub const reference_key = key_of("REF")
 
-// Each part's first spelling, by its joined key.
-pub type PartNames { firsts: Map<Key, Text> }
+// Each part's first spelling, by its joined name.
+pub type PartNames { firsts: Map<Text, Text> }
 
 pub fn PartNames.new(likely_parts: Size) -> PartNames {
-  var firsts = Map<Key, Text>()
+  var firsts = Map<Text, Text>()
   firsts.reserve(likely_parts)
   PartNames { firsts }
 }
@@ -17,8 +17,8 @@ pub fn PartNames.add(edit self, position: Position, line: Int) {
   claim if succeeds { not suggests_reference(position) }
 
   // A mistyped row of the reference would make a good part, and be soldered in.
-  joined = position.joined_key()
-  if starts_as_reference(position) or joined == reference_key {
+  joined = position.joined_name()
+  if starts_as_reference(position) or joined == "REF" {
     fail Mistake {
       line,
       message: "\"{position.name}\" can't be a part's position (the reference is written REF)",

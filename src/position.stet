@@ -8,9 +8,7 @@ const letters = ascii_set_where(byte => byte.is_letter())
 pub type Position { pub readonly name: Text, pub readonly key: Key }
 pub type Key = List<u8>
 
-pub fn Position.read(name: Str) -> Position? { Position { name, key: try read_key(name) } }
-
-fn read_key(name: Str) -> Key? {
+pub fn Position.read(name: Str) -> Position? {
   var key = List<u8>()
   key.reserve(2 * name.size)
   var at: Size = 0
@@ -36,7 +34,7 @@ fn read_key(name: Str) -> Key? {
     for byte in run { key.push(byte.upper_ascii()) }
   }
 
-  if key.is_empty() { none } else { key }
+  if key.is_empty() { none } else { Position { name, key } }
 }
 
 // The name's first run of letters. It's empty unless only separators come before it.
@@ -45,28 +43,23 @@ pub fn Position.first_word(self) -> [u8] {
   @name.bytes[start..@name.bytes.skip(start, letters)]
 }
 
-// The key that it would have without any separators between letters, so B-C07's is that of BC07.
-pub fn Position.joined_key(self) -> Key {
-  if not has_separator_after_letter(@name) { return @key }
+// This ignores all that the key does, and separators between letters too. It marks where each
+// number starts, so B-C07 and bc7 both give BC#7.
+pub fn Position.joined_name(self) -> Text {
+  var joined = "", is_in_number = false
+  joined.reserve(2 * @name.size)
+  for byte in @name.bytes {
+    if byte.is_digit() and not is_in_number { joined.push('#') }
+    is_in_number = byte.is_digit()
 
-  var joined = ""
-  for piece in @name.split_in(separators) {
-    if piece.get(0) is some(first) and first.is_digit() { joined.push('-') }
-    joined.add(piece)
+    is_leading_zero = byte == '0' and joined.ends_with("#")
+    if not separators.has(byte) and not is_leading_zero { joined.push(byte.upper_ascii()) }
   }
 
-  key_of(joined)
+  joined
 }
 
-fn has_separator_after_letter(name: Str) -> Bool {
-  for at in 1..name.size {
-    if name[at - 1].is_letter() and separators.has(name[at]) { return true }
-  }
-
-  false
-}
-
-pub fn key_of(name: Str) -> Key { read_key(name) else panic("the name is valid") }
+pub fn key_of(name: Str) -> Key { (Position.read(name) else panic("the name is valid")).key }
 
 // In any case, with only separators before the word, and no letter straight after it.
 pub spec fn starts_with_word(name: [u8], word: [u8]) -> Bool {

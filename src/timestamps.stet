@@ -42,6 +42,8 @@ pub fn next_timestamp(cell: Str, previous: Timestamp?, line: Int) -> Timestamp {
 
 // This goes by the digits, since a float would round 9999999999.9999999 up to the limit.
 fn is_too_large_for_seconds(cell: Str) -> Bool {
+  if cell.size <= max_seconds_digits and not cell.has('e') and not cell.has('E') { return false }
+
   written = decimal.split(cell) else return false
   (digits, scale) = written.significant()
   not written.is_negative and digits.size + scale > max_seconds_digits
