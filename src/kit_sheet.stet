@@ -19,15 +19,16 @@ pub fn kit_sections(
   }
 
   plan = allotted.kits.plan
-  unit_of = unit_names(order, allotted.kits)
+  circuits = order.circuits()
+  labels = [set_numbers(plan), unit_names(order, allotted.kits)]
   var all: List<Text> = [
     summary(batch, plan, standbys),
     unit_shortages(order, allotted),
     instruments(order, allotted.kits),
     kit_totals(order, plan),
-    kit_sets(batch, order, plan, unit_of, standbys),
-    kit_picks(batch, order, plan, unit_of, standbys else []),
-    to_measure_again(batch, order.circuits(), suggestions),
+    sets(batch, circuits, plan, labels, standbys),
+    picks(batch, circuits, plan, labels, standbys),
+    to_measure_again(batch, circuits, suggestions),
   ]
 
   all.retain(section => not section.is_empty())
@@ -35,13 +36,13 @@ pub fn kit_sections(
 }
 
 // Returns the name of each set's unit, in the plan's order.
-fn unit_names(order: Order, made: Kits) -> List<Text> {
+fn unit_names(order: Order, made: Kits) -> Column {
   var names = List<Text>()
   for index, instrument in order.instruments {
     for unit, kit in made.units[index] { names.grow_by(kit.size, "{instrument.name} {unit + 1}") }
   }
 
-  names
+  Column("Unit", :left, names, name => name)
 }
 
 fn unit_shortages(order: Order, allotted: Allotment) -> Text {
@@ -85,37 +86,4 @@ fn kit_totals(order: Order, plan: Plan) -> Text {
 
   headings = ["Instrument", "Circuit", "Kind", "Wanted", "Made", "Tolerance", "Worst"]
   section("BUILD LIST", headings, [:left, :left, :left, :right, :right, :right, :right], rows)
-}
-
-fn kit_sets(batch: Batch, order: Order, plan: Plan, unit_of: [Text], standbys: Standbys?) -> Text {
-  var rows = List<List<Text>>()
-  for index, set in plan.sets {
-    (circuit, parts) = (order.rows[set.circuit].circuit, names_of(set.parts, batch))
-    rows.push(["#{index + 1}", unit_of[index], circuit.name, microvolts(set.spread), parts])
-    if standbys is some(chosen) { rows[index].push(standby_name(chosen[index], batch)) }
-  }
-
-  var headings: List<Str> = ["Set", "Unit", "Circuit", "Worst", "Parts"]
-  if standbys is not none { headings.push("Standby") }
-  section("SETS", headings, [:right, :left, :left, :right], rows)
-}
-
-fn kit_picks(batch: Batch, order: Order, plan: Plan, unit_of: [Text], standbys: Standbys) -> Text {
-  var places = List<(Size, Size, Str)>()
-  for index, set in plan.sets {
-    for part in set.parts { places.push((part, index, "")) }
-  }
-
-  for index, standby in standbys {
-    if standby is some(part) { places.push((part, index, standby_mark)) }
-  }
-
-  var rows = List<List<Text>>()
-  for (part, index, mark) in places.sorted() {
-    circuit = order.rows[plan.sets[index].circuit].circuit.name + mark
-    rows.push(["[ ]", batch.positions[part].name, "#{index + 1}", unit_of[index], circuit])
-  }
-
-  headings = ["", "Position", "Set", "Unit", "Circuit"]
-  section("PICK BY TRAY POSITION", headings, [:left, :left, :right], rows)
 }

@@ -7,13 +7,12 @@ import ./allotment { Allotment, Trial }
 import ./batch { Batch, Doubt }
 import ./build_list { Circuit }
 import ./kits { Kits }
+import ./long_table { Column }
 import ./orders { Order }
 import ./plan { Plan, keep_the_rules }
 import ./position { Position }
 import ./shortage { serves_tightest_first }
 import ./standby { Standbys }
-
-const standby_mark = " (standby)"
 
 // Returns the sheet's sections, which need a blank line between them. `standbys` is none if they
 // weren't asked for.
@@ -33,12 +32,13 @@ pub fn sections(
     standby.are_safe(chosen, plan.sets, circuits, suggestions, batch.curves)
   }
 
+  labels = [set_numbers(plan)]
   var all: List<Text> = [
     summary(batch, plan, standbys),
     shortages(circuits, plan),
     totals(circuits, plan),
-    sets(batch, circuits, plan, standbys),
-    picks(batch, circuits, plan, standbys else []),
+    sets(batch, circuits, plan, labels, standbys),
+    picks(batch, circuits, plan, labels, standbys),
     to_measure_again(batch, circuits, suggestions),
   ]
 
@@ -110,103 +110,81 @@ fn circuit_totals(circuits: [Circuit], plan: Plan) -> List<List<Text>> {
   })
 }
 
-// This section and the next are long, so they're written straight out, without a text for each
-// cell.
-fn sets(batch: Batch, circuits: [Circuit], plan: Plan, standbys: Standbys?) -> Text {
-  widest = plan.sets.max_by(set => set.spread)?.spread else return ""
-  (label_width, worst_width) = (label_width_of(plan), max("Worst".size, microvolts(widest).size))
-  names = circuit_column(circuits, plan, is_last: false)
-
-  var text = "SETS\n{"Set".pad_start(label_width)}{names[0]}{"Worst".pad_start(worst_width)}  Parts"
-  var parts_width = "Parts".size
-  if standbys is not none {
-    for set in plan.sets {
-      parts_width = max(parts_width, names_of(set.parts, batch).size)
-    }
-
-    add_spaces(edit text, parts_width - "Parts".size)
-    text.add("  Standby")
-  }
-
-  text.push('\n')
-  for index, set in plan.sets {
-    add_label(edit text, index, label_width)
-    text.add(names[set.circuit + 1])
-    worst = set.spread.with_commas()
-    add_spaces(edit text, worst_width - worst.size - " uV".size)
-    text.add("{worst} uV  ")
-    parts_end = text.size + parts_width
-    add_names(edit text, set.parts, batch)
-    if standbys is some(chosen) {
-      add_spaces(edit text, parts_end - text.size)
-      text.add("  {standby_name(chosen[index], batch)}")
-    }
-
-    text.push('\n')
-  }
-
-  text
+fn set_numbers(plan: Plan) -> Column {
+  Column("Set", :right, List.filled_by(plan.sets.size, index => index + 1), number => "#{number}")
 }
+
+// In this section and the next, `labels` has the columns that name each set's bag.
+fn sets(
+  batch: Batch,
+  circuits: [Circuit],
+  plan: Plan,
+  labels: [Column],
+  standbys: Standbys?,
+) -> Text {
+  if plan.sets.is_empty() { return "" }
+
+  var columns = labels + [
+    Column("Circuit", :left, circuits, circuit => circuit.name)
+      .select(plan.sets, set => set.circuit),
+    Column("Worst", :right, plan.sets, set => microvolts(set.spread)),
+    Column("Parts", :left, plan.sets, set => names_of(set.parts, batch)),
+  ]
+
+  if standbys is some(chosen) {
+    columns.push(Column("Standby", :left, chosen, part => standby_name(part, batch)))
+  }
+
+  long_table.format("SETS", columns)
+}
+
+fn picks(
+  batch: Batch,
+  circuits: [Circuit],
+  plan: Plan,
+  labels: [Column],
+  standbys: Standbys?,
+) -> Text {
+  if plan.sets.is_empty() { return "" }
+
+  rows = picks_in_tray_order(batch, plan, standbys)
+  var columns: List<Column> = [
+    Column("", :left, ["[ ]"], box => box).select(rows, _ => 0),
+    Column("Position", :left, rows, pick => batch.positions[pick.part].name),
+  ]
+
+  for label in labels { columns.push(label.select(rows, pick => pick.set)) }
+
+  // Each circuit's name is followed by the one that its standbys get.
+  names = circuits.flat_map(circuit => [circuit.name, "{circuit.name} (standby)"])
+  columns.push(
+    Column("Circuit", :left, names, name => name)
+      .select(rows, pick => 2 * plan.sets[pick.set].circuit + Int(pick.is_standby))
+  )
+
+  long_table.format("PICK BY TRAY POSITION", columns)
+}
+
+// A part, and the index of the set whose bag it goes in.
+data Pick { part: u32, set: u32, is_standby: Bool }
 
 // Parts are numbered in tray order, so the picker crosses each tray once.
-fn picks(batch: Batch, circuits: [Circuit], plan: Plan, standbys: Standbys) -> Text {
-  if plan.sets.is_empty() { return "" }
+fn picks_in_tray_order(batch: Batch, plan: Plan, standbys: Standbys?) -> List<Pick> {
   var set_of: List<u32?> = List.filled(batch.positions.size, none)
-  var position_width = "Position".size
   for index, set in plan.sets {
-    for part in set.parts {
-      set_of[part] = u32(index)
-      position_width = max(position_width, batch.positions[part].name.size)
-    }
+    for part in set.parts { set_of[part] = u32(index) }
+    if standbys is some(chosen) and chosen[index] is some(part) { set_of[part] = u32(index) }
   }
 
-  for index, standby in standbys {
-    part = standby else continue
-    set_of[part] = u32(index)
-    position_width = max(position_width, batch.positions[part].name.size)
+  var rows = List<Pick>()
+  rows.reserve(set_of.size)
+  for part, found in set_of {
+    set = found else continue
+    is_standby = standbys is some(chosen) and chosen[set] == part
+    rows.push(Pick { part: u32(part), set, is_standby })
   }
 
-  label_width = label_width_of(plan)
-  names = circuit_column(circuits, plan, is_last: true)
-  marked_names = circuit_column(circuits, plan, is_last: true, mark: standby_mark)
-  var text = "PICK BY TRAY POSITION\n"
-  text.add("     {"Position".pad_end(position_width)}  {"Set".pad_start(label_width)}{names[0]}\n")
-  for part, position in batch.positions {
-    index = set_of[part] else continue
-    text.add("[ ]  {position.name}")
-    add_label(edit text, index, position_width - position.name.size + 2 + label_width)
-    row = plan.sets[index].circuit + 1
-    text.add(if standbys.get(index) == some(part) { marked_names[row] } else { names[row] })
-    text.push('\n')
-  }
-
-  text
-}
-
-// Returns the heading and then each circuit's name as `format_table` would show them, which is made
-// safe to print, and with the spaces on either side.
-fn circuit_column(circuits: [Circuit], plan: Plan, is_last: Bool, mark: Str = "") -> List<Text> {
-  var rows: List<List<Text>> = [["|", "Circuit"]]
-  for index, circuit in circuits {
-    rows.push(["|", if plan.missing[index] < circuit.sets { circuit.name + mark } else { "" }])
-  }
-
-  if not is_last {
-    for edit row in rows { row.push("|") }
-  }
-
-  unicode.format_table(rows, []).lines().map(line => "{line[1..line.size - Int(not is_last)]}")
-}
-
-fn label_width_of(plan: Plan) -> Size { max("Set".size, "#{plan.sets.size}".size) }
-
-fn add_label(edit text: Text, index: Size, width: Int) {
-  add_spaces(edit text, width - (index + 1).ilog10() - 2)
-  text.add("#{index + 1}")
-}
-
-fn add_spaces(edit text: Text, count: Int) {
-  for _ in 0..count { text.push(' ') }
+  rows
 }
 
 fn to_measure_again(batch: Batch, circuits: [Circuit], suggestions: [Suggestion]) -> Text {
@@ -260,15 +238,12 @@ fn standby_name(standby: Size?, batch: Batch) -> Str {
 
 fn names_of(parts: [Size], batch: Batch) -> Text {
   var text = ""
-  add_names(edit text, parts, batch)
-  text
-}
-
-fn add_names(edit text: Text, parts: [Size], batch: Batch) {
   for at, part in parts.sorted() {
     if at > 0 { text.add(", ") }
     text.add(batch.positions[part].name)
   }
+
+  text
 }
 
 fn microvolts(amount: Int) -> Text { "{amount.with_commas()} uV" }

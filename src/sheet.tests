@@ -62,8 +62,9 @@ test "the long sections are laid out as the library would, whatever a circuit is
   plan = matching.divide(curves, circuits, Lineup(curves, 2))
   chosen = standby.choose(plan.sets, circuits, [0, 1, 2], [], Lineup(curves, 2))
   for standbys in [none, some(chosen)] {
-    expect sets(batch, circuits, plan, standbys) == plain_sets(batch, circuits, plan, standbys)
-    expect picks(batch, circuits, plan, standbys else [])
+    expect sets(batch, circuits, plan, [set_numbers(plan)], standbys)
+      == plain_sets(batch, circuits, plan, standbys)
+    expect picks(batch, circuits, plan, [set_numbers(plan)], standbys)
       == plain_picks(batch, circuits, plan, standbys)
   }
 }
