@@ -1,12 +1,10 @@
 // Picks out the spare parts that another measurement might put to use.
-import ./allotment { Allotment }
 import ./build_list { Circuit, Tolerance }
 import ./differences { Part }
+import ./division { Division }
 import ./drift { Curve }
 import ./groups { Group, closest_groups }
 import ./lineup { Lineup, PartSet }
-import ./orders { Order }
-import ./plan { Plan }
 import ./shortage { spare_parts }
 
 // A curve is odd if its shape is more than this many times as far from the batch's as is usual.
@@ -22,32 +20,22 @@ pub data Suggestion { part: Size, reason: Reason }
 fn near_miss_limit(tolerance: Tolerance) -> Int { tolerance + tolerance / 5 }
 
 // Returns at most one suggestion for each part.
-pub fn suggest(
-  plan: Plan,
-  circuits: [Circuit],
-  curves: [Curve],
-  lineup: Lineup,
-) -> List<Suggestion> {
-  spares = spare_parts(plan.sets, lineup)
-  with_kinks(near_misses(circuits, plan.missing, spares, lineup), spares, circuits, curves, lineup)
-}
+pub fn suggest(division: Division, curves: [Curve], lineup: Lineup) -> List<Suggestion> {
+  picked = division.plan().sets
+  spares = spare_parts(picked, lineup)
+  misses = match division {
+    :by_circuit(circuits, plan) => near_misses(circuits, plan.missing, spares, lineup)
 
-// The near misses are those of the first short instrument's trial. That picks nothing, so a part in
-// one of its sets is still spare, and may be listed for a kink.
-pub fn suggest_for_kits(
-  allotment: Allotment,
-  order: Order,
-  curves: [Curve],
-  lineup: Lineup,
-) -> List<Suggestion> {
-  picked = allotment.kits.plan.sets
-  var misses = List<Suggestion>()
-  if allotment.trials.first() is some(trial) {
-    left = spare_parts(picked + trial.sets, lineup)
-    misses = near_misses(trial.circuits, trial.missing, left, lineup)
+    // These are the near misses of the first short instrument's trial. That picks nothing, so a
+    // part in one of its sets is still spare, and may be listed for a kink.
+    :by_instrument(_, allotted) => if allotted.trials.first() is some(trial) {
+      near_misses(trial.circuits, trial.missing, spare_parts(picked + trial.sets, lineup), lineup)
+    } else {
+      []
+    }
   }
 
-  with_kinks(misses, spare_parts(picked, lineup), order.circuits(), curves, lineup)
+  with_kinks(misses, spares, division.circuits(), curves, lineup)
 }
 
 fn near_misses(

@@ -1,21 +1,18 @@
+import ./build_list { BuildList }
 import ./drift { Offset, max_offset }
 import ./helpers { on_a_line, order_of }
-import ./matching
 
 fn suggestions_for(curves: [Curve], pairs: Size, tolerance: Tolerance) -> Text {
-  circuits = [Circuit { name: "VCO", kind: :pair, sets: pairs, tolerance }]
-  lineup = Lineup(curves, curves.first()?.size else 1)
-  describe(suggest(matching.divide(curves, circuits, lineup), circuits, curves, lineup))
+  describe(curves, :plain([Circuit { name: "VCO", kind: :pair, sets: pairs, tolerance }]))
 }
 
 fn suggestions_for_kits(curves: [Curve], rows: Str) -> Text {
-  order = order_of(rows)
-  lineup = Lineup(curves, curves[0].size)
-  describe(suggest_for_kits(allotment.divide(curves, order, lineup), order, curves, lineup))
+  describe(curves, :instruments(order_of(rows)))
 }
 
-fn describe(suggestions: [Suggestion]) -> Text {
-  suggestions
+fn describe(curves: [Curve], wanted: BuildList) -> Text {
+  lineup = Lineup(curves, curves.first()?.size else 1)
+  suggest(division.divide(curves, wanted, lineup), curves, lineup)
     .sorted_by(suggestion => suggestion.part)
     .map(suggestion => match suggestion.reason {
       :near_miss(_, group) => "{suggestion.part} misses at {group.spread}"

@@ -1,39 +1,5 @@
-// Writes the picking sheet for an order of instruments.
+// Writes what's only on the sheet for an order of instruments.
 part of sheet
-
-// Returns the sheet's sections, which need a blank line between them. `standbys` is none if they
-// weren't asked for.
-pub fn kit_sections(
-  batch: Batch,
-  order: Order,
-  allotted: Allotment,
-  suggestions: [Suggestion],
-  standbys: Standbys?,
-) -> List<Text> {
-  // No sheet is written for kits that break a rule, or that were made for other parts or another
-  // order.
-  proved require allotted.kits.fulfill(order, batch.curves)
-  proved require picks_no_position_twice(allotted.kits.plan, batch)
-  proved require if standbys is some(chosen) {
-    standby.are_safe(chosen, allotted.kits.plan.sets, order.circuits(), suggestions, batch.curves)
-  }
-
-  plan = allotted.kits.plan
-  circuits = order.circuits()
-  labels = [set_numbers(plan), unit_names(order, allotted.kits)]
-  var all: List<Text> = [
-    summary(batch, plan, standbys),
-    unit_shortages(order, allotted),
-    instruments(order, allotted.kits),
-    kit_totals(order, plan),
-    sets(batch, circuits, plan, labels, standbys),
-    picks(batch, circuits, plan, labels, standbys),
-    to_measure_again(batch, circuits, suggestions),
-  ]
-
-  all.retain(section => not section.is_empty())
-  all
-}
 
 // Returns the name of each set's unit, in the plan's order.
 fn unit_names(order: Order, made: Kits) -> Column {

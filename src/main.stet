@@ -3,12 +3,11 @@ import cli
 import io
 import system
 import ./advice
-import ./allotment
 import ./batch { Limits }
-import ./build_list { serving_order }
+import ./build_list
+import ./division
 import ./input { Mistake }
 import ./lineup { Lineup }
-import ./matching
 import ./part_names { suggests_reference }
 import ./session_file
 import ./sheet
@@ -78,21 +77,19 @@ fn run(options: Options) -> u8 {
   claim before batch.screen(screened, _) { screened.is_bridge == options.bridge }
 
   // The sheet never picks the reference.
-  claim before sheet.sections(picked_from, _, _, _, _) {
-    every position in picked_from.positions { not suggests_reference(position) }
-  }
-
-  claim before sheet.kit_sections(picked_from, _, _, _, _) {
+  claim before sheet.sections(picked_from, _, _, _) {
     every position in picked_from.positions { not suggests_reference(position) }
   }
 
   claim if succeeds {
-    (any sheet.sections(plan: printed) returned _ {
-      result == if printed.missing.all(count => count == 0) { 0 } else { 1 }
-    })
-      or any sheet.kit_sections(allotted: printed) returned _ {
-        result == if printed.kits.missing.all(count => count == 0) { 0 } else { 1 }
+    any sheet.sections(division: printed) returned _ {
+      is_filled = match printed {
+        :by_circuit(_, plan) => plan.missing.all(count => count == 0)
+        :by_instrument(_, allotted) => allotted.kits.missing.all(count => count == 0)
       }
+
+      result == if is_filled { 0 } else { 1 }
+    }
   }
 
   measured = load(options.session, text => session_file.parse(text, is_bridge: options.bridge))
@@ -108,35 +105,17 @@ fn run(options: Options) -> u8 {
   currents = measured.currents
   parts = batch.screen(measured, limits)
   lineup = Lineup(parts.curves, currents)
-  match wanted {
-    :plain(circuits) => {
-      plan = matching.divide(parts.curves, circuits, lineup)
-      suggestions = advice.suggest(plan, circuits, parts.curves, lineup)
-      var standbys: Standbys? = none
-      if options.standby {
-        standbys = standby.choose(plan.sets, circuits, serving_order(circuits), suggestions, lineup)
-      }
+  made = division.divide(parts.curves, wanted, lineup)
+  suggestions = advice.suggest(made, parts.curves, lineup)
 
-      print(sheet.sections(parts, circuits, plan, suggestions, standbys))
-      exit_code_for(plan.missing)
-    }
-    :instruments(order) => {
-      allotted = allotment.divide(parts.curves, order, lineup)
-      suggestions = advice.suggest_for_kits(allotted, order, parts.curves, lineup)
-      var standbys: Standbys? = none
-      if options.standby {
-        (sets, circuits) = (allotted.kits.plan.sets, order.circuits())
-        standbys = standby.choose(sets, circuits, order.serving_order(), suggestions, lineup)
-      }
-
-      print(sheet.kit_sections(parts, order, allotted, suggestions, standbys))
-      exit_code_for(allotted.kits.missing)
-    }
+  var standbys: Standbys? = none
+  if options.standby {
+    standbys =
+      standby.choose(made.plan().sets, made.circuits(), made.serving_order(), suggestions, lineup)
   }
-}
 
-fn exit_code_for(missing: [Int]) -> u8 {
-  if missing.any(count => count > 0) { exit_short } else { 0 }
+  print(sheet.sections(parts, made, suggestions, standbys))
+  if made.is_short() { exit_short } else { 0 }
 }
 
 fn main() -> u8 {

@@ -6,42 +6,49 @@ import ./advice { Suggestion }
 import ./allotment { Allotment, Trial }
 import ./batch { Batch, Doubt }
 import ./build_list { Circuit }
+import ./division { Division }
 import ./kits { Kits }
 import ./long_table { Column }
 import ./orders { Order }
-import ./plan { Plan, keep_the_rules }
+import ./plan { Plan }
 import ./position { Position }
-import ./shortage { serves_tightest_first }
 import ./standby { Standbys }
 
 // Returns the sheet's sections, which need a blank line between them. `standbys` is none if they
 // weren't asked for.
 pub fn sections(
   batch: Batch,
-  circuits: [Circuit],
-  plan: Plan,
+  division: Division,
   suggestions: [Suggestion],
   standbys: Standbys?,
 ) -> List<Text> {
-  // No sheet is written for a plan that breaks a rule, or that was made for other parts or
-  // circuits.
-  proved require keep_the_rules(plan.sets, circuits, batch.curves), plan.states_shortages(circuits)
-  proved require serves_tightest_first(plan, circuits, batch.curves)
-  proved require picks_no_position_twice(plan, batch)
+  // No sheet is written for sets or kits that break a rule, or that were made for other parts or
+  // another list.
+  proved require division.is_valid_for(batch.curves)
+  proved require picks_no_position_twice(division.plan(), batch)
   proved require if standbys is some(chosen) {
-    standby.are_safe(chosen, plan.sets, circuits, suggestions, batch.curves)
+    standby.are_safe(chosen, division.plan().sets, division.circuits(), suggestions, batch.curves)
   }
 
-  labels = [set_numbers(plan)]
-  var all: List<Text> = [
-    summary(batch, plan, standbys),
-    shortages(circuits, plan),
-    totals(circuits, plan),
-    sets(batch, circuits, plan, labels, standbys),
-    picks(batch, circuits, plan, labels, standbys),
-    to_measure_again(batch, circuits, suggestions),
-  ]
+  plan = division.plan()
+  circuits = division.circuits()
+  var all: List<Text> = [summary(batch, plan, standbys)]
+  var labels: List<Column> = [set_numbers(plan)]
+  match division {
+    :by_circuit(_, _) => all += [shortages(circuits, plan), totals(circuits, plan)]
+    :by_instrument(order, allotted) => {
+      all += [
+        unit_shortages(order, allotted),
+        instruments(order, allotted.kits),
+        kit_totals(order, plan),
+      ]
+      labels.push(unit_names(order, allotted.kits))
+    }
+  }
 
+  all.push(sets(batch, circuits, plan, labels, standbys))
+  all.push(picks(batch, circuits, plan, labels, standbys))
+  all.push(to_measure_again(batch, circuits, suggestions))
   all.retain(section => not section.is_empty())
   all
 }
