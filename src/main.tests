@@ -13,11 +13,27 @@ const readings = """
   60,C1,0.500000,0.600000
   """
 
-const one_pair = "circuit,kind,sets,tolerance_uv\nVCO,pair,1,10\n"
+const sample_session: [u8] = embed "../samples/session.csv"
+const sample_build: [u8] = embed "../samples/build.csv"
+const sample_instruments: [u8] = embed "../samples/instruments.csv"
 
-fn with_tool(scene: fn()) {
-  files = [("session", readings), ("build", one_pair), ("more", "{one_pair}VCA,quartet,2,900\n")]
-  scenarios.run(main, autostart: false, files: files.map(x => (x.0, x.1.bytes)), scene)
+fn one_pair(tolerance: Int) -> Text { "circuit,kind,sets,tolerance_uv\nVCO,pair,1,{tolerance}\n" }
+
+const pair_and_quartets = "{one_pair(10)}VCA,quartet,2,900\n"
+
+// The files are named session and build.
+fn with_files(measured: [u8], list: [u8], scene: fn()) {
+  scenarios.run(main, autostart: false, files: [("session", measured), ("build", list)], scene)
+}
+
+fn run_on(measured: [u8], list: [u8], options: Str = "") -> CommandResult {
+  var result: CommandResult? = none
+  with_files(measured, list, () => { result = run_command("session build {options}") })
+  result else panic("the scene was run")
+}
+
+fn refusal(file: Str, line: Int, message: Str) -> CommandResult {
+  CommandResult { exit_code: 2, stderr: "matchsets: {file}:{line}: {message}\n" }
 }
 
 test "prints the whole sheet" with scenarios {
@@ -47,17 +63,13 @@ test "prints the whole sheet" with scenarios {
 
     """
 
-  with_tool(() => {
-    expect run_command("session build") == CommandResult { stdout: expected }
-  })
+  expect run_on(readings, one_pair(10)) == CommandResult { stdout: expected }
 }
 
 test "a shortage is stated, and exits with 1" with scenarios {
-  with_tool(() => {
-    result = run_command("session more")
-    expect result.exit_code == 1 and result.stderr == ""
-    expect result.stdout.contains("\nSHORTAGES\nVCA  short by 2 quartets\n\n")
-  })
+  result = run_on(readings, pair_and_quartets)
+  expect result.exit_code == 1 and result.stderr == ""
+  expect result.stdout.contains("\nSHORTAGES\nVCA  short by 2 quartets\n\n")
 }
 
 test "a near miss is listed in tray order among the parts to measure again" with scenarios {
@@ -69,35 +81,23 @@ test "a near miss is listed in tray order among the parts to measure again" with
 
     """
 
-  with_tool(() => {
-    scenarios.write_file("build", one_pair.replace("1,10", "1,9"))
-    expect run_command("session build").stdout.ends_with(expected)
-  })
+  expect run_on(readings, one_pair(9)).stdout.ends_with(expected)
 }
 
-const sample_session: [u8] = embed "../samples/session.csv"
-const sample_build: [u8] = embed "../samples/build.csv"
-
 test "the samples need a swap to fill the list, and have a kinked curve" with scenarios {
-  with_tool(() => {
-    scenarios.write_file("session", sample_session)
-    scenarios.write_file("build", sample_build)
-    result = run_command("session build")
-    expect result.exit_code == 0
-    expect result.stdout.contains(" #4  Ladder filter  160 uV  A2, A6, A8, A10\n")
-    expect result.stdout.contains("B3        spare: its curve has a kink of 8,070 uV")
-  })
+  result = run_on(sample_session, sample_build)
+  expect result.exit_code == 0
+  expect result.stdout.contains(" #4  Ladder filter  160 uV  A2, A6, A8, A10\n")
+  expect result.stdout.contains("B3        spare: its curve has a kink of 8,070 uV")
 }
 
 test "the options move the limits of trust" with scenarios {
-  with_tool(() => {
-    expect run_command("session build --max-drift 499").stdout
-      .contains("B2        held back: the reference moved 500 uV around it")
-    expect run_command("session build --max-offset 599700").stdout
-      .contains("A1        held back: it reads flat")
-    expect run_command("session build --max-offset 599700 --bridge").stdout
-      .contains("2 spare, 1 held back")
-  })
+  expect run_on(readings, one_pair(10), "--max-drift 499").stdout
+    .contains("B2        held back: the reference moved 500 uV around it")
+  expect run_on(readings, one_pair(10), "--max-offset 599700").stdout
+    .contains("A1        held back: it reads flat")
+  expect run_on(readings, one_pair(10), "--max-offset 599700 --bridge").stdout
+    .contains("2 spare, 1 held back")
 }
 
 test "each reason to hold a part back reaches the sheet, though the parts would match"
@@ -128,12 +128,9 @@ test "each reason to hold a part back reaches the sheet, though the parts would 
 
     """
 
-  with_tool(() => {
-    scenarios.write_file("session", doubtful)
-    result = run_command("session more")
-    expect result.exit_code == 1 and result.stdout.ends_with(expected)
-    expect result.stdout.contains("7 parts: 0 in sets, 0 spare, 7 held back")
-  })
+  result = run_on(doubtful, pair_and_quartets)
+  expect result.exit_code == 1 and result.stdout.ends_with(expected)
+  expect result.stdout.contains("7 parts: 0 in sets, 0 spare, 7 held back")
 }
 
 test "parts that were read with a lead off don't become the best pair" with scenarios {
@@ -149,27 +146,11 @@ test "parts that were read with a lead off don't become the best pair" with scen
     7,REF,0.000001,0.000000
     """
 
-  with_tool(() => {
-    scenarios.write_file("session", lead_falls_off)
-    expect run_command("session build") == CommandResult {
-      exit_code: 2,
-      stderr: "matchsets: session:6: the reference is 659,998 uV from its first reading, which is "
-        + "more than room drift (remove the rows that were taken with a bad connection)\n",
-    }
-  })
-}
-
-// Asks for one pair within 50 uV.
-fn expect_result(text: Str, expected: CommandResult, options: Str = "") {
-  with_tool(() => {
-    scenarios.write_file("session", text)
-    scenarios.write_file("build", one_pair.replace("1,10", "1,50"))
-    expect run_command("session build {options}") == expected
-  })
-}
-
-fn refusal(line: Int, message: Str) -> CommandResult {
-  CommandResult { exit_code: 2, stderr: "matchsets: session:{line}: {message}\n" }
+  expect run_on(lead_falls_off, one_pair(10)) == CommandResult {
+    exit_code: 2,
+    stderr: "matchsets: session:6: the reference is 659,998 uV from its first reading, which is "
+      + "more than room drift (remove the rows that were taken with a bad connection)\n",
+  }
 }
 
 const flat = "the reference reads flat, as it does when the tester is dead, so check the leads "
@@ -192,7 +173,7 @@ test "a tester that's dead all session is refused" with scenarios {
     30,REF,4.999000,5.000000
     """
 
-  expect_result(each(shorted, open), refusal(2, flat))
+  expect run_on(each(shorted, open), one_pair(50)) == refusal("session", 2, flat)
 }
 
 test "with one test current, a reference within 1,000 uV of zero is refused" with scenarios {
@@ -204,7 +185,7 @@ test "with one test current, a reference within 1,000 uV of zero is refused" wit
     30,REF,-0.001000
     """
 
-  expect_result(fading, refusal(5, flat))
+  expect run_on(fading, one_pair(50)) == refusal("session", 5, flat)
 }
 
 test "--bridge accepts a flat reference, and a dead part is still held back" with scenarios {
@@ -242,12 +223,11 @@ test "--bridge accepts a flat reference, and a dead part is still held back" wit
 
     """
 
-  expect_result(bridged, CommandResult { stdout: expected }, "--bridge")
+  expect run_on(bridged, one_pair(50), "--bridge") == CommandResult { stdout: expected }
 }
 
 test "--bridge changes nothing for a live reference, or for one that goes dead" with scenarios {
-  with_tool(() => {
-    scenarios.write_file("session", readings + each("", "\n70,REF,0,0", "\n70,REF,0,"))
+  with_files(readings + each("", "\n70,REF,0,0", "\n70,REF,0,"), one_pair(10), () => {
     expect run_command("--bridge session build") == run_command("session build")
   })
 }
@@ -262,7 +242,7 @@ test "the reference isn't picked for a circuit when one of its rows is misnamed"
     """
 
   message = "\"REF2\" can't be a part's position (the reference is written REF)"
-  expect_result(misnamed, refusal(4, message))
+  expect run_on(misnamed, one_pair(50)) == refusal("session", 4, message)
 }
 
 test "a position that only has the letters REF in it is a part" with scenarios {
@@ -313,8 +293,8 @@ test "a position that only has the letters REF in it is a part" with scenarios {
 
     """
 
-  expect_result(lookalikes, CommandResult { stdout: expected }, "--bridge")
-  expect_result(lookalikes, CommandResult { exit_code: 1, stdout: without_bridge })
+  expect run_on(lookalikes, one_pair(50), "--bridge") == CommandResult { stdout: expected }
+  expect run_on(lookalikes, one_pair(50)) == CommandResult { exit_code: 1, stdout: without_bridge }
 }
 
 test "a morning's session is read after a spreadsheet has dropped a leading zero" with scenarios {
@@ -347,7 +327,7 @@ test "a morning's session is read after a spreadsheet has dropped a leading zero
 
     """
 
-  expect_result(morning, CommandResult { stdout: expected })
+  expect run_on(morning, one_pair(50)) == CommandResult { stdout: expected }
 }
 
 test "after a date, an hour may have one digit, but a minute may not" with scenarios {
@@ -361,11 +341,11 @@ test "after a date, an hour may have one digit, but a minute may not" with scena
 
   message =
     "\"2027-01-07 9:5\" isn't a time such as 09:30:15, 2027-01-07 09:30 or a number of seconds"
-  expect_result(dated, refusal(3, message))
+  expect run_on(dated, one_pair(50)) == refusal("session", 3, message)
 }
 
 test "bad input is named, and exits with 2" with scenarios {
-  with_tool(() => {
+  with_files(readings, one_pair(10), () => {
     expect run_command("x build")
       == CommandResult { exit_code: 2, stderr: "matchsets: \"x\": no such file or folder\n" }
     expect run_command("session session") == CommandResult {
@@ -381,47 +361,40 @@ test "bad input is named, and exits with 2" with scenarios {
 test "a mistake in either header is reported with its own line" with scenarios {
   (file, blank_lines) = (each("session", "build"), each(0..3))
   header = each("x", "time,position,temp", "a,a", "\"time\",position")
-  with_tool(() => {
-    scenarios.write_file(file, "{each("\n", "\r\n").repeat(blank_lines)}{header}\n")
-    expect run_command("session build").stderr.starts_with("matchsets: {file}:{blank_lines + 1}: ")
-  })
+  text = "{each("\n", "\r\n").repeat(blank_lines)}{header}\n"
+  result = if file == "session" { run_on(text, one_pair(10)) } else { run_on(readings, text) }
+  expect result.stderr.starts_with("matchsets: {file}:{blank_lines + 1}: ")
 }
 
-test "a damaged file gives a sheet or a message, and never a crash" (
-  in_session: Bool,
-  position: u16,
-  new_byte: u8?,
-) with scenarios {
-  (name, text) = if in_session { ("session", readings) } else { ("build", one_pair) }
-  var damaged = copy text.bytes
-  index = Int(position) % damaged.size
-  if new_byte is some(byte) { damaged[index] = byte } else { damaged.truncate(index) }
+// Changes one byte, or with no new one, cuts the file off there.
+fn damaged(file: [u8], position: u16, new_byte: u8?) -> List<u8> {
+  var bytes = copy file
+  index = Int(position) % bytes.size
+  if new_byte is some(byte) { bytes[index] = byte } else { bytes.truncate(index) }
+  bytes
+}
 
-  with_tool(() => {
-    scenarios.write_file(name, damaged)
-    result = run_command("session build")
-    if result.exit_code == 2 {
-      expect result.stdout == "" and result.stderr.starts_with("matchsets: ")
-    } else {
-      expect result.stdout.starts_with("PICKING SHEET") and result.stderr == ""
-      expect result.exit_code == if result.stdout.contains("SHORTAGES") { 1 } else { 0 }
-    }
-  })
+test "a damaged file gives a sheet or a message, and never a crash" (position: u16, new_byte: u8?)
+    with scenarios {
+  result = match each(0..3) {
+    0 => run_on(damaged(readings, position, new_byte), one_pair(10))
+    1 => run_on(readings, damaged(one_pair(10), position, new_byte))
+    else => run_on(sample_session, damaged(sample_instruments, position, new_byte))
+  }
+
+  if result.exit_code == 2 {
+    expect result.stdout == "" and result.stderr.starts_with("matchsets: ")
+  } else {
+    expect result.stdout.starts_with("PICKING SHEET") and result.stderr == ""
+    expect result.exit_code == if result.stdout.contains("SHORTAGES") { 1 } else { 0 }
+  }
 }
 
 test "a reader that goes away ends the tool with 141" with scenarios {
-  with_tool(() => {
+  with_files(readings, one_pair(10), () => {
     process = start_command("session build")
     process.close_output()
     expect process.wait_for_exit(1m) == 141
-  })
-}
-
-fn expect_sheet(session_text: Str, list: Str, expected: CommandResult, options: Str = "") {
-  with_tool(() => {
-    scenarios.write_file("session", session_text)
-    scenarios.write_file("build", list)
-    expect run_command("session build {options}") == expected
   })
 }
 
@@ -499,7 +472,7 @@ test "sets are dealt round the units, and numbered by unit and then by row" with
 
     """
 
-  expect_sheet(measured, list, CommandResult { stdout: expected })
+  expect run_on(measured, list) == CommandResult { stdout: expected }
 }
 
 test "a tight circuit takes no more sets than there are whole units for" with scenarios {
@@ -553,7 +526,7 @@ test "a tight circuit takes no more sets than there are whole units for" with sc
 
     """
 
-  expect_sheet(measured, list, CommandResult { exit_code: 1, stdout: expected })
+  expect run_on(measured, list) == CommandResult { exit_code: 1, stdout: expected }
 }
 
 test "instruments are served in the list's order, even after one is short" with scenarios {
@@ -616,7 +589,7 @@ test "instruments are served in the list's order, even after one is short" with 
 
     """
 
-  expect_sheet(measured, list, CommandResult { exit_code: 1, stdout: expected })
+  expect run_on(measured, list) == CommandResult { exit_code: 1, stdout: expected }
 }
 
 test "an instrument gives up parts that a later one needs, and one of no units affects nothing"
@@ -678,7 +651,7 @@ test "an instrument gives up parts that a later one needs, and one of no units a
 
     """
 
-  expect_sheet(measured, list, CommandResult { stdout: expected })
+  expect run_on(measured, list) == CommandResult { stdout: expected }
 }
 
 test "a shortage says what the next unit lacks, and only the first one's near misses are listed"
@@ -734,7 +707,7 @@ test "a shortage says what the next unit lacks, and only the first one's near mi
 
     """
 
-  expect_sheet(measured, list, CommandResult { exit_code: 1, stdout: expected })
+  expect run_on(measured, list) == CommandResult { exit_code: 1, stdout: expected }
 }
 
 test "an instrument that can't be made leaves its parts for the next" with scenarios {
@@ -788,7 +761,7 @@ test "an instrument that can't be made leaves its parts for the next" with scena
 
     """
 
-  expect_sheet(measured, list, CommandResult { exit_code: 1, stdout: expected })
+  expect run_on(measured, list) == CommandResult { exit_code: 1, stdout: expected }
 }
 
 test "units unlike the instrument's first row are refused" with scenarios {
@@ -807,8 +780,8 @@ test "units unlike the instrument's first row are refused" with scenarios {
     voice,3,Filter,quartet,1,250
     """
 
-  stderr = "matchsets: build:4: \"voice\" has 3 units here, but 2 in its first row\n"
-  expect_sheet(measured, list, CommandResult { exit_code: 2, stderr })
+  message = "\"voice\" has 3 units here, but 2 in its first row"
+  expect run_on(measured, list) == refusal("build", 4, message)
 }
 
 test "a circuit that's named twice in one instrument is refused" with scenarios {
@@ -828,43 +801,14 @@ test "a circuit that's named twice in one instrument is refused" with scenarios 
     Voice,2,vco,pair,1,100
     """
 
-  stderr = "matchsets: build:5: \"Voice\" already has a circuit named \"vco\"\n"
-  expect_sheet(measured, list, CommandResult { exit_code: 2, stderr })
-}
-
-const sample_instruments: [u8] = embed "../samples/instruments.csv"
-
-fn run_on_sample_session(list: [u8], check: fn(CommandResult)) {
-  with_tool(() => {
-    scenarios.write_file("session", sample_session)
-    scenarios.write_file("build", list)
-    check(run_command("session build"))
-  })
+  message = "\"Voice\" already has a circuit named \"vco\""
+  expect run_on(measured, list) == refusal("build", 5, message)
 }
 
 test "the sample's second voice can't be made, and the fuzz still is" with scenarios {
-  run_on_sample_session(sample_instruments, result => {
-    expect result.exit_code == 1 and result.stdout.contains("Voice  short by 1 unit: ")
-    expect result.stdout.contains(" #4  Fuzz 1   Input     35 uV  A7, A9\n")
-  })
-}
-
-test "a damaged list of instruments gives a sheet or a message, and never a crash" (
-  position: u16,
-  new_byte: u8?,
-) with scenarios {
-  var damaged = copy sample_instruments
-  index = Int(position) % damaged.size
-  if new_byte is some(byte) { damaged[index] = byte } else { damaged.truncate(index) }
-
-  run_on_sample_session(damaged, result => {
-    if result.exit_code == 2 {
-      expect result.stdout == "" and result.stderr.starts_with("matchsets: ")
-    } else {
-      expect result.stdout.starts_with("PICKING SHEET") and result.stderr == ""
-      expect result.exit_code == if result.stdout.contains("SHORTAGES") { 1 } else { 0 }
-    }
-  })
+  result = run_on(sample_session, sample_instruments)
+  expect result.exit_code == 1 and result.stdout.contains("Voice  short by 1 unit: ")
+  expect result.stdout.contains(" #4  Fuzz 1   Input     35 uV  A7, A9\n")
 }
 
 test "--standby adds a count, a column and a row for each standby" with scenarios {
@@ -945,8 +889,8 @@ test "--standby adds a count, a column and a row for each standby" with scenario
 
     """
 
-  expect_sheet(measured, list, CommandResult { stdout: expected }, "--standby")
-  expect_sheet(measured, list, CommandResult { stdout: without })
+  expect run_on(measured, list, "--standby") == CommandResult { stdout: expected }
+  expect run_on(measured, list) == CommandResult { stdout: without }
 }
 
 test "a standby in a kit is picked with its set's unit" with scenarios {
@@ -1000,7 +944,7 @@ test "a standby in a kit is picked with its set's unit" with scenarios {
 
     """
 
-  expect_sheet(measured, list, CommandResult { stdout: expected }, "--standby")
+  expect run_on(measured, list, "--standby") == CommandResult { stdout: expected }
 }
 
 test "the one spare part goes to the tightest circuit of the first instrument" with scenarios {
@@ -1032,12 +976,8 @@ test "the one spare part goes to the tightest circuit of the first instrument" w
 
     """
 
-  with_tool(() => {
-    scenarios.write_file("session", measured)
-    scenarios.write_file("build", list)
-    result = run_command("session build --standby")
-    expect result.exit_code == 0 and result.stdout.contains(expected)
-  })
+  result = run_on(measured, list, "--standby")
+  expect result.exit_code == 0 and result.stdout.contains(expected)
 }
 
 test "a standby is judged against each of the set's parts, at each current" with scenarios {
@@ -1079,7 +1019,7 @@ test "a standby is judged against each of the set's parts, at each current" with
 
     """
 
-  expect_sheet(measured, list, CommandResult { stdout: expected }, "--standby")
+  expect run_on(measured, list, "--standby") == CommandResult { stdout: expected }
 }
 
 test "of two equally close parts, A9 stands by before A10" with scenarios {
@@ -1120,7 +1060,7 @@ test "of two equally close parts, A9 stands by before A10" with scenarios {
 
     """
 
-  expect_sheet(measured, list, CommandResult { stdout: expected }, "--standby")
+  expect run_on(measured, list, "--standby") == CommandResult { stdout: expected }
 }
 
 test "a part that's held back is no standby, and that's no shortage" with scenarios {
@@ -1163,7 +1103,7 @@ test "a part that's held back is no standby, and that's no shortage" with scenar
 
     """
 
-  expect_sheet(measured, list, CommandResult { stdout: expected }, "--standby")
+  expect run_on(measured, list, "--standby") == CommandResult { stdout: expected }
 }
 
 test "a near miss stays in its tray, though it's the closest spare part" with scenarios {
@@ -1213,7 +1153,7 @@ test "a near miss stays in its tray, though it's the closest spare part" with sc
 
     """
 
-  expect_sheet(measured, list, CommandResult { exit_code: 1, stdout: expected }, "--standby")
+  expect run_on(measured, list, "--standby") == CommandResult { exit_code: 1, stdout: expected }
 }
 
 test "a sheet with no sets still counts its standbys" with scenarios {
@@ -1243,7 +1183,7 @@ test "a sheet with no sets still counts its standbys" with scenarios {
 
     """
 
-  expect_sheet(measured, list, CommandResult { exit_code: 1, stdout: expected }, "--standby")
+  expect run_on(measured, list, "--standby") == CommandResult { exit_code: 1, stdout: expected }
 }
 
 test "shorted JFETs are neither the best pair nor its standby" with scenarios {
@@ -1288,7 +1228,8 @@ test "shorted JFETs are neither the best pair nor its standby" with scenarios {
     """
 
   list = "circuit,kind,sets,tolerance_uv\nInput,pair,1,1000"
-  expect_sheet(measured, list, CommandResult { stdout: expected }, "--max-offset 1000000 --standby")
+  expect run_on(measured, list, "--max-offset 1000000 --standby")
+    == CommandResult { stdout: expected }
 }
 
 test "shorted germanium parts are held back, until they're read live" with scenarios {
@@ -1335,7 +1276,7 @@ test "shorted germanium parts are held back, until they're read live" with scena
     """
 
   list = "circuit,kind,sets,tolerance_uv\nInput,pair,1,1000"
-  expect_sheet(measured, list, CommandResult { stdout: expected })
+  expect run_on(measured, list) == CommandResult { stdout: expected }
 }
 
 fn too_large(time: Str) -> Text {
@@ -1351,7 +1292,7 @@ test "a date without separators is refused, and not taken for seconds" with scen
     20270107100200,REF,0.660400
     """
 
-  expect_result(measured, refusal(2, too_large("20270107095800")))
+  expect run_on(measured, one_pair(50)) == refusal("session", 2, too_large("20270107095800"))
 }
 
 test "seconds stop just short of ten billion" with scenarios {
@@ -1363,7 +1304,7 @@ test "seconds stop just short of ten billion" with scenarios {
     1E+10,REF,0.660000
     """
 
-  expect_result(measured, refusal(5, too_large("1E+10")))
+  expect run_on(measured, one_pair(50)) == refusal("session", 5, too_large("1E+10"))
 }
 
 test "a circuit that's named twice in a plain list is refused" with scenarios {
@@ -1384,8 +1325,8 @@ test "a circuit that's named twice in a plain list is refused" with scenarios {
     vco,pair,1,500
     """
 
-  stderr = "matchsets: build:4: the list already has a circuit named \"vco\"\n"
-  expect_sheet(measured, list, CommandResult { exit_code: 2, stderr })
+  message = "the list already has a circuit named \"vco\""
+  expect run_on(measured, list) == refusal("build", 4, message)
 }
 
 test "a part isn't paired with itself when a separator between letters is left out" with scenarios {
@@ -1401,7 +1342,7 @@ test "a part isn't paired with itself when a separator between letters is left o
 
   message = "\"BC07\" and \"B-C07\" may be one part, as only separators between letters tell them "
     + "apart (spell them alike, or rename one)"
-  expect_result(measured, refusal(6, message))
+  expect run_on(measured, one_pair(50)) == refusal("session", 6, message)
 }
 
 test "the reference isn't picked when its name has separators in it" with scenarios {
@@ -1414,7 +1355,7 @@ test "the reference isn't picked when its name has separators in it" with scenar
     """
 
   message = "\"R.E.F.\" can't be a part's position (the reference is written REF)"
-  expect_result(measured, refusal(2, message))
+  expect run_on(measured, one_pair(50)) == refusal("session", 2, message)
 }
 
 test "a pasted row doesn't release a doubtful part, though a later reading does" with scenarios {
@@ -1457,7 +1398,7 @@ test "a pasted row doesn't release a doubtful part, though a later reading does"
 
     """
 
-  expect_result(measured, CommandResult { stdout: expected })
+  expect run_on(measured, one_pair(50)) == CommandResult { stdout: expected }
 }
 
 test "the reference may move by just --max-drift around a part" with scenarios {
@@ -1521,8 +1462,9 @@ test "the reference may move by just --max-drift around a part" with scenarios {
 
     """
 
-  expect_result(measured, CommandResult { stdout: expected })
-  expect_result(measured, CommandResult { exit_code: 1, stdout: stricter }, "--max-drift 499")
+  expect run_on(measured, one_pair(50)) == CommandResult { stdout: expected }
+  expect run_on(measured, one_pair(50), "--max-drift 499")
+    == CommandResult { exit_code: 1, stdout: stricter }
 }
 
 test "a spare part with a kink is listed, and those that are only far off aren't" with scenarios {
@@ -1562,7 +1504,7 @@ test "a spare part with a kink is listed, and those that are only far off aren't
 
     """
 
-  expect_result(measured, CommandResult { stdout: expected })
+  expect run_on(measured, one_pair(50)) == CommandResult { stdout: expected }
 }
 
 test "a reference is refused a microvolt past 0.1 V from its first reading" with scenarios {
@@ -1577,7 +1519,7 @@ test "a reference is refused a microvolt past 0.1 V from its first reading" with
 
   message = "the reference is 100,001 uV from its first reading, which is more than room drift "
     + "(remove the rows that were taken with a bad connection)"
-  expect_result(measured, refusal(6, message))
+  expect run_on(measured, one_pair(50)) == refusal("session", 6, message)
 }
 
 test "both files are read as a spreadsheet saves them" with scenarios {
@@ -1610,7 +1552,7 @@ test "both files are read as a spreadsheet saves them" with scenarios {
 
     """
 
-  expect_sheet(measured, list, CommandResult { stdout: expected })
+  expect run_on(measured, list) == CommandResult { stdout: expected }
 }
 
 test "clock times can't pass midnight without dates" with scenarios {
@@ -1622,10 +1564,8 @@ test "clock times can't pass midnight without dates" with scenarios {
     00:02,REF,0.541600,0.661360
     """
 
-  expect_result(
-    measured,
-    refusal(4, "the time goes backward (add dates if the session spans days)"),
-  )
+  message = "the time goes backward (add dates if the session spans days)"
+  expect run_on(measured, one_pair(50)) == refusal("session", 4, message)
 }
 
 test "the tightest circuit chooses first, and a standby's name can widen its column"
@@ -1683,7 +1623,7 @@ test "the tightest circuit chooses first, and a standby's name can widen its col
 
     """
 
-  expect_sheet(measured, list, CommandResult { stdout: expected }, "--standby")
+  expect run_on(measured, list, "--standby") == CommandResult { stdout: expected }
 }
 
 test "equally close sets are dealt to the units in tray order" with scenarios {
@@ -1730,5 +1670,5 @@ test "equally close sets are dealt to the units in tray order" with scenarios {
 
     """
 
-  expect_sheet(measured, list, CommandResult { stdout: expected })
+  expect run_on(measured, list) == CommandResult { stdout: expected }
 }
