@@ -1,7 +1,4 @@
-fn mistake_in(text: Str) -> Text {
-  _ = parse(text) catch e { return "{e.line}: {e.message}" }
-  "no mistake"
-}
+import ./helpers { mistake_in }
 
 test "reads pairs and quartets" {
   expect parse_plain("{header}\n\"VCO, left\",pair,3,50\nVCA, Quartet ,0,0\n") == [
@@ -11,13 +8,15 @@ test "reads pairs and quartets" {
 }
 
 test "a mistake is reported with its line" {
-  expect mistake_in(each("", "circuit,kind,sets,tolerance_mv"))
+  expect mistake_in(each("", "circuit,kind,sets,tolerance_mv"), parse)
     .starts_with("1: expected the header")
-  expect mistake_in(each(header, "{header}\nVCO,pair,0,50")) == "1: the build list asks for no sets"
-  expect mistake_in("{header}\n,pair,1,50") == "2: the circuit has no name"
-  expect mistake_in("{header}\nVCO,trio,1,50") == "2: \"trio\" isn't pair or quartet"
-  expect mistake_in("{header}\nVCO,pair,-1,50") == "2: \"-1\" isn't a number of sets"
-  expect mistake_in("{header}\nVCO,pair,1,{each("0.5", "-1", "")}").contains("isn't a whole number")
+  expect mistake_in(each(header, "{header}\nVCO,pair,0,50"), parse)
+    == "1: the build list asks for no sets"
+  expect mistake_in("{header}\n,pair,1,50", parse) == "2: the circuit has no name"
+  expect mistake_in("{header}\nVCO,trio,1,50", parse) == "2: \"trio\" isn't pair or quartet"
+  expect mistake_in("{header}\nVCO,pair,-1,50", parse) == "2: \"-1\" isn't a number of sets"
+  expect mistake_in("{header}\nVCO,pair,1,{each("0.5", "-1", "")}", parse)
+    .contains("isn't a whole number")
 }
 
 test "a circuit that wants no sets has no say in the range of tolerances" {
@@ -70,8 +69,8 @@ test "either form of list is refused at the first row whose sets would have anot
   }
 
   if repeat is some(at) {
-    expect mistake_in(text).starts_with("{at + 3}: ")
-    expect mistake_in(text).contains("already has a circuit named")
+    expect mistake_in(text, parse).starts_with("{at + 3}: ")
+    expect mistake_in(text, parse).contains("already has a circuit named")
   } else {
     expect parse(text).circuits().size == entries.size + 1
   }

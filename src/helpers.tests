@@ -1,6 +1,8 @@
-// Plain versions for the tests of the search, which share none of its code.
+// What several modules' tests use. The plain versions here share none of the search's code.
 import random
+import ./build_list { Circuit, Kind, Tolerance }
 import ./drift { Curve, Offset }
+import ./input { Mistake }
 import ./orders { Order }
 
 // Few values, so that generated parts often tie and often match.
@@ -22,8 +24,17 @@ pub fn scattered(seed: Int, parts: Size, currents: Size, scatter: Int, shape: In
   })
 }
 
+pub fn circuit_of(sets: Size, kind: Kind, tolerance: Tolerance) -> Circuit {
+  Circuit { name: "circuit", kind, sets, tolerance }
+}
+
 pub fn order_of(rows: Str) -> Order {
   orders.parse("instrument,units,circuit,kind,sets,tolerance_uv\n{rows}")
+}
+
+pub fn mistake_in<T: Owned>(text: Str, parse: fn(Str) -> T fails Mistake) -> Text {
+  _ = parse(text) catch e { return "{e.line}: {e.message}" }
+  "no mistake"
 }
 
 pub fn spread_of(parts: [Size], curves: [Curve]) -> Int {
@@ -46,6 +57,8 @@ pub fn choices(parts: [Size], count: Int) -> List<List<Size>> {
 
   found
 }
+
+pub fn every_part(count: Size) -> List<Size> { List.filled_by(count, part => Size(part)) }
 
 pub fn spare_parts(is_spare: [Bool]) -> List<Size> {
   var parts = List<Size>()

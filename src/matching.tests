@@ -1,14 +1,12 @@
 import graph
 import random
-import ./build_list { Kind, Tolerance }
+import ./build_list { Kind }
 import ./drift { Offset }
-import ./helpers { Level, choices, curves_of, least_spread, on_a_line, scattered, spread_of }
+import ./helpers {
+  Level, choices, circuit_of, curves_of, every_part, least_spread, on_a_line, scattered, spread_of,
+}
 import ./plain_search
 import ./walk { full_patience }
-
-fn order(sets: Size, kind: Kind, tolerance: Tolerance) -> Circuit {
-  Circuit { name: "circuit", kind, sets, tolerance }
-}
 
 fn plan_for(curves: [Curve], circuits: [Circuit]) -> Plan {
   divide(curves, circuits, Lineup(curves, curves.first()?.size else 1))
@@ -17,39 +15,40 @@ fn plan_for(curves: [Curve], circuits: [Circuit]) -> Plan {
 fn parts_in(plan: Plan) -> Text { "{plan.sets.map(set => set.parts.sorted())}" }
 
 test "a small order gets the closest parts" {
-  plan = plan_for(on_a_line([0, 9, 20, 22, 40, 41]), [order(2, :pair, 10)])
+  plan = plan_for(on_a_line([0, 9, 20, 22, 40, 41]), [circuit_of(2, :pair, 10)])
   expect parts_in(plan) == "[[4, 5], [2, 3]]" and plan.missing == [0]
 }
 
 test "the tightest circuit is served first, then quartets, then the list's order" {
   curves = on_a_line([0, 1, 2, 3])
-  expect plan_for(curves, [order(1, :quartet, 9), order(1, :pair, 8)]).missing == [1, 0]
-  expect plan_for(curves, [order(1, :pair, 9), order(1, :quartet, 9)]).missing == [1, 0]
-  expect plan_for(curves, [order(2, :pair, 9), order(2, :pair, 9)]).missing == [0, 2]
+  expect plan_for(curves, [circuit_of(1, :quartet, 9), circuit_of(1, :pair, 8)]).missing == [1, 0]
+  expect plan_for(curves, [circuit_of(1, :pair, 9), circuit_of(1, :quartet, 9)]).missing == [1, 0]
+  expect plan_for(curves, [circuit_of(2, :pair, 9), circuit_of(2, :pair, 9)]).missing == [0, 2]
 }
 
 test "an empty batch is short of everything" {
-  expect plan_for([], [order(3, :pair, 9), order(0, :quartet, 9)]).missing == [3, 0]
+  expect plan_for([], [circuit_of(3, :pair, 9), circuit_of(0, :quartet, 9)]).missing == [3, 0]
 }
 
 test "identical parts are all used" {
   curves = on_a_line([7; 42])
-  expect plan_for(curves, [order(99, :quartet, 0), order(99, :pair, 0)]).missing == [89, 98]
+  expect plan_for(curves, [circuit_of(99, :quartet, 0), circuit_of(99, :pair, 0)]).missing
+    == [89, 98]
 }
 
 test "a plan that leaves a wanted set among the spare parts is caught" {
   curves = on_a_line([0, 3, 6, 9])
   (kind, spread) = each((Kind.pair, 3), (Kind.quartet, 9))
   (wanted, tolerance) = (each(0, 1), each(spread - 1, spread))
-  circuits = [order(wanted, kind, tolerance)]
+  circuits = [circuit_of(wanted, kind, tolerance)]
   empty = try certify([], circuits, curves)
   expect misses_a_set(empty, circuits, Lineup(curves, 1)) == (wanted == 1 and tolerance == spread)
 }
 
 test "a plan that gives a wanted set's parts to a later circuit is caught" {
   curves = on_a_line([0, 3, 6, 9])
-  (rival, comes_first) = each((order(1, :pair, 3), true), (order(1, :pair, 9), false))
-  circuits = [order(1, :quartet, 9), rival]
+  (rival, comes_first) = each((circuit_of(1, :pair, 3), true), (circuit_of(1, :pair, 9), false))
+  circuits = [circuit_of(1, :quartet, 9), rival]
   plan = try certify([MatchedSet { circuit: 1, parts: [0, 1], spread: 3 }], circuits, curves)
   expect misses_a_set(plan, circuits, Lineup(curves, 1)) == not comes_first
 }
@@ -58,10 +57,10 @@ type FewSets = Int where 0 <= it <= 3
 
 test "a plan keeps the rules, and the spares hold no set that's missing" (
   points: [(Level, Level); 12],
-  orders: [(FewSets, Kind, Level); 3],
+  rows: [(FewSets, Kind, Level); 3],
 ) {
   curves = curves_of(points)
-  circuits = orders.map(((sets, kind, tolerance)) => order(sets, kind, tolerance))
+  circuits = rows.map(((sets, kind, tolerance)) => circuit_of(sets, kind, tolerance))
   plan = plan_for(curves, circuits)
 
   var is_spare = List.filled(curves.size, true)
@@ -77,17 +76,23 @@ test "a plan keeps the rules, and the spares hold no set that's missing" (
 }
 
 test "swapping undoes a close pair that strands two parts" {
-  plan = plan_for(on_a_line([0, 10, 11, 21]), [order(2, :pair, 10)])
+  plan = plan_for(on_a_line([0, 10, 11, 21]), [circuit_of(2, :pair, 10)])
   expect plan.missing == [0]
 }
 
 test "a pair moves elsewhere to free the only quartet" {
-  plan = plan_for(on_a_line([0, 1, 9, 18, 100, 105]), [order(1, :pair, 5), order(1, :quartet, 18)])
+  plan = plan_for(on_a_line([0, 1, 9, 18, 100, 105]), [
+    circuit_of(1, :pair, 5),
+    circuit_of(1, :quartet, 18),
+  ])
   expect parts_in(plan) == "[[4, 5], [0, 1, 2, 3]]"
 }
 
 test "a tight circuit lets go of a pair that strands two parts, if a loose one has another for it" {
-  plan = plan_for(on_a_line([0, 10, 11, 21, 100, 102]), [order(1, :pair, 5), order(2, :pair, 10)])
+  plan = plan_for(on_a_line([0, 10, 11, 21, 100, 102]), [
+    circuit_of(1, :pair, 5),
+    circuit_of(2, :pair, 10),
+  ])
   expect "{plan.sets.map(set => (set.circuit, set.parts.sorted())).sorted()}"
     == "[(0, [4, 5]), (1, [0, 1]), (1, [2, 3])]"
 }
@@ -107,19 +112,19 @@ test "a loose circuit doesn't keep a set that a tighter one is short of" {
   ]
 
   curves: List<Curve> = List.filled_by(lows.size, part => [lows[part], highs[part]])
-  circuits = [order(19, :pair, 8), order(3, :quartet, 16), order(1, :quartet, 30)]
+  circuits = [circuit_of(19, :pair, 8), circuit_of(3, :quartet, 16), circuit_of(1, :quartet, 30)]
   expect plan_for(curves, circuits).missing[..2] == [0, 0]
   expect_plain_sets(curves, circuits)
 }
 
 test "swaps that gain nothing are undone" {
-  plan = plan_for(on_a_line([0, 5, 6, 11, 100]), [order(2, :pair, 4), order(1, :pair, 5)])
+  plan = plan_for(on_a_line([0, 5, 6, 11, 100]), [circuit_of(2, :pair, 4), circuit_of(1, :pair, 5)])
   expect plan.missing == [1, 1] and parts_in(plan) == "[[1, 2]]"
 }
 
 test "a longer list keeps the sets that it was given, unless a tighter circuit needs their parts" {
   had = [MatchedSet { circuit: 0, parts: [1, 2], spread: 9 }]
-  circuits = [order(1, :pair, 10), order(1, :pair, 2)]
+  circuits = [circuit_of(1, :pair, 10), circuit_of(1, :pair, 2)]
   (last, expected) = each((102, "[[1, 2], [3, 4]]"), (110, "[[3, 4], [0, 1]]"), (111, "[]"))
 
   lineup = Lineup(on_a_line([0, 1, 10, 100, Offset(last)]), 1)
@@ -146,26 +151,25 @@ fn most_that_fit(groups: [List<Size>]) -> Int {
 // The search isn't exact, so the next three tests have fixed seeds: they notice if it gets weaker.
 test "small batches yield as many quartets as trying everything does" {
   curves = random_curves(each(0..25), 13, 40)
-  quartets =
-    choices(helpers.spare_parts([true; 13]), 4).filter(parts => spread_of(parts, curves) <= 11)
-  expect plan_for(curves, [order(3, :quartet, 11)]).sets.size == most_that_fit(quartets)
+  quartets = choices(every_part(13), 4).filter(parts => spread_of(parts, curves) <= 11)
+  expect plan_for(curves, [circuit_of(3, :quartet, 11)]).sets.size == most_that_fit(quartets)
 }
 
 test "larger batches yield as many pairs as a maximum matching has" {
   curves = random_curves(each(0..8), 60, 100)
   var edges = List<(Int, Int)>()
-  for pair in choices(helpers.spare_parts([true; 60]), 2) {
+  for pair in choices(every_part(60), 2) {
     if spread_of(pair, curves) <= 6 { edges.push((pair[0], pair[1])) }
   }
 
   network = graph.Network.undirected(60, edges) else panic("the edges join parts")
   paired = network.maximum_matching().count(partner => partner is not none)
-  expect plan_for(curves, [order(30, :pair, 6)]).sets.size == paired / 2
+  expect plan_for(curves, [circuit_of(30, :pair, 6)]).sets.size == paired / 2
 }
 
 test "a batch that was made from a list's sets fills that list, whatever its tolerances" {
   (kind, sets) = each((Kind.pair, 3), (Kind.quartet, 2))
-  circuits = [10, 20, 30].map(tolerance => order(sets, kind, tolerance))
+  circuits = [10, 20, 30].map(tolerance => circuit_of(sets, kind, tolerance))
   var rng = random.new(each(0..150)), curves = List<Curve>()
   for circuit in circuits {
     for _ in 0..sets {
@@ -180,21 +184,21 @@ test "a batch that was made from a list's sets fills that list, whatever its tol
 }
 
 test "swapping evens out a close pair and a wide one" {
-  plan = plan_for(on_a_line([0, 10, 11, 22]), [order(2, :pair, 100)])
+  plan = plan_for(on_a_line([0, 10, 11, 22]), [circuit_of(2, :pair, 100)])
   expect parts_in(plan) == "[[0, 1], [2, 3]]"
 }
 
 test "a loose circuit doesn't gain a little at a tight one's expense" {
-  plan = plan_for(on_a_line([0, 10, 11, 22]), [order(1, :pair, 12), order(1, :pair, 100)])
+  plan = plan_for(on_a_line([0, 10, 11, 22]), [circuit_of(1, :pair, 12), circuit_of(1, :pair, 100)])
   expect parts_in(plan) == "[[1, 2], [0, 3]]"
 }
 
 test "no set could be closer at no cost to another" (
   points: [(Level, Level); 12],
-  orders: [(FewSets, Kind, Level); 3],
+  rows: [(FewSets, Kind, Level); 3],
 ) {
   curves = curves_of(points)
-  plan = plan_for(curves, orders.map(((sets, kind, tolerance)) => order(sets, kind, tolerance)))
+  plan = plan_for(curves, rows.map(((sets, kind, tolerance)) => circuit_of(sets, kind, tolerance)))
   is_spare = List.filled_by(curves.size, part => not plan.sets.any(set => set.parts.has(part)))
 
   for set in plan.sets {
@@ -223,9 +227,9 @@ fn expect_plain_sets(curves: [Curve], circuits: [Circuit]) {
 
 test "finds the plain search's sets among parts that often tie" (
   points: [(Level, Level); 12],
-  orders: [(FewSets, Kind, Level); 3],
+  rows: [(FewSets, Kind, Level); 3],
 ) {
-  circuits = orders.map(((sets, kind, tolerance)) => order(sets, kind, tolerance))
+  circuits = rows.map(((sets, kind, tolerance)) => circuit_of(sets, kind, tolerance))
   expect_plain_sets(curves_of(points), circuits)
 }
 
@@ -234,7 +238,7 @@ test "finds the plain search's sets at any scale, for any number of currents" (s
   unit = [1, 7, 4096, 1_000_000][rng.below(4)]
   curves = scattered(seed, rng.below(50), rng.between(1, 18), 40 * unit, rng.below(9) * unit)
   circuits = List.filled_by(rng.between(1, 4), _ => {
-    order(rng.below(8), Kind.all[rng.below(2)], rng.below(20 * unit))
+    circuit_of(rng.below(8), Kind.all[rng.below(2)], rng.below(20 * unit))
   })
 
   expect_plain_sets(curves, circuits)
@@ -242,7 +246,9 @@ test "finds the plain search's sets at any scale, for any number of currents" (s
 
 test "finds the plain search's sets for a list that uses up the batch" {
   set_time_limit(120s)
-  circuits =
-    [25, 40, 75, 150].flat_map(limit => [order(9, :pair, limit), order(9, :quartet, limit)])
+  circuits = [25, 40, 75, 150].flat_map(limit => [
+    circuit_of(9, :pair, limit),
+    circuit_of(9, :quartet, limit),
+  ])
   expect_plain_sets(scattered(each(0..4), 200, 8, 1500, 25), circuits)
 }

@@ -1,5 +1,5 @@
 import ./drift { Curve }
-import ./helpers { scattered, spread_of }
+import ./helpers { every_part, scattered, spread_of }
 
 fn Neighbors.list_of(self, part: Size) -> List<Size> {
   span = @spans[part]
@@ -7,8 +7,7 @@ fn Neighbors.list_of(self, part: Size) -> List<Size> {
 }
 
 fn plain_list(part: Size, reach: Int, curves: [Curve]) -> List<Size> {
-  List
-    .filled_by(curves.size, other => Size(other))
+  every_part(curves.size)
     .filter(other => other != part and spread_of([part, other], curves) <= reach)
     .sorted_by(other => spread_of([part, other], curves))
 }

@@ -1,11 +1,6 @@
-import ./build_list { Tolerance }
 import ./drift { Curve }
 import ./groups { closest_groups }
-import ./helpers { Level, choices, curves_of, on_a_line, spread_of }
-
-fn order(sets: Size, kind: Kind, tolerance: Tolerance) -> Circuit {
-  Circuit { name: "circuit", kind, sets, tolerance }
-}
+import ./helpers { Level, choices, circuit_of, curves_of, every_part, on_a_line, spread_of }
 
 fn closest_draft(circuits: [Circuit], lineup: Lineup) -> Draft {
   var draft = Draft(lineup)
@@ -30,9 +25,9 @@ fn prospects_for(curves: [Curve], wanted: Circuit) -> Int {
 }
 
 test "spares that can never meet are hopeless" {
-  expect prospects_for(on_a_line([0, 10, 11, 21]), order(9, :pair, 10)) == 1
-  expect prospects_for(on_a_line([0, 1, 2, 50, 51, 52]), order(9, :pair, 10)) == 0
-  expect prospects_for(on_a_line([0, 9, 18, 19, 20, 21, 22, 23]), order(9, :quartet, 10)) == 0
+  expect prospects_for(on_a_line([0, 10, 11, 21]), circuit_of(9, :pair, 10)) == 1
+  expect prospects_for(on_a_line([0, 1, 2, 50, 51, 52]), circuit_of(9, :pair, 10)) == 0
+  expect prospects_for(on_a_line([0, 9, 18, 19, 20, 21, 22, 23]), circuit_of(9, :quartet, 10)) == 0
 }
 
 // Tries every way to make sets of these kinds and tolerances.
@@ -52,11 +47,10 @@ test "no arrangement of the parts has more sets" (
 ) {
   curves = curves_of(points)
   lineup = Lineup(curves, 2)
-  wanted = order(9, kinds.1, max(tolerances.0, tolerances.1))
-  draft = closest_draft([order(Int(wants_first), kinds.0, tolerances.0), wanted], lineup)
+  wanted = circuit_of(9, kinds.1, max(tolerances.0, tolerances.1))
+  draft = closest_draft([circuit_of(Int(wants_first), kinds.0, tolerances.0), wanted], lineup)
 
   var too_many = draft.sets.map(set => (set.kind, Int(set.tolerance)))
   too_many.grow_by(most_new_sets(draft, wanted, lineup) + 1, (wanted.kind, wanted.tolerance))
-  expect too_many.sum(set => set.0.parts) > 10
-    or not can_make(too_many, helpers.spare_parts([true; 10]), curves)
+  expect too_many.sum(set => set.0.parts) > 10 or not can_make(too_many, every_part(10), curves)
 }

@@ -1,12 +1,8 @@
 import sim
+import ./helpers { mistake_in }
 import ./session { Reference }
 
 const header = "time,position,10uA,1 mA\n"
-
-fn mistake_in(text: Str) -> Text {
-  _ = parse(text) catch e { return "{e.line}: {e.message}" }
-  "no mistake"
-}
 
 test "reads references and parts, as a spreadsheet saves them" {
   session =
@@ -29,7 +25,7 @@ type Minute = Int where 0 <= it < 60
 test "a date and time with no separators is never taken for seconds" (day: Day, minute: Minute) {
   date = each("197001", "202712") + day.zero_pad(2)
   time = date + each("00", "09", "23") + minute.zero_pad(2) + each("", "59", "59.25", "59250")
-  expect mistake_in("{header}{time},REF,0.5,0.6").starts_with("2: \"{time}\" is too large")
+  expect mistake_in("{header}{time},REF,0.5,0.6", parse).starts_with("2: \"{time}\" is too large")
 }
 
 test "a number is seconds just if it's under ten billion, however it's written" (drawn: u64) {
@@ -45,55 +41,59 @@ test "a number is seconds just if it's under ten billion, however it's written" 
   if whole < 10_000_000_000 {
     expect parse(text).references[0].time == Int(whole) * 1000 + ms
   } else {
-    expect mistake_in(text).starts_with("2: \"{number}\" is too large")
+    expect mistake_in(text, parse).starts_with("2: \"{number}\" is too large")
   }
 }
 
 test "a number that no float can hold is too large too" {
   number = each("1e999", "1e99999999999999999999", "9".repeat(400))
-  expect mistake_in("{header}{number},REF,0.5,0.6").starts_with("2: \"{number}\" is too large")
+  expect mistake_in("{header}{number},REF,0.5,0.6", parse)
+    .starts_with("2: \"{number}\" is too large")
 }
 
 test "a mistake is reported with its line" {
-  expect mistake_in(each("", "position,time,1mA", "time,position"))
+  expect mistake_in(each("", "position,time,1mA", "time,position"), parse)
     .starts_with("1: expected a header")
-  expect mistake_in("time,position,1mA,temp").starts_with("1: the column \"temp\"")
-  expect mistake_in("{header}0,A1,0.5,0.6").starts_with("1: no row has the position REF")
-  expect mistake_in("{header}0,REF,0.5,").starts_with("2: the reference part needs")
-  expect mistake_in("{header}0,REF,0.5").starts_with("2: ")
-  expect mistake_in("{header}0,,0.5,0.6").starts_with("2: \"\" isn't a tray position")
-  expect mistake_in("{header}0,REF,612.3,0.6").starts_with("2: \"612.3\" isn't a number of volts")
-  expect mistake_in("{header}noon,REF,0.5,0.6").starts_with("2: \"noon\" isn't a time")
-  expect mistake_in("{header}5,REF,0.5,0.6\n\n4,A1,0.5,0.6")
+  expect mistake_in("time,position,1mA,temp", parse).starts_with("1: the column \"temp\"")
+  expect mistake_in("{header}0,A1,0.5,0.6", parse).starts_with("1: no row has the position REF")
+  expect mistake_in("{header}0,REF,0.5,", parse).starts_with("2: the reference part needs")
+  expect mistake_in("{header}0,REF,0.5", parse).starts_with("2: ")
+  expect mistake_in("{header}0,,0.5,0.6", parse).starts_with("2: \"\" isn't a tray position")
+  expect mistake_in("{header}0,REF,612.3,0.6", parse)
+    .starts_with("2: \"612.3\" isn't a number of volts")
+  expect mistake_in("{header}noon,REF,0.5,0.6", parse).starts_with("2: \"noon\" isn't a time")
+  expect mistake_in("{header}5,REF,0.5,0.6\n\n4,A1,0.5,0.6", parse)
     .starts_with("4: the time goes backward")
-  expect mistake_in("{header}5,REF,0.5,0.6\n09:00,A1,0.5,0.6")
+  expect mistake_in("{header}5,REF,0.5,0.6\n09:00,A1,0.5,0.6", parse)
     .starts_with("3: the time isn't written")
 }
 
 test "the reference may stray 0.1 V from its first reading, at any current, in any number of steps" {
   start = "{header}0,REF,0.5,0.6\n1,REF,0.45,0.65\n2,REF,"
-  expect mistake_in(start + each("0.4,0.7", "0.6,0.5")) == "no mistake"
-  expect mistake_in(start + each("0.399999,0.6", "0.5,0.700001"))
+  expect mistake_in(start + each("0.4,0.7", "0.6,0.5"), parse) == "no mistake"
+  expect mistake_in(start + each("0.399999,0.6", "0.5,0.700001"), parse)
     .starts_with("4: the reference is 100,001 uV from its first reading")
 }
 
 test "a reference is flat if its highest and lowest whole microvolts are within 1,000" {
   start = "time,position,10uA,100uA,1mA\n0,REF,0.5,0.52,0.54\n1,REF,"
-  expect mistake_in(start + each("0.5,0.501001,0.5", "0.5005,0.499999,0.501")) == "no mistake"
-  expect mistake_in(start + each("0.5,0.5,0.5", "0.501,0.5,0.5005", "0.5,0.5,0.5010004"))
+  expect mistake_in(start + each("0.5,0.501001,0.5", "0.5005,0.499999,0.501"), parse)
+    == "no mistake"
+  expect mistake_in(start + each("0.5,0.5,0.5", "0.501,0.5,0.5005", "0.5,0.5,0.5010004"), parse)
     .starts_with("3: the reference reads flat")
 }
 
 test "a lone voltage is flat within 1,000 uV of zero" {
   start = "time,position,1mA\n0,REF,{each("", "-")}"
-  expect mistake_in(start + each("0.001001", "5")) == "no mistake"
-  expect mistake_in(start + each("0", "0.001")).starts_with("2: the reference reads flat")
+  expect mistake_in(start + each("0.001001", "5"), parse) == "no mistake"
+  expect mistake_in(start + each("0", "0.001"), parse).starts_with("2: the reference reads flat")
 }
 
 test "a flat row that has also strayed is reported as straying, unless it comes first" {
-  expect mistake_in("{header}0,REF,0.5,0.6\n1,REF,0,0")
+  expect mistake_in("{header}0,REF,0.5,0.6\n1,REF,0,0", parse)
     .starts_with("3: the reference is 600,000 uV")
-  expect mistake_in("{header}0,REF,0,0\n1,REF,0.5,0.6").starts_with("2: the reference reads flat")
+  expect mistake_in("{header}0,REF,0,0\n1,REF,0.5,0.6", parse)
+    .starts_with("2: the reference reads flat")
 }
 
 test "a position's first word decides whether it's the reference, a mistake or a part" {
@@ -108,7 +108,7 @@ test "a position's first word decides whether it's the reference, a mistake or a
   if is_first and word.lower_ascii() == "ref" and after is "" | "-" {
     expect parse(text).references.size == 2
   } else if is_first and (word.lower_ascii() is "ref" | "reference" or is_split) {
-    expect mistake_in(text.trim_suffix(each("", "0.6")))
+    expect mistake_in(text.trim_suffix(each("", "0.6")), parse)
       == "3: \"{name}\" can't be a part's position (the reference is written REF)"
   } else {
     expect parse(text).readings.map(reading => reading.position.name) == [name]
@@ -163,8 +163,9 @@ test "one socket is never two parts, and only a row that would make it so is ref
     first = spellings.find_where(other => other.socket() == spelling.socket()) else at
     is_reference = spelling.stem == :reference
     if spelling.words() != if is_reference { [] } else { spellings[first].words() } {
-      expect mistake_in(text).starts_with("{at + 2}: \"{names[at]}\"")
-      expect mistake_in(text).contains(if is_reference { "REF" } else { "\"{names[first]}\"" })
+      expect mistake_in(text, parse).starts_with("{at + 2}: \"{names[at]}\"")
+      expect mistake_in(text, parse)
+        .contains(if is_reference { "REF" } else { "\"{names[first]}\"" })
       return
     }
   }
@@ -219,6 +220,6 @@ test "pasted rows change nothing, and every other row counts" (rows: List<Taken>
 }
 
 test "a row that's pasted after a later one still goes backward" {
-  expect mistake_in("{header}0,REF,0.5,0.6\n1,A1,0.5,0.6\n2,A2,0.5,0.6\n1,A1,0.5,0.6")
+  expect mistake_in("{header}0,REF,0.5,0.6\n1,A1,0.5,0.6\n2,A2,0.5,0.6\n1,A1,0.5,0.6", parse)
     .starts_with("5: the time goes backward")
 }

@@ -1,5 +1,5 @@
 import ./build_list { Kind }
-import ./helpers { Level, curves_of, on_a_line, scattered, spread_of }
+import ./helpers { Level, curves_of, every_part, on_a_line, scattered, spread_of }
 import ./matching
 
 // Parts 0 and 1 are the first circuit's pair, 2 and 3 the second's, and so on.
@@ -65,7 +65,7 @@ fn plain_standbys(
   for circuit in build_list.serving_order(circuits) {
     for index, set in sets {
       if set.circuit != circuit { continue }
-      free = List.filled_by(curves.size, part => Size(part)).filter(part => not taken.has(part))
+      free = every_part(curves.size).filter(part => not taken.has(part))
       ranked = free.map(part => {
         (set.parts.map(own => spread_of([own, part], curves)).sorted().reversed()[0], part)
       })
