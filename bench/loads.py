@@ -8,6 +8,9 @@ import os
 import random
 import sys
 
+sys.path.insert(0, os.path.dirname(os.path.abspath(__file__)) + "/../test")
+from helpers import CIRCUIT_HEADER, write_csv
+
 CURRENTS = ["1uA", "3uA", "10uA", "30uA", "100uA", "300uA", "1mA", "3mA"]
 TOLERANCES = [25, 30, 40, 50, 60, 75, 100, 150, 250, 500]
 
@@ -38,19 +41,15 @@ def session(parts, rng):
 
 
 def build_list(parts, circuits):
-    return [["circuit", "kind", "sets", "tolerance_uv"]] + [
+    return [CIRCUIT_HEADER] + [
         [f"{kind} {tolerance}", kind, sets * parts // 1000, tolerance]
         for kind, sets, tolerance in circuits]
 
 
-def write_csv(name, rows):
-    with open(os.path.join(sys.argv[1], name), "w") as file:
-        file.writelines(",".join(map(str, row)) + "\n" for row in rows)
-
-
-os.makedirs(sys.argv[1], exist_ok=True)
+folder = sys.argv[1]
+os.makedirs(folder, exist_ok=True)
 seed = int(sys.argv[2]) if len(sys.argv) > 2 else 1
 for size in (1000, 5000, 10_000):
-    write_csv(f"session-{size}.csv", session(size, random.Random(seed)))
-    write_csv(f"short-{size}.csv", build_list(size, SHORT))
-    write_csv(f"full-{size}.csv", build_list(size, FULL))
+    write_csv(f"{folder}/session-{size}.csv", session(size, random.Random(seed)))
+    write_csv(f"{folder}/short-{size}.csv", build_list(size, SHORT))
+    write_csv(f"{folder}/full-{size}.csv", build_list(size, FULL))

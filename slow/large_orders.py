@@ -8,11 +8,12 @@ import sys
 import tempfile
 
 sys.path.insert(0, os.path.dirname(os.path.abspath(__file__)) + "/../test")
-from instruments import catalog, check, write_sessions
+from helpers import write_loads
+from kits import catalog, check
 
 with tempfile.TemporaryDirectory() as folder:
     os.chdir(folder)
-    write_sessions()
+    write_loads()
     assert check("session-10000.csv", catalog(300)) == [300] * 5
     assert check("session-10000.csv", catalog(500))[:2] == [500, 500]
 

@@ -5,9 +5,8 @@ They take tens of millions of random moves, which is too many for it to make in 
 search changes, get new digests from a build whose main calls src/plain_search.tests's `divide`.
 """
 import hashlib
-import os
-import subprocess
-import sys
+
+from helpers import run, write_loads
 
 DIGESTS = {
     ("short", 1000): "e323c45749294bb5",
@@ -18,10 +17,8 @@ DIGESTS = {
     ("full", 10000): "e9d8c08fea2d33aa",
 }
 
-subprocess.run([sys.executable, os.path.dirname(__file__) + "/../bench/loads.py", "."], check=True)
+write_loads()
 for (name, size), digest in DIGESTS.items():
-    command = [os.environ["PROGRAM"], f"session-{size}.csv", f"{name}-{size}.csv"]
-    for cores in ("1", "4") if size == 1000 else ("4",):
-        run = subprocess.run(command, capture_output=True, env=os.environ | {"STET_CORES": cores})
-        assert run.stderr == b"", run.stderr
-        assert hashlib.sha256(run.stdout).hexdigest()[:16] == digest, (name, size, cores)
+    for cores in (1, 4) if size == 1000 else (4,):
+        sheet = run(f"session-{size}.csv", f"{name}-{size}.csv", cores=cores).sheet
+        assert hashlib.sha256(sheet.encode()).hexdigest()[:16] == digest, (name, size, cores)

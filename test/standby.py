@@ -4,42 +4,34 @@
 The standbys are worked out again from the curves that the readings were made from.
 """
 import bisect
-import os
 import random
 import re
-import subprocess
-import time
 
-from instruments import PLAIN, catalog, rows_of
+from helpers import CIRCUIT_HEADER, INSTRUMENT_HEADER, number_in, rows_of, run, write_csv
+from kits import catalog
 
 
 def write_session(parts):
     """Returns each working part's curve, by its number. Some are dead, and some have a kink."""
     rng, curves = random.Random(parts), {}
-    with open("session.csv", "w") as file:
-        def read(position, curve):
-            volts = [f"{0.48 + 0.03 * at + offset / 1e6:.6f}" for at, offset in enumerate(curve)]
-            print(0, position, *volts, sep=",", file=file)
+    rows = [["time", "position"] + [f"{3 ** at}uA" for at in range(8)]]
 
-        print("time,position", *(f"{3 ** at}uA" for at in range(8)), sep=",", file=file)
-        read("REF", [0] * 8)
-        for part in rng.sample(range(parts), parts):
-            offset = rng.gauss(0, 1500)
-            curve = [round(offset + rng.gauss(0, 9)) for _ in range(8)]
-            curve[3] += 400 * (part % 50 == 0)
-            if part % 97:
-                curves[part] = curve
-            read(f"A{part}", curves.get(part, [-400_000] * 8))
-        read("REF", [0] * 8)
+    def read(position, curve):
+        volts = [f"{0.48 + 0.03 * at + offset / 1e6:.6f}" for at, offset in enumerate(curve)]
+        rows.append([0, position] + volts)
+
+    read("REF", [0] * 8)
+    for part in rng.sample(range(parts), parts):
+        offset = rng.gauss(0, 1500)
+        curve = [round(offset + rng.gauss(0, 9)) for _ in range(8)]
+        curve[3] += 400 * (part % 50 == 0)
+        if part % 97:
+            curves[part] = curve
+        read(f"A{part}", curves.get(part, [-400_000] * 8))
+    read("REF", [0] * 8)
+
+    write_csv("session.csv", rows)
     return curves
-
-
-def run(*options):
-    started = time.monotonic()
-    result = subprocess.run([os.environ["PROGRAM"], "session.csv", "build.csv", *options],
-                            capture_output=True, text=True)
-    assert result.stderr == "", result.stderr
-    return result.stdout, result.returncode, time.monotonic() - started
 
 
 def parts_in(cell):
@@ -81,9 +73,9 @@ def other_sections(sheet):
 
 
 def check(curves, header, rows):
-    with open("build.csv", "w") as file:
-        file.writelines(",".join(map(str, row)) + "\n" for row in [[header]] + rows)
-    (without, code_without, seconds_without), (sheet, code, seconds) = run(), run("--standby")
+    write_csv("build.csv", [header] + rows)
+    without, code_without, seconds_without = run("session.csv", "build.csv")
+    sheet, code, seconds = run("session.csv", "build.csv", "--standby")
     assert code == code_without and other_sections(sheet) == other_sections(without)
 
     standbys, sets = plain_standbys(without, curves, rows), rows_of(without, "SETS")
@@ -96,16 +88,16 @@ def check(curves, header, rows):
     assert rows_of(sheet, "PICK BY") == sorted(picks, key=lambda pick: parts_in(pick[1]))
 
     before, spare, after = re.split(r"(\d[\d,]*) spare", without.splitlines()[1])
-    left = int(spare.replace(",", "")) - len(standbys)
+    left = number_in(spare) - len(standbys)
     assert sheet.splitlines()[1] == f"{before}{len(standbys):,} on standby, {left:,} spare{after}"
     print(f"{len(standbys)} standbys for {len(sets)} sets add {seconds - seconds_without:.2f} s")
 
 
 batch = write_session(1000)
-check(batch, PLAIN, [["Mirror", "pair", 200, 1000], ["VCO", "pair", 300, 15]])
-check(batch, f"instrument,units,{PLAIN}", catalog(20) + [["Comb", 300, "Taps", "pair", 2, 14]])
+check(batch, CIRCUIT_HEADER, [["Mirror", "pair", 200, 1000], ["VCO", "pair", 300, 15]])
+check(batch, INSTRUMENT_HEADER, catalog(20) + [["Comb", 300, "Taps", "pair", 2, 14]])
 
 batch = write_session(10_000)
-check(batch, PLAIN, [["Mirror", "pair", 1000, 250], ["Filter", "quartet", 500, 250],
-                     ["VCO", "pair", 1500, 30]])
-check(batch, f"instrument,units,{PLAIN}", catalog(200))
+check(batch, CIRCUIT_HEADER, [["Mirror", "pair", 1000, 250], ["Filter", "quartet", 500, 250],
+                              ["VCO", "pair", 1500, 30]])
+check(batch, INSTRUMENT_HEADER, catalog(200))

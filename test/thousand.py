@@ -4,14 +4,11 @@
 The checks share no code with the program. They use the true curves that the readings were made
 from, so they cover the drift correction and the vector code as it runs on this processor.
 """
-import os
 import random
-import re
-import subprocess
-import time
+
+from helpers import CIRCUIT_HEADER, SIZES, number_in, rows_of, run, write_csv
 
 CURRENTS = ["1uA", "10uA", "100uA", "1mA", "5mA"]
-SIZES = {"pair": 2, "quartet": 4}
 POSITIONS = [f"T{tray}-{row}{column}"
              for tray in range(1, 11) for row in "ABCDEFGHIJ" for column in range(1, 11)]
 
@@ -46,33 +43,15 @@ def make_session(rng):
     return curves
 
 
-def write_csv(name, rows):
-    with open(name, "w") as file:
-        file.writelines(",".join(map(str, row)) + "\n" for row in rows)
-
-
-def rows_of(sheet, title, skip):
-    section = next((part for part in sheet.split("\n\n") if part.startswith(title)), "")
-    return [re.split(r" {2,}", line.strip()) for line in section.splitlines()[skip:]]
-
-
-def number_in(text):
-    return int(re.sub(r"\D", "", text))
-
-
 def check(curves, build_list):
     """Checks the sheet for a build list. Returns how many sets each circuit got."""
-    write_csv("build.csv", [["circuit", "kind", "sets", "tolerance_uv"]] + build_list)
-    command = [os.environ["PROGRAM"], "session.csv", "build.csv"]
-    started = time.monotonic()
-    run = subprocess.run(command, capture_output=True, text=True)
-    seconds = time.monotonic() - started
-    assert run.stderr == "", run.stderr
-    assert subprocess.run(command, capture_output=True, text=True).stdout == run.stdout
+    write_csv("build.csv", [CIRCUIT_HEADER] + build_list)
+    sheet, exit_code, seconds = run("session.csv", "build.csv")
+    assert run("session.csv", "build.csv").sheet == sheet
 
     circuits = {name: (kind, tolerance) for name, kind, _, tolerance in build_list}
     made, picks = dict.fromkeys(circuits, 0), {}
-    for label, name, worst, parts in rows_of(run.stdout, "SETS", 2):
+    for label, name, worst, parts in rows_of(sheet, "SETS"):
         kind, tolerance = circuits[name]
         parts = parts.split(", ")
         plain = max(abs(x - y) for a in parts for b in parts for x, y in zip(curves[a], curves[b]))
@@ -83,13 +62,13 @@ def check(curves, build_list):
             picks[part] = ["[ ]", part, label, name]
 
     in_tray_order = [picks[position] for position in POSITIONS if position in picks]
-    assert rows_of(run.stdout, "PICK BY", 2) == in_tray_order
+    assert rows_of(sheet, "PICK BY") == in_tray_order
 
     short = {name: sets - made[name] for name, _, sets, _ in build_list if made[name] != sets}
-    stated = {name: number_in(text) for name, text in rows_of(run.stdout, "SHORTAGES", 1)}
-    assert stated == short and run.returncode == (1 if short else 0)
+    stated = {name: number_in(text) for name, text in rows_of(sheet, "SHORTAGES")}
+    assert stated == short and exit_code == (1 if short else 0)
 
-    again = dict(rows_of(run.stdout, "MEASURE AGAIN", 2))
+    again = dict(rows_of(sheet, "MEASURE AGAIN"))
     held_back = {position for position, why in again.items() if why.startswith("held back")}
     assert held_back == set(POSITIONS) - set(curves) and not set(again) & set(picks)
 
