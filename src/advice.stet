@@ -1,5 +1,5 @@
 // Picks out the spare parts that another measurement might put to use.
-import ./build_list { Circuit, Tolerance }
+import ./circuit { Circuit, Tolerance, serving_order, tolerance_range }
 import ./differences { Part }
 import ./division { Division }
 import ./drift { Curve }
@@ -45,7 +45,7 @@ fn near_misses(
   lineup: Lineup,
 ) -> List<Suggestion> {
   var suggestions = List<Suggestion>()
-  for index in build_list.serving_order(circuits) {
+  for index in serving_order(circuits) {
     circuit = circuits[index]
     limit = near_miss_limit(circuit.tolerance)
     for group in closest_groups(lineup, circuit.kind, limit, missing[index], copy free, limit) {
@@ -71,7 +71,7 @@ fn with_kinks(
   if free.size == 0 { return suggestions }
 
   errors = shape_errors(curves)
-  (tightest, _) = build_list.tolerance_range(circuits)
+  (tightest, _) = tolerance_range(circuits)
   threshold = max(tightest, odd_shape_factor * Int(median(errors)))
   for part, error in errors {
     if free.has(Part(part), lineup) and error > threshold {

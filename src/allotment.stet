@@ -2,7 +2,7 @@
 //
 // A plain list has the last word on whether an instrument is short. But one that's nearly too long
 // for its batch takes seconds, so units are first added to the sets that have been found so far.
-import ./build_list { Circuit }
+import ./circuit { Circuit, parts_needed }
 import ./drift { Curve }
 import ./kits { Kits }
 import ./lineup { Lineup }
@@ -81,7 +81,7 @@ pub fn divide(curves: [Curve], order: Order, lineup: Lineup) -> Allotment {
 // A plain list for one more unit needs more parts than there are, or is short.
 spec fn is_maximal(made: [Size], order: Order, curves: [Curve], lineup: Lineup) -> Bool {
   circuits = order.circuits_for(one_more(made, order))
-  build_list.parts_needed(circuits) > curves.size
+  parts_needed(circuits) > curves.size
     or (lineup.differences.curves == curves
       and matching.divide(curves, circuits, lineup).missing.any(count => count > 0))
 }
@@ -119,7 +119,7 @@ fn Progress.serve(edit self, instrument: Size, order: Order, curves: [Curve], li
 // Adds units until a single one fails. A step that fails wastes all its swaps, so the steps are
 // kept short, and are shorter after each failure. One of several units also gives up sooner.
 fn Progress.grow(edit self, instrument: Size, order: Order, lineup: Lineup) {
-  parts_per_unit = build_list.parts_needed(order.one_unit_of(instrument))
+  parts_per_unit = parts_needed(order.one_unit_of(instrument))
   var step = 1, longest = max(lineup.parts.size / steps_per_batch / parts_per_unit, 1)
   while @is_short(instrument, order) {
     step = min(step, order.instruments[instrument].units - @made[instrument])
@@ -201,7 +201,7 @@ fn plain_sets(units: [Size], order: Order, curves: [Curve], lineup: Lineup) -> L
   proved require lineup.differences.curves == curves
 
   circuits = order.circuits_for(units)
-  if build_list.parts_needed(circuits) > curves.size { return none }
+  if parts_needed(circuits) > curves.size { return none }
 
   plan = matching.divide(curves, circuits, lineup)
   if plan.missing.any(count => count > 0) { none } else { plan.sets }

@@ -1,5 +1,5 @@
 import random
-import ./build_list { Kind }
+import ./circuit { Kind }
 import ./helpers { on_a_line, order_of, scattered, spread_of }
 import ./plain_search
 

@@ -1,6 +1,6 @@
 // Any way of putting parts in sets. A bound on the sets is proved by showing that it's no less than
 // what an arbitrary arrangement has, which the proofs call the rival.
-import ./build_list { Kind }
+import ./circuit { Kind }
 import ./differences { Differences }
 
 // `set_of` has each part's set. A number that isn't in `0..sets` means that it's spare.

@@ -1,3 +1,4 @@
+import ./circuit { Kind, tolerance_range }
 import ./helpers { mistake_in }
 
 test "reads pairs and quartets" {

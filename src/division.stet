@@ -1,6 +1,7 @@
 // Divides a batch for either form of build list, so that what follows needn't tell them apart.
 import ./allotment { Allotment }
-import ./build_list { BuildList, Circuit }
+import ./build_list { BuildList }
+import ./circuit { Circuit, serving_order }
 import ./drift { Curve }
 import ./lineup { Lineup }
 import ./matching
@@ -48,7 +49,7 @@ pub fn Division.circuits(self) -> List<Circuit> {
 // Returns those circuits' indexes, in the order that they get to choose parts.
 pub fn Division.serving_order(self) -> List<Size> {
   match self {
-    :by_circuit(circuits, _) => build_list.serving_order(circuits)
+    :by_circuit(circuits, _) => serving_order(circuits)
     :by_instrument(order, _) => order.serving_order()
   }
 }

@@ -1,5 +1,5 @@
 // The sets that the search has so far, and where each part is.
-import ./build_list { Circuit, Kind, serving_order }
+import ./circuit { Circuit, Kind, serving_order }
 import ./differences { Members, Part }
 import ./groups { Group }
 import ./lineup { Ends, Lineup, PartSet }

@@ -6,7 +6,7 @@
 // Most of a walk comes after its last new set, and is undone. So once one has stalled, the later
 // circuits start beside it on other cores, and start again if it finds another set after all. The
 // result is the same as if each had waited.
-import ./build_list { Circuit, serving_order }
+import ./circuit { Circuit, serving_order }
 import ./draft { Draft, DraftSet }
 import ./groups { closest_groups }
 import ./lineup { Lineup }

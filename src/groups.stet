@@ -2,7 +2,7 @@
 part proofs/groups
 
 import parallel
-import ./build_list { Kind }
+import ./circuit { Kind }
 import ./differences { Differences, Members, Part }
 import ./drift { Curve }
 import ./lineup { Lineup, PartSet }

@@ -1,6 +1,6 @@
 // What several modules' tests use. The plain versions here share none of the search's code.
 import random
-import ./build_list { Circuit, Kind, Tolerance }
+import ./circuit { Circuit, Kind, Tolerance }
 import ./drift { Curve, Offset }
 import ./input { Mistake }
 import ./orders { Order }

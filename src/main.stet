@@ -5,6 +5,7 @@ import system
 import ./advice
 import ./batch { Limits }
 import ./build_list
+import ./circuit { is_tightest, tolerance_range }
 import ./division
 import ./input { Mistake }
 import ./lineup { Lineup }
@@ -64,7 +65,7 @@ fn run(options: Options) -> u8 {
     limits.max_drift == options.max_drift
       and limits.max_offset == options.max_offset
       and any build_list.parse(_) returned list {
-        build_list.is_tightest(limits.max_disagreement, list.circuits())
+        is_tightest(limits.max_disagreement, list.circuits())
       }
   }
 
@@ -94,7 +95,7 @@ fn run(options: Options) -> u8 {
 
   measured = load(options.session, text => session_file.parse(text, is_bridge: options.bridge))
   wanted = load(options.build_list, build_list.parse)
-  (tightest, _) = build_list.tolerance_range(wanted.circuits())
+  (tightest, _) = tolerance_range(wanted.circuits())
 
   limits = Limits {
     max_drift: options.max_drift,

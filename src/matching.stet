@@ -1,5 +1,5 @@
 // Divides a batch into the sets that a build list asks for.
-import ./build_list { Circuit, serving_order }
+import ./circuit { Circuit, parts_needed, serving_order }
 import ./draft { Draft }
 import ./drift { Curve }
 import ./filling
@@ -39,7 +39,7 @@ pub fn extended(
   lineup: Lineup,
   patience: Int,
 ) -> List<MatchedSet>? {
-  if build_list.parts_needed(circuits) > lineup.parts.size { return none }
+  if parts_needed(circuits) > lineup.parts.size { return none }
 
   draft = filling.serve_more(draft_of(sets, circuits, lineup), circuits, lineup, patience)
   if draft.sets.size < circuits.sum(circuit => circuit.sets) { none } else { sets_in(draft) }

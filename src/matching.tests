@@ -1,6 +1,6 @@
 import graph
 import random
-import ./build_list { Kind }
+import ./circuit { Kind }
 import ./drift { Offset }
 import ./helpers {
   Level, choices, circuit_of, curves_of, every_part, least_spread, on_a_line, scattered, spread_of,

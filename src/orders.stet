@@ -2,7 +2,7 @@
 //
 //   instrument,units,circuit,kind,sets,tolerance_uv
 //   Voice,40,VCO,pair,3,50
-import ./build_list { Circuit }
+import ./circuit { Circuit, CircuitNames, read_circuit, serving_order }
 import ./input { Mistake }
 
 const max_units = 1_000_000
@@ -34,7 +34,7 @@ pub fn Order.one_unit_of(self, instrument: Size) -> List<Circuit> {
 
 // Returns the rows' indexes, by instrument and then as a plain list would serve them.
 pub fn Order.serving_order(self) -> List<Size> {
-  build_list.serving_order(@circuits()).sorted_by(row => @rows[row].instrument)
+  serving_order(@circuits()).sorted_by(row => @rows[row].instrument)
 }
 
 const header = "instrument,units,circuit,kind,sets,tolerance_uv"
@@ -51,17 +51,17 @@ pub fn parse(text: Str) -> Order {
   reader.order
 }
 
-// The keys have their names in lower case.
+// `indexes` finds an instrument by its name in lower case, and `circuit_names` goes by that index.
 data Reader {
   order: Order = Order {},
   indexes: Map<Text, Size> = Map(),
-  circuits_named: Set<(Size, Text)> = Set(),
+  circuit_names: List<CircuitNames> = [],
 }
 
 fn Reader.add_row(edit self, cells: [Str], line: Int) {
   [name, units, _, _, sets, _] = cells else panic("a row has as many cells as the header")
   instrument = @index_of(read_instrument(name, units, line), line)
-  circuit = build_list.read_circuit(cells[2..], line)
+  circuit = read_circuit(cells[2..], line)
   if not 1 <= circuit.sets <= max_sets_per_unit {
     fail Mistake {
       line,
@@ -69,19 +69,17 @@ fn Reader.add_row(edit self, cells: [Str], line: Int) {
     }
   }
 
-  key = (instrument, circuit.name.lower_ascii())
-  if @circuits_named.has(key) {
-    fail Mistake { line, message: "\"{name}\" already has a circuit named \"{circuit.name}\"" }
-  }
-
-  @circuits_named.add(key)
+  @circuit_names[instrument].add(circuit.name, "\"{name}\"", line)
   @order.rows.push(Row { instrument, circuit })
 }
 
 // Adds the instrument if this is its first row.
 fn Reader.index_of(edit self, instrument: Instrument, line: Int) -> Size {
   index = @indexes.get_or_insert(instrument.name.lower_ascii(), @order.instruments.size)
-  if index == @order.instruments.size { @order.instruments.push(instrument) }
+  if index == @order.instruments.size {
+    @order.instruments.push(instrument)
+    @circuit_names.push(CircuitNames())
+  }
 
   first = @order.instruments[index]
   if instrument.units != first.units {

@@ -2,7 +2,7 @@
 part proofs/packing
 
 import ./arrangement { Arrangement, sets_in }
-import ./build_list { Kind }
+import ./circuit { Kind }
 import ./differences { Differences, Part }
 import ./lineup { Lineup }
 

@@ -1,5 +1,5 @@
 // The plain versions of a difference and a match. The fast code's claims are stated in these terms.
-import ./build_list { Kind }
+import ./circuit { Kind }
 import ./drift { Curve }
 
 // The worst gap between two curves, over all the test currents.

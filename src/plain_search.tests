@@ -1,7 +1,7 @@
 // The search without any tuning, and with a whole table of differences. It says which sets
 // the fast one has to find, so it shares none of its code.
 import random { Rng }
-import ./build_list { Circuit, Kind, serving_order }
+import ./circuit { Circuit, Kind, serving_order }
 import ./drift { Curve }
 import ./plan { MatchedSet, Plan }
 

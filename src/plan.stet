@@ -1,6 +1,6 @@
 // The finished division of a batch. The search only proposes sets: a Plan can't be made without
 // passing the check here, which reads the curves themselves and not the table of differences.
-import ./build_list { Circuit }
+import ./circuit { Circuit }
 import ./drift { Curve }
 import ./plain
 

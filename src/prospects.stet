@@ -3,7 +3,7 @@
 part proofs/prospects
 
 import ./arrangement { Arrangement, sets_in }
-import ./build_list { Circuit, Kind }
+import ./circuit { Circuit, Kind }
 import ./differences { Part }
 import ./draft { Draft }
 import ./groups { Nearby }

@@ -5,7 +5,7 @@ import unicode { Align }
 import ./advice { Suggestion }
 import ./allotment { Allotment, Trial }
 import ./batch { Batch, Doubt }
-import ./build_list { Circuit }
+import ./circuit { Circuit }
 import ./division { Division }
 import ./kits { Kits }
 import ./long_table { Column }

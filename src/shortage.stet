@@ -1,5 +1,5 @@
 // Checks that a plan states no shortage that its spare parts, or a later circuit's, could fill.
-import ./build_list { Circuit }
+import ./circuit { Circuit }
 import ./differences { Part }
 import ./drift { Curve }
 import ./groups { Nearby }

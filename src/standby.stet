@@ -1,6 +1,6 @@
 // Chooses a spare part for each set's bag, which can replace any one of the set's own.
 import ./advice { Suggestion }
-import ./build_list { Circuit, Tolerance }
+import ./circuit { Circuit, Tolerance }
 import ./differences { Differences, Members, Part }
 import ./drift { Curve }
 import ./groups { Group }

@@ -1,4 +1,4 @@
-import ./build_list { Kind }
+import ./circuit { Kind, serving_order }
 import ./helpers { Level, curves_of, every_part, on_a_line, scattered, spread_of }
 import ./matching
 
@@ -20,7 +20,7 @@ fn standbys_for(
   lineup: Lineup,
 ) -> Standbys {
   suggestions = listed.map(part => Suggestion { part, reason: :odd_shape(1) })
-  choose(sets, circuits, build_list.serving_order(circuits), suggestions, lineup)
+  choose(sets, circuits, serving_order(circuits), suggestions, lineup)
 }
 
 test "a standby has to be within tolerance of each of the set's parts" {
@@ -62,7 +62,7 @@ fn plain_standbys(
 ) -> Standbys {
   var taken = Set.of(sets.flat_map(set => set.parts) + listed)
   var standbys: Standbys = sets.map(_ => none)
-  for circuit in build_list.serving_order(circuits) {
+  for circuit in serving_order(circuits) {
     for index, set in sets {
       if set.circuit != circuit { continue }
       free = every_part(curves.size).filter(part => not taken.has(part))

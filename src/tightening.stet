@@ -1,7 +1,7 @@
 // Makes sets closer by swapping, without changing how many each circuit has.
 //
 // Every move lowers the sum of the sets' costs, which is a whole number, so the moves run out.
-import ./build_list { Circuit }
+import ./circuit { Circuit }
 import ./bulk
 import ./differences { Part }
 import ./draft { Draft }

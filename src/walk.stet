@@ -3,7 +3,7 @@
 // A set that's in the way may be too tight to swap with anything. So a walk that's stuck also has
 // sets trade circuits, which lends that set a looser tolerance.
 import random { Rng }
-import ./build_list { Circuit }
+import ./circuit { Circuit }
 import ./differences { Members, Part }
 import ./draft { Draft, no_set }
 import ./draws { Draws }
