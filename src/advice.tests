@@ -1,5 +1,5 @@
 import ./build_list { BuildList }
-import ./drift { Offset, max_offset }
+import ./drift { Offset, widest_offset }
 import ./helpers { on_a_line, order_of }
 
 fn suggestions_for(curves: [Curve], pairs: Size, tolerance: Tolerance) -> Text {
@@ -68,6 +68,6 @@ test "the median is the middle of the sorted values" (values: List<i32>) {
 }
 
 test "the widest kink fits" {
-  (low, high) = (Offset(-max_offset), Offset(max_offset))
-  expect shape_errors([[low, high], [low, high], [high, low]]) == [0, 0, 4 * max_offset]
+  (low, high) = (Offset(-widest_offset), Offset(widest_offset))
+  expect shape_errors([[low, high], [low, high], [high, low]]) == [0, 0, 4 * widest_offset]
 }

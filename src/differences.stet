@@ -5,7 +5,8 @@ import ./plain { difference, offset_at, worst_gap }
 // Four AVX2 vectors, which stay in registers while the currents go by.
 pub const block_size = 32
 
-type Row = [Offset; block_size]
+// The offsets of a block's parts at one current.
+type OffsetLanes = [Offset; block_size]
 
 // A part's index in the batch.
 pub type Part = u32
@@ -175,7 +176,7 @@ pub inline fn Differences.extremes(self, members: Members, strip: Size) -> (Stri
 // Some parts' curves, with a part in each lane. Each block of parts has a row for each current, and
 // the last block is padded with zeros.
 pub type Columns {
-  rows: List<Row>,
+  rows: List<OffsetLanes>,
   parts: Size,
   pub readonly currents: Size,
   pub readonly curves: ProofOnly<List<Curve>>,
@@ -184,7 +185,7 @@ pub type Columns {
   claim @rows.size == @parts.ceil_div(block_size) * @currents
   claim every at, curve in @curves { is_column(@rows, at / block_size, at % block_size, curve) }
 
-spec fn is_column(rows: [Row], block: Int, lane: Int, curve: Curve) -> Bool {
+spec fn is_column(rows: [OffsetLanes], block: Int, lane: Int, curve: Curve) -> Bool {
   every current, offset in curve {
     rows.get(block * curve.size + current) is some(row) and row.get(lane) == offset
   }
@@ -207,7 +208,7 @@ pub fn Differences.columns(self, parts: [Part]) -> Columns {
   }
 }
 
-inline fn Differences.row(self, parts: [Part], block: Size, current: Size) -> Row {
+inline fn Differences.row(self, parts: [Part], block: Size, current: Size) -> OffsetLanes {
   proved require parts.all(part => part < @parts),
     block * block_size < parts.size,
     current < @currents

@@ -1,5 +1,5 @@
 import random
-import ./drift { max_offset }
+import ./drift { widest_offset }
 import ./helpers
 
 fn row_of(differences: Differences, part: Part) -> List<u32> {
@@ -28,12 +28,12 @@ test "finds the worst difference, at whichever current it is" {
 }
 
 test "the widest difference doesn't overflow" {
-  expect Differences([[max_offset], [-max_offset]], 1).between(0, 1) == 2 * max_offset
+  expect Differences([[widest_offset], [-widest_offset]], 1).between(0, 1) == 2 * widest_offset
 }
 
 test "matches the plain version on each side of a block's end" {
   (parts, currents) = (each(0, 1, 31, 32, 33, 64, 65), each(1, 2, 7))
-  widest = each(3, max_offset)
+  widest = each(3, widest_offset)
   var rng = random.new(parts)
   curves = List.filled_by(parts, _ => {
     List.filled_by(currents, _ => Offset(rng.between(-widest, widest)))
@@ -49,7 +49,7 @@ test "matches the plain version on generated curves" (offsets: List<[Offset; 3]>
 
 test "a set's spread matches the plain version, however many strips a curve has" (seed: u16) {
   currents = 1 + Int(seed) % 25
-  curves = helpers.scattered(seed, 4, currents, max_offset / 2, max_offset / 2)
+  curves = helpers.scattered(seed, 4, currents, widest_offset / 2, widest_offset / 2)
   differences = Differences(curves, currents)
   expect differences.between(3, 1) == helpers.spread_of([1, 3], curves)
   expect differences.spread([2, 0, 3, 1]) == helpers.spread_of([0, 1, 2, 3], curves)

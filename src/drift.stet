@@ -3,10 +3,11 @@
 import ./session { Reference }
 import ./volts { Microvolts, Voltage, max_reading }
 
-pub const max_offset = 2 * max_reading
+// No two voltages can be farther apart than this.
+pub const widest_offset = 2 * max_reading
 
 // In microvolts. It has 32 bits so that a vector holds many of them.
-pub type Offset = i32 where -max_offset <= it <= max_offset
+pub type Offset = i32 where -widest_offset <= it <= widest_offset
 
 // A part's offset at each test current.
 pub type Curve = List<Offset>
@@ -100,7 +101,7 @@ test "readings with the same time use the middle of the two references" {
 test "the widest readings over the longest session fit" {
   before = Reference { time: 0, voltages: [-max_reading] }
   after = Reference { time: Int.max_value(), voltages: [max_reading] }
-  expect correct([-max_reading], Int.max_value() - 1, before, after) == [-max_offset]
+  expect correct([-max_reading], Int.max_value() - 1, before, after) == [-widest_offset]
 }
 
 test "steady drift doesn't change a part's curve" (offset: i16, rate: i8, wait: u8, rest: u8) {

@@ -21,7 +21,8 @@ pub const most_currents = 1 << 32
 const most_jobs = 16
 const least_blocks_per_job = 4
 
-type Row = [u16; block_size]
+// A difference for each of a block's parts.
+type DifferenceLanes = [u16; block_size]
 
 // A part's least difference from any other among the first `count`.
 spec fn least_among(curves: [Curve], part: Int, count: Int) -> Int {
@@ -179,7 +180,7 @@ fn find_narrow(curves: [Curve]) -> List<u32> {
   List.filled_by(curves.size, part => u32(least[part / block_size][part % block_size]))
 }
 
-fn highest_rows(curves: [Curve]) -> List<Row> {
+fn highest_rows(curves: [Curve]) -> List<DifferenceLanes> {
   proved require curves.size >= 2, are_narrow(curves)
   claim are_high_enough(result, curves)
 
@@ -187,7 +188,7 @@ fn highest_rows(curves: [Curve]) -> List<Row> {
 }
 
 // A later block has more to be compared with, so the jobs take turns.
-fn compare_share(job: Size, jobs: Size, blocks: [Block], curves: [Curve]) -> List<Row> {
+fn compare_share(job: Size, jobs: Size, blocks: [Block], curves: [Curve]) -> List<DifferenceLanes> {
   require jobs > 0
   proved require are_packed(curves, blocks)
   claim are_high_enough(result, curves)
@@ -204,7 +205,7 @@ fn compare_share(job: Size, jobs: Size, blocks: [Block], curves: [Curve]) -> Lis
 }
 
 // Compares each part in the block `last` with every other up to there, and lowers `least` for both.
-simd fn compare_block(last: Size, blocks: [Block], curves: [Curve], edit least: [Row]) {
+simd fn compare_block(last: Size, blocks: [Block], curves: [Curve], edit least: [DifferenceLanes]) {
   require last < blocks.size == least.size
   proved require are_packed(curves, blocks), are_high_enough(least, curves)
   claim are_high_enough(least, curves), are_no_higher(least, old least), covers(least, last, curves)
@@ -255,8 +256,8 @@ inline fn compare_earlier(
   part: Size,
   blocks: [Block],
   curves: [Curve],
-  edit least: [Row],
-) -> Row {
+  edit least: [DifferenceLanes],
+) -> DifferenceLanes {
   proved require are_packed(curves, blocks),
     part < curves.size and is_low_half(curve, curves[part]),
     are_high_enough(least, curves)
@@ -295,7 +296,7 @@ inline fn compare(
   block: Size,
   blocks: [Block],
   curves: [Curve],
-) -> Row {
+) -> DifferenceLanes {
   proved require are_packed(curves, blocks), part < curves.size and is_low_half(curve, curves[part])
   claim every lane in 0..block_size {
     if curves.get(block * block_size + lane) is some(other) {
@@ -334,7 +335,7 @@ inline fn compare(
   worst
 }
 
-simd fn lower(edit rows: [Row], others: [Row]) {
+simd fn lower(edit rows: [DifferenceLanes], others: [DifferenceLanes]) {
   require rows.size == others.size
   claim every part in 0..rows.size * block_size {
     lane_of(rows, part) == min(lane_of(old rows, part), lane_of(others, part))
@@ -343,7 +344,7 @@ simd fn lower(edit rows: [Row], others: [Row]) {
   for block, other in others { lower_row(edit rows[block], other) }
 }
 
-inline fn lower_row(edit row: Row, other: Row) {
+inline fn lower_row(edit row: DifferenceLanes, other: DifferenceLanes) {
   claim every lane in 0..block_size { row[lane] == min((old row)[lane], other[lane]) }
 
   for lane in 0..block_size { row[lane] = min(row[lane], other[lane]) }

@@ -1,9 +1,9 @@
-import ./drift { Offset, max_offset }
+import ./drift { Offset, widest_offset }
 import ./helpers { on_a_line, scattered }
 
 test "matches the plain version on each side of a block's end" {
   (parts, currents) = (each(0, 1, 2, 31, 32, 33, 64, 65, 130), each(1, 7, 8, 9))
-  curves = scattered(parts, parts, currents, each(3, 15_000, max_offset / 2), 2000)
+  curves = scattered(parts, parts, currents, each(3, 15_000, widest_offset / 2), 2000)
   expect find(curves, currents) == plain_find(curves, currents)
 }
 

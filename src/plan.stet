@@ -1,5 +1,5 @@
 // The finished division of a batch. The search only proposes sets: a Plan can't be made without
-// passing the check here, which reads the curves themselves and not the table of differences.
+// passing the check here, which reads the curves themselves and uses none of the search's code.
 import ./circuit { Circuit }
 import ./drift { Curve }
 import ./plain

@@ -1,5 +1,5 @@
 import ./batch { Limits, screen }
-import ./drift { Curve, max_offset }
+import ./drift { Curve, widest_offset }
 import ./helpers { scattered }
 import ./lineup { Lineup }
 import ./matching
@@ -44,7 +44,7 @@ fn batch_of(curves: [Curve], prefix: Str) -> Batch {
   for part, curve in curves { rows.add("0,{prefix}{part},{curve[0]}e-6,{curve[1]}e-6\n") }
   measured =
     session_file.parse("time,position,1uA,1mA\n0,REF,0,0\n{rows}0,REF,0,0\n", is_bridge: true)
-  screen(measured, Limits { max_drift: 0, max_offset, max_disagreement: 0 })
+  screen(measured, Limits { max_drift: 0, max_offset: widest_offset, max_disagreement: 0 })
 }
 
 test "the long sections are laid out as the library would, whatever a circuit is called" {

@@ -23,24 +23,24 @@ spec fn is_low_half(halves: [u16; strip_size], curve: Curve) -> Bool {
   }
 }
 
-spec fn lane_of(rows: [Row], part: Int) -> Int {
+spec fn lane_of(rows: [DifferenceLanes], part: Int) -> Int {
   if 0 <= part < rows.size * block_size { rows[part / block_size][part % block_size] } else { 0 }
 }
 
 // The rows only ever come down toward the answer.
-spec fn are_high_enough(rows: [Row], curves: [Curve]) -> Bool {
+spec fn are_high_enough(rows: [DifferenceLanes], curves: [Curve]) -> Bool {
   rows.size == curves.size.ceil_div(block_size) and every part in 0..curves.size {
     lane_of(rows, part) >= least_among(curves, part, curves.size)
   }
 }
 
-spec fn are_no_higher(rows: [Row], earlier: [Row]) -> Bool {
+spec fn are_no_higher(rows: [DifferenceLanes], earlier: [DifferenceLanes]) -> Bool {
   rows.size == earlier.size
     and every part in 0..rows.size * block_size { lane_of(rows, part) <= lane_of(earlier, part) }
 }
 
 // The rows allow for every two parts of which the later one is in this block.
-spec fn covers(rows: [Row], block: Int, curves: [Curve]) -> Bool {
+spec fn covers(rows: [DifferenceLanes], block: Int, curves: [Curve]) -> Bool {
   every a in 0..curves.size {
     every b in 0..curves.size {
       if a != b and max(a, b) / block_size == block {
@@ -52,7 +52,7 @@ spec fn covers(rows: [Row], block: Int, curves: [Curve]) -> Bool {
 
 // A part's lane allows for the others up to the end of its block, and those of earlier blocks allow
 // for it.
-spec fn covers_part(rows: [Row], part: Int, curves: [Curve]) -> Bool {
+spec fn covers_part(rows: [DifferenceLanes], part: Int, curves: [Curve]) -> Bool {
   0 <= part < curves.size and every other in 0..curves.size {
     (if other != part and other / block_size <= part / block_size {
       lane_of(rows, part) <= difference(curves[part], curves[other])
