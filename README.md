@@ -159,8 +159,8 @@ units, but gives up particular parts if others will do. There's one exception: *
 instrument's tighter tolerance can hold back a part** whose readings disagree, and so cost an
 earlier instrument a unit.
 
-An instrument is only called short if a plain list would be short too, when asked for one more unit
-along with those made of it and of earlier instruments. What the next unit lacks is what a plain
+An instrument is only called short if a circuit list would be short too, when asked for one more unit
+along with those made of it and of earlier instruments. What the next unit lacks is what a circuit
 list for one unit is short of, on the spare parts. That trial picks nothing.
 
 Each circuit's sets are dealt round the units like cards, closest first, so that the worst are
@@ -225,7 +225,7 @@ its rule. The program would then stop and print no sheet.
   tolerance at every test current. Its worst difference is exact.
 - No tray position is used twice.
 - For each circuit, the sets made and the sets missing add up to the order.
-- In a plain list, no circuit is short of a set that could be made from the spare parts and the
+- In a circuit list, no circuit is short of a set that could be made from the spare parts and the
   parts of circuits that are served after it. Telling which circuits those are is only tested.
 - With instruments, every set is in a unit, which has exactly the sets that its instrument needs.
 - For each instrument, the units made and the units missing add up to the order.
@@ -257,7 +257,7 @@ The first three checks are also proved never to refuse good sets. For the rest, 
 - **The search's shortcuts.** The quick search for near parts misses none, and the search around a
   part finds a set if there is one. The estimate of how many more sets swapping could make is never
   too low. How the swapping uses these is only tested.
-- **A short instrument.** An instrument is only called short if a plain list with one more unit is
+- **A short instrument.** An instrument is only called short if a circuit list with one more unit is
   short too, or needs more parts than there are. That list gets the same search, which can miss a
   set. Drawing it up, and counting its parts, are only tested.
 - **What the next unit lacks** is worked out for just the short instruments, and is at least one
@@ -290,7 +290,7 @@ main terms, and src/proofs/ has the lemmas.
 
 test/thousand.py checks whole sheets for a thousand parts in a drifting room, and
 test/production.py checks that the loads below get the plain search's sheets.
-test/instruments.py checks whole sheets of kits against plain lists, and slow/large_orders.py, which
+test/instruments.py checks whole sheets of kits against circuit lists, and slow/large_orders.py, which
 is run by hand, does the same for 10,000 parts. test/standby.py compares sheets with and without
 `--standby` for up to 10,000 parts, and works the standbys out again.
 
@@ -316,7 +316,7 @@ spare part suits every set. With 100 currents, that case adds up to 0.9 s.
 Five instruments from 10,000 such parts usually take from 0.1 to 5 s, however many units are
 ordered. Each short instrument costs a search of its own, so it's slower when a circuit of 40 uV or
 less takes nearly all that the batch can give it. Such orders took 15 to 50 s in trials, and the
-worst took 80 s. A single plain list for that one's units takes 14 s.
+worst took 80 s. A single circuit list for that one's units takes 14 s.
 
 On 10,000 parts, a list with hundreds of short rows, or instruments from readings that mostly tie,
 can take a minute or two.

@@ -3,11 +3,11 @@ import ./drift { Offset, widest_offset }
 import ./helpers { on_a_line, order_of }
 
 fn suggestions_for(curves: [Curve], pairs: Size, tolerance: Tolerance) -> Text {
-  describe(curves, :plain([Circuit { name: "VCO", kind: :pair, sets: pairs, tolerance }]))
+  describe(curves, :by_circuit([Circuit { name: "VCO", kind: :pair, sets: pairs, tolerance }]))
 }
 
 fn suggestions_for_kits(curves: [Curve], rows: Str) -> Text {
-  describe(curves, :instruments(order_of(rows)))
+  describe(curves, :by_instrument(order_of(rows)))
 }
 
 fn describe(curves: [Curve], wanted: BuildList) -> Text {

@@ -1,7 +1,8 @@
 // Decides how many units of each instrument a batch makes, and finds their sets.
 //
-// A plain list has the last word on whether an instrument is short. But one that's nearly too long
-// for its batch takes seconds, so units are first added to the sets that have been found so far.
+// A circuit list has the last word on whether an instrument is short. But one that's nearly too
+// long for its batch takes seconds, so units are first added to the sets that have been found so
+// far.
 import ./circuit { Circuit, parts_needed }
 import ./drift { Curve }
 import ./kits { Kits }
@@ -15,7 +16,7 @@ import ./walk { full_patience }
 // The longest steps in which units are added would use up the batch in about this many.
 const steps_per_batch = 128
 
-// One unit of an instrument, tried as the plain list `circuits` on the spare parts. `missing` has
+// One unit of an instrument, tried as the circuit list `circuits` on the spare parts. `missing` has
 // each circuit's shortage, in sets.
 pub data Trial {
   instrument: Size,
@@ -28,14 +29,14 @@ pub data Trial {
 pub data Allotment { kits: Kits, trials: List<Trial> }
 
 // `made` has each instrument's number of units, and `sets` has just what those need. `maximal` has
-// numbers of units for the first few instruments, where a plain list can't add one to the last.
+// numbers of units for the first few instruments, where a circuit list can't add one to the last.
 data Progress { made: List<Size>, sets: List<MatchedSet> = [], maximal: Set<List<Size>> = Set() }
 
 pub fn divide(curves: [Curve], order: Order, lineup: Lineup) -> Allotment {
   proved require lineup.differences.curves == curves
   claim result.kits.fulfill(order, curves)
 
-  // An instrument is only short if a plain list can't make one more of it.
+  // An instrument is only short if a circuit list can't make one more of it.
   claim every instrument, missing in result.kits.missing {
     missing == 0 or is_maximal(result.kits.made()[..=instrument], order, curves, lineup)
   }
@@ -50,7 +51,7 @@ pub fn divide(curves: [Curve], order: Order, lineup: Lineup) -> Allotment {
   var progress = Progress { made: order.instruments.map(_ => Size(0)) }
 
   // The search can miss a shorter list and yet fill a longer one, so the whole order goes first.
-  if plain_sets(order.units(), order, curves, lineup) is some(sets) {
+  if sets_from_scratch(order.units(), order, curves, lineup) is some(sets) {
     progress = Progress { made: order.units(), sets }
   }
 
@@ -65,9 +66,9 @@ pub fn divide(curves: [Curve], order: Order, lineup: Lineup) -> Allotment {
       progress.serve(instrument, order, curves, lineup)
     }
 
-    // A plain list gives the tightest circuits the first choice of parts, so its sets are closer.
+    // A circuit list gives the tightest circuits the first choice of parts, so its sets are closer.
     made = copy progress.made
-    if plain_sets(made, order, curves, lineup) is some(sets) { progress.sets = sets }
+    if sets_from_scratch(made, order, curves, lineup) is some(sets) { progress.sets = sets }
 
     trials = progress.use_up_spares(order, curves, lineup)
     if progress.made == made {
@@ -78,7 +79,7 @@ pub fn divide(curves: [Curve], order: Order, lineup: Lineup) -> Allotment {
   }
 }
 
-// A plain list for one more unit needs more parts than there are, or is short.
+// A circuit list for one more unit needs more parts than there are, or is short.
 spec fn is_maximal(made: [Size], order: Order, curves: [Curve], lineup: Lineup) -> Bool {
   circuits = order.circuits_for(one_more(made, order))
   parts_needed(circuits) > curves.size
@@ -95,7 +96,8 @@ fn Progress.is_short(self, instrument: Size, order: Order) -> Bool {
   @made[instrument] < order.instruments[instrument].units
 }
 
-// Adds units until a plain list can't make one more. If one can, the later instruments lose theirs.
+// Adds units until a circuit list can't make one more. If one can, the later instruments lose
+// theirs.
 fn Progress.serve(edit self, instrument: Size, order: Order, curves: [Curve], lineup: Lineup) {
   proved require lineup.differences.curves == curves
   proved require @is_sound(order, curves, lineup), instrument < @made.size
@@ -108,7 +110,7 @@ fn Progress.serve(edit self, instrument: Size, order: Order, curves: [Curve], li
     if not @is_short(instrument, order) { return }
 
     goal = one_more(@made[..=instrument], order)
-    if plain_sets(goal, order, curves, lineup) is some(sets) {
+    if sets_from_scratch(goal, order, curves, lineup) is some(sets) {
       (@made, @sets) = (goal, sets)
     } else {
       @maximal.add(@made[..=instrument])
@@ -196,8 +198,13 @@ fn one_more(made: [Size], order: Order) -> List<Size> {
   units
 }
 
-// Returns the sets that a plain list for so many units gets, or none if it's short.
-fn plain_sets(units: [Size], order: Order, curves: [Curve], lineup: Lineup) -> List<MatchedSet>? {
+// Returns the sets that a circuit list for so many units gets, or none if it's short.
+fn sets_from_scratch(
+  units: [Size],
+  order: Order,
+  curves: [Curve],
+  lineup: Lineup,
+) -> List<MatchedSet>? {
   proved require lineup.differences.curves == curves
 
   circuits = order.circuits_for(units)

@@ -79,10 +79,10 @@ fn expect_the_rules(curves: [Curve], order: Order) {
     }
   }
 
-  // The sets are as close as a plain list's, if that's filled.
-  as_plain = plain_search.divide(curves, order.circuits_for(made))
-  if as_plain.missing.sum() == 0 {
-    expect allotment.kits.units == kits.deal(as_plain.sets, made, order)
+  // The sets are as close as a circuit list's, if that's filled.
+  from_scratch = plain_search.divide(curves, order.circuits_for(made))
+  if from_scratch.missing.sum() == 0 {
+    expect allotment.kits.units == kits.deal(from_scratch.sets, made, order)
   }
 
   spare_curves = helpers.spare_parts(is_spare).map(part => curves[part])

@@ -1,5 +1,5 @@
 // Reads the build list. orders.stet has the form that orders whole instruments, and the other form
-// has a row for each circuit that needs matched parts.
+// is a circuit list, with a row for each circuit that needs matched parts.
 //
 //   circuit,kind,sets,tolerance_uv
 //   VCO exponential converter,pair,40,50
@@ -7,13 +7,13 @@ import ./circuit { Circuit, CircuitNames, read_circuit }
 import ./input { Mistake }
 import ./orders { Order }
 
-pub type BuildList = plain(List<Circuit>) | instruments(Order)
+pub type BuildList = by_circuit(List<Circuit>) | by_instrument(Order)
 
-// Returns all that's ordered, as a plain list.
+// Returns all that's ordered, as a circuit list.
 pub fn BuildList.circuits(self) -> List<Circuit> {
   match self {
-    :plain(circuits) => circuits
-    :instruments(order) => order.circuits()
+    :by_circuit(circuits) => circuits
+    :by_instrument(order) => order.circuits()
   }
 }
 
@@ -21,15 +21,15 @@ pub fn BuildList.circuits(self) -> List<Circuit> {
 pub fn parse(text: Str) -> BuildList {
   columns = input.read_header(text)
   if columns.has("instrument") or columns.has("units") {
-    :instruments(orders.parse(text))
+    :by_instrument(orders.parse(text))
   } else {
-    :plain(parse_plain(text))
+    :by_circuit(parse_circuits(text))
   }
 }
 
 const header = "circuit,kind,sets,tolerance_uv"
 
-fn parse_plain(text: Str) -> List<Circuit> {
+fn parse_circuits(text: Str) -> List<Circuit> {
   input.read_header(text).check_is(header)
 
   var circuits = List<Circuit>(), names = CircuitNames()

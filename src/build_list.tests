@@ -2,7 +2,7 @@ import ./circuit { Kind, tolerance_range }
 import ./helpers { mistake_in }
 
 test "reads pairs and quartets" {
-  expect parse_plain("{header}\n\"VCO, left\",pair,3,50\nVCA, Quartet ,0,0\n") == [
+  expect parse_circuits("{header}\n\"VCO, left\",pair,3,50\nVCA, Quartet ,0,0\n") == [
     Circuit { name: "VCO, left", kind: :pair, sets: 3, tolerance: 50 },
     Circuit { name: "VCA", kind: :quartet, sets: 0, tolerance: 0 },
   ]
@@ -21,15 +21,15 @@ test "a mistake is reported with its line" {
 }
 
 test "a circuit that wants no sets has no say in the range of tolerances" {
-  expect tolerance_range(parse_plain("{header}\nA,pair,1,90\nB,pair,0,5\nC,quartet,2,50"))
+  expect tolerance_range(parse_circuits("{header}\nA,pair,1,90\nB,pair,0,5\nC,quartet,2,50"))
     == (50, 90)
 }
 
 test "the header tells the two forms apart, and a mistyped one is shown its own form" {
-  expect parse("{header}\ninstrument,pair,1,50") is :plain(_)
+  expect parse("{header}\ninstrument,pair,1,50") is :by_circuit(_)
 
   start = each("instrument,units", "\u{feff}Instrument , UNITS", "\r\n\"instrument\",units")
-  expect parse("{start},{header}\nVoice,1,VCO,pair,1,50") is :instruments(_)
+  expect parse("{start},{header}\nVoice,1,VCO,pair,1,50") is :by_instrument(_)
 
   mistyped = each("instrument", "instruments,units", "units,instrument")
   expect parse("{mistyped},{header}\n") fails Mistake {

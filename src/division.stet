@@ -17,8 +17,8 @@ pub fn divide(curves: [Curve], take wanted: BuildList, lineup: Lineup) -> Divisi
   claim result.is_valid_for(curves)
 
   match wanted {
-    :plain(circuits) => :by_circuit(circuits, matching.divide(curves, circuits, lineup))
-    :instruments(order) => :by_instrument(order, allotment.divide(curves, order, lineup))
+    :by_circuit(circuits) => :by_circuit(circuits, matching.divide(curves, circuits, lineup))
+    :by_instrument(order) => :by_instrument(order, allotment.divide(curves, order, lineup))
   }
 }
 

@@ -17,22 +17,22 @@ pub data Row { instrument: Size, circuit: Circuit }
 // The instruments are in the order of their first rows, which is the order that they're served in.
 pub data Order { instruments: List<Instrument> = [], rows: List<Row> = [] }
 
-// Returns the plain list for so many units of each instrument. It has a circuit for every row, even
-// one that wants no sets, so a circuit has the same index in all such lists.
+// Returns the circuit list for so many units of each instrument. It has a circuit for every row,
+// even one that wants no sets, so a circuit has the same index in all such lists.
 pub fn Order.circuits_for(self, units: [Size]) -> List<Circuit> {
   @rows.map(row => Circuit { ..row.circuit, sets: row.circuit.sets * units[row.instrument] })
 }
 
 pub fn Order.units(self) -> List<Size> { @instruments.map(instrument => instrument.units) }
 
-// Returns the plain list for all that's ordered.
+// Returns the circuit list for all that's ordered.
 pub fn Order.circuits(self) -> List<Circuit> { @circuits_for(@units()) }
 
 pub fn Order.one_unit_of(self, instrument: Size) -> List<Circuit> {
   @circuits_for(List.filled_by(@instruments.size, index => Size(Int(index == instrument))))
 }
 
-// Returns the rows' indexes, by instrument and then as a plain list would serve them.
+// Returns the rows' indexes, by instrument and then as a circuit list would serve them.
 pub fn Order.serving_order(self) -> List<Size> {
   serving_order(@circuits()).sorted_by(row => @rows[row].instrument)
 }

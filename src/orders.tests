@@ -13,7 +13,7 @@ test "an instrument keeps its first spelling, and its rows needn't be together" 
   expect order.rows.map(row => row.instrument) == [0, 1, 0]
 }
 
-test "the plain list has each row's sets for all the units" {
+test "the circuit list has each row's sets for all the units" {
   order = parse("{header}\n{mixed}")
   expect order.circuits_for([2, 7]).map(circuit => circuit.sets) == [6, 7, 2]
   expect order.circuits() == [

@@ -1,6 +1,6 @@
 """Some orders of instruments, and a check of the sheet that one gets.
 
-Each shortage is checked by running the program on the two plain lists that have to be short too.
+Each shortage is checked by running the program on the two circuit lists that have to be short too.
 """
 import time
 
@@ -12,8 +12,8 @@ def sheet_for(session, header, rows, cores=4):
     return run(session, "build.csv", cores=cores).sheet
 
 
-def plain_shortages(session, order, units):
-    """Two instruments may share a circuit's name, but two rows of a plain list may not."""
+def circuit_shortages(session, order, units):
+    """Two instruments may share a circuit's name, but two rows of a circuit list may not."""
     rows = [[f"{name}/{circuit}", kind, sets * units[name], tolerance]
             for name, _, circuit, kind, sets, tolerance in order if units.get(name)]
     return rows_of(sheet_for(session, CIRCUIT_HEADER, rows), "SHORTAGES")
@@ -55,9 +55,9 @@ def check(session, order):
     earlier, shortages = {}, []
     for name, count in made.items():
         if missing := wanted[name] - count:
-            assert plain_shortages(session, order, earlier | {name: count + 1}), name
+            assert circuit_shortages(session, order, earlier | {name: count + 1}), name
             lacks = [f"{text.removeprefix('short by ')} for {label.removeprefix(name + '/')}"
-                     for label, text in plain_shortages("spares.csv", order, {name: 1})]
+                     for label, text in circuit_shortages("spares.csv", order, {name: 1})]
             assert lacks, name
             units = f"{missing:,} unit{'s' * (missing > 1)}"
             shortages.append([name, f"short by {units}: the next lacks {', '.join(lacks)}"])

@@ -2,7 +2,7 @@
 import server/scenarios
 import /src/main { refusal, run_on }
 
-test "a circuit that's named twice in a plain list is refused" with scenarios {
+test "a circuit that's named twice in a circuit list is refused" with scenarios {
   measured = """
     time,position,1mA
     0,REF,0.660000
