@@ -17,6 +17,7 @@ pub const readings = """
 const sample_session: [u8] = embed "../samples/session.csv"
 const sample_build: [u8] = embed "../samples/build.csv"
 const sample_instruments: [u8] = embed "../samples/instruments.csv"
+const sample_two_pairs: [u8] = embed "../samples/two_pairs.csv"
 
 pub fn one_pair(tolerance: Int) -> Text {
   "circuit,kind,sets,tolerance_uv\nVCO,pair,1,{tolerance}\n"
@@ -86,6 +87,13 @@ test "the sample's second voice can't be made, and the fuzz still is" with scena
   result = run_on(sample_session, sample_instruments)
   expect result.exit_code == 1 and result.stdout.contains("Voice  short by 1 unit: ")
   expect result.stdout.contains(" #4  Fuzz 1   Input     35 uV  A7, A9\n")
+}
+
+test "of the sample's two pairs, only the loose one gets a standby" with scenarios {
+  result = run_on(sample_session, sample_two_pairs, "--standby")
+  expect result.exit_code == 0
+  expect result.stdout.contains(" #1  VCO converter   15 uV  A1, A3   -\n")
+  expect result.stdout.contains(" #2  Current mirror  30 uV  A6, A10  A2\n")
 }
 
 test "both files are read as a spreadsheet saves them" with scenarios {
