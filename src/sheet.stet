@@ -245,6 +245,7 @@ fn standby_name(standby: Size?, batch: Batch) -> Str {
 
 fn names_of(parts: [Size], batch: Batch) -> Text {
   var text = ""
+  text.reserve(parts.sum(part => batch.positions[part].name.size + ", ".size))
   for at, part in parts.sorted() {
     if at > 0 { text.add(", ") }
     text.add(batch.positions[part].name)
